@@ -1,0 +1,127 @@
+// When each numbered beat falls, and which pattern it belongs to. Times are whole milliseconds
+// since 1970, so every house works out exactly the same ones.
+
+// Names become parts of file names, so they're short and have only one spelling.
+pub type Name = Text
+  where is_name(it), "must be 1 to 64 lower-case letters, digits, dashes or underscores"
+
+fn is_name(text: Str) -> Bool {
+  1 <= text.size <= 64 and text.bytes.all(c => c is 'a'..='z' | '0'..='9' | '-' | '_')
+}
+
+pub type Tempo = Int where 1 <= it <= 6000  // In beats a minute.
+
+// The fastest show doesn't reach the last of these before the clock itself runs out.
+pub type Beat = Int where 0 <= it <= 140_000_000_000_000
+
+const minute = 60_000
+const clock_limit = 576_460_752_303_424  // No Moment is further than this from 1970.
+
+// If a change names no pattern, the current one carries on from where it is.
+pub data Change { pattern: Name? = none, tempo: Tempo? = none }
+
+// A stretch of the show between two changes.
+pub data Section {
+  first_beat: Beat,
+  starts_at: Int,
+  tempo: Tempo,
+  pattern: Name,
+  pattern_began: Beat,
+}
+
+// Each time is measured from the section's start, so rounding errors don't add up.
+fn Section.time_of(self, beat: Beat) -> Int { @starts_at + (beat - @first_beat) * minute / @tempo }
+
+spec fn follows(earlier: Section, later: Section) -> Bool {
+  earlier.first_beat < later.first_beat
+    and later.starts_at
+      == earlier.starts_at + (later.first_beat - earlier.first_beat) * minute / earlier.tempo
+}
+
+pub type Timeline { pub readonly sections: List<Section> }
+  claim @sections.size > 0 and @sections[0].first_beat == 0
+  claim every section in @sections { section.pattern_began <= section.first_beat }
+  claim every section in @sections {
+    -clock_limit + section.first_beat * 10
+      <= section.starts_at
+      <= clock_limit + section.first_beat * minute
+  }
+
+  // Each section starts at the very time that the one before it would have played that beat.
+  claim every i in 1..@sections.size { follows(@sections[i - 1], @sections[i]) }
+  claim every i in 0..@sections.size {
+    every j in i + 1..@sections.size {
+      @sections[i].first_beat < @sections[j].first_beat
+        and @sections[i].starts_at < @sections[j].starts_at
+    }
+  }
+
+pub fn Timeline.new(start: Moment, tempo: Tempo, pattern: Name) -> Timeline {
+  opening = Section { first_beat: 0, starts_at: start.ms(), tempo, pattern, pattern_began: 0 }
+  Timeline { sections: [opening] }
+}
+
+// Returns the section that the latest change began, which may still be in the future.
+pub fn Timeline.latest(self) -> read Section { @sections[@sections.size - 1] }
+
+pub fn Timeline.section_of(self, beat: Beat) -> read Section {
+  index = @sections.find_last_where(section => section.first_beat <= beat)
+  @sections[index else panic("the first section starts at beat 0")]
+}
+
+pub fn Timeline.time_of(self, beat: Beat) -> Int {
+  claim never panics
+
+  @section_of(beat).time_of(beat)
+}
+
+// Returns the first beat that is still to come, which is also how many have begun.
+pub fn Timeline.next_beat(self, now: Moment) -> Beat {
+  claim never panics
+  claim now.ms() < @time_of(result)
+  claim if result > 0 { @time_of(result - 1) <= now.ms() }
+
+  time = now.ms()
+  index = @sections.find_last_where(section => section.starts_at <= time) else return 0
+  section = @sections[index]
+  section.first_beat + ((time - section.starts_at + 1) * section.tempo - 1) / minute + 1
+}
+
+pub fn Timeline.change_at(edit self, beat: Beat, change: Change) {
+  require beat > @latest().first_beat
+
+  // The past stays as it was, and the beat of the change doesn't move either.
+  claim every earlier: Beat {
+    if earlier < beat { @section_of(earlier) == (old self).section_of(earlier) }
+  }
+
+  claim @time_of(beat) == (old self).time_of(beat)
+  claim @latest().first_beat == beat
+  claim @latest().tempo == (change.tempo else (old self).latest().tempo)
+  claim @latest().pattern == (change.pattern else (old self).latest().pattern)
+
+  before = @latest()
+  section = Section {
+    first_beat: beat,
+    starts_at: before.time_of(beat),
+    tempo: change.tempo else before.tempo,
+    pattern: change.pattern else before.pattern,
+    pattern_began: if change.pattern is none { before.pattern_began } else { beat },
+  }
+
+  @sections.push(section)
+}
+
+// Every beat lasts as long as its tempo says, to the millisecond, even the last before a change.
+pub proof fn no_beat_is_rushed_or_dragged(timeline: Timeline, beat: Beat, next: Beat) {
+  require next == beat + 1
+
+  spec length = minute / timeline.section_of(beat).tempo
+  claim length <= timeline.time_of(next) - timeline.time_of(beat) <= length + 1
+}
+
+pub proof fn the_count_never_runs_backward(timeline: Timeline, earlier: Moment, later: Moment) {
+  require earlier <= later
+
+  claim timeline.next_beat(earlier) <= timeline.next_beat(later)
+}
