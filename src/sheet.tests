@@ -1,0 +1,43 @@
+fn playing(pattern: Name, began: Beat) -> Section {
+  Section { first_beat: began, starts_at: 0, tempo: 120, pattern, pattern_began: began }
+}
+
+test "a pattern repeats from the beat on which it began" {
+  sheet = parse("# Elm House\n\ntwinkle: red #00ff00 blue | white off\r\nchase: a")
+  section = playing("twinkle", 10)
+  expect [10, 11, 14, 15].map(beat => sheet.cue(section, beat)) == ["red", "#00ff00", "off", "red"]
+  expect [11, 12, 13, 14, 15, 18].map(beat => sheet.is_between_phrases(section, beat))
+    == [false, false, true, false, true, true]
+}
+
+test "a house is dark through a pattern that it doesn't know, and can leave it on any beat" {
+  sheet = parse("twinkle: red green")
+  expect not sheet.knows("chase")
+  expect sheet.cue(playing("chase", 0), 3) == "off"
+  expect sheet.is_between_phrases(playing("chase", 0), each(1..5))
+}
+
+test "a mistake is reported with its line" {
+  expect parse("\ntwinkle") fails BadLine { number: 2, mistake: :no_colon }
+  expect parse(each("Twinkle: a", ": a", "../up: a")) fails BadLine { mistake: :bad_name, .. }
+  expect parse("a: x\na: y") fails BadLine { number: 2, mistake: :repeated }
+  expect parse(each("a:", "a: x |", "a: x || y")) fails BadLine { mistake: :empty_phrase, .. }
+  expect parse("a: x\u{1b}[2J") fails BadLine { mistake: :unprintable, .. }
+}
+
+test "phrases end just where the sheet has its bars" (first: u8, others: List<u8>) {
+  lengths = ([first] + others).map(length => Int(length) % 5 + 1)
+  sheet = parse("song: " + lengths.map(length => "la ".repeat(length)).join("| "))
+  var beat = 7
+  for length in lengths + lengths {
+    for offset in 0..length {
+      expect sheet.is_between_phrases(playing("song", 7), beat + offset) == (offset == 0)
+    }
+
+    beat += length
+  }
+}
+
+test "no text makes the parser panic" (text: Text) {
+  _ = parse(each("", "a:") + text) catch _ { return }
+}
