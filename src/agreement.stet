@@ -1,0 +1,128 @@
+// How a proposal is answered and decided. Anyone may apply these rules, and the first to record a
+// result settles the matter.
+import ./sheet { Sheet }
+import ./timeline { Beat, Change, Name, Timeline }
+
+pub type Houses = List<Name> where it.size > 0, "needs at least one house"
+
+// An answer may list every beat of such a stretch, so this also limits the size of its file.
+pub type BeatCount = Int where 1 <= it <= 10_000
+
+// What the street has agreed on for the whole show.
+pub data Rules { required: Houses, notice: BeatCount }
+
+pub data Proposal {
+  change: Change,
+  deadline: Beat,     // It's called off if it's still undecided when this beat begins.
+  within: BeatCount,  // How many beats there are to choose from.
+}
+
+pub type Answer = ready(beats: Set<Beat>) | lacks_pattern
+
+pub data Agreed { beat: Beat, change: Change }
+
+pub type Decision = agreed(Agreed) | called_off(Reason)
+
+pub type Reason =
+  | no_answer(houses: List<Name>)
+  | lacks_pattern(house: Name)
+  | no_common_beat
+  | too_late
+  | unreadable
+
+pub fn Proposal.is_overdue(self, next_beat: Beat) -> Bool { next_beat > @deadline }
+
+// The notice counts from the deadline, so it's kept however late the last answer comes. A change
+// also has to come after the one before it, which may still be in the future.
+pub fn Proposal.first_choice(self, rules: Rules, timeline: Timeline) -> Int {
+  max(@deadline + rules.notice, timeline.latest().first_beat + 1)
+}
+
+pub fn answer(rules: Rules, timeline: Timeline, proposal: Proposal, sheet: Sheet) -> Answer {
+  // A house offers each of the choices at which its phrase ends, and nothing else.
+  spec first_choice = proposal.first_choice(rules, timeline)
+  claim if result is :ready(offered) {
+    every beat: Beat {
+      offered.has(beat)
+        == (first_choice <= beat < first_choice + proposal.within
+          and sheet.is_between_phrases(timeline.latest(), beat))
+    }
+  }
+
+  claim (result is :ready(_))
+    == if proposal.change.pattern is some(name) { sheet.knows(name) } else { true }
+
+  if proposal.change.pattern is some(pattern) and not sheet.knows(pattern) { return :lacks_pattern }
+
+  var beats = Set<Beat>()
+  first = proposal.first_choice(rules, timeline)
+  for choice in first..first + proposal.within {
+    if Beat.of(choice) is some(beat) and sheet.is_between_phrases(timeline.latest(), beat) {
+      beats.add(beat)
+    }
+  }
+
+  :ready(beats)
+}
+
+spec fn suits_everyone(rules: Rules, answers: Map<Name, Answer>, beat: Beat) -> Bool {
+  every house in rules.required {
+    answers.get(house) is some(:ready(beats)) and beats.has(beat)
+  }
+}
+
+// Returns none while it's worth waiting for more answers.
+pub fn decide(
+  rules: Rules,
+  timeline: Timeline,
+  proposal: Proposal,
+  answers: Map<Name, Answer>,
+  next_beat: Beat,
+) -> Decision? {
+  claim if result is some(:agreed(agreed)) {
+    suits_everyone(rules, answers, agreed.beat)
+      and agreed.beat >= next_beat + rules.notice
+      and agreed.beat >= proposal.deadline + rules.notice
+      and agreed.beat > timeline.latest().first_beat
+      and agreed.change == proposal.change
+  }
+
+  // If a choice suits everyone in time, the change is agreed, and for the earliest such beat.
+  spec first_choice = proposal.first_choice(rules, timeline)
+  claim every beat: Beat {
+    if next_beat <= proposal.deadline
+        and first_choice <= beat < first_choice + proposal.within
+        and suits_everyone(rules, answers, beat) {
+      result is some(:agreed(agreed)) and agreed.beat <= beat
+    }
+  }
+
+  // Nobody is kept waiting past the deadline.
+  claim if next_beat > proposal.deadline { result is some(:called_off(_)) }
+
+  if rules.required.first_where(house => answers.get(house) is some(:lacks_pattern))
+      is some(house) {
+    return :called_off(:lacks_pattern(house))
+  }
+
+  is_overdue = proposal.is_overdue(next_beat)
+  if not rules.required.all(house => answers.has(house)) {
+    if not is_overdue { return none }
+    return :called_off(:no_answer(rules.required.filter(house => not answers.has(house))))
+  }
+
+  if is_overdue { return :called_off(:too_late) }
+
+  first = proposal.first_choice(rules, timeline)
+  for choice in first..first + proposal.within {
+    if Beat.of(choice) is some(beat) and rules.required.all(house => offers(answers, house, beat)) {
+      return :agreed(Agreed { beat, change: proposal.change })
+    }
+  }
+
+  :called_off(:no_common_beat)
+}
+
+fn offers(answers: Map<Name, Answer>, house: Name, beat: Beat) -> Bool {
+  answers.get(house) is some(:ready(beats)) and beats.has(beat)
+}
