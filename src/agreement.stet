@@ -1,5 +1,6 @@
 // How a proposal is answered and decided. Anyone may apply these rules, and the first to record a
 // result settles the matter.
+import json { Json }
 import ./sheet { Sheet }
 import ./timeline { Beat, Change, Name, Timeline }
 
@@ -29,6 +30,25 @@ pub type Reason =
   | no_common_beat
   | too_late
   | unreadable
+
+pub Decision is Json { is_saved = true }
+
+pub fn Decision.describe(self) -> Text {
+  match self {
+    :agreed(agreed) => "agreed: {agreed.change.describe()} from beat {agreed.beat}"
+    :called_off(reason) => "called off: {reason.describe()}"
+  }
+}
+
+fn Reason.describe(self) -> Text {
+  match self {
+    :no_answer(houses) => "no answer from {houses.join(", ")}"
+    :lacks_pattern(house) => "{house} doesn't have that pattern"
+    :no_common_beat => "no beat suits every required house"
+    :too_late => "the deadline passed before anyone recorded an agreement"
+    :unreadable => "the proposal can't be read"
+  }
+}
 
 pub fn Proposal.is_overdue(self, next_beat: Beat) -> Bool { next_beat > @deadline }
 

@@ -20,6 +20,11 @@ const clock_limit = 576_460_752_303_424  // No Moment is further than this from 
 // If a change names no pattern, the current one carries on from where it is.
 pub data Change { pattern: Name? = none, tempo: Tempo? = none }
 
+pub fn Change.describe(self) -> Text {
+  pattern = @pattern else "the same pattern"
+  if @tempo is some(tempo) { "{pattern} at {tempo} bpm" } else { pattern }
+}
+
 // A stretch of the show between two changes.
 pub data Section {
   first_beat: Beat,
