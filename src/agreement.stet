@@ -31,12 +31,14 @@ pub type Reason =
   | too_late
   | unreadable
 
+pub Proposal is Json { is_saved = true }
+pub Answer is Json { is_saved = true }
 pub Decision is Json { is_saved = true }
 
-pub fn Decision.describe(self) -> Text {
+pub fn Decision.describe(self, number: Int) -> Text {
   match self {
-    :agreed(agreed) => "agreed: {agreed.change.describe()} from beat {agreed.beat}"
-    :called_off(reason) => "called off: {reason.describe()}"
+    :agreed(agreed) => "change {number} agreed: {agreed.change.describe()} from beat {agreed.beat}"
+    :called_off(reason) => "change {number} called off: {reason.describe()}"
   }
 }
 

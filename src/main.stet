@@ -3,14 +3,16 @@ import cli
 import io
 import system
 import ./agreement { BeatCount, Houses, Rules }
+import ./proposer
 import ./show { AnswerTime, Settings, Show }
 import ./store { Broken, Store }
-import ./timeline { Name, Tempo }
+import ./timeline { Change, Name, Tempo }
 
 // Keeps a street's holiday lights in step, through files in a common folder.
 type Command =
-  | start(folder: cli.File, Start)  // begin a new show
-  | status(folder: cli.File)        // print the decisions so far, and where the show is now
+  | start(folder: cli.File, Start)      // begin a new show
+  | propose(folder: cli.File, Propose)  // propose a change, and wait for the decision
+  | status(folder: cli.File)            // print the decisions so far, and where the show is now
 
 data Start {
   pattern: Name,                 // the opening pattern
@@ -20,6 +22,12 @@ data Start {
   answer_time: AnswerTime = 2s,  // how long the houses have to answer a proposal
   delay: Delay = 0s,             // how long from now until beat 0
 }
+
+data Propose {
+  pattern: Name?,          // the new pattern
+  tempo: Tempo?,           // the new tempo, in beats a minute
+  within: BeatCount = 64,  // how many beats the houses may choose from
+} where pattern is not none or tempo is not none, "give a --pattern, a --tempo or both"
 
 type Delay = Duration where 0s <= it <= 8760h, "must be from 0s to a year"
 
@@ -31,6 +39,10 @@ Start is cli.Cli {
   required as "--require HOUSE"
   notice as "--notice BEATS"
   delay as "--in DURATION"
+}
+
+Propose is cli.Cli {
+  pattern as "--pattern NAME", tempo as "--tempo BPM", within as "--within BEATS"
 }
 
 const refused: u8 = 1
@@ -57,14 +69,35 @@ fn start(folder: Path, options: Start) -> u8 {
   0
 }
 
+fn propose(folder: Path, options: Propose) -> u8 {
+  change = Change { pattern: options.pattern, tempo: options.tempo }
+  (number, decision) = proposer.propose(folder, change, options.within)
+    else return report(refused, "another proposal is still open, so try again when it's decided")
+
+  Console.print(decision.describe(number))
+  if decision is :agreed(_) { 0 } else { refused }
+}
+
 fn status(folder: Path) -> u8 {
   show = Store.open_to_read(folder).load()
   rules = show.settings.rules
   Console.print("required: {rules.required.join(", ")}")
   Console.print("notice: {rules.notice.with_noun("beat", "beats")}")
-  for index, decision in show.history { Console.print("change {index + 1} {decision.describe()}") }
+  for index, decision in show.history { Console.print(decision.describe(index + 1)) }
+  if describe_pending(show) is some(line) { Console.print(line) }
   Console.print(describe_place(show, Clock.now()))
   0
+}
+
+fn describe_pending(show: Show) -> Text? {
+  match show.pending {
+    :nothing => none
+    :unreadable => "change {show.next_number()} is undecided, and can't be read"
+    :proposal(proposal, answers) =>
+      "change {show.next_number()} is undecided: {proposal.change.describe()}, with "
+        + "{answers.size.with_noun("required answer", "required answers")} so far, and a "
+        + "deadline of beat {proposal.deadline}"
+  }
 }
 
 fn describe_place(show: Show, now: Moment) -> Text {
@@ -78,6 +111,7 @@ fn describe_place(show: Show, now: Moment) -> Text {
 fn run(command: Command) -> u8 {
   match command {
     :start(folder, options) => start(folder.path(), options)
+    :propose(folder, options) => propose(folder.path(), options)
     :status(folder) => status(folder.path())
   }
 }
@@ -88,6 +122,10 @@ fn main() -> u8 {
     match e {
       Broken(:no_show) => report(trouble, "that folder has no show")
       Broken(:damaged(file, problem)) => report(trouble, "{file} is damaged: {problem}")
+      proposer.LostTrack(lost) => report(
+        trouble,
+        "change {lost.number} may still be adopted, so check the status: {lost.cause}",
+      )
       io.Error(failure) => report(trouble, "{failure}")
     }
   }

@@ -1,6 +1,9 @@
 // These tests run the real main, as several processes on a simulated machine.
+import sim
 import tasks
-import server/scenarios { CommandResult, read_file, remove_file, run_command, wait, write_file }
+import server/scenarios {
+  CommandResult, read_file, remove_file, run_command, start_command, wait, write_file,
+}
 
 with scenarios
 
@@ -73,4 +76,54 @@ test "settings that make no sense are refused" {
     expect run_command("start street {options}").exit_code == 2
     expect read_file("street/show.json") is none
   })
+}
+
+fn printed(exit_code: Int, line: Str) -> CommandResult {
+  CommandResult { exit_code, stdout: "{line}\n" }
+}
+
+test "the proposer records an agreement if it's the first to see one" {
+  with_show(() => {
+    proposer = start_command("propose street --pattern chase --tempo 90")
+    wait(500ms)
+    write_file("street/000001.answer.elm", `{"ready":[8,12,16]}`)
+    expect run_command("status street").stdout
+      .contains("change 1 is undecided: chase at 90 bpm, with 1 required answer so far")
+    write_file("street/000001.answer.oak", `{"ready":[6,9,12]}`)
+    expect proposer.wait_for_exit(200ms) == 0
+    expect proposer.stdout() == "change 1 agreed: chase at 90 bpm from beat 12\n"
+  })
+}
+
+test "a proposal that nobody answers is called off, and a damaged answer doesn't count" {
+  with_show(() => {
+    write_file("street/000001.answer.elm", `{"ready":[8,`)
+    expect run_command("propose street --tempo 90")
+      == printed(1, "change 1 called off: no answer from elm, oak")
+  })
+}
+
+test "only one proposal is open at a time" {
+  with_show(() => {
+    sim.set_max_delay(10ms)
+    results = simulate(only: [], () => {
+      tasks.map_index(2, i => run_command("propose street --tempo {90 + i}"))
+    })
+
+    expect results.has(printed(1, "change 1 called off: no answer from elm, oak"))
+    expect results.has(failure(1, "another proposal is still open, so try again when it's decided"))
+  })
+}
+
+test "a proposal that was abandoned, or can't be read, doesn't block the next" {
+  with_show(() => {
+    write_file("street/000001.proposal", each(`{"change":{},"deadline":2,"within":8}`, "faster!"))
+    wait(5s)
+    expect run_command("propose street --tempo 90").stdout.starts_with("change 2 called off")
+    expect run_command("status street").stdout.contains("change 1 called off")
+  })
+}
+
+test "a proposal has to change something" {
+  with_show(() => { expect run_command("propose street").exit_code == 2 })
 }

@@ -2,8 +2,8 @@
 // a process that has just started knows as much as one that was there from the first beat.
 import json { Json }
 import time
-import ./agreement { Decision, Rules }
-import ./timeline { Name, Tempo, Timeline }
+import ./agreement { Answer, BeatCount, Decision, Proposal, Rules }
+import ./timeline { Beat, Change, Name, Tempo, Timeline }
 
 // No change can come sooner than this after it's proposed, and others have to wait for it.
 pub type AnswerTime = time.Milliseconds where 1ms <= it <= 10m
@@ -18,10 +18,14 @@ pub data Settings {
 
 pub Settings is Json { is_saved = true }
 
+// The proposal that's waiting for a decision, with the required houses' answers so far.
+pub type Pending = nothing | proposal(Proposal, answers: Map<Name, Answer>) | unreadable
+
 pub type Show {
   pub readonly settings: Settings,
   pub readonly timeline: Timeline,
   pub readonly history: List<Decision> = [],
+  pub pending: Pending = :nothing,
 }
 
 pub fn Show.new(settings: Settings) -> Show {
@@ -45,5 +49,20 @@ pub fn Show.adopt(edit self, decision: Decision) -> Bool {
   }
 
   @history.push(decision)
+  @pending = :nothing
   true
+}
+
+pub fn Show.proposal_for(self, change: Change, within: BeatCount, now: Moment) -> Proposal {
+  Proposal { change, deadline: @timeline.next_beat(now + @settings.answer_time), within }
+}
+
+// Returns the decision to record for the pending proposal, if it's time for one.
+pub fn Show.verdict(self, next_beat: Beat) -> Decision? {
+  match @pending {
+    :nothing => none
+    :unreadable => :called_off(:unreadable)
+    :proposal(proposal, answers) =>
+      agreement.decide(@settings.rules, @timeline, proposal, answers, next_beat)
+  }
 }

@@ -1,15 +1,19 @@
 // The street's common folder:
 //
 //     show.json           the settings
-//     000001.decision     what came of the first proposal
+//     000001.proposal     the first proposal
+//     000001.answer.elm   the answer to it from the house named elm
+//     000001.decision     what came of it
 //
 // Each file appears whole, and is never replaced. So of all who try to write one, exactly one
 // succeeds, and nobody holds a lock that the others would have to wait for.
 import codec
 import io
 import json
-import ./agreement { Decision }
-import ./show { Settings, Show }
+import system
+import ./agreement { Answer, Decision, Proposal }
+import ./show { Pending, Settings, Show }
+import ./timeline { Name }
 
 pub type Store { folder: io.Folder }
 
@@ -18,14 +22,20 @@ pub type Broken = no_show | damaged(file: Text, problem: Text)
 
 const settings_file = "show.json"
 
+// The longest answer that a house can write is less than a fifth of this.
+const max_message_bytes = 1 << 20
+
+fn proposal_file(number: Int) -> Text { "{number.zero_pad(6)}.proposal" }
+fn answer_file(number: Int, house: Name) -> Text { "{number.zero_pad(6)}.answer.{house}" }
 fn decision_file(number: Int) -> Text { "{number.zero_pad(6)}.decision" }
 
 pub fn Store.create(path: Path) -> Store { Store { folder: io.Folder.open_or_create(path) } }
+pub fn Store.open(path: Path) -> Store { Store { folder: io.Folder.open_to_edit(path) } }
 pub fn Store.open_to_read(path: Path) -> Store { Store { folder: io.Folder.open_to_read(path) } }
 
 // Returns false if the folder has a show already, or the remains of one.
 pub fn Store.start(self, settings: Settings) -> Bool {
-  if @folder.exists(decision_file(1)) { return false }
+  if @folder.exists(proposal_file(1)) or @folder.exists(decision_file(1)) { return false }
 
   is_first = @publish(settings_file, json.encode(settings))
   @folder.sync()
@@ -38,7 +48,7 @@ pub fn Store.load(self) -> Show {
   show
 }
 
-// Adopts each decision that has been recorded since the last look.
+// Adopts each decision that has been recorded since the last look, and reads what's pending.
 pub fn Store.catch_up(self, edit show: Show) {
   var decisions = List<Decision>()
   while @read_decision(show.next_number() + decisions.size) is some(decision) {
@@ -53,6 +63,25 @@ pub fn Store.catch_up(self, edit show: Show) {
       fail Broken.damaged(decision_file(show.next_number()), "its beat isn't after the last change")
     }
   }
+
+  number = show.next_number()
+  if show.pending is :nothing { show.pending = @read_proposal(number) }
+  if edit show.pending is :proposal(_, answers) {
+    for house in show.settings.rules.required {
+      if answers.has(house) { continue }
+      if @read_answer(number, house) is some(answer) { answers[house] = answer }
+    }
+  }
+}
+
+// Returns false if someone else's proposal got that number first.
+pub fn Store.propose(self, number: Int, proposal: Proposal) -> Bool {
+  @publish(proposal_file(number), json.encode(proposal))
+}
+
+// Someone else's decision may get there first, so only `catch_up` says what was decided.
+pub fn Store.record(self, number: Int, decision: Decision) {
+  _ = @publish(decision_file(number), json.encode(decision))
 }
 
 fn Store.read_settings(self) -> Settings {
@@ -66,8 +95,37 @@ fn Store.read_decision(self, number: Int) -> Decision? {
   json.decode_saved<Decision>(contents) catch e { fail Broken.damaged(name, "{e}") }
 }
 
-fn Store.read(self, name: Str) -> List<u8>? {
-  @folder.read(name) catch io.Error { reason: :missing, .. } { return none }
+// Anyone may drop a file in the folder, so a bad proposal is called off and doesn't stop the show.
+fn Store.read_proposal(self, number: Int) -> Pending {
+  contents = @read(proposal_file(number), max_message_bytes) catch e {
+    if is_unusable(e) { return :unreadable }
+    fail e
+  }
+
+  proposal = json.decode_saved<Proposal>(contents else return :nothing) catch _ {
+    return :unreadable
+  }
+
+  :proposal(proposal, Map())
+}
+
+// A bad answer counts as no answer, so the change is called off at the deadline.
+fn Store.read_answer(self, number: Int, house: Name) -> Answer? {
+  contents = @read(answer_file(number, house), max_message_bytes) catch e {
+    if is_unusable(e) { return none }
+    fail e
+  }
+
+  json.decode_saved<Answer>(try contents) catch _ { return none }
+}
+
+// Tells a fault of the file from a fault of the disk, which may pass.
+fn is_unusable(error: io.Error) -> Bool {
+  error.reason is :denied | :too_large | :is_folder | :not_file | :link
+}
+
+fn Store.read(self, name: Str, max_bytes: Int = system.no_limit) -> List<u8>? {
+  @folder.read(name, max_bytes) catch io.Error { reason: :missing, .. } { return none }
 }
 
 // Returns false if someone else got there first. `save_new` won't do, since it refuses while

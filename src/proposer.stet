@@ -1,0 +1,42 @@
+// Puts a proposal in the common folder, and stays until it's decided.
+import io
+import ./agreement { BeatCount, Decision }
+import ./show { Show }
+import ./store { Store }
+import ./timeline { Change }
+import ./watcher { Watcher }
+
+// The folder failed once the proposal may have been in it, so the houses may yet agree to it.
+pub data LostTrack { number: Int, cause: io.Error }
+
+// Returns the proposal's number and its decision, or none if another proposal is open.
+pub fn propose(folder: Path, change: Change, within: BeatCount) -> (Int, Decision)? {
+  store = Store.open(folder)
+  watcher = Watcher.start(folder)
+  var show = store.load()
+
+  // An earlier proposal is left undecided if everyone stopped while it was open.
+  _ = settle(store, edit show)
+  if show.pending is not :nothing { return none }
+
+  number = show.next_number()
+  {
+    if not store.propose(number, show.proposal_for(change, within, Clock.now())) { return none }
+
+    loop {
+      store.catch_up(edit show)
+      if show.history.get(number - 1) is some(decision) { return (number, decision) }
+      if not settle(store, edit show) { watcher.wait() }
+    }
+  } catch io.Error(cause) {
+    fail LostTrack { number, cause }
+  }
+}
+
+// Decides the pending proposal if it's time to, and returns whether it was.
+fn settle(store: Store, edit show: Show) -> Bool {
+  decision = show.verdict(show.timeline.next_beat(Clock.now())) else return false
+  store.record(show.next_number(), decision)
+  store.catch_up(edit show)
+  true
+}
