@@ -66,3 +66,39 @@ pub fn Show.verdict(self, next_beat: Beat) -> Decision? {
       agreement.decide(@settings.rules, @timeline, proposal, answers, next_beat)
   }
 }
+
+// Returns whether a house may play this beat. From the deadline on it has to know the decision,
+// which it can always bring about by calling the change off. Then an agreement that someone else is
+// slow to record either loses that race, or is known with all its notice still to come.
+pub fn Show.is_settled(self, beat: Beat) -> Bool {
+  match @pending {
+    :nothing => true
+    :unreadable => false
+    :proposal(proposal, _) => beat < proposal.deadline
+  }
+}
+
+// Whatever answers and time another process sees, it can't agree on a beat that this one may have
+// played, or on one within the notice after that.
+pub proof fn no_change_takes_a_house_by_surprise(
+  house: Show,
+  played: Beat,
+  decider: Show,
+  next_beat: Beat,
+) {
+  require house.pending is :proposal(seen, _)
+    and decider.pending is :proposal(same, _)
+    and seen == same
+  require house.settings == decider.settings and house.is_settled(played)
+
+  claim if decider.verdict(next_beat) is some(:agreed(agreed)) {
+    agreed.beat > played + house.settings.rules.notice
+  }
+}
+
+// A house that can't play a beat never has to wait for anyone else.
+pub proof fn a_held_house_can_decide(house: Show, held: Beat, next_beat: Beat) {
+  require not house.is_settled(held) and next_beat > held
+
+  claim house.verdict(next_beat) is some(:called_off(_))
+}
