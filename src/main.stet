@@ -3,14 +3,17 @@ import cli
 import io
 import system
 import ./agreement { BeatCount, Houses, Rules }
+import ./house
 import ./proposer
+import ./sheet
 import ./show { AnswerTime, Settings, Show }
 import ./store { Broken, Store }
-import ./timeline { Change, Name, Tempo }
+import ./timeline { Beat, Change, Name, Tempo }
 
 // Keeps a street's holiday lights in step, through files in a common folder.
 type Command =
   | start(folder: cli.File, Start)      // begin a new show
+  | play(folder: cli.File, Play)        // run one house, and print its cues
   | propose(folder: cli.File, Propose)  // propose a change, and wait for the decision
   | status(folder: cli.File)            // print the decisions so far, and where the show is now
 
@@ -21,6 +24,12 @@ data Start {
   notice: BeatCount = 4,         // the fewest beats between a decision and its change
   answer_time: AnswerTime = 2s,  // how long the houses have to answer a proposal
   delay: Delay = 0s,             // how long from now until beat 0
+}
+
+data Play {
+  house: Name,      // this house's name
+  sheet: cli.File,  // its cue sheet
+  until: Beat?,     // the last beat to play
 }
 
 data Propose {
@@ -41,12 +50,17 @@ Start is cli.Cli {
   delay as "--in DURATION"
 }
 
+Play is cli.Cli {
+  house as "--house NAME", sheet as "--sheet FILE", until as "--until BEAT"
+}
+
 Propose is cli.Cli {
   pattern as "--pattern NAME", tempo as "--tempo BPM", within as "--within BEATS"
 }
 
 const refused: u8 = 1
 const trouble: u8 = 2
+const output_lost: u8 = 3
 
 fn report(exit_code: u8, message: Str) -> u8 {
   io.report(exit_code, "lights: {system.unquoted_line(message)}")
@@ -66,6 +80,15 @@ fn start(folder: Path, options: Start) -> u8 {
   }
 
   Console.print("beat 0 is at {settings.start}")
+  0
+}
+
+fn play(folder: Path, options: Play) -> u8 {
+  cues = sheet.parse(io.read_text(options.sheet.path())) catch sheet.BadLine(line) {
+    return report(trouble, "{options.sheet}, line {line.number}: {line.mistake.message}")
+  }
+
+  house.play(folder, options.house, cues, options.until)
   0
 }
 
@@ -111,6 +134,7 @@ fn describe_place(show: Show, now: Moment) -> Text {
 fn run(command: Command) -> u8 {
   match command {
     :start(folder, options) => start(folder.path(), options)
+    :play(folder, options) => play(folder.path(), options)
     :propose(folder, options) => propose(folder.path(), options)
     :status(folder) => status(folder.path())
   }
@@ -122,6 +146,8 @@ fn main() -> u8 {
     match e {
       Broken(:no_show) => report(trouble, "that folder has no show")
       Broken(:damaged(file, problem)) => report(trouble, "{file} is damaged: {problem}")
+      house.AlreadyPlaying(twin) => report(refused, "{twin.name} is already playing in that folder")
+      house.OutputLost(lost) => report(output_lost, "the cues can't be printed: {lost.cause}")
       proposer.LostTrack(lost) => report(
         trouble,
         "change {lost.number} may still be adopted, so check the status: {lost.cause}",

@@ -1,15 +1,24 @@
 // These tests run the real main, as several processes on a simulated machine.
+import json
 import sim
 import tasks
+import time
 import server/scenarios {
-  CommandResult, read_file, remove_file, run_command, start_command, wait, write_file,
+  CommandResult, HostProcess, read_file, remove_file, run_command, start_command, wait, write_file,
 }
 
 with scenarios
 
 const start_show = "start street --pattern twinkle --tempo 60 --require elm --require oak --in 1s"
 
-fn on_street(scene: fn()) { scenarios.run(main, autostart: false, scene) }
+// Elm's phrases of twinkle end every 4 beats, and oak's every 3. Ash isn't required.
+const sheets: [(Str, [u8])] = [
+  ("elm", "twinkle: e0 e1 e2 e3\nchase: E0 E1\nwaltz: w".bytes),
+  ("oak", "twinkle: o0 o1 o2\nchase: O0 O1 O2".bytes),
+  ("ash", "twinkle: a0 a1 a2 a3 a4\nchase: A0 A1 A2 A3 A4".bytes),
+]
+
+fn on_street(scene: fn()) { scenarios.run(main, autostart: false, files: sheets, scene) }
 
 fn with_show(scene: fn()) {
   on_street(() => {
@@ -126,4 +135,110 @@ test "a proposal that was abandoned, or can't be read, doesn't block the next" {
 
 test "a proposal has to change something" {
   with_show(() => { expect run_command("propose street").exit_code == 2 })
+}
+
+fn start_house(name: Str, until: Int = 30) -> HostProcess {
+  start_command("play street --house {name} --sheet {name} --until {until}")
+}
+
+// Returns the lines that a house has printed for these beats, with seconds since beat 0 for times.
+fn cues(process: HostProcess, first: Int, last: Int) -> List<Text> {
+  settings = json.decode<Settings>(read_file("street/show.json") else "") catch e { panic("{e}") }
+  process.stdout().lines().filter_map(line => {
+    [at, _, beat, tempo, pattern, lights] = line.words().list() else panic("a cue has six words")
+    if not first <= (beat.to_int() else panic("a beat is a number")) <= last { return none }
+    since_start = (time.parse(at) else panic("a cue starts with its time")) - settings.start
+    "{since_start.float_seconds()} {beat} {tempo} {pattern} {lights}"
+  })
+}
+
+test "a house prints each cue on its beat, and stops after the last" {
+  with_show(() => {
+    elm = start_house("elm", until: 2)
+    wait(1.95s)
+    expect cues(elm, 0, 9) == ["0 0 60bpm twinkle e0"]
+    wait(100ms)
+    expect cues(elm, 0, 9) == ["0 0 60bpm twinkle e0", "1 1 60bpm twinkle e1"]
+    expect elm.wait_for_exit(1s) == 0 and cues(elm, 0, 9).size == 3 and elm.stderr() == ""
+  })
+}
+
+test "all the houses change together, where the required ones' phrases end" {
+  with_show(() => {
+    (elm, oak, ash) = (start_house("elm"), start_house("oak"), start_house("ash"))
+    expect run_command("propose street --pattern chase --tempo 120")
+      == printed(0, "change 1 agreed: chase at 120 bpm from beat 12")
+    wait(20s)
+    expect cues(elm, 11, 13)
+      == ["11 11 60bpm twinkle e3", "12 12 120bpm chase E0", "12.5 13 120bpm chase E1"]
+    expect cues(oak, 11, 12) == ["11 11 60bpm twinkle o2", "12 12 120bpm chase O0"]
+    expect cues(ash, 11, 12) == ["11 11 60bpm twinkle a1", "12 12 120bpm chase A0"]
+    expect ash.stderr() == "ash: change 1 agreed: chase at 120 bpm from beat 12\n"
+  })
+}
+
+test "nobody changes, or misses a beat, if a required house isn't ready" {
+  with_show(() => {
+    (elm, ash) = (start_house("elm"), start_house("ash"))
+    expect run_command("propose street --pattern chase")
+      == printed(1, "change 1 called off: no answer from oak")
+    _ = start_house("oak")
+    expect run_command("propose street --pattern waltz")
+      == printed(1, "change 2 called off: oak doesn't have that pattern")
+    expect run_command("propose street --pattern chase --within 2")
+      == printed(1, "change 3 called off: no beat suits every required house")
+    wait(40s)
+    for process in [elm, ash] {
+      expect cues(process, 0, 30).count(cue => cue.contains("60bpm twinkle")) == 31
+    }
+  })
+}
+
+test "a late joiner plays what it would have played all along" {
+  with_show(() => {
+    _ = (start_house("elm", 99), start_house("oak", 99))
+    early = start_house("ash", 60)
+    for change in ["--tempo 90", "--pattern chase", "--tempo 77"] {
+      expect run_command("propose street {change}").exit_code == 0
+    }
+
+    wait(each(15s, 25s))
+    late = start_command("play street --house fir --sheet ash --until 60")
+    expect late.wait_for_exit(1m) == 0
+    count = cues(late, 0, 60).size
+    expect count > 25 and cues(late, 0, 60) == cues(early, 61 - count, 60)
+  })
+}
+
+test "a house that isn't required goes dark for a pattern that it lacks" {
+  with_show(() => {
+    write_file("fir", "twinkle: f")
+    (fir, _, _) = (start_house("fir"), start_house("elm"), start_house("oak"))
+    expect run_command("propose street --pattern chase").exit_code == 0
+    wait(20s)
+    expect cues(fir, 11, 12) == ["11 11 60bpm twinkle f", "12 12 60bpm chase off"]
+    expect fir.stderr().contains("the sheet doesn't have chase")
+  })
+}
+
+test "a house's name is taken only while it's playing" {
+  with_show(() => {
+    first = start_house("elm")
+    wait(1s)
+    command = "play street --house elm --sheet elm --until 3"
+    expect run_command(command) == failure(1, "elm is already playing in that folder")
+    first.signal(:kill)
+    expect run_command(command).exit_code == 0
+  })
+}
+
+test "a house stops at a bad sheet, or when nobody reads its cues" {
+  with_show(() => {
+    write_file("fir", "twinkle: a | | b")
+    expect run_command("play street --house fir --sheet fir")
+      == failure(2, "fir, line 1: a phrase needs at least one cue")
+    elm = start_house("elm")
+    elm.close_output()
+    expect elm.wait_for_exit(5s) == 3
+  })
 }

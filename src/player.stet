@@ -6,7 +6,7 @@ import ./timeline { Beat, Name, Tempo }
 pub data Cue { beat: Beat, time: Moment, tempo: Tempo, pattern: Name, lights: Text }
 
 pub type Player {
-  sheet: Sheet,
+  pub readonly sheet: Sheet,
   joined: Moment,
   pub readonly next_beat: Beat = 0,  // The beat after the last one that was played.
 }
@@ -62,4 +62,8 @@ fn cue_for(show: Show, sheet: Sheet, beat: Beat) -> Cue {
 // Returns how far the show has got. If the clock is set back, that's still past what was played.
 pub fn Player.position(self, show: Show, now: Moment) -> Beat {
   max(@next_beat, show.timeline.next_beat(now))
+}
+
+pub fn Player.wake_time(self, show: Show, now: Moment) -> Moment {
+  Moment.epoch() + Duration.from_ms(show.timeline.time_of(@position(show, now)))
 }

@@ -4,6 +4,7 @@
 //     000001.proposal     the first proposal
 //     000001.answer.elm   the answer to it from the house named elm
 //     000001.decision     what came of it
+//     elm.lock            locked while elm is playing, to keep out a second copy
 //
 // Each file appears whole, and is never replaced. So of all who try to write one, exactly one
 // succeeds, and nobody holds a lock that the others would have to wait for.
@@ -79,9 +80,22 @@ pub fn Store.propose(self, number: Int, proposal: Proposal) -> Bool {
   @publish(proposal_file(number), json.encode(proposal))
 }
 
+// An answer is only of use until the deadline, so it isn't worth delaying a cue to sync it. If the
+// house answered before a restart, that answer stands.
+pub fn Store.answer(self, number: Int, house: Name, answer: Answer) {
+  _ = @publish(answer_file(number, house), json.encode(answer), is_synced: false)
+}
+
 // Someone else's decision may get there first, so only `catch_up` says what was decided.
 pub fn Store.record(self, number: Int, decision: Decision) {
   _ = @publish(decision_file(number), json.encode(decision))
+}
+
+// Returns none if another process has this name. The kernel unlocks it however the process ends.
+pub fn Store.lock_name(self, house: Name) -> io.File? {
+  file = @folder.open_to_write("{house}.lock", durable: false)
+  file.lock(0s) catch io.Error { reason: :busy, .. } { return none }
+  file
 }
 
 fn Store.read_settings(self) -> Settings {
@@ -130,12 +144,12 @@ fn Store.read(self, name: Str, max_bytes: Int = system.no_limit) -> List<u8>? {
 
 // Returns false if someone else got there first. `save_new` won't do, since it refuses while
 // another save of the name is under way, and that one's process may be frozen.
-fn Store.publish(self, name: Str, contents: Str) -> Bool {
+fn Store.publish(self, name: Str, contents: Str, is_synced: Bool = true) -> Bool {
   draft = ".draft-{codec.hex(Random.bytes(12))}"
   {
     file = @folder.create_new(draft, replacing: none)
     file.add("{contents}\n")
-    file.sync()
+    if is_synced { file.sync() }
     @folder.rename_new(draft, name, durable: false)
   } catch e {
     @folder.remove(draft, durable: false)

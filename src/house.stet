@@ -1,0 +1,105 @@
+// One house's controller. It prints a cue on each beat, and deals with proposals in between.
+import io
+import system
+import ./agreement
+import ./player { Cue, Player }
+import ./sheet { Sheet }
+import ./show { Show }
+import ./store { Store }
+import ./timeline { Beat, Name }
+import ./watcher { Watcher }
+
+pub data AlreadyPlaying { name: Name }
+pub data OutputLost { cause: io.Error }
+
+type House {
+  name: Name,
+  last_beat: Beat?,
+  store: Store,
+  show: Show,
+  player: Player,
+  answered: Int = 0,  // The number of the last proposal that it answered.
+  announced: Int,     // How many of the decisions are old news.
+}
+
+// Plays until `last_beat`, or for ever. There's nothing to clean up, so any signal may end it.
+pub fn play(folder: Path, name: Name, sheet: Sheet, last_beat: Beat?) {
+  store = Store.open(folder)
+  watcher = Watcher.start(folder)
+  show = store.load()
+  _lock = store.lock_name(name) else fail AlreadyPlaying { name }
+
+  player = Player.new(sheet, Clock.now())
+  var house = House { name, last_beat, store, show, player, announced: show.history.size }
+  house.warn_if_unknown(house.show.timeline.latest().pattern)
+  loop {
+    next_turn = house.take_turn()
+    if house.is_finished() { return }
+    watcher.wait(next_turn - Clock.now())
+  }
+}
+
+fn House.is_finished(self) -> Bool { @last_beat is some(last) and @player.next_beat > last }
+
+// Returns the time of the next turn, unless the folder changes first.
+fn House.take_turn(edit self) -> Moment {
+  // The clock is read before the folder. So a proposal that this look misses was made after this
+  // beat began, and can only be agreed for a later one.
+  now = Clock.now()
+  @store.catch_up(edit @show)
+  @announce_decisions()
+
+  expected = @player.next_beat
+  if @player.take_cue(@show, now) is some(cue) { @print(cue, expected) }
+
+  if @take_part() { now } else { @player.wake_time(@show, now) }
+}
+
+fn House.print(self, cue: Cue, expected: Beat) {
+  if 0 < expected < cue.beat { @say("skipped from beat {expected - 1} to {cue.beat}") }
+
+  if @last_beat is some(last) and cue.beat > last { return }
+
+  line = "{cue.time} {@name} {cue.beat} {cue.tempo}bpm {cue.pattern} {cue.lights}\n"
+  io.write_stdout(line) catch cause { fail OutputLost { cause } }
+}
+
+// Decides or answers the pending proposal, and returns whether it wrote anything.
+fn House.take_part(edit self) -> Bool {
+  // The clock is read again, after the folder. So an agreement shows that the proposal was there
+  // before its deadline, and that every house will see it before playing that beat.
+  position = @player.position(@show, Clock.now())
+  number = @show.next_number()
+  if @show.verdict(position) is some(decision) {
+    @store.record(number, decision)
+    return true
+  }
+
+  :proposal(proposal, _) = @show.pending else return false
+  if @answered == number { return false }
+
+  answer = agreement.answer(@show.settings.rules, @show.timeline, proposal, @player.sheet)
+  @store.answer(number, @name, answer)
+  @answered = number
+  true
+}
+
+fn House.announce_decisions(edit self) {
+  for index in @announced..@show.history.size {
+    decision = @show.history[index]
+    @say(decision.describe(index + 1))
+    if decision is :agreed(agreed) and agreed.change.pattern is some(pattern) {
+      @warn_if_unknown(pattern)
+    }
+  }
+
+  @announced = @show.history.size
+}
+
+fn House.warn_if_unknown(self, pattern: Name) {
+  if not @player.sheet.knows(pattern) {
+    @say("the sheet doesn't have {pattern}, so the lights are off while it plays")
+  }
+}
+
+fn House.say(self, message: Str) { Log.line(system.unquoted_line("{@name}: {message}")) }
