@@ -1,6 +1,7 @@
 // One house's controller. It prints a cue on each beat, and deals with proposals in between.
 import io
 import system
+import tasks
 import ./agreement
 import ./player { Cue, Player }
 import ./sheet { Sheet }
@@ -18,8 +19,9 @@ type House {
   store: Store,
   show: Show,
   player: Player,
-  answered: Int = 0,  // The number of the last proposal that it answered.
-  announced: Int,     // How many of the decisions are old news.
+  answered: Int = 0,        // The number of the last proposal that it answered.
+  announced: Int,           // How many of the decisions are old news.
+  complaint: Text? = none,  // The trouble that it last logged, if that isn't over.
 }
 
 // Plays until `last_beat`, or for ever. There's nothing to clean up, so any signal may end it.
@@ -33,7 +35,13 @@ pub fn play(folder: Path, name: Name, sheet: Sheet, last_beat: Beat?) {
   var house = House { name, last_beat, store, show, player, announced: show.history.size }
   house.warn_if_unknown(house.show.timeline.latest().pattern)
   loop {
-    next_turn = house.take_turn()
+    next_turn = house.take_turn() catch io.Error(failure) {
+      house.complain("trouble with the folder, so trying again: {failure}")
+      if house.is_finished() { return }
+      house.back_off()
+      continue
+    }
+
     if house.is_finished() { return }
     watcher.wait(next_turn - Clock.now())
   }
@@ -52,7 +60,20 @@ fn House.take_turn(edit self) -> Moment {
   expected = @player.next_beat
   if @player.take_cue(@show, now) is some(cue) { @print(cue, expected) }
 
-  if @take_part() { now } else { @player.wake_time(@show, now) }
+  has_written = @take_part()
+  if @show.timeline.next_beat(now) < @player.next_beat {
+    @complain("the clock was set back, so waiting for beat {@player.next_beat}")
+  } else {
+    @complaint = none
+  }
+
+  if has_written { now } else { @player.wake_time(@show, now) }
+}
+
+// This doesn't watch the folder, since the draft of a failed write would end that wait at once.
+fn House.back_off(self) {
+  now = Clock.now()
+  _ = tasks.sleep(min(@player.wake_time(@show, now) - now, watcher.poll_interval))
 }
 
 fn House.print(self, cue: Cue, expected: Beat) {
@@ -88,8 +109,10 @@ fn House.announce_decisions(edit self) {
   for index in @announced..@show.history.size {
     decision = @show.history[index]
     @say(decision.describe(index + 1))
-    if decision is :agreed(agreed) and agreed.change.pattern is some(pattern) {
-      @warn_if_unknown(pattern)
+    :agreed(agreed) = decision else continue
+    if agreed.change.pattern is some(pattern) { @warn_if_unknown(pattern) }
+    if agreed.beat < @player.next_beat {
+      @say("beat {agreed.beat} was already played, so the street's clocks must be wrong")
     }
   }
 
@@ -100,6 +123,11 @@ fn House.warn_if_unknown(self, pattern: Name) {
   if not @player.sheet.knows(pattern) {
     @say("the sheet doesn't have {pattern}, so the lights are off while it plays")
   }
+}
+
+fn House.complain(edit self, message: Str) {
+  if @complaint != message { @say(message) }
+  @complaint = message
 }
 
 fn House.say(self, message: Str) { Log.line(system.unquoted_line("{@name}: {message}")) }

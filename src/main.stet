@@ -145,6 +145,8 @@ fn main() -> u8 {
   run(command) catch e {
     match e {
       Broken(:no_show) => report(trouble, "that folder has no show")
+      Broken(:replaced) => report(trouble, "that folder now has a different show")
+      Broken(:lost(file)) => report(trouble, "{file} is missing from the history")
       Broken(:damaged(file, problem)) => report(trouble, "{file} is damaged: {problem}")
       house.AlreadyPlaying(twin) => report(refused, "{twin.name} is already playing in that folder")
       house.OutputLost(lost) => report(output_lost, "the cues can't be printed: {lost.cause}")

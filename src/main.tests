@@ -4,7 +4,8 @@ import sim
 import tasks
 import time
 import server/scenarios {
-  CommandResult, HostProcess, read_file, remove_file, run_command, start_command, wait, write_file,
+  CommandResult, HostProcess, move_clock, read_file, remove_file, run_command, set_disk_fault,
+  start_command, wait, write_file,
 }
 
 with scenarios
@@ -240,5 +241,69 @@ test "a house stops at a bad sheet, or when nobody reads its cues" {
     elm = start_house("elm")
     elm.close_output()
     expect elm.wait_for_exit(5s) == 3
+  })
+}
+
+test "a house plays on through a full disk, up to a deadline that it can't settle" {
+  with_show(() => {
+    elm = start_house("elm")
+    wait(1.5s)
+    write_file("street/000001.proposal", `{"change":{"tempo":90},"deadline":5,"within":64}`)
+    set_disk_fault(:full)
+    wait(7s)
+    expect cues(elm, 0, 30).size == 5
+    set_disk_fault(:ok)
+    wait(1s)
+    expect cues(elm, 4, 30)
+      == ["4 4 60bpm twinkle e0", "7 7 60bpm twinkle e3", "8 8 60bpm twinkle e0"]
+    expect elm.stderr().count("trouble with the folder") == 2
+    expect elm.stderr().count("000001.answer.elm") == 1
+      and elm.stderr().count("000001.decision") == 1
+    expect elm.stderr().contains("change 1 called off")
+    expect elm.stderr().contains("skipped from beat 4 to 7")
+  })
+}
+
+test "rubbish in place of a proposal is called off, and costs no beat" {
+  with_show(() => {
+    elm = start_house("elm", until: 9)
+    wait(3.5s)
+    write_file(each("street/000001.proposal", "street/000001.proposal/note"), "faster!")
+    expect elm.wait_for_exit(10s) == 0 and cues(elm, 0, 9).size == 10
+    expect elm.stderr() == "elm: change 1 called off: the proposal can't be read\n"
+  })
+}
+
+test "after the clock is set back, no beat is played twice or changed afterward" {
+  with_show(() => {
+    (elm, _) = (start_house("elm"), start_house("oak"))
+    wait(21.5s)
+    move_clock(-20s)
+    expect run_command("propose street --pattern chase").exit_code == 1
+    expect elm.wait_for_exit(1m) == 0
+    expect cues(elm, 0, 30).count(cue => cue.contains("twinkle")) == 31
+    expect elm.stderr().count("the clock was set back, so waiting for beat 21") == 1
+  })
+}
+
+test "a house stops if its show is removed or replaced" {
+  with_show(() => {
+    elm = start_house("elm")
+    wait(2s)
+    elm.signal(:stop)
+    remove_file("street/show.json")
+    is_replaced = each(false, true)
+    if is_replaced { expect run_command(start_show).exit_code == 0 }
+    elm.signal(:cont)
+    expect elm.wait_for_exit(1s) == 2
+    expect elm.stderr().contains(if is_replaced { "a different show" } else { "has no show" })
+  })
+}
+
+test "nobody joins a show whose history has a gap" {
+  with_show(() => {
+    write_file("street/000003.decision", `{"agreed":{"beat":10,"change":{"tempo":120}}}`)
+    expect run_command("play street --house elm --sheet elm")
+      == failure(2, "000001.decision is missing from the history")
   })
 }

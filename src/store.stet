@@ -19,7 +19,7 @@ import ./timeline { Name }
 pub type Store { folder: io.Folder }
 
 // Something that's wrong with the folder's contents, and that trying again won't mend.
-pub type Broken = no_show | damaged(file: Text, problem: Text)
+pub type Broken = no_show | replaced | lost(file: Text) | damaged(file: Text, problem: Text)
 
 const settings_file = "show.json"
 
@@ -30,13 +30,20 @@ fn proposal_file(number: Int) -> Text { "{number.zero_pad(6)}.proposal" }
 fn answer_file(number: Int, house: Name) -> Text { "{number.zero_pad(6)}.answer.{house}" }
 fn decision_file(number: Int) -> Text { "{number.zero_pad(6)}.decision" }
 
+// Splits a name such as 000001.decision into its number and its kind.
+fn parse_file_name(name: Str) -> (Int, Str)? {
+  (digits, some(kind)) = name.cut('.') else return none
+  if digits.size < 6 { return none }
+  (try digits.to_int(), kind)
+}
+
 pub fn Store.create(path: Path) -> Store { Store { folder: io.Folder.open_or_create(path) } }
 pub fn Store.open(path: Path) -> Store { Store { folder: io.Folder.open_to_edit(path) } }
 pub fn Store.open_to_read(path: Path) -> Store { Store { folder: io.Folder.open_to_read(path) } }
 
 // Returns false if the folder has a show already, or the remains of one.
 pub fn Store.start(self, settings: Settings) -> Bool {
-  if @folder.exists(proposal_file(1)) or @folder.exists(decision_file(1)) { return false }
+  if @folder.list_names().any(name => parse_file_name(name) is not none) { return false }
 
   is_first = @publish(settings_file, json.encode(settings))
   @folder.sync()
@@ -44,8 +51,16 @@ pub fn Store.start(self, settings: Settings) -> Bool {
 }
 
 pub fn Store.load(self) -> Show {
+  names = @folder.list_names()
   var show = Show.new(@read_settings())
   @catch_up(edit show)
+
+  // A gap would look like the end of the history, and this process would play a different show.
+  next = show.next_number()
+  if names.any(name => parse_file_name(name) is some((number, "decision")) and number >= next) {
+    fail Broken.lost(decision_file(next))
+  }
+
   show
 }
 
@@ -55,6 +70,8 @@ pub fn Store.catch_up(self, edit show: Show) {
   while @read_decision(show.next_number() + decisions.size) is some(decision) {
     decisions.push(decision)
   }
+
+  if @read_settings() != show.settings { fail Broken.replaced }
 
   // Nobody acts on a decision that a power cut could still take back.
   if not decisions.is_empty() { @folder.sync() }
@@ -152,9 +169,9 @@ fn Store.publish(self, name: Str, contents: Str, is_synced: Bool = true) -> Bool
     if is_synced { file.sync() }
     @folder.rename_new(draft, name, durable: false)
   } catch e {
-    @folder.remove(draft, durable: false)
+    @folder.remove(draft, durable: false) catch _ {}  // Nothing reads a draft that's left behind.
     if e.reason is :exists { return false }
-    fail e
+    fail @folder.error(name, e.reason)
   }
 
   true
