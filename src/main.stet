@@ -6,7 +6,7 @@ import ./agreement { BeatCount, Houses, Rules }
 import ./house
 import ./proposer
 import ./sheet
-import ./show { AnswerTime, Settings, Show }
+import ./show { Settings, Show }
 import ./store { Broken, Store }
 import ./timeline { Beat, Change, Name, Tempo }
 
@@ -37,6 +37,9 @@ data Propose {
   tempo: Tempo?,           // the new tempo, in beats a minute
   within: BeatCount = 64,  // how many beats the houses may choose from
 } where pattern is not none or tempo is not none, "give a --pattern, a --tempo or both"
+
+// No change can come sooner than this after it's proposed, and other proposals may have to wait.
+type AnswerTime = Duration where 1ms <= it <= 10m
 
 type Delay = Duration where 0s <= it <= 8760h, "must be from 0s to a year"
 

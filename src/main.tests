@@ -134,6 +134,15 @@ test "a proposal that was abandoned, or can't be read, doesn't block the next" {
   })
 }
 
+test "the answer time sets the deadline" {
+  on_street(() => {
+    expect run_command("{start_show} --answer-time 7.5s").exit_code == 0
+    _ = start_command("propose street --tempo 90")
+    wait(1s)
+    expect run_command("status street").stdout.contains("a deadline of beat 7")
+  })
+}
+
 test "a proposal has to change something" {
   with_show(() => { expect run_command("propose street").exit_code == 2 })
 }

@@ -5,15 +5,12 @@ import time
 import ./agreement { Answer, BeatCount, Decision, Proposal, Rules }
 import ./timeline { Beat, Change, Name, Tempo, Timeline }
 
-// No change can come sooner than this after it's proposed, and others have to wait for it.
-pub type AnswerTime = time.Milliseconds where 1ms <= it <= 10m
-
 pub data Settings {
   start: Moment,
   tempo: Tempo,
   pattern: Name,
   rules: Rules,
-  answer_time: AnswerTime,
+  answer_time: time.Milliseconds,
 }
 
 pub Settings is Json { is_saved = true }
