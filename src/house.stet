@@ -53,6 +53,11 @@ fn House.is_finished(self) -> Bool { @last_beat is some(last) and @player.next_b
 fn House.take_turn(edit self) -> Moment {
   // The clock is read before the folder. So a proposal that this look misses was made after this
   // beat began, and can only be agreed for a later one.
+  claim before Store.catch_up(_, _) { Clock.now called }
+  claim before Player.take_cue(_, _, time) {
+    Clock.now.calls.size == 1 and last Clock.now returned time and Store.catch_up returned _
+  }
+
   now = Clock.now()
   @store.catch_up(edit @show)
   @announce_decisions()

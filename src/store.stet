@@ -83,7 +83,14 @@ pub fn Store.catch_up(self, edit show: Show) {
   }
 
   number = show.next_number()
-  if show.pending is :nothing { show.pending = @read_proposal(number) }
+  if show.pending is :nothing {
+    pending = @read_proposal(number)
+
+    // If an answer outlasted its proposal, it would be taken for an answer to the next one.
+    if pending is not :nothing { @folder.sync() }
+    show.pending = pending
+  }
+
   if edit show.pending is :proposal(_, answers) {
     for house in show.settings.rules.required {
       if answers.has(house) { continue }

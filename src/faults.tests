@@ -1,0 +1,243 @@
+// Whole streets under pauses, kills and power cuts. Whatever happens, each cue that any house
+// printed has to be the one that a plain model works out from the recorded decisions.
+import json
+import sim
+import tasks
+import time
+import server/scenarios {
+  HostProcess, main_host, power_loss, read_file, run_command, start_command, wait, write_file,
+}
+import ./main
+
+with scenarios
+
+const notice = 1
+
+// Each house has one phrase for each pattern, and its cues are the positions in that phrase.
+data Neighbor { name: Text, is_required: Bool, twinkle: Int, chase: Int }
+
+const street: List<Neighbor> = [
+  Neighbor { name: "elm", is_required: true, twinkle: 2, chase: 3 },
+  Neighbor { name: "oak", is_required: true, twinkle: 1, chase: 2 },
+  Neighbor { name: "ash", is_required: false, twinkle: 5, chase: 7 },
+]
+
+fn phrase(length: Int) -> Text { List.filled_by(length, i => "{i}").join(" ") }
+
+fn with_street(scene: fn()) {
+  scenarios.run(main.main, autostart: false, () => {
+    for house in street {
+      write_file(house.name, "twinkle: {phrase(house.twinkle)}\nchase: {phrase(house.chase)}")
+    }
+
+    rules = "--require elm --require oak --notice {notice} --answer-time 1s"
+    expect run_command("start street --pattern twinkle --tempo 60 {rules}").exit_code == 0
+    scene()
+  })
+}
+
+fn start_houses() -> List<HostProcess> {
+  street.map(house => start_command("play street --house {house.name} --sheet {house.name}"))
+}
+
+fn read_json(name: Str) -> json.Tree? {
+  text = try read_file("street/{name}")
+  json.decode<json.Tree>(text) catch e { panic("{name} is torn: {e}") }
+}
+
+data Recorded { beat: Int, deadline: Int, pattern: Text?, tempo: Int? }
+
+fn agreed_changes() -> List<Recorded> {
+  var changes = List<Recorded>(), number = 1
+  while read_json("{number.zero_pad(6)}.decision") is some(decision) {
+    if decision.at("agreed").at("beat").as_int() is some(beat) {
+      proposal = read_json("{number.zero_pad(6)}.proposal") else panic("it was never proposed")
+      changes.push(Recorded {
+        beat,
+        deadline: proposal.at("deadline").as_int() else panic("it has no deadline"),
+        pattern: proposal.at("change").at("pattern").as_text(),
+        tempo: proposal.at("change").at("tempo").as_int(),
+      })
+    }
+
+    number += 1
+  }
+
+  changes
+}
+
+// Steps through the show a beat at a time. The tests' tempos all divide a minute.
+fn model(house: Neighbor, beats: Int) -> List<Text> {
+  settings = read_json("show.json") else panic("the show is gone")
+  var now = time.parse(settings.at("start").as_text() else "") else panic("it has no start")
+  var lines = List<Text>(), pattern = "twinkle", tempo = 60, played = 0
+  changes = agreed_changes()
+  for beat in 0..beats {
+    if changes.first_where(change => change.beat == beat) is some(change) {
+      expect beat >= change.deadline + notice
+      if house.is_required { expect played % house.phrase_length(pattern) == 0 }
+      if change.pattern is some(next) { (pattern, played) = (next, 0) }
+      tempo = change.tempo else tempo
+    }
+
+    lights = played % house.phrase_length(pattern)
+    lines.push("{now} {house.name} {beat} {tempo}bpm {pattern} {lights}")
+    now += 1m / tempo
+    played += 1
+  }
+
+  lines
+}
+
+fn Neighbor.phrase_length(self, pattern: Str) -> Int {
+  if pattern == "twinkle" { @twinkle } else { @chase }
+}
+
+fn beats_played(process: HostProcess) -> List<Int> {
+  process.stdout().lines().map(line => line.words().get(2)?.to_int() else panic("no beat: {line}"))
+}
+
+fn check_house(house: Neighbor, process: HostProcess) {
+  beats = beats_played(process)
+  for i in 1..beats.size { expect beats[i - 1] < beats[i] }
+  expected = model(house, (beats.last() else 0) + 1)
+  expect process.stdout() == beats.map(beat => "{expected[beat]}\n").join("")
+}
+
+fn check_against_model(processes: [HostProcess]) {
+  for index, process in processes { check_house(street[index], process) }
+}
+
+fn kill_all(processes: [HostProcess]) {
+  for process in processes {
+    process.signal(:kill)
+    process.signal(:cont)  // A simulated process that's stopped doesn't end until it continues.
+    expect process.wait_for_exit(1s) is not none
+  }
+}
+
+type Step = pattern(is_chase: Bool) | tempo(is_fast: Bool) | freeze(house: u8) | restart | idle
+type Steps = List<Step> where it.size <= 8
+
+test "any run of proposals, freezes and restarts matches the model" (steps: Steps) {
+  with_street(() => {
+    var houses = start_houses()
+    for step in steps {
+      match step {
+        :pattern(is_chase) =>
+          _ = run_command("propose street --pattern {if is_chase { "chase" } else { "twinkle" }}")
+        :tempo(is_fast) =>
+          _ = run_command("propose street --tempo {if is_fast { 200 } else { 50 }}")
+        :freeze(house) => houses[Int(house) % 3].signal(:stop)
+        :restart => {
+          kill_all(houses)
+          check_against_model(houses)
+          houses = start_houses()
+        }
+        :idle => wait(1.3s)
+      }
+    }
+
+    for house in houses { house.signal(:cont) }
+    wait(5s)
+    check_against_model(houses)
+    expect houses.all(house => beats_played(house).size >= 4)
+  })
+}
+
+test "wherever processes are held up, the houses change together or not at all" {
+  with_street(() => {
+    houses = start_houses()
+    wait(500ms)
+    sim.set_max_delay(5s)
+    simulate(only: [], () => {
+      _ = tasks.map(
+        ["--pattern chase", "--tempo 120"],
+        change => run_command("propose street {change}"),
+      )
+      wait(2s)
+    })
+
+    wait(8s)
+    check_against_model(houses)
+    expect houses.all(house => house.exit_code() is none)
+  })
+}
+
+fn check_recovery(replay: Str = "") {
+  with_street(() => {
+    houses = start_houses()
+    wait(500ms)
+    proposed =
+      simulate(replay: replay, () => run_command("propose street --pattern chase --tempo 120"))
+    wait(4s)
+    kill_all(houses)
+    power_loss()
+    main_host().start()
+
+    if proposed.exit_code == 0 { expect agreed_changes().size == 1 }
+    if proposed.exit_code == 1 { expect agreed_changes().is_empty() }
+
+    returned = start_houses()
+    expect run_command("propose street --tempo 100").exit_code == 0
+    wait(2s)
+    check_against_model(houses)
+    check_against_model(returned)
+  })
+}
+
+test "whatever fails, what was played and announced is in the history, and the show goes on" {
+  set_time_limit(120s)
+  check_recovery()
+}
+
+test "an answer doesn't outlast its proposal when the power fails" {
+  check_recovery("crash(Disk.open, 5), torn_power_loss(crash, 1)")
+}
+
+const early_proposal = `{"change":{"pattern":"chase"},"deadline":1,"within":8}`
+
+// Wakes a stopped house, holds it up again before one of its file operations, and acts meanwhile.
+fn resume_and_interrupt(house: HostProcess, meanwhile: concurrent fn()) {
+  (_, interruption) = sim.pause_at_file_operation(
+    each(1..=60),
+    1m,
+    () => {
+      house.signal(:cont)
+      wait(10s)
+    },
+    _ => meanwhile(),
+  )
+  expect interruption is not none
+}
+
+test "a house that wakes after the deadline still agrees with a decider that's even slower" {
+  with_street(() => {
+    ash = start_command("play street --house ash --sheet ash")
+    wait(500ms)
+    ash.signal(:stop)
+    write_file("street/000001.proposal", early_proposal)
+    wait(5s)
+    resume_and_interrupt(ash, () => if read_file("street/000001.decision") is none {
+      write_file("street/000001.decision", `{"agreed":{"beat":2,"change":{"pattern":"chase"}}}`)
+    })
+
+    expect beats_played(ash).size >= 10
+    check_house(street[2], ash)
+  })
+}
+
+test "a house that's held up doesn't agree to a proposal whose deadline passed meanwhile" {
+  with_street(() => {
+    ash = start_command("play street --house ash --sheet ash")
+    wait(50ms)
+    ash.signal(:stop)
+    resume_and_interrupt(ash, () => {
+      wait(5s)
+      write_file("street/000001.proposal", early_proposal)
+      for name in ["elm", "oak"] { write_file("street/000001.answer.{name}", `{"ready":[2]}`) }
+    })
+
+    expect read_file("street/000001.decision") == "\{\"called_off\":\"too_late\"}\n"
+  })
+}
