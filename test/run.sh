@@ -23,6 +23,15 @@ expect_exit 1 "$PROGRAM" start street --pattern chase --tempo 60 --require elm
 expect_exit 0 "$PROGRAM" status street
 expect_text out 'twinkle at 600 bpm'
 
+# A named pipe in place of a proposal doesn't hang a house.
+echo 'twinkle: red green' > sheet
+mkfifo street/000001.proposal
+expect_exit 0 "$PROGRAM" play street --house elm --sheet sheet --until 10
+expect_text err "change 1 called off: the proposal can't be read"
+
+expect_exit 1 "$PROGRAM" propose street --tempo 90
+expect_text out 'change 2 called off: no answer from elm, oak'
+
 expect_exit 2 "$PROGRAM" status missing
 expect_text err 'no such file or folder'
 
