@@ -74,7 +74,7 @@ fn start(folder: Path, options: Start) -> u8 {
     start: (Clock.now() + options.delay).round_down(1ms),
     tempo: options.tempo,
     pattern: options.pattern,
-    rules: Rules { required: options.required, notice: options.notice },
+    rules: Rules { required: Set.of(options.required).keys(), notice: options.notice },
     answer_time: options.answer_time,
   }
 

@@ -134,6 +134,13 @@ test "a proposal that was abandoned, or can't be read, doesn't block the next" {
   })
 }
 
+test "a house that's required twice is listed once" {
+  on_street(() => {
+    expect run_command("{start_show} --require elm").exit_code == 0
+    expect run_command("status street").stdout.starts_with("required: elm, oak\n")
+  })
+}
+
 test "the answer time sets the deadline" {
   on_street(() => {
     expect run_command("{start_show} --answer-time 7.5s").exit_code == 0
