@@ -19,3 +19,23 @@ SPEC.md is silent on these, so each is a decision that the owner may want to cha
 5. A house that joins late plays just what it would have played had it been there all along.
 6. A decision, once recorded, is never changed or lost.
 7. One house that freezes or dies doesn't stop the others' lights.
+
+## Other rules
+- A change of tempo alone lets the pattern carry on. A change that names a pattern starts it from the
+  top, even if it's already playing.
+- A proposal may be made while an agreed change is still to come, and then gets a later beat.
+- A house that isn't required, and lacks the pattern, prints `off` on each beat until it changes. So
+  does any house that lacks the opening pattern, or rejoins with a sheet that lacks the current one.
+- A house that joins starts at the next beat. One that was held up skips the beats that are over.
+- If the clock is set back, a running house is silent until it reaches a beat that it hasn't played.
+- A house that can't read the folder, or can't record an overdue decision, holds its cues and keeps
+  trying. It stops if the show is removed or replaced, or a decision is damaged.
+- Nobody can join a show whose history has a gap, or start one among another's numbered files.
+- A proposal that can't be read is called off, and an answer that can't be read counts as none.
+- Everyone who can write to the folder is trusted. A hand-written proposal may have any deadline, and
+  a hand-written decision isn't checked against the answers.
+- Only one process can play under each house's name. Names of houses and patterns are 1 to 64
+  lower-case letters, digits, dashes or underscores.
+- The notice and `--within` are 1 to 10,000 beats, the answer time is 1 ms to 10 minutes, and a show
+  can be started up to a year ahead.
+- A process that's killed as it writes may leave a `.draft-` file, which nothing reads.
