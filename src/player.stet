@@ -1,7 +1,7 @@
 // Which cue a house plays when.
 import ./sheet { Sheet }
 import ./show { Show }
-import ./timeline { Beat, Name, Tempo }
+import ./timeline { Beat, Name, Tempo, Timeline }
 
 pub data Cue { beat: Beat, time: Moment, tempo: Tempo, pattern: Name, lights: Text }
 
@@ -36,7 +36,7 @@ pub fn Player.take_cue(edit self, show: Show, now: Moment) -> Cue? {
   }
 
   // A cue depends only on the history and the sheet, and not on when the house joined.
-  claim if result is some(cue) { cue == cue_for(show, @sheet, cue.beat) }
+  claim if result is some(cue) { cue == cue_for(show.timeline, @sheet, cue.beat) }
 
   upcoming = show.timeline.next_beat(now)
   if upcoming <= @next_beat { return none }
@@ -45,14 +45,14 @@ pub fn Player.take_cue(edit self, show: Show, now: Moment) -> Cue? {
   if show.timeline.time_of(beat) < @joined.ms() or not show.is_settled(beat) { return none }
 
   @next_beat = upcoming
-  cue_for(show, @sheet, beat)
+  cue_for(show.timeline, @sheet, beat)
 }
 
-fn cue_for(show: Show, sheet: Sheet, beat: Beat) -> Cue {
-  section = show.timeline.section_of(beat)
+fn cue_for(timeline: Timeline, sheet: Sheet, beat: Beat) -> Cue {
+  section = timeline.section_of(beat)
   Cue {
     beat,
-    time: Moment.from_ms(show.timeline.time_of(beat)),
+    time: Moment.from_ms(timeline.time_of(beat)),
     tempo: section.tempo,
     pattern: section.pattern,
     lights: sheet.cue(section, beat),
