@@ -290,6 +290,23 @@ test "rubbish in place of a proposal is called off, and costs no beat" {
   })
 }
 
+test "a house that can't read a proposal plays nothing until it knows the decision" {
+  with_show(() => {
+    elm = start_house("elm")
+    wait(2.5s)
+    write_file("street/000001.proposal", "faster!")
+    set_disk_fault(:full)  // So elm can't call it off.
+    wait(6s)
+    expect cues(elm, 0, 30) == ["0 0 60bpm twinkle e0", "1 1 60bpm twinkle e1"]
+    expect run_command("status street").stdout.contains("change 1 is undecided, and can't be read")
+
+    // The rest of the street could read it, and agreed.
+    write_file("street/000001.decision", `{"agreed":{"beat":6,"change":{"pattern":"chase"}}}`)
+    wait(1s)
+    expect cues(elm, 2, 30) == ["7 7 60bpm chase E1", "8 8 60bpm chase E0"]
+  })
+}
+
 test "after the clock is set back, no beat is played twice or changed afterward" {
   with_show(() => {
     (elm, _) = (start_house("elm"), start_house("oak"))

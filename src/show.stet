@@ -76,16 +76,18 @@ pub fn Show.is_settled(self, beat: Beat) -> Bool {
 }
 
 // Whatever answers and time another process sees, it can't agree on a beat that this one may have
-// played, or on one within the notice after that.
+// played, or on one within the notice after that. That includes a proposal that only the other
+// process could read.
 pub proof fn no_change_takes_a_house_by_surprise(
   house: Show,
   played: Beat,
   decider: Show,
   next_beat: Beat,
 ) {
-  require house.pending is :proposal(seen, _)
-    and decider.pending is :proposal(same, _)
-    and seen == same
+  require house.pending is :unreadable
+    or (house.pending is :proposal(seen, _)
+      and decider.pending is :proposal(same, _)
+      and seen == same)
   require house.settings == decider.settings and house.is_settled(played)
 
   claim if decider.verdict(next_beat) is some(:agreed(agreed)) {
