@@ -87,7 +87,7 @@ pub fn answer(rules: Rules, timeline: Timeline, proposal: Proposal, sheet: Sheet
   :ready(beats)
 }
 
-spec fn suits_everyone(rules: Rules, answers: Map<Name, Answer>, beat: Beat) -> Bool {
+pub spec fn suits_everyone(rules: Rules, answers: Map<Name, Answer>, beat: Beat) -> Bool {
   every house in rules.required {
     answers.get(house) is some(:ready(beats)) and beats.has(beat)
   }

@@ -94,6 +94,17 @@ fn House.print(self, cue: Cue, expected: Beat) {
 fn House.take_part(edit self) -> Bool {
   // The clock is read again, after the folder. So an agreement shows that the proposal was there
   // before its deadline, and that every house will see it before playing that beat.
+  claim before Store.record(_, number, decision) {
+    last Clock.now returned now and (old @show).may_record(number, decision, now)
+  }
+
+  // Even if the clock was set back, it never agrees once it has played the deadline's beat.
+  claim before Store.record(_, _, decision) {
+    if decision is :agreed(_) and (old @show).pending is :proposal(proposal, _) {
+      (old @player).next_beat <= proposal.deadline
+    }
+  }
+
   position = @player.position(@show, Clock.now())
   number = @show.next_number()
   if @show.verdict(position) is some(decision) {

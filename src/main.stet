@@ -10,6 +10,9 @@ import ./show { Settings, Show }
 import ./store { Broken, Store }
 import ./timeline { Beat, Change, Name, Tempo }
 
+// These two have the claims on what may be recorded, and when.
+claim never uses Store.record except [house.House.take_part, proposer.settle]
+
 // Keeps a street's holiday lights in step, through files in a common folder.
 type Command =
   | start(folder: cli.File, Start)      // begin a new show

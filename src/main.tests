@@ -105,6 +105,28 @@ test "the proposer records an agreement if it's the first to see one" {
   })
 }
 
+test "the proposer agrees until the deadline's beat begins, and not after" {
+  with_show(() => {
+    proposer = start_command("propose street --tempo 90")
+    wait(500ms)
+    expect run_command("status street").stdout.contains("a deadline of beat 2")
+    proposer.signal(:stop)
+    for name in ["elm", "oak"] { write_file("street/000001.answer.{name}", `{"ready":[6]}`) }
+
+    // Beat 2 is 3 s after the start.
+    is_late = each(false, true)
+    wait(if is_late { 2.55s } else { 2.35s })
+    proposer.signal(:cont)
+    expect proposer.wait_for_exit(1s) == if is_late { 1 } else { 0 }
+    expect proposer.stdout()
+      == if is_late {
+        "change 1 called off: the deadline passed before anyone recorded an agreement\n"
+      } else {
+        "change 1 agreed: the same pattern at 90 bpm from beat 6\n"
+      }
+  })
+}
+
 test "a proposal that nobody answers is called off, and a damaged answer doesn't count" {
   with_show(() => {
     write_file("street/000001.answer.elm", `{"ready":[8,`)

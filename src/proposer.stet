@@ -35,6 +35,13 @@ pub fn propose(folder: Path, change: Change, within: BeatCount) -> (Int, Decisio
 
 // Decides the pending proposal if it's time to, and returns whether it was.
 fn settle(store: Store, edit show: Show) -> Bool {
+  // It goes by a time that was read after the folder was.
+  claim before Store.record(_, number, decision) {
+    last Clock.now returned now
+      and (old show).may_record(number, decision, now)
+      and (old show).verdict((old show).timeline.next_beat(now)) == decision
+  }
+
   decision = show.verdict(show.timeline.next_beat(Clock.now())) else return false
   store.record(show.next_number(), decision)
   store.catch_up(edit show)

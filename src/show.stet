@@ -64,6 +64,20 @@ pub fn Show.verdict(self, next_beat: Beat) -> Decision? {
   }
 }
 
+// What has to be true of any decision that a process records, given the time that it last read.
+// Calling a change off is always safe.
+pub spec fn Show.may_record(self, number: Int, decision: Decision, now: Moment) -> Bool {
+  next_beat = @timeline.next_beat(now)
+  number == @history.size + 1
+    and if decision is :agreed(agreed) {
+      @pending is :proposal(proposal, answers)
+        and agreed.change == proposal.change
+        and agreement.suits_everyone(@settings.rules, answers, agreed.beat)
+        and next_beat <= proposal.deadline
+        and agreed.beat >= next_beat + @settings.rules.notice
+    }
+}
+
 // Returns whether a house may play this beat. From the deadline on it has to know the decision,
 // which it can always bring about by calling the change off. Then an agreement that someone else is
 // slow to record either loses that race, or is known with all its notice still to come.
