@@ -3,7 +3,7 @@
 import json { Json }
 import time
 import ./agreement { Answer, BeatCount, Decision, Proposal, Rules }
-import ./timeline { Beat, Change, Name, Tempo, Timeline }
+import ./timeline { Beat, Change, Name, Section, Tempo, Timeline }
 
 pub data Settings {
   start: Moment,
@@ -18,14 +18,37 @@ pub Settings is Json { is_saved = true }
 // The proposal that's waiting for a decision, with the required houses' answers so far.
 pub type Pending = nothing | proposal(Proposal, answers: Map<Name, Answer>) | unreadable
 
+// Whether these sections are the opening, and then each agreed change in the history, in order.
+spec fn is_replay(sections: [Section], settings: Settings, history: [Decision]) -> Bool {
+  latest = sections.last() else return false
+  decision = history.last() else return sections.size == 1 and is_opening(latest, settings)
+
+  earlier = history[..history.size - 1]
+  :agreed(agreed) = decision else return is_replay(sections, settings, earlier)
+  sections.size > 1
+    and sections[sections.size - 2].leads_to(latest, agreed.beat, agreed.change)
+    and is_replay(sections[..sections.size - 1], settings, earlier)
+}
+
+spec fn is_opening(section: Section, settings: Settings) -> Bool {
+  section.first_beat == 0
+    and section.starts_at == settings.start.ms()
+    and section.tempo == settings.tempo
+    and section.pattern == settings.pattern
+    and section.pattern_began == 0
+}
+
 pub type Show {
   pub readonly settings: Settings,
   pub readonly timeline: Timeline,
   pub readonly history: List<Decision> = [],
   pub pending: Pending = :nothing,
 }
+  claim is_replay(@timeline.sections, @settings, @history)
 
 pub fn Show.new(settings: Settings) -> Show {
+  claim result.settings == settings and result.history.is_empty() and result.pending is :nothing
+
   Show { settings, timeline: Timeline.new(settings.start, settings.tempo, settings.pattern) }
 }
 
@@ -37,7 +60,16 @@ pub fn Show.adopt(edit self, decision: Decision) -> Bool {
   claim if decision is :called_off(_) { result and @timeline == old @timeline }
   claim if decision is :agreed(agreed) {
     result == (agreed.beat > (old @timeline).latest().first_beat)
-      and if result { @timeline.latest().first_beat == agreed.beat }
+      and if result {
+        (old @timeline).latest().leads_to(@timeline.latest(), agreed.beat, agreed.change)
+      }
+  }
+
+  // The history grows by just this decision, and no answer is left over for the next proposal.
+  claim if result {
+    @history == old @history + [decision] and @settings == old @settings and @pending is :nothing
+  } else {
+    identical(self, old self)
   }
 
   if decision is :agreed(agreed) {
@@ -114,4 +146,28 @@ pub proof fn a_held_house_can_decide(house: Show, held: Beat, next_beat: Beat) {
   require not house.is_settled(held) and next_beat > held
 
   claim house.verdict(next_beat) is some(:called_off(_))
+}
+
+// It doesn't matter when a process started, or what it saw pending along the way.
+pub proof fn a_late_joiner_has_the_same_show(early: Show, late: Show) {
+  require early.settings == late.settings and early.history == late.history
+
+  claim early.timeline == late.timeline
+
+  has_one_replay(early.timeline.sections, late.timeline.sections, early.settings, early.history)
+}
+
+proof fn has_one_replay(one: [Section], other: [Section], settings: Settings, history: [Decision]) {
+  require is_replay(one, settings, history) and is_replay(other, settings, history)
+
+  claim one == other
+
+  if history.last() is some(decision) {
+    earlier = history[..history.size - 1]
+    if decision is :agreed(_) {
+      has_one_replay(one[..one.size - 1], other[..other.size - 1], settings, earlier)
+    } else {
+      has_one_replay(one, other, settings, earlier)
+    }
+  }
 }

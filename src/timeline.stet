@@ -43,6 +43,18 @@ spec fn follows(earlier: Section, later: Section) -> Bool {
       == earlier.starts_at + (later.first_beat - earlier.first_beat) * minute / earlier.tempo
 }
 
+// Whether `later` is what this change, on this beat, makes of the section before it.
+pub spec fn Section.leads_to(self, later: Section, beat: Beat, change: Change) -> Bool {
+  later.first_beat == beat
+    and follows(self, later)
+    and later.tempo == (change.tempo else @tempo)
+    and if change.pattern is some(pattern) {
+      later.pattern == pattern and later.pattern_began == beat
+    } else {
+      later.pattern == @pattern and later.pattern_began == @pattern_began
+    }
+}
+
 pub type Timeline { pub readonly sections: List<Section> }
   claim @sections.size > 0 and @sections[0].first_beat == 0
   claim every section in @sections { section.pattern_began <= section.first_beat }
@@ -101,9 +113,8 @@ pub fn Timeline.change_at(edit self, beat: Beat, change: Change) {
   }
 
   claim @time_of(beat) == (old self).time_of(beat)
-  claim @latest().first_beat == beat
-  claim @latest().tempo == (change.tempo else (old self).latest().tempo)
-  claim @latest().pattern == (change.pattern else (old self).latest().pattern)
+  claim @sections == old @sections + [@latest()]
+  claim (old self).latest().leads_to(@latest(), beat, change)
 
   before = @latest()
   section = Section {
