@@ -49,6 +49,11 @@ pub fn Player.take_cue(edit self, show: Show, now: Moment) -> Cue? {
 }
 
 fn cue_for(timeline: Timeline, sheet: Sheet, beat: Beat) -> Cue {
+  spec playing = timeline.section_of(beat)
+  claim result.beat == beat and result.time.ms() == timeline.time_of(beat)
+  claim result.tempo == playing.tempo and result.pattern == playing.pattern
+  claim result.lights == sheet.lights_at(playing, beat)
+
   section = timeline.section_of(beat)
   Cue {
     beat,

@@ -55,7 +55,33 @@ fn add_pattern(edit patterns: Map<Name, Pattern>, line: Str) {
 
 pub fn Sheet.knows(self, pattern: Name) -> Bool { @patterns.has(pattern) }
 
+spec fn Sheet.steps(self, pattern: Name) -> [Step] {
+  claim result.size > 0 and result[0].starts_phrase
+
+  @patterns.get(pattern) else [Step { cue: "off", starts_phrase: true }]
+}
+
+// The number of the step that a beat has. `a_pattern_takes_one_step_a_beat` says how it moves.
+spec fn Sheet.place(self, section: Section, beat: Beat) -> Int {
+  claim 0 <= result < @steps(section.pattern).size
+
+  (beat - section.pattern_began).floor_mod(@steps(section.pattern).size)
+}
+
+pub spec fn Sheet.lights_at(self, section: Section, beat: Beat) -> Text {
+  @steps(section.pattern)[@place(section, beat)].cue
+}
+
+// Whether this beat has the last step of its pattern, or the last before a bar.
+pub spec fn Sheet.ends_phrase(self, section: Section, beat: Beat) -> Bool {
+  steps = @steps(section.pattern)
+  next = @place(section, beat) + 1
+  next == steps.size or steps[next].starts_phrase
+}
+
 fn Sheet.step(self, section: Section, beat: Beat) -> Step {
+  claim result == @steps(section.pattern)[@place(section, beat)]
+
   steps = @patterns.get(section.pattern) else return dark
   steps[(beat - section.pattern_began).floor_mod(steps.size)]
 }
@@ -65,5 +91,26 @@ pub fn Sheet.cue(self, section: Section, beat: Beat) -> Text { @step(section, be
 // Returns whether a phrase ends just as this beat begins, so that a change there cuts nothing
 // short.
 pub fn Sheet.is_between_phrases(self, section: Section, beat: Beat) -> Bool {
+  claim every before: Beat {
+    if before + 1 == beat { result == @ends_phrase(section, before) }
+  }
+
   @step(section, beat).starts_phrase
+}
+
+// A pattern begins with its first step, takes each in turn, and goes back to the top after the
+// last.
+pub proof fn a_pattern_takes_one_step_a_beat(
+  sheet: Sheet,
+  section: Section,
+  beat: Beat,
+  next: Beat,
+) {
+  require next == beat + 1
+
+  claim sheet.place(section, section.pattern_began) == 0
+
+  spec following = sheet.place(section, beat) + 1
+  claim sheet.place(section, next)
+    == if following < sheet.steps(section.pattern).size { following } else { 0 }
 }

@@ -38,6 +38,19 @@ test "phrases end just where the sheet has its bars" (first: u8, others: List<u8
   }
 }
 
+test "the cues are the sheet's words in order, wherever its bars are" (bars: List<Bool>) {
+  var text = "other: x\nsong: 0"
+  for index, has_bar in bars {
+    text.add(if has_bar { "|{index + 1}" } else { " {index + 1}" })
+  }
+
+  sheet = parse("{text}\nlast: y")
+  length = bars.size + 1
+  for played in 0..2 * length {
+    expect sheet.cue(playing("song", 7), 7 + played) == "{played % length}"
+  }
+}
+
 test "no text makes the parser panic" (text: Text) {
   _ = parse(each("", "a:") + text) catch _ { return }
 }

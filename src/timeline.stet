@@ -82,6 +82,14 @@ pub fn Timeline.new(start: Moment, tempo: Tempo, pattern: Name) -> Timeline {
 pub fn Timeline.latest(self) -> read Section { @sections[@sections.size - 1] }
 
 pub fn Timeline.section_of(self, beat: Beat) -> read Section {
+  // A section lasts from its own first beat until the next one's.
+  claim every i in 0..@sections.size {
+    if @sections[i].first_beat <= beat
+        and (i == @sections.size - 1 or beat < @sections[i + 1].first_beat) {
+      result == @sections[i]
+    }
+  }
+
   index = @sections.find_last_where(section => section.first_beat <= beat)
   @sections[index else panic("the first section starts at beat 0")]
 }
