@@ -7,13 +7,17 @@ SPEC.md is silent on these, so each is a decision that the owner may want to cha
   proposal can't change either. So if a required house is gone for good, the street needs a new show.
 - **Is a house still ready if it answers and then stops?** Yes. Its answer stands, and it adopts the
   change from the history when it comes back.
+- **And if it comes back with a different sheet?** Rules 1 and 2 can't both be kept then, and rule 1
+  wins: it changes on the agreed beat, even if that cuts one of its new phrases short, or it now lacks
+  the pattern. To keep both, a house would have to refuse a new sheet until that beat has passed.
 - **What about a house that isn't required?** It adopts every change on the agreed beat, even in the
   middle of a phrase, and can't hold one up.
 - **What if two people propose at once?** One proposal is open at a time, and the other is refused.
 
 ## Rules that must always hold
 1. Every house changes on the same numbered beat, or none does.
-2. No required house has a phrase cut short, and nothing changes unless all of them are ready.
+2. No required house has a phrase cut short, and nothing changes unless all of them are ready. One case
+   breaks this today: see the open question on a different sheet.
 3. A change never comes with less notice than the street agreed on.
 4. The beat count never jumps or runs backward when the tempo changes.
 5. A house that joins late plays just what it would have played had it been there all along.

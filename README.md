@@ -55,6 +55,11 @@ late works out its place from `show.json` and the decisions.
 The houses have to share a clock, and see each other's files at once, as processes on one Linux machine
 do. Network folders haven't been tried. Don't edit or remove a running show's files.
 
+A house's answer goes by the sheet that it had at the time, and stands until the change. So if a
+required house answers, and restarts with different phrase lengths before the agreed beat, it still
+changes with the others, but may have a phrase cut short. Change a sheet when `status` shows nothing
+undecided or still to come.
+
 ## What's proved
 
 - Every beat lasts as long as its tempo says, to the millisecond, even at a change. As time passes the

@@ -260,6 +260,24 @@ test "a house that isn't required goes dark for a pattern that it lacks" {
   })
 }
 
+test "a house's answer stands if it restarts, even with a sheet whose phrases end elsewhere" {
+  with_show(() => {
+    elm = start_house("elm")
+    proposer = start_command("propose street --pattern chase")
+    wait(500ms)
+    elm.signal(:kill)
+    wait(100ms)
+    edited = start_command("play street --house elm --sheet ash")
+    wait(500ms)
+    _ = start_house("oak")
+    wait(20s)
+    expect proposer.stdout() == "change 1 agreed: chase from beat 12\n"
+
+    // It changes with the others, two beats into a phrase of five. README.md gives this limit.
+    expect cues(edited, 11, 12) == ["11 11 60bpm twinkle a1", "12 12 60bpm chase A0"]
+  })
+}
+
 test "a house's name is taken only while it's playing" {
   with_show(() => {
     first = start_house("elm")

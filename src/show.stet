@@ -2,7 +2,7 @@
 // a process that has just started knows as much as one that was there from the first beat.
 import json { Json }
 import time
-import ./agreement { Answer, BeatCount, Decision, Proposal, Rules }
+import ./agreement { Agreed, Answer, BeatCount, Decision, Proposal, Rules }
 import ./timeline { Beat, Change, Name, Section, Tempo, Timeline }
 
 pub data Settings {
@@ -154,20 +154,67 @@ pub proof fn a_late_joiner_has_the_same_show(early: Show, late: Show) {
 
   claim early.timeline == late.timeline
 
-  has_one_replay(early.timeline.sections, late.timeline.sections, early.settings, early.history)
+  replay_only_grows(
+    early.timeline.sections, late.timeline.sections, early.settings, early.history, late.history,
+  )
 }
 
-proof fn has_one_replay(one: [Section], other: [Section], settings: Settings, history: [Decision]) {
-  require is_replay(one, settings, history) and is_replay(other, settings, history)
+// Once a change is agreed, no later decision moves it or alters what comes before it.
+pub proof fn an_agreed_change_stands(before: Show, agreed: Agreed, later: Show) {
+  require before.settings == later.settings
+  require (before.history + [:agreed(agreed)]).is_prefix_of(later.history)
 
-  claim one == other
+  claim before.timeline.latest()
+    .leads_to(later.timeline.section_of(agreed.beat), agreed.beat, agreed.change)
+  claim every beat: Beat {
+    if beat < agreed.beat {
+      later.timeline.section_of(beat) == before.timeline.section_of(beat)
+    }
+  }
 
-  if history.last() is some(decision) {
-    earlier = history[..history.size - 1]
-    if decision is :agreed(_) {
-      has_one_replay(one[..one.size - 1], other[..other.size - 1], settings, earlier)
+  replay_only_grows(
+    before.timeline.sections, later.timeline.sections, before.settings, before.history,
+    later.history,
+  )
+}
+
+proof fn replay_only_grows(
+  sections: [Section],
+  longer: [Section],
+  settings: Settings,
+  history: [Decision],
+  more: [Decision],
+) {
+  require is_replay(sections, settings, history) and is_replay(longer, settings, more)
+  require history.is_prefix_of(more)
+
+  claim sections.is_prefix_of(longer)
+  claim if more[history.size..].all(decision => decision is :called_off(_)) { longer == sections }
+  claim if more.get(history.size) is some(:agreed(agreed)) {
+    longer.size > sections.size
+      and sections[sections.size - 1].leads_to(longer[sections.size], agreed.beat, agreed.change)
+  }
+
+  decreases more.size
+
+  if more.last() is some(decision) {
+    dropped = if decision is :agreed(_) { 1 } else { 0 }
+    if history.size < more.size {
+      replay_only_grows(
+        sections,
+        longer[..longer.size - dropped],
+        settings,
+        history,
+        more[..more.size - 1],
+      )
     } else {
-      has_one_replay(one, other, settings, earlier)
+      replay_only_grows(
+        sections[..sections.size - dropped],
+        longer[..longer.size - dropped],
+        settings,
+        history[..history.size - 1],
+        more[..more.size - 1],
+      )
     }
   }
 }
