@@ -97,7 +97,8 @@ pub fn Show.verdict(self, next_beat: Beat) -> Decision? {
 }
 
 // What has to be true of any decision that a process records, given the time that it last read.
-// Calling a change off is always safe.
+// An agreement comes before the deadline, and has all its notice after it. Calling off is always
+// safe.
 pub spec fn Show.may_record(self, number: Int, decision: Decision, now: Moment) -> Bool {
   next_beat = @timeline.next_beat(now)
   number == @history.size + 1
@@ -106,7 +107,7 @@ pub spec fn Show.may_record(self, number: Int, decision: Decision, now: Moment) 
         and agreed.change == proposal.change
         and agreement.suits_everyone(@settings.rules, answers, agreed.beat)
         and next_beat <= proposal.deadline
-        and agreed.beat >= next_beat + @settings.rules.notice
+        and agreed.beat >= proposal.deadline + @settings.rules.notice
     }
 }
 
@@ -171,6 +172,22 @@ pub proof fn an_agreed_change_stands(before: Show, agreed: Agreed, later: Show) 
       later.timeline.section_of(beat) == before.timeline.section_of(beat)
     }
   }
+
+  replay_only_grows(
+    before.timeline.sections, later.timeline.sections, before.settings, before.history,
+    later.history,
+  )
+}
+
+pub proof fn a_change_that_is_called_off_changes_nothing(
+  before: Show,
+  decision: Decision,
+  later: Show,
+) {
+  require decision is :called_off(_)
+  require before.settings == later.settings and later.history == before.history + [decision]
+
+  claim later.timeline == before.timeline
 
   replay_only_grows(
     before.timeline.sections, later.timeline.sections, before.settings, before.history,

@@ -5,6 +5,79 @@ import ./sheet { Sheet }
 import ./show { Show }
 import ./timeline { Beat, Name }
 
+// One numbered decision, with what the process that recorded it knew and the time that it went by.
+pub spec data Recording { decider: Show, decision: Decision, at: Moment }
+
+// Whether these are all the decisions that took the show from `first` to `last`, in order.
+spec fn is_history_between(first: Show, recordings: [Recording], last: Show) -> Bool {
+  last.settings == first.settings
+    and if recordings.last() is some(latest) {
+      last.history == latest.decider.history + [latest.decision]
+        and latest.decider.may_record(last.history.size, latest.decision, latest.at)
+        and is_history_between(first, recordings[..recordings.size - 1], latest.decider)
+    } else {
+      last.history == first.history
+    }
+}
+
+// Whether the house had found the proposal that this process decided, even if it couldn't read it.
+spec fn has_seen(house: Show, decider: Show) -> Bool {
+  house.history == decider.history
+    and (house.pending is :unreadable
+      or (house.pending is :proposal(seen, _)
+        and decider.pending is :proposal(same, _)
+        and seen == same))
+}
+
+// Every house changes on the same beat, or none does: whatever is decided after a house has played
+// a beat, all who know those decisions give that beat the same time, tempo, pattern and step. And
+// each change among them leaves that house the whole notice.
+pub proof fn no_house_plays_a_different_show(
+  house: Show,
+  now: Moment,
+  played: Beat,
+  recordings: [Recording],
+  other: Show,
+) {
+  // `Player.take_cue` claims this of each cue.
+  require played + 1 == house.timeline.next_beat(now) and house.is_settled(played)
+  require is_history_between(house, recordings, other)
+
+  // The house read the clock and then the folder, and a decider reads the folder and then the
+  // clock. So one that decides a proposal that the house missed has a time that's no earlier.
+  require every recording in recordings {
+    has_seen(house, recording.decider) or recording.at >= now
+  }
+
+  claim other.timeline.section_of(played) == house.timeline.section_of(played)
+  claim every recording in recordings {
+    if recording.decision is :agreed(agreed) { agreed.beat > played + house.settings.rules.notice }
+  }
+
+  if recordings.last() is some(latest) {
+    no_house_plays_a_different_show(
+      house,
+      now,
+      played,
+      recordings[..recordings.size - 1],
+      latest.decider,
+    )
+    if latest.decision is :agreed(agreed) {
+      if not has_seen(house, latest.decider) {
+        prove latest.decider.timeline.time_of(played) <= latest.at.ms()
+        timeline.a_beat_that_has_begun_is_counted(latest.decider.timeline, played, latest.at)
+      }
+
+      prove agreed.beat > played + house.settings.rules.notice
+      show.an_agreed_change_stands(latest.decider, agreed, other)
+    } else {
+      show.a_change_that_is_called_off_changes_nothing(latest.decider, latest.decision, other)
+    }
+  } else {
+    show.a_late_joiner_has_the_same_show(house, other)
+  }
+}
+
 // A required house that answered from this sheet plays the last step of a phrase just before the
 // change, and has the new pattern. That doesn't hold for another sheet that it restarts with.
 pub proof fn no_phrase_is_cut_short(

@@ -149,3 +149,9 @@ pub proof fn the_count_never_runs_backward(timeline: Timeline, earlier: Moment, 
 
   claim timeline.next_beat(earlier) <= timeline.next_beat(later)
 }
+
+pub proof fn a_beat_that_has_begun_is_counted(timeline: Timeline, beat: Beat, now: Moment) {
+  require timeline.time_of(beat) <= now.ms()
+
+  claim beat < timeline.next_beat(now)
+}
