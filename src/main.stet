@@ -13,6 +13,18 @@ import ./timeline { Beat, Change, Name, Tempo }
 // These two have the claims on what may be recorded, and when.
 claim never uses Store.record except [house.House.take_part, proposer.settle]
 
+// Only `publish` writes in the folder, so no file there is ever changed or removed.
+claim never uses files except [
+  files.read,
+  io.Folder.open_or_create,
+  io.Folder.open_to_edit,
+  io.Folder.sync,
+  Store.publish,
+  Store.lock_name,
+]
+
+claim never uses Store.publish except [Store.start, Store.propose, Store.answer, Store.record]
+
 // Keeps a street's holiday lights in step, through files in a common folder.
 type Command =
   | start(folder: cli.File, Start)      // begin a new show

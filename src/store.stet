@@ -112,11 +112,16 @@ pub fn Store.answer(self, number: Int, house: Name, answer: Answer) {
 
 // Someone else's decision may get there first, so only `catch_up` says what was decided.
 pub fn Store.record(self, number: Int, decision: Decision) {
+  claim before Store.publish(_, name, _, is_synced) { name == decision_file(number) and is_synced }
+
   _ = @publish(decision_file(number), json.encode(decision))
 }
 
 // Returns none if another process has this name. The kernel unlocks it however the process ends.
 pub fn Store.lock_name(self, house: Name) -> io.File? {
+  claim never uses files except [io.Folder.open_to_write, io.File.lock]
+  claim before io.Folder.open_to_write(_, path, _, _, _) { path.ends_with(".lock") }
+
   file = @folder.open_to_write("{house}.lock", durable: false)
   file.lock(0s) catch io.Error { reason: :busy, .. } { return none }
   file
@@ -169,6 +174,30 @@ fn Store.read(self, name: Str, max_bytes: Int = system.no_limit) -> List<u8>? {
 // Returns false if someone else got there first. `save_new` won't do, since it refuses while
 // another save of the name is under way, and that one's process may be frozen.
 fn Store.publish(self, name: Str, contents: Str, is_synced: Bool = true) -> Bool {
+  // It writes to a new file only, names it by a rename that never replaces, and removes only a
+  // draft.
+  claim never uses files except [
+    io.Folder.create_new,
+    io.File.add,
+    io.File.sync,
+    io.Folder.rename_new,
+    io.Folder.remove,
+  ]
+  claim before io.Folder.create_new(_, path, _, _, _) { path.starts_with(".draft-") }
+  claim before io.Folder.remove(_, path, _) { path.starts_with(".draft-") }
+  claim before io.Folder.rename_new(_, from, to, _, _) {
+    from.starts_with(".draft-") and to == name
+  }
+
+  // The file is whole before it has its name, and if it's synced, that's after the last write.
+  claim before io.File.add(_, _) {
+    io.File.sync never called and io.Folder.rename_new never called
+  }
+
+  claim before io.Folder.rename_new(_, _, _, _, _) {
+    io.File.add returned _ and (not is_synced or io.File.sync returned _)
+  }
+
   draft = ".draft-{codec.hex(Random.bytes(12))}"
   {
     file = @folder.create_new(draft, replacing: none)
