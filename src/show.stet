@@ -18,6 +18,15 @@ pub Settings is Json { is_saved = true }
 // The proposal that's waiting for a decision, with the required houses' answers so far.
 pub type Pending = nothing | proposal(Proposal, answers: Map<Name, Answer>) | unreadable
 
+// Whether the two differ in no more than their answers.
+pub spec fn Pending.is_same_proposal(self, other: Pending) -> Bool {
+  match self {
+    :nothing => other is :nothing
+    :unreadable => other is :unreadable
+    :proposal(proposal, _) => other is :proposal(same, _) and same == proposal
+  }
+}
+
 // Whether these sections are the opening, and then each agreed change in the history, in order.
 spec fn is_replay(sections: [Section], settings: Settings, history: [Decision]) -> Bool {
   latest = sections.last() else return false

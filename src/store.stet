@@ -66,27 +66,97 @@ pub fn Store.load(self) -> Show {
 
 // Adopts each decision that has been recorded since the last look, and reads what's pending.
 pub fn Store.catch_up(self, edit show: Show) {
+  // What's pending is the proposal after the last decision, so the decisions come first.
+  claim if succeeds {
+    Store.adopt_decisions returned _
+      and after Store.adopt_decisions(_, _) returned _ { Store.read_pending returned _ }
+  }
+
+  @adopt_decisions(edit show)
+  @read_pending(edit show)
+}
+
+fn Store.adopt_decisions(self, edit show: Show) {
+  // The history grows by just the decisions that are read, each under its own number, and the
+  // reading goes on until one isn't there.
+  claim (old show).history.is_prefix_of(show.history) and show.settings == (old show).settings
+  claim if succeeds {
+    Store.read_decision(number: show.history.size + 1) returned none
+      and Store.read_decision.calls.size == show.history.size - (old show).history.size + 1
+      and every Store.read_decision(_, number) returned found {
+        show.history.get(number - 1) == found
+      }
+  }
+
+  // What's pending is forgotten when it's decided, and not before.
+  claim if show.history.size == (old show).history.size {
+    identical(show, old show)
+  } else {
+    show.pending is :nothing
+  }
+
+  // Nobody acts on a decision that a power cut could still take back.
+  claim before Show.adopt(_, _) {
+    after Store.read_decision(_, _) returned _ { io.Folder.sync returned _ }
+  }
+
+  spec known = show.history
   var decisions = List<Decision>()
   while @read_decision(show.next_number() + decisions.size) is some(decision) {
+    invariant Store.read_decision.calls.size == decisions.size
+    invariant every Store.read_decision(_, number) returned found {
+      found is not none and decisions.get(number - known.size - 1) == found
+    }
+
     decisions.push(decision)
   }
 
   if @read_settings() != show.settings { fail Broken.replaced }
-
-  // Nobody acts on a decision that a power cut could still take back.
   if not decisions.is_empty() { @folder.sync() }
 
-  for decision in decisions {
+  for index, decision in decisions {
+    invariant show.history == known + decisions[..index]
+    invariant if index == 0 { identical(show, old show) } else { show.pending is :nothing }
+
     if not show.adopt(decision) {
       fail Broken.damaged(decision_file(show.next_number()), "its beat isn't after the last change")
     }
+  }
+}
+
+fn Store.read_pending(self, edit show: Show) {
+  claim show.history == (old show).history and show.settings == (old show).settings
+
+  // A proposal that was seen is kept. Otherwise what's pending is what this look finds.
+  spec next = (old show).history.size + 1
+  claim if succeeds {
+    if (old show).pending is :nothing {
+      last Store.read_proposal(_, asked) returned found
+        and asked == next
+        and show.pending.is_same_proposal(found)
+    } else {
+      show.pending.is_same_proposal((old show).pending)
+    }
+  }
+
+  // An answer is known already, or was read from that house's file for this proposal.
+  claim if succeeds and show.pending is :proposal(_, answers) {
+    every house, answer in answers {
+      ((old show).pending is :proposal(_, known) and known.get(house) == answer)
+        or any Store.read_answer(_, asked, author) returned found {
+          asked == next and author == house and found == answer
+        }
+    }
+  }
+
+  // If an answer outlasted its proposal, it would be taken for an answer to the next one.
+  claim if (old show).pending is :nothing and show.pending is not :nothing {
+    after Store.read_proposal(_, _) returned _ { io.Folder.sync returned _ }
   }
 
   number = show.next_number()
   if show.pending is :nothing {
     pending = @read_proposal(number)
-
-    // If an answer outlasted its proposal, it would be taken for an answer to the next one.
     if pending is not :nothing { @folder.sync() }
     show.pending = pending
   }
@@ -133,6 +203,8 @@ fn Store.read_settings(self) -> Settings {
 }
 
 fn Store.read_decision(self, number: Int) -> Decision? {
+  claim if succeeds and result is none { Store.read(name: decision_file(number)) returned none }
+
   name = decision_file(number)
   contents = try @read(name)
   json.decode_saved<Decision>(contents) catch e { fail Broken.damaged(name, "{e}") }
@@ -140,6 +212,8 @@ fn Store.read_decision(self, number: Int) -> Decision? {
 
 // Anyone may drop a file in the folder, so a bad proposal is called off and doesn't stop the show.
 fn Store.read_proposal(self, number: Int) -> Pending {
+  claim if succeeds and result is :nothing { Store.read(name: proposal_file(number)) returned none }
+
   contents = @read(proposal_file(number), max_message_bytes) catch e {
     if is_unusable(e) { return :unreadable }
     fail e
@@ -168,6 +242,11 @@ fn is_unusable(error: io.Error) -> Bool {
 }
 
 fn Store.read(self, name: Str, max_bytes: Int = system.no_limit) -> List<u8>? {
+  // A disk that fails is never taken for a file that isn't there.
+  claim if succeeds and result is none {
+    any io.Folder.read(_, path, _) failed error { path == name and error.reason is :missing }
+  }
+
   @folder.read(name, max_bytes) catch io.Error { reason: :missing, .. } { return none }
 }
 
