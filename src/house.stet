@@ -58,6 +58,13 @@ fn House.take_turn(edit self) -> Moment {
     Clock.now.calls.size == 1 and last Clock.now returned time and Store.catch_up returned _
   }
 
+  // The cue that's printed is the one for the show as that look left it.
+  claim before Player.take_cue(_, show, _) {
+    any Store.catch_up(_, seen) returned _ { identical(seen, show) }
+  }
+
+  claim before House.print(_, cue, _) { last Player.take_cue returned some(taken) and taken == cue }
+
   now = Clock.now()
   @store.catch_up(edit @show)
   @announce_decisions()
@@ -103,6 +110,16 @@ fn House.take_part(edit self) -> Bool {
     if decision is :agreed(_) and (old @show).pending is :proposal(proposal, _) {
       (old @player).next_beat <= proposal.deadline
     }
+  }
+
+  // It answers the pending proposal in its own name, and from the sheet that it's playing.
+  claim before Store.answer(_, number, name, answer) {
+    spec show = old @show
+    number == show.history.size + 1
+      and name == old @name
+      and show.pending is :proposal(proposal, _)
+      and answer
+        == agreement.answer(show.settings.rules, show.timeline, proposal, (old @player).sheet)
   }
 
   position = @player.position(@show, Clock.now())

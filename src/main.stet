@@ -10,8 +10,10 @@ import ./show { Settings, Show }
 import ./store { Broken, Store }
 import ./timeline { Beat, Change, Name, Tempo }
 
-// These two have the claims on what may be recorded, and when.
+// These have the claims on what may be recorded, answered and played, and when.
 claim never uses Store.record except [house.House.take_part, proposer.settle]
+claim never uses Store.answer except [house.House.take_part]
+claim never uses house.House.print except [house.House.take_turn]
 
 // Only `publish` writes in the folder, so no file there is ever changed or removed.
 claim never uses files except [
