@@ -241,3 +241,77 @@ test "a house that's held up doesn't agree to a proposal whose deadline passed m
     expect read_file("street/000001.decision") == "\{\"called_off\":\"too_late\"}\n"
   })
 }
+
+// Returns the street's houses, all stopped just after beat 1.
+fn stopped_houses() -> List<HostProcess> {
+  houses = start_houses()
+  wait(1.1s)
+  for house in houses { house.signal(:stop) }
+  houses
+}
+
+// Leaves the victim, which is running alone, frozen or dead just before one of its file operations.
+// The others wake meanwhile, and have to settle any proposal without it and miss no beat.
+fn strand(victim: HostProcess, last_write: Str, others: [HostProcess], meanwhile: concurrent fn()) {
+  printed = victim.stdout()
+  operations = 35
+  operation = each(1..=operations)
+  (_, interruption) = sim.pause_at_file_operation(
+    operation,
+    1m,
+    () => {
+      victim.signal(:cont)
+      wait(10s)  // The pause ends when this does.
+    },
+    caller => {
+      // The operations that are tried have to span the victim's writing.
+      if operation == 1 or operation == operations {
+        expect (read_file("street/{last_write}") is none) == (operation == 1)
+      }
+
+      if each(false, true) { sim.kill(caller) }
+      for process in others { process.signal(:cont) }
+      wait(7s)
+
+      expect victim.stdout() == printed
+      for process in others { expect beats_played(process) == [1, 2, 3, 4, 5, 6, 7, 8] }
+      expect (read_file("street/000001.proposal") is none)
+        == (read_file("street/000001.decision") is none)
+      meanwhile()
+    },
+  )
+  expect interruption is not none
+}
+
+test "a house that freezes or dies as it answers or decides costs the others no beat" {
+  with_street(() => {
+    houses = stopped_houses()
+    write_file("street/000001.proposal", `{"change":{"pattern":"chase"},"deadline":3,"within":8}`)
+    write_file("street/000001.answer.oak", `{"ready":[4,5,6,7,8,9,10,11]}`)
+    strand(houses[0], "000001.decision", houses[1..], () => {
+      write_file("decided", read_file("street/000001.decision") else "")
+    })
+
+    // It may wake with a decision of its own half written, which mustn't replace the street's.
+    wait(2s)
+    expect read_file("street/000001.decision") == read_file("decided")
+    check_against_model(houses)
+  })
+}
+
+test "a proposer that freezes or dies costs no beat, and doesn't block the next" {
+  with_street(() => {
+    houses = stopped_houses()
+    proposer = start_command("propose street --pattern chase")
+    proposer.signal(:stop)
+    strand(proposer, "000001.proposal", houses, () => {
+      expect run_command("propose street --tempo 120").exit_code == 0
+    })
+
+    wait(5s)
+    check_against_model(houses)
+
+    // If it lived, it reports on its own proposal, and not on the one that came after.
+    if proposer.exit_code() == 0 { expect proposer.stdout().contains("agreed: chase from beat") }
+  })
+}
