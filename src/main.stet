@@ -87,6 +87,13 @@ fn report(exit_code: u8, message: Str) -> u8 {
 }
 
 fn start(folder: Path, options: Start) -> u8 {
+  // The rules that are saved are the ones that were asked for.
+  claim before Store.start(_, settings) {
+    settings.rules.notice == options.notice and every name: Name {
+      settings.rules.required.has(name) == options.required.has(name)
+    }
+  }
+
   settings = Settings {
     start: (Clock.now() + options.delay).round_down(1ms),
     tempo: options.tempo,

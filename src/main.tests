@@ -163,6 +163,24 @@ test "a house that's required twice is listed once" {
   })
 }
 
+test "a show keeps the houses, the notice and the delay that it was started with" {
+  on_street(() => {
+    rules = "--require elm --require oak --require ash --notice 20"
+    expect run_command("start street --pattern twinkle --tempo 60 {rules} --in 1m").exit_code == 0
+    (elm, _) = (start_house("elm"), start_house("oak"))
+    expect run_command("propose street --pattern chase")
+      == printed(1, "change 1 called off: no answer from ash")
+    expect cues(elm, 0, 30) == ["0 0 60bpm twinkle e0"]
+
+    // All three end a phrase every 60 beats, and beat 60 is now too near.
+    _ = start_house("ash", until: 200)
+    wait(39s)
+    _ = (start_house("elm", until: 200), start_house("oak", until: 200))
+    expect run_command("propose street --pattern chase")
+      == printed(0, "change 2 agreed: chase from beat 120")
+  })
+}
+
 test "the answer time sets the deadline" {
   on_street(() => {
     expect run_command("{start_show} --answer-time 7.5s").exit_code == 0
