@@ -4,8 +4,8 @@ import sim
 import tasks
 import time
 import server/scenarios {
-  CommandResult, HostProcess, move_clock, read_file, remove_file, run_command, set_disk_fault,
-  start_command, wait, write_file,
+  CommandResult, HostProcess, main_host, move_clock, read_file, remove_file, run_command,
+  set_disk_fault, start_command, wait, write_file,
 }
 
 with scenarios
@@ -71,6 +71,14 @@ test "a damaged history is reported, and not guessed at" {
     write_file("street/000001.decision", each("", `{"agreed":{"beat":0,"change":{}}}`))
     result = run_command("status street")
     expect result.exit_code == 2 and result.stderr.starts_with("lights: 000001.decision is damaged")
+  })
+}
+
+test "damaged settings are reported" {
+  with_show(() => {
+    write_file("street/show.json", `{"tempo":60}`)
+    result = run_command("play street --house elm --sheet elm")
+    expect result.exit_code == 2 and result.stderr.starts_with("lights: show.json is damaged")
   })
 }
 
@@ -348,6 +356,43 @@ test "rubbish in place of a proposal is called off, and costs no beat" {
   })
 }
 
+test "a proposal or an answer that's too large, or forbidden, is called off and costs no beat" {
+  with_show(() => {
+    elm = start_house("elm", until: 9)
+    wait(1.5s)
+    elm.signal(:stop)
+    write_file("street/000001.proposal", `{"change":{"tempo":90},"deadline":5,"within":64}`)
+    write_file("street/000001.answer.oak", `{"ready":[12]}`)
+
+    (file, reason) = each(
+      ("street/000001.proposal", "the proposal can't be read"),
+      ("street/000001.answer.oak", "no answer from oak"),
+    )
+    if each(false, true) {
+      write_file(file, ((read_file(file) else "").bytes) + " ".repeat(1 << 20))
+    } else {
+      main_host().edit_disk(disk => disk.denied.push(file))
+    }
+
+    elm.signal(:cont)
+    expect elm.wait_for_exit(10s) == 0 and cues(elm, 0, 9).size == 10
+    expect elm.stderr() == "elm: change 1 called off: {reason}\n"
+  })
+}
+
+test "the longest answer that a house can write is read" {
+  with_show(() => {
+    write_file("fir", "twinkle: f")
+    for name in ["elm", "oak"] { _ = start_command("play street --house {name} --sheet fir") }
+    write_file(
+      "street/000001.proposal",
+      `{"change":{"tempo":90},"deadline":100000000000000,"within":10000}`,
+    )
+    wait(1s)
+    expect run_command("status street").stdout.contains("from beat 100000000000004")
+  })
+}
+
 test "a house that can't read a proposal plays nothing until it knows the decision" {
   with_show(() => {
     elm = start_house("elm")
@@ -393,8 +438,25 @@ test "a house stops if its show is removed or replaced" {
 
 test "nobody joins a show whose history has a gap" {
   with_show(() => {
-    write_file("street/000003.decision", `{"agreed":{"beat":10,"change":{"tempo":120}}}`)
+    write_file("street/00000{each(2, 3)}.decision", `{"agreed":{"beat":10,"change":{"tempo":120}}}`)
     expect run_command("play street --house elm --sheet elm")
       == failure(2, "000001.decision is missing from the history")
+  })
+}
+
+test "decisions that are recorded while a house is joining aren't missed, or taken for a gap" {
+  with_show(() => {
+    operation = each(1..=25)
+    (result, interruption) = sim.pause_at_file_operation(
+      operation,
+      1m,
+      () => run_command("play street --house elm --sheet elm --until 6"),
+      _ => {
+        write_file("street/000001.decision", `{"agreed":{"beat":4,"change":{"pattern":"chase"}}}`)
+        write_file("street/000002.decision", `{"agreed":{"beat":5,"change":{"tempo":120}}}`)
+      },
+    )
+    expect interruption is not none
+    expect result.exit_code == 0 and result.stdout.ends_with("elm 6 120bpm chase E0\n")
   })
 }
