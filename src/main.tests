@@ -228,6 +228,54 @@ test "a house prints each cue on its beat, and stops after the last" {
   })
 }
 
+test "cues come on time through a deadline and a change of tempo, with or without inotify" {
+  on_street(() => {
+    if each(false, true) {
+      main_host().edit_disk(disk => { disk.max_watches = 0 })
+    }
+
+    rules = "--require elm --notice 1 --in 1s"
+    expect run_command("start street --pattern twinkle --tempo 80 {rules}").exit_code == 0
+    settings = json.decode<Settings>(read_file("street/show.json") else "")
+    ash = start_house("ash")
+    write_file("street/000001.decision", `{"agreed":{"beat":3,"change":{"tempo":250}}}`)
+    write_file("street/000002.proposal", `{"change":{"tempo":90},"deadline":6,"within":8}`)
+
+    // A look at the simulated folder takes about 8 ms. Before beat 6, ash also has to call the
+    // second change off itself, and look again.
+    for beat in 0..9 {
+      due = settings.start + 750ms * min(beat, 3) + 240ms * max(beat - 3, 0)
+      wait(due - 1ms - Clock.now())
+      expect cues(ash, 0, 30).size == beat
+      wait(if beat == 6 { 30ms } else { 15ms })
+      expect cues(ash, 0, 30).size == beat + 1
+    }
+
+    expect ash.stderr().contains("change 2 called off: no answer from elm")
+  })
+}
+
+test "a house that's held up past its last beat prints no later one" {
+  with_show(() => {
+    elm = start_house("elm", until: 3)
+    wait(2.5s)
+    elm.signal(:stop)
+    wait(5s)
+    elm.signal(:cont)
+    expect elm.wait_for_exit(100ms) == 0 and cues(elm, 0, 30).size == 2
+  })
+}
+
+test "a house stops after its last beat, even if it can't write its answer" {
+  with_show(() => {
+    elm = start_house("elm", until: 3)
+    wait(1.5s)
+    write_file("street/000001.proposal", `{"change":{"tempo":90},"deadline":50,"within":64}`)
+    set_disk_fault(:full)
+    expect elm.wait_for_exit(3s) == 0 and cues(elm, 0, 30).size == 4
+  })
+}
+
 test "all the houses change together, where the required ones' phrases end" {
   with_show(() => {
     (elm, oak, ash) = (start_house("elm"), start_house("oak"), start_house("ash"))
@@ -419,6 +467,17 @@ test "after the clock is set back, no beat is played twice or changed afterward"
     expect elm.wait_for_exit(1m) == 0
     expect cues(elm, 0, 30).count(cue => cue.contains("twinkle")) == 31
     expect elm.stderr().count("the clock was set back, so waiting for beat 21") == 1
+  })
+}
+
+test "a house that learns of a change too late says so, and falls in with the street" {
+  with_show(() => {
+    elm = start_house("elm")
+    wait(6.5s)
+    write_file("street/000001.decision", `{"agreed":{"beat":5,"change":{"pattern":"chase"}}}`)
+    wait(1s)
+    expect cues(elm, 5, 30) == ["5 5 60bpm twinkle e1", "6 6 60bpm chase E1"]
+    expect elm.stderr().contains("beat 5 was already played")
   })
 }
 
