@@ -116,7 +116,6 @@ fn Store.adopt_decisions(self, edit show: Show) {
 
   for index, decision in decisions {
     invariant show.history == known + decisions[..index]
-    invariant if index == 0 { identical(show, old show) } else { show.pending is :nothing }
 
     if not show.adopt(decision) {
       fail Broken.damaged(decision_file(show.next_number()), "its beat isn't after the last change")

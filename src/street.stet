@@ -64,11 +64,9 @@ pub proof fn no_house_plays_a_different_show(
     )
     if latest.decision is :agreed(agreed) {
       if not has_seen(house, latest.decider) {
-        prove latest.decider.timeline.time_of(played) <= latest.at.ms()
         timeline.a_beat_that_has_begun_is_counted(latest.decider.timeline, played, latest.at)
       }
 
-      prove agreed.beat > played + house.settings.rules.notice
       show.an_agreed_change_stands(latest.decider, agreed, other)
     } else {
       show.a_change_that_is_called_off_changes_nothing(latest.decider, latest.decision, other)
