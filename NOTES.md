@@ -32,6 +32,8 @@ SPEC.md is silent on these, so each is a decision that the owner may want to cha
   does any house that lacks the opening pattern, or rejoins with a sheet that lacks the current one.
 - A house that joins starts at the next beat. One that was held up skips the beats that are over.
 - If the clock is set back, a running house is silent until it reaches a beat that it hasn't played.
+- A house that learns of a change for a beat that it has played, as it can after a wrong clock or a
+  hand-written decision, says so and falls in with the street from its next beat.
 - A house that can't read the folder, or can't record an overdue decision, holds its cues and keeps
   trying. It stops if the show is removed or replaced, or a decision is damaged.
 - Nobody can join a show whose history has a gap, or start one among another's numbered files.

@@ -62,24 +62,48 @@ undecided or still to come.
 
 ## What's proved
 
-- Every beat lasts as long as its tempo says, to the millisecond, even at a change. As time passes the
-  count never runs backward, and a change moves no beat up to and including its own.
-- An agreed beat is one that every required house offered, and it leaves the notice, both after the
-  deadline and after the time of the decision. If some choice suits them all in time, the earliest is
-  agreed. A process that finds the deadline has come always chooses to call the change off.
-- A house offers exactly the choices that its sheet marks as between phrases. Reading the sheet, and
-  finding the house's place in a pattern, are only tested.
-- Once a house has seen a proposal, no process can agree on a beat that the house has played since, or
-  on one within the notice after that. A house that's held at a deadline can always decide by itself.
-- A running house plays no beat twice, early or out of order, and its cue for a beat depends only on
-  the history and its sheet. It reads the clock before the folder on every turn.
+The numbers are those of the rules in NOTES.md. src/street.stet has the proofs that span processes.
+
+1. **All change on one beat, or none does.** Once a house has played a beat, no later decision gives
+   that beat another time, tempo, pattern or step for anyone. That holds even if the house couldn't
+   read the proposal. The proof takes for granted that the houses share a clock that isn't set back,
+   see each other's files at once, and get one decision for each number, which `lights` wrote.
+2. **No phrase is cut short.** A change is agreed only for a beat that every required house offered.
+   Such a house has the new pattern, and plays the last step of a phrase just before the change. Both
+   go by the sheet that it answered from, and not one that it restarts with. If some choice suits them
+   all in time, the earliest is chosen.
+3. **The notice is kept.** A process records an agreement only if the deadline hadn't begun when it
+   last read the clock, and the whole notice comes after the deadline. Given what 1 takes for granted,
+   it also comes after any beat that a house played without knowing of the change. The proof doesn't
+   limit how long a write or a read takes, so a house that's held up may hear of a change later.
+4. **The count never jumps.** Every beat lasts as long as its tempo says, to the millisecond, even at a
+   change. As time passes the count never runs backward, and a change moves no beat up to and including
+   its own. A running house takes no beat's cue twice, early or out of order.
+5. **A late joiner has the same show.** The show is just the settings with each agreed change applied
+   in order, and a cue depends only on that and the sheet. A pattern starts from the top on the beat of
+   a change that names it, takes one step a beat, and carries on through a change of tempo. A look at
+   the folder that succeeds adopts every decision up to the first that isn't there.
+6. **A decision stays.** `lights` replaces no file, and removes only drafts. It syncs a decision before
+   naming it, and syncs the folder before adopting one.
+7. **Nobody waits for another.** Once the deadline has come, a house that's held there chooses to call
+   the change off, with no word from anyone else.
+
+A show is also proved to be started with the notice and the required houses that were asked for.
 
 ## What's only tested
 
-That these pieces add up to "every house changes on the same beat, or none does" is tested, and so is
-all that touches the system: that a decision is written once and outlasts a power cut, that a late
-joiner reads the whole history, and that cues come on time.
+- Reading a cue sheet, writing and reading the folder's JSON, and the text of a cue.
+- That the system does its part: of two renames just one wins, and what's synced outlasts a power cut.
+- That a house gets round to answering and deciding, that cues come on time, and that one frozen or
+  dead process costs the others no beat.
+- That a gap in the history is refused, and what happens when the clock is set back.
 
 src/faults.tests runs whole streets on a simulated machine, with pauses, kills, a failing disk and
-power cuts, and compares every cue with a plain model's. test/street.py does that with real processes
-and signals, and test/large.sh tries 20,000 decisions and 150 houses.
+power cuts, and compares every cue with a plain model's. It also freezes and kills a house at each file
+operation as it answers and decides, and a proposer as it proposes. test/street.py runs a street of real
+processes under signals, and test/large.sh tries 20,000 decisions and 150 houses.
+
+## What's checked as it runs
+
+Each file that's read is checked against its type's ranges, and each agreed beat has to come after the
+last change. A process also checks on every look that `show.json` is still the one that it joined.
