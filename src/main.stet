@@ -10,8 +10,9 @@ import ./show { Settings, Show }
 import ./store { Broken, Store }
 import ./timeline { Beat, Change, Name, Tempo }
 
-// These have the claims on what may be recorded, answered and played, and when.
+// These have the claims on what may be recorded, adopted, answered and played, and when.
 claim never uses Store.record except [house.House.take_part, proposer.settle]
+claim never uses Show.adopt except [Store.adopt_decisions]
 claim never uses Store.answer except [house.House.take_part]
 claim never uses house.House.print except [house.House.take_turn]
 
