@@ -1,4 +1,5 @@
 // These tests run the real main, as several processes on a simulated machine.
+import file_details
 import json
 import sim
 import tasks
@@ -517,5 +518,18 @@ test "decisions that are recorded while a house is joining aren't missed, or tak
     )
     expect interruption is not none
     expect result.exit_code == 0 and result.stdout.ends_with("elm 6 120bpm chase E0\n")
+  })
+}
+
+fn mode_of(path: Path) -> Int? {
+  main_host().run_function(() => file_details.metadata(path, follow: false)?.mode catch _ { none })
+}
+
+test "a house with a private umask records a decision that its neighbors can read" {
+  with_show(() => {
+    main_host().edit_disk(disk => { disk.default_umask = 0o077 })
+    write_file("street/000001.proposal", `{"change":{"tempo":90},"deadline":2,"within":8}`)
+    expect start_house("ash", until: 3).wait_for_exit(10s) == 0
+    expect mode_of("street/000001.decision") == 0o644
   })
 }
