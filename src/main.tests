@@ -533,3 +533,24 @@ test "a house with a private umask records a decision that its neighbors can rea
     expect mode_of("street/000001.decision") == 0o644
   })
 }
+
+test "whoever can read a show's settings can read all that's published, whatever each one's umask" (
+  umasks: [u8; 3],
+) {
+  on_street(() => {
+    for index, command in [
+      "start street --pattern twinkle --tempo 60 --require elm",
+      "play street --house elm --sheet elm",
+      "propose street --pattern chase",
+    ] {
+      main_host().edit_disk(disk => { disk.default_umask = Int(umasks[index] & 0o077) })
+      _ = start_command(command)
+      wait(500ms)
+    }
+
+    readers = (mode_of("street/show.json") else 0) & 0o444
+    for kind in ["proposal", "answer.elm", "decision"] {
+      expect mode_of("street/000001.{kind}").map(mode => mode & 0o444) == readers
+    }
+  })
+}
