@@ -40,6 +40,7 @@ SPEC.md is silent on these, so each is a decision that the owner may want to cha
 - A proposal that can't be read is called off, and an answer that can't be read counts as none.
 - Everyone who can write to the folder is trusted. A hand-written proposal may have any deadline, and
   a hand-written decision isn't checked against the answers.
+- Proposals, answers and decisions get the permissions of `show.json`, whatever their writer's umask.
 - Only one process can play under each house's name. Names of houses and patterns are 1 to 64
   lower-case letters, digits, dashes or underscores.
 - The notice and `--within` are 1 to 10,000 beats, the answer time is 1 ms to 10 minutes, and a show

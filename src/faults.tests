@@ -191,8 +191,10 @@ test "whatever fails, what was played and announced is in the history, and the s
   check_recovery()
 }
 
+// This has to fail if `Store.read_pending` doesn't sync. The fault goes by a count of calls, so try
+// that again after changing the store's file operations.
 test "an answer doesn't outlast its proposal when the power fails" {
-  check_recovery("crash(Disk.open, 5), torn_power_loss(crash, 1)")
+  check_recovery("crash(Disk.open_to_change, 7), torn_power_loss(crash, 1)")
 }
 
 const early_proposal = `{"change":{"pattern":"chase"},"deadline":1,"within":8}`

@@ -278,7 +278,9 @@ fn Store.publish(self, name: Str, contents: Str, is_synced: Bool = true) -> Bool
 
   draft = ".draft-{codec.hex(Random.bytes(12))}"
   {
-    file = @folder.create_new(draft, replacing: none)
+    // This copies the settings' permissions. With this user's own, the neighbors might be unable to
+    // read a decision, and would hold their cues for ever.
+    file = @folder.create_new(draft, replacing: settings_file)
     file.add("{contents}\n")
     if is_synced { file.sync() }
     @folder.rename_new(draft, name, durable: false)
