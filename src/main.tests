@@ -1,5 +1,6 @@
 // These tests run the real main, as several processes on a simulated machine.
 import file_details
+import io
 import json
 import sim
 import tasks
@@ -493,6 +494,21 @@ test "a house stops if its show is removed or replaced" {
     elm.signal(:cont)
     expect elm.wait_for_exit(1s) == 2
     expect elm.stderr().contains(if is_replaced { "a different show" } else { "has no show" })
+  })
+}
+
+fn rename(from: Path, to: Path) {
+  main_host().run_function(() => io.rename(from, to) catch e { panic("{e}") })
+}
+
+test "a house stops if its folder is put aside, and a new show is started in its place" {
+  with_show(() => {
+    elm = start_house("elm")
+    wait(2s)
+    rename("street", "last-year")
+    expect run_command(start_show).exit_code == 0
+    expect elm.wait_for_exit(1s) == 2
+    expect elm.stderr() == "lights: that folder now has a different show\n"
   })
 }
 
