@@ -497,9 +497,11 @@ test "a house stops if its show is removed or replaced" {
   })
 }
 
-fn rename(from: Path, to: Path) {
-  main_host().run_function(() => io.rename(from, to) catch e { panic("{e}") })
+fn on_disk(action: fn() fails io.Error) {
+  main_host().run_function(() => action() catch e { panic("{e}") })
 }
+
+fn rename(from: Path, to: Path) { on_disk(() => io.rename(from, to)) }
 
 test "a house stops if its folder is put aside, and a new show is started in its place" {
   with_show(() => {
@@ -509,6 +511,61 @@ test "a house stops if its folder is put aside, and a new show is started in its
     expect run_command(start_show).exit_code == 0
     expect elm.wait_for_exit(1s) == 2
     expect elm.stderr() == "lights: that folder now has a different show\n"
+  })
+}
+
+type Move = of_the_folder | of_its_parent | of_a_link
+
+// Moves town/street, or makes the link that's named `link` lead elsewhere. Returns the path that
+// the show goes by afterward.
+fn move_show(move: Move) -> Path {
+  match move {
+    :of_the_folder => {
+      rename("town/street", "town/lane")
+      "town/lane"
+    }
+    :of_its_parent => {
+      rename("town", "city")
+      "city/street"
+    }
+    :of_a_link => {
+      rename("link", "old-link")
+      "old-link"
+    }
+  }
+}
+
+test "however a show is moved, its processes carry on until its old path has another folder" {
+  on_street(() => {
+    move = each(Move.all)
+    rules = "--pattern twinkle --tempo 60 --require oak --answer-time 1m"
+    expect run_command("start town/street {rules}").exit_code == 0
+    on_disk(() => file_details.make_symlink("town/street", "link"))
+    path = if move is :of_a_link { "link" } else { "town/street" }
+    settings = read_file("town/street/show.json") else panic("the show was started")
+    elm = start_command("play {path} --house elm --sheet elm")
+    proposer = start_command("propose {path} --tempo 90")
+    wait(1.5s)
+
+    moved = move_show(move)
+    wait(2s)
+    expect elm.stdout().lines().size == 3 and proposer.exit_code() is none
+    expect run_command("status {moved}").stdout.contains("change 1 is undecided")
+
+    // Even a copy of the show would have decisions of its own from now on.
+    is_copy = each(false, true)
+    if is_copy {
+      write_file("{path}/show.json", settings)
+    } else {
+      expect run_command("start {path} {rules}").exit_code == 0
+    }
+
+    for process in [elm, proposer] {
+      expect process.wait_for_exit(200ms) == 2
+      expect process.stderr() == "lights: that folder now has a different show\n"
+    }
+
+    expect elm.stdout().lines().size == 3
   })
 }
 
