@@ -106,4 +106,5 @@ processes under signals, and test/large.sh tries 20,000 decisions and 150 houses
 ## What's checked as it runs
 
 Each file that's read is checked against its type's ranges, and each agreed beat has to come after the
-last change. A process also checks on every look that `show.json` is still the one that it joined.
+last change. A process also checks on every look that `show.json` is still the one that it joined, and
+that no other folder has taken its path.

@@ -16,7 +16,7 @@ import ./agreement { Answer, Decision, Proposal }
 import ./show { Pending, Settings, Show }
 import ./timeline { Name }
 
-pub type Store { folder: io.Folder }
+pub type Store { path: Path, folder: io.Folder }
 
 // Something that's wrong with the folder's contents, and that trying again won't mend.
 pub type Broken = no_show | replaced | lost(file: Text) | damaged(file: Text, problem: Text)
@@ -37,9 +37,12 @@ fn parse_file_name(name: Str) -> (Int, Str)? {
   (try digits.to_int(), kind)
 }
 
-pub fn Store.create(path: Path) -> Store { Store { folder: io.Folder.open_or_create(path) } }
-pub fn Store.open(path: Path) -> Store { Store { folder: io.Folder.open_to_edit(path) } }
-pub fn Store.open_to_read(path: Path) -> Store { Store { folder: io.Folder.open_to_read(path) } }
+pub fn Store.create(path: Path) -> Store { Store { path, folder: io.Folder.open_or_create(path) } }
+pub fn Store.open(path: Path) -> Store { Store { path, folder: io.Folder.open_to_edit(path) } }
+
+pub fn Store.open_to_read(path: Path) -> Store {
+  Store { path, folder: io.Folder.open_to_read(path) }
+}
 
 // Returns false if the folder has a show already, or the remains of one.
 pub fn Store.start(self, settings: Settings) -> Bool {
@@ -111,7 +114,7 @@ fn Store.adopt_decisions(self, edit show: Show) {
     decisions.push(decision)
   }
 
-  if @read_settings() != show.settings { fail Broken.replaced }
+  if @is_displaced() or @read_settings() != show.settings { fail Broken.replaced }
   if not decisions.is_empty() { @folder.sync() }
 
   for index, decision in decisions {
@@ -194,6 +197,13 @@ pub fn Store.lock_name(self, house: Name) -> io.File? {
   file = @folder.open_to_write("{house}.lock", durable: false)
   file.lock(0s) catch io.Error { reason: :busy, .. } { return none }
   file
+}
+
+// The open folder follows a rename, but each new process goes by the path. If that leads to another
+// folder, even a copy of this one, the street would be split between the two.
+fn Store.is_displaced(self) -> Bool {
+  named = io.stat(@path) else return false
+  not (@folder.stat() is some(opened) and opened.is_same_file(named))
 }
 
 fn Store.read_settings(self) -> Settings {
