@@ -336,7 +336,12 @@ test "a house that isn't required goes dark for a pattern that it lacks" {
   })
 }
 
-test "a house's answer stands if it restarts, even with a sheet whose phrases end elsewhere" {
+const unsuitable_sheet = failure(
+  1,
+  "this sheet doesn't suit a change that elm is committed to, so use the old one until that's over",
+)
+
+test "a house's answer stands if it restarts, so it can't bring a sheet that ends phrases elsewhere" {
   with_show(() => {
     elm = start_house("elm")
     proposer = start_command("propose street --pattern chase")
@@ -346,11 +351,16 @@ test "a house's answer stands if it restarts, even with a sheet whose phrases en
     edited = start_command("play street --house elm --sheet ash")
     wait(500ms)
     _ = start_house("oak")
-    wait(20s)
+    wait(2s)
     expect proposer.stdout() == "change 1 agreed: chase from beat 12\n"
 
-    // It changes with the others, two beats into a phrase of five. README.md gives this limit.
-    expect cues(edited, 11, 12) == ["11 11 60bpm twinkle a1", "12 12 60bpm chase A0"]
+    // Beat 12 would be two beats into a phrase of five.
+    expect edited.exit_code() == 1 and edited.stdout() == ""
+    expect edited.stderr() == unsuitable_sheet.stderr
+
+    returned = start_house("elm")
+    wait(20s)
+    expect cues(returned, 11, 12) == ["11 11 60bpm twinkle e3", "12 12 60bpm chase E0"]
   })
 }
 
