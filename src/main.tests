@@ -364,6 +364,55 @@ test "a house's answer stands if it restarts, so it can't bring a sheet that end
   })
 }
 
+type Stage = answered | abandoned | agreed | queued_twice | over
+
+// Takes a change to chase this far, with elm's usual sheet, and leaves no process running.
+fn stop_street_at(stage: Stage) {
+  var processes: List<HostProcess> = [
+    start_house("elm"),
+    start_command("propose street --pattern chase"),
+  ]
+  if stage is not :answered | :abandoned { processes.push(start_house("oak")) }
+  wait(500ms)
+  if stage is :queued_twice {
+    expect run_command("propose street --tempo 90").stdout.ends_with("from beat 18\n")
+  }
+
+  for process in processes { process.signal(:kill) }
+  wait(if stage is :abandoned | :over { 13s } else { 100ms })
+}
+
+test "a required house can bring just the sheets that suit what it's committed to" {
+  with_show(() => {
+    stage = each(Stage.all)
+    stop_street_at(stage)
+
+    // These are the lengths of its phrases, and 0 leaves the pattern out.
+    (twinkle, chase) = (each(2, 3, 5), each(0, 3, 4))
+    write_file(
+      "edited",
+      "twinkle: {"t ".repeat(twinkle)}\n"
+        + if chase > 0 { "chase: {"c ".repeat(chase)}" } else { "" },
+    )
+
+    // Elm offered every fourth beat. The change is agreed for beat 12, and the next for 6 later.
+    is_suitable = match stage {
+      :answered => chase > 0 and 4 % twinkle == 0
+      :agreed => chase > 0 and 12 % twinkle == 0
+      :queued_twice => chase > 0 and 12 % twinkle == 0 and 6 % chase == 0
+      :abandoned | :over => true
+    }
+
+    result = run_command("play street --house elm --sheet edited --until 14")
+    if is_suitable { expect result.exit_code == 0 } else { expect result == unsuitable_sheet }
+
+    // A house that isn't required has promised nothing, and the old sheet always suits.
+    houses = [start_command("play street --house fir --sheet edited"), start_house("elm")]
+    wait(2s)
+    expect houses.all(house => house.stdout() != "")
+  })
+}
+
 test "a house's name is taken only while it's playing" {
   with_show(() => {
     first = start_house("elm")
