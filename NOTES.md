@@ -7,17 +7,15 @@ SPEC.md is silent on these, so each is a decision that the owner may want to cha
   proposal can't change either. So if a required house is gone for good, the street needs a new show.
 - **Is a house still ready if it answers and then stops?** Yes. Its answer stands, and it adopts the
   change from the history when it comes back.
-- **And if it comes back with a different sheet?** Rules 1 and 2 can't both be kept then, and rule 1
-  wins: it changes on the agreed beat, even if that cuts one of its new phrases short, or it now lacks
-  the pattern. To keep both, a house would have to refuse a new sheet until that beat has passed.
+- **And if it comes back with a different sheet?** A required house is refused if the sheet doesn't
+  suit what it has offered or agreed to, until that's over. It could instead wait, dark, and then join.
 - **What about a house that isn't required?** It adopts every change on the agreed beat, even in the
   middle of a phrase, and can't hold one up.
 - **What if two people propose at once?** One proposal is open at a time, and the other is refused.
 
 ## Rules that must always hold
 1. Every house changes on the same numbered beat, or none does.
-2. No required house has a phrase cut short, and nothing changes unless all of them are ready. One case
-   breaks this today: see the open question on a different sheet.
+2. No required house has a phrase cut short, and nothing changes unless all of them are ready.
 3. A change never comes with less notice than the street agreed on.
 4. The beat count never jumps or runs backward when the tempo changes.
 5. A house that joins late plays just what it would have played had it been there all along.
@@ -41,7 +39,8 @@ SPEC.md is silent on these, so each is a decision that the owner may want to cha
 - Nobody can join a show whose history has a gap, or start one among another's numbered files.
 - A proposal that can't be read is called off, and an answer that can't be read counts as none.
 - Everyone who can write to the folder is trusted. A hand-written proposal may have any deadline, and
-  a hand-written decision isn't checked against the answers.
+  a hand-written decision isn't checked against the answers. A required house whose sheet it doesn't
+  suit adopts it if it's playing, and otherwise can't join until that beat.
 - Proposals, answers and decisions get the permissions of `show.json`, whatever their writer's umask.
 - Only one process can play under each house's name. Names of houses and patterns are 1 to 64
   lower-case letters, digits, dashes or underscores.

@@ -55,10 +55,9 @@ late works out its place from `show.json` and the decisions.
 The houses have to share a clock, and see each other's files at once, as processes on one Linux machine
 do. Network folders haven't been tried. Don't edit or remove a running show's files.
 
-A house's answer goes by the sheet that it had at the time, and stands until the change. So if a
-required house answers, and restarts with different phrase lengths before the agreed beat, it still
-changes with the others, but may have a phrase cut short. Change a sheet when `status` shows nothing
-undecided or still to come.
+A house's answer stands until the change, even if the house restarts. So until then `play` refuses a
+required house whose new sheet lacks the pattern, or doesn't end a phrase on each beat that it has
+offered or agreed to. Any sheet will do when `status` shows nothing undecided or still to come.
 
 ## What's proved
 
@@ -69,9 +68,9 @@ The numbers are those of the rules in NOTES.md. src/street.stet has the proofs t
    read the proposal. The proof takes for granted that the houses share a clock that isn't set back,
    see each other's files at once, and get one decision for each number, which `lights` wrote.
 2. **No phrase is cut short.** A change is agreed only for a beat that every required house offered.
-   Such a house has the new pattern, and plays the last step of a phrase just before the change. Both
-   go by the sheet that it answered from, and not one that it restarts with. If some choice suits them
-   all in time, the earliest is chosen.
+   Such a house has the new pattern, and plays the last step of a phrase just before the change. If
+   it restarts meanwhile, it's let in only with a sheet of which that's still true. If some choice
+   suits them all in time, the earliest is chosen.
 3. **The notice is kept.** A process records an agreement only if the deadline hadn't begun when it
    last read the clock, and the whole notice comes after the deadline. Given what 1 takes for granted,
    it also comes after any beat that a house played without knowing of the change. The proof doesn't
@@ -96,6 +95,7 @@ A show is also proved to be started with the notice and the required houses that
 - That the system does its part: of two renames just one wins, and what's synced outlasts a power cut.
 - That a house gets round to answering and deciding, that cues come on time, and that one frozen or
   dead process costs the others no beat.
+- That a restarting house finds its earlier answer, and isn't refused a sheet that does suit.
 - That a gap in the history is refused, and what happens when the clock is set back.
 
 src/faults.tests runs whole streets on a simulated machine, with pauses, kills, a failing disk and

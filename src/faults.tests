@@ -202,7 +202,7 @@ const early_proposal = `{"change":{"pattern":"chase"},"deadline":1,"within":8}`
 // Wakes a stopped house, holds it up again before one of its file operations, and acts meanwhile.
 fn resume_and_interrupt(house: HostProcess, meanwhile: concurrent fn()) {
   (_, interruption) = sim.pause_at_file_operation(
-    each(1..=60),
+    each(1..=80),
     1m,
     () => {
       house.signal(:cont)

@@ -4,6 +4,7 @@ import system
 import tasks
 import ./agreement
 import ./player { Cue, Player }
+import ./proposer
 import ./sheet { Sheet }
 import ./show { Show }
 import ./store { Store }
@@ -11,6 +12,7 @@ import ./timeline { Beat, Name }
 import ./watcher { Watcher }
 
 pub data AlreadyPlaying { name: Name }
+pub data UnsuitableSheet { name: Name }
 pub data OutputLost { cause: io.Error }
 
 type House {
@@ -28,10 +30,10 @@ type House {
 pub fn play(folder: Path, name: Name, sheet: Sheet, last_beat: Beat?) {
   store = Store.open(folder)
   watcher = Watcher.start(folder)
-  show = store.load()
+  var show = store.load()
   _lock = store.lock_name(name) else fail AlreadyPlaying { name }
 
-  player = Player.new(sheet, Clock.now())
+  player = join(store, edit show, name, sheet)
   var house = House { name, last_beat, store, show, player, announced: show.history.size }
   house.warn_if_unknown(house.show.timeline.latest().pattern)
   loop {
@@ -45,6 +47,24 @@ pub fn play(folder: Path, name: Name, sheet: Sheet, last_beat: Beat?) {
     if house.is_finished() { return }
     watcher.wait(next_turn - Clock.now())
   }
+}
+
+// Call this with the name locked. An earlier process of that name may have answered until then.
+fn join(store: Store, edit show: Show, name: Name, sheet: Sheet) -> Player {
+  claim before Show.admits(_, _, _, _) { Store.catch_up returned _ }
+  claim if succeeds {
+    result.sheet == sheet and any Clock.now() returned now { show.admits(name, sheet, now) }
+  }
+
+  store.catch_up(edit show)
+  now = Clock.now()
+  if not show.admits(name, sheet, now) {
+    // An abandoned proposal would keep this house out for ever, if nobody called it off.
+    _ = proposer.settle(store, edit show)
+    if not show.admits(name, sheet, now) { fail UnsuitableSheet { name } }
+  }
+
+  Player.new(sheet, now)
 }
 
 fn House.is_finished(self) -> Bool { @last_beat is some(last) and @player.next_beat > last }

@@ -4,6 +4,7 @@ import io
 import system
 import ./agreement { BeatCount, Houses, Rules }
 import ./house
+import ./player
 import ./proposer
 import ./sheet
 import ./show { Settings, Show }
@@ -14,6 +15,7 @@ import ./timeline { Beat, Change, Name, Tempo }
 claim never uses Store.record except [house.House.take_part, proposer.settle]
 claim never uses Show.adopt except [Store.adopt_decisions]
 claim never uses Store.answer except [house.House.take_part]
+claim never uses player.Player.new except [house.join]
 claim never uses house.House.print except [house.House.take_turn]
 
 // Only `publish` writes in the folder, so no file there is ever changed or removed.
@@ -177,6 +179,11 @@ fn main() -> u8 {
       Broken(:lost(file)) => report(trouble, "{file} is missing from the history")
       Broken(:damaged(file, problem)) => report(trouble, "{file} is damaged: {problem}")
       house.AlreadyPlaying(twin) => report(refused, "{twin.name} is already playing in that folder")
+      house.UnsuitableSheet(unsuitable) => report(
+        refused,
+        "this sheet doesn't suit a change that {unsuitable.name} is committed to, so use the old "
+          + "one until that's over",
+      )
       house.OutputLost(lost) => report(output_lost, "the cues can't be printed: {lost.cause}")
       proposer.LostTrack(lost) => report(
         trouble,

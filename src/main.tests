@@ -638,14 +638,14 @@ test "nobody joins a show whose history has a gap" {
 
 test "decisions that are recorded while a house is joining aren't missed, or taken for a gap" {
   with_show(() => {
-    operation = each(1..=25)
+    operation = each(1..=45)
     (result, interruption) = sim.pause_at_file_operation(
       operation,
       1m,
       () => run_command("play street --house elm --sheet elm --until 6"),
       _ => {
         write_file("street/000001.decision", `{"agreed":{"beat":4,"change":{"pattern":"chase"}}}`)
-        write_file("street/000002.decision", `{"agreed":{"beat":5,"change":{"tempo":120}}}`)
+        write_file("street/000002.decision", `{"agreed":{"beat":6,"change":{"tempo":120}}}`)
       },
     )
     expect interruption is not none

@@ -34,7 +34,7 @@ pub fn propose(folder: Path, change: Change, within: BeatCount) -> (Int, Decisio
 }
 
 // Decides the pending proposal if it's time to, and returns whether it was.
-fn settle(store: Store, edit show: Show) -> Bool {
+pub fn settle(store: Store, edit show: Show) -> Bool {
   // It goes by a time that was read after the folder was.
   claim before Store.record(_, number, decision) {
     last Clock.now returned now

@@ -3,6 +3,7 @@
 import json { Json }
 import time
 import ./agreement { Agreed, Answer, BeatCount, Decision, Proposal, Rules }
+import ./sheet { Sheet }
 import ./timeline { Beat, Change, Name, Section, Tempo, Timeline }
 
 pub data Settings {
@@ -129,6 +130,56 @@ pub fn Show.is_settled(self, beat: Beat) -> Bool {
     :unreadable => false
     :proposal(proposal, _) => beat < proposal.deadline
   }
+}
+
+// Returns whether this house may join now with this sheet. What a required house has offered or
+// agreed to stands when it restarts, so the sheet has to suit any of that which is still to come.
+pub fn Show.admits(self, house: Name, sheet: Sheet, now: Moment) -> Bool {
+  spec is_required = @settings.rules.required.has(house)
+  claim if not is_required { result }
+
+  // No change that's been agreed cuts a phrase short, or starts a pattern that the sheet lacks.
+  claim if result and is_required {
+    every i in 1..@timeline.sections.size {
+      spec change = @timeline.sections[i]
+      if change.first_beat >= @timeline.next_beat(now) {
+        (change.pattern_began < change.first_beat or sheet.knows(change.pattern))
+          and every last: Beat {
+            if last + 1 == change.first_beat { sheet.ends_phrase(@timeline.sections[i - 1], last) }
+          }
+      }
+    }
+  }
+
+  // Nor does one that may yet be agreed, on the strength of an answer from before the restart.
+  claim if result
+      and is_required
+      and @pending is :proposal(proposal, answers)
+      and answers.get(house) is some(:ready(offered)) {
+    (if proposal.change.pattern is some(pattern) { sheet.knows(pattern) } else { true })
+      and every last: Beat {
+        every beat: Beat {
+          if offered.has(beat) and last + 1 == beat { sheet.ends_phrase(@timeline.latest(), last) }
+        }
+      }
+  }
+
+  if not @settings.rules.required.has(house) { return true }
+
+  next_beat = @timeline.next_beat(now)
+  for i in 1..@timeline.sections.size {
+    change = @timeline.sections[i]
+    if change.first_beat < next_beat { continue }
+    if not sheet.is_between_phrases(@timeline.sections[i - 1], change.first_beat) { return false }
+    if change.pattern_began == change.first_beat and not sheet.knows(change.pattern) {
+      return false
+    }
+  }
+
+  :proposal(proposal, answers) = @pending else return true
+  some(:ready(offered)) = answers.get(house) else return true
+  agreement.answer(@settings.rules, @timeline, proposal, sheet) is :ready(beats)
+    and beats.has_all(offered)
 }
 
 // Whatever answers and time another process sees, it can't agree on a beat that this one may have

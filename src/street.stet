@@ -77,7 +77,7 @@ pub proof fn no_house_plays_a_different_show(
 }
 
 // A required house that answered from this sheet plays the last step of a phrase just before the
-// change, and has the new pattern. That doesn't hold for another sheet that it restarts with.
+// change, and has the new pattern. `Show.admits` claims the same of a later sheet.
 pub proof fn no_phrase_is_cut_short(
   house: Show,
   name: Name,
