@@ -455,6 +455,29 @@ test "a house plays on through a full disk, up to a deadline that it can't settl
   })
 }
 
+// Plays 30 beats with a proposal open, and expects each cue soon after its beat. On the simulated
+// disk, a turn that's under way and the next look take about 25 ms together.
+fn check_punctual(tempo: Tempo, is_disk_full: Bool) {
+  on_street(() => {
+    rules = "--require oak --in 1s"
+    expect run_command("start street --pattern twinkle --tempo {tempo} {rules}").exit_code == 0
+    settings = json.decode<Settings>(read_file("street/show.json") else "")
+    elm = start_house("elm")
+    wait(500ms)
+    write_file("street/000001.proposal", `{"change":{"tempo":90},"deadline":50,"within":64}`)
+    if is_disk_full { set_disk_fault(:full) }
+
+    for beat in 0..30 {
+      wait(settings.start + 1m * beat / tempo + 30ms - Clock.now())
+      expect elm.stdout().lines().size == beat + 1
+    }
+  })
+}
+
+test "a house that can't write its answer still plays each beat on time" {
+  check_punctual(530, is_disk_full: true)
+}
+
 test "rubbish in place of a proposal is called off, and costs no beat" {
   with_show(() => {
     elm = start_house("elm", until: 9)
