@@ -478,6 +478,11 @@ test "a house that can't write its answer still plays each beat on time" {
   check_punctual(530, is_disk_full: true)
 }
 
+// These beats last from 100 to 150 ms, so that some begin during a turn.
+test "cues come on time wherever in a turn their beats begin, whether or not the turn fails" {
+  check_punctual(400 + 10 * each(0..=20), is_disk_full: each(false, true))
+}
+
 test "rubbish in place of a proposal is called off, and costs no beat" {
   with_show(() => {
     elm = start_house("elm", until: 9)
