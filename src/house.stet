@@ -37,10 +37,11 @@ pub fn play(folder: Path, name: Name, sheet: Sheet, last_beat: Beat?) {
   var house = House { name, last_beat, store, show, player, announced: show.history.size }
   house.warn_if_unknown(house.show.timeline.latest().pattern)
   loop {
+    began = Clock.now()
     next_turn = house.take_turn() catch io.Error(failure) {
       house.complain("trouble with the folder, so trying again: {failure}")
       if house.is_finished() { return }
-      house.back_off()
+      house.back_off(began)
       continue
     }
 
@@ -103,9 +104,9 @@ fn House.take_turn(edit self) -> Moment {
 }
 
 // This doesn't watch the folder, since the draft of a failed write would end that wait at once.
-fn House.back_off(self) {
-  now = Clock.now()
-  _ = tasks.sleep(min(@player.wake_time(@show, now) - now, watcher.poll_interval))
+// It goes by when the failed turn began, since a beat may have come during it.
+fn House.back_off(self, turn_began: Moment) {
+  _ = tasks.sleep(min(@player.wake_time(@show, turn_began) - Clock.now(), watcher.poll_interval))
 }
 
 fn House.print(self, cue: Cue, expected: Beat) {
