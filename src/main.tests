@@ -61,6 +61,13 @@ test "a show isn't started over another, or over what's left of one" {
   })
 }
 
+test "a show can be started in a folder that has a dated file" {
+  on_street(() => {
+    write_file("street/20261225.jpg", "last year's lights")
+    expect run_command(start_show).exit_code == 0
+  })
+}
+
 test "of two people who start a show at once, one succeeds" {
   on_street(() => {
     results = simulate(only: [], () => tasks.map_index(2, _ => run_command(start_show)))
