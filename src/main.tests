@@ -68,6 +68,25 @@ test "a show can be started in a folder that has a dated file" {
   })
 }
 
+test "only a show's own kinds of file keep another from starting" {
+  on_street(() => {
+    (stem, is_numbered) =
+      each(("000001", true), ("20261225", true), ("2026", false), ("elm", false))
+    (kind, is_ours) = each(
+      ("proposal", true),
+      ("answer.elm", true),
+      ("decision", true),
+      ("cues", false),
+      ("lock", false),
+      ("answers", false),
+      ("decision.txt", false),
+    )
+    write_file("street/{stem}.{kind}", "")
+    exit_codes = [start_show, "status street"].map(command => run_command(command).exit_code)
+    expect exit_codes == if is_numbered and is_ours { [1, 2] } else { [0, 0] }
+  })
+}
+
 test "of two people who start a show at once, one succeeds" {
   on_street(() => {
     results = simulate(only: [], () => tasks.map_index(2, _ => run_command(start_show)))
