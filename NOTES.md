@@ -36,7 +36,8 @@ SPEC.md is silent on these, so each is a decision that the owner may want to cha
   trying. It stops if the show is removed or replaced, or a decision is damaged.
 - A house plays on if its folder is only moved. It stops once another folder, even a copy, takes the
   path that it was given.
-- Nobody can join a show whose history has a gap, or start one among another's numbered files.
+- Nobody can join a show whose history has a gap, or start one among another's proposals, answers or
+  decisions.
 - A proposal that can't be read is called off, and an answer that can't be read counts as none.
 - Everyone who can write to the folder is trusted. A hand-written proposal may have any deadline, and
   a hand-written decision isn't checked against the answers. A required house whose sheet it doesn't

@@ -30,10 +30,12 @@ fn proposal_file(number: Int) -> Text { "{number.zero_pad(6)}.proposal" }
 fn answer_file(number: Int, house: Name) -> Text { "{number.zero_pad(6)}.answer.{house}" }
 fn decision_file(number: Int) -> Text { "{number.zero_pad(6)}.decision" }
 
-// Splits a name such as 000001.decision into its number and its kind.
+// Splits a name such as 000001.decision into its number and its kind. Returns none for a file that
+// isn't one of a show's.
 fn parse_file_name(name: Str) -> (Int, Str)? {
   (digits, some(kind)) = name.cut('.') else return none
-  if digits.size < 6 { return none }
+  is_ours = kind is "proposal" | "decision" or kind.starts_with("answer.")
+  if digits.size < 6 or not is_ours { return none }
   (try digits.to_int(), kind)
 }
 
