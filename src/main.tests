@@ -362,6 +362,15 @@ test "a house that isn't required goes dark for a pattern that it lacks" {
   })
 }
 
+test "a house that joins ahead of a change is told that it lacks the pattern that's playing" {
+  with_show(() => {
+    write_file("fir", "chase: f")
+    write_file("street/000001.decision", `{"agreed":{"beat":10,"change":{"pattern":"chase"}}}`)
+    expect run_command("play street --house fir --sheet fir --until 0").stderr
+      == "fir: the sheet doesn't have twinkle, so the lights are off while it plays\n"
+  })
+}
+
 const unsuitable_sheet = failure(
   1,
   "this sheet doesn't suit a change that elm is committed to, so use the old one until that's over",
