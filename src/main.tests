@@ -371,6 +371,29 @@ test "a house that joins ahead of a change is told that it lacks the pattern tha
   })
 }
 
+test "whenever a house joins, it's told once of each pattern that it will be dark for" {
+  with_show(() => {
+    write_file("fir", each("", "twinkle: f", "chase: f", "waltz: f"))
+    for index, change in [`"pattern":"chase"`, `"tempo":60`, `"pattern":"waltz"`] {
+      decision = `{"agreed":{"beat":` + "{2 * index + 2}" + `,"change":{` + change + "}}}"
+      write_file("street/00000{index + 1}.decision", decision)
+    }
+
+    wait(500ms + 1s * each(0..8))
+    result = run_command("play street --house fir --sheet fir --until 9")
+    var dark = List<Text>()
+    for line in result.stdout.lines() {
+      if line.words().list() is [_, _, _, _, pattern, "off"] { dark.push_unique(pattern) }
+    }
+
+    warnings = dark.map(pattern => {
+      "fir: the sheet doesn't have {pattern}, so the lights are off while it plays\n"
+    })
+
+    expect result.stderr == warnings.join("")
+  })
+}
+
 const unsuitable_sheet = failure(
   1,
   "this sheet doesn't suit a change that elm is committed to, so use the old one until that's over",
