@@ -35,7 +35,10 @@ pub fn play(folder: Path, name: Name, sheet: Sheet, last_beat: Beat?) {
 
   player = join(store, edit show, name, sheet)
   var house = House { name, last_beat, store, show, player, announced: show.history.size }
-  house.warn_if_unknown(house.show.timeline.latest().pattern)
+  for pattern in house.show.timeline.patterns_to_come(Clock.now()) {
+    house.warn_if_unknown(pattern)
+  }
+
   loop {
     began = Clock.now()
     next_turn = house.take_turn() catch io.Error(failure) {

@@ -112,6 +112,16 @@ pub fn Timeline.next_beat(self, now: Moment) -> Beat {
   section.first_beat + ((time - section.starts_at + 1) * section.tempo - 1) / minute + 1
 }
 
+// Returns the next beat's pattern, and any others that are agreed for later.
+pub fn Timeline.patterns_to_come(self, now: Moment) -> Set<Name> {
+  current = @section_of(@next_beat(now))
+  Set.of(
+    @sections
+      .filter(section => section.first_beat >= current.first_beat)
+      .map(section => section.pattern)
+  )
+}
+
 pub fn Timeline.change_at(edit self, beat: Beat, change: Change) {
   require beat > @latest().first_beat
 
