@@ -53,7 +53,12 @@ fn add_pattern(edit patterns: Map<Name, Pattern>, line: Str) {
   patterns[name] = steps
 }
 
-pub fn Sheet.knows(self, pattern: Name) -> Bool { @patterns.has(pattern) }
+pub fn Sheet.knows(self, pattern: Name) -> Bool {
+  // The steps that are played for a known pattern are the sheet's own, and not the dark one.
+  claim result == (@patterns.get(pattern) is some(line) and @steps(pattern) == line)
+
+  @patterns.has(pattern)
+}
 
 spec fn Sheet.steps(self, pattern: Name) -> [Step] {
   claim result.size > 0 and result[0].starts_phrase
