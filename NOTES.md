@@ -12,6 +12,16 @@ SPEC.md is silent on these, so each is a decision that the owner may want to cha
 - **What about a house that isn't required?** It adopts every change on the agreed beat, even in the
   middle of a phrase, and can't hold one up.
 - **What if two people propose at once?** One proposal is open at a time, and the other is refused.
+- **Should a house offer beats that come after its `--until`?** It does, so a change can be agreed for
+  a beat at which a required house will have stopped. It could offer only the beats that it will play.
+- **Should the answer time count before beat 0?** A deadline is a beat, so with `--in 1h` a proposal
+  that lacks an answer stays open for the hour, and keeps out others. A deadline could be a time too.
+- **What if a process freezes as it records an agreement, and no house is running?** The agreement
+  counts when it wakes, even if its beat has passed. No house has played that beat, but the count in
+  `status` can jump or go back. `status` could leave out the count while a decision is overdue.
+- **What if the clock is set back?** Until it catches up, each house that was running is silent, and
+  calls off any proposal whose deadline it has played, with "no answer" as the reason. That keeps rule
+  1, but lets a house that isn't required stop a change. A house that restarts goes by the new clock.
 
 ## Rules that must always hold
 1. Every house changes on the same numbered beat, or none does.
