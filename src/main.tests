@@ -51,6 +51,26 @@ test "status works out the show's place from its history" {
   })
 }
 
+test "status gives no count while a decision is overdue, since an agreement may yet be recorded" {
+  on_street(() => {
+    expect run_command("start street --pattern twinkle --tempo 600 --require elm").exit_code == 0
+    write_file("street/000001.proposal", `{"change":{"tempo":60},"deadline":20,"within":64}`)
+    write_file("street/000001.answer.elm", `{"ready":[24,28,32]}`)
+    wait(9s)
+    expect run_command("status street") == printed(0, """
+      required: elm
+      notice: 4 beats
+      change 1 is undecided: the same pattern at 60 bpm, with 1 required answer so far, and a deadline of beat 20
+      now: waiting at beat 20 for the decision on change 1
+      """)
+    expect read_file("street/000001.decision") is none
+
+    // Elm had frozen as it recorded this.
+    write_file("street/000001.decision", `{"agreed":{"beat":24,"change":{"tempo":60}}}`)
+    expect run_command("status street").stdout.ends_with("now: beat 30, twinkle at 60 bpm\n")
+  })
+}
+
 test "a show isn't started over another, or over what's left of one" {
   with_show(() => {
     expect run_command(start_show) == failure(1, "that folder already has a show")
