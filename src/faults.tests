@@ -317,3 +317,109 @@ test "a proposer that freezes or dies costs no beat, and doesn't block the next"
     if proposer.exit_code() == 0 { expect proposer.stdout().contains("agreed: chase from beat") }
   })
 }
+
+// The last line of one run of `status`, and when that run began and ended.
+data Sighting { line: Text, began: Moment, ended: Moment }
+
+fn look() -> Sighting {
+  began = Clock.now()
+  line = run_command("status street").stdout.lines().last() else panic("status printed nothing")
+  Sighting { line, began, ended: Clock.now() }
+}
+
+fn watch(seconds: Int) -> List<Sighting> {
+  List.filled_by(seconds, _ => {
+    wait(1s)
+    look()
+  })
+}
+
+// Each place that was given has to be where the show really was, by all that has been decided
+// since. So the count can't have run backward. Returns the lines that gave no count.
+fn check_places(sightings: [Sighting]) -> List<Text> {
+  places = model(street[2], 100).map(cue => {
+    [at, _, beat, tempo, pattern, _] = cue.words().list() else panic("a cue has six words")
+    begins = time.parse(at) else panic("a cue starts with its time")
+    (begins, "now: beat {beat}, {pattern} at {tempo.trim_suffix("bpm")} bpm")
+  })
+
+  sightings.filter_map(sighting => {
+    if not sighting.line.starts_with("now: beat") { return sighting.line }
+    beat = places.find_where(place => place.1 == sighting.line)
+      else panic("the show never had this place: {sighting.line}")
+    expect places[beat].0 <= sighting.ended and sighting.began < places[beat + 1].0
+    none
+  })
+}
+
+// Returns elm, stopped just after beat 1, with a proposal that only lacks its answer.
+fn elm_with_proposal(change: Str) -> HostProcess {
+  elm = start_command("play street --house elm --sheet elm")
+  wait(1.1s)
+  elm.signal(:stop)
+  write_file("street/000001.proposal", `{"change":` + change + `,"deadline":3,"within":8}`)
+  write_file("street/000001.answer.oak", `{"ready":[4]}`)
+  elm
+}
+
+test "wherever a decider freezes, status gives the show's true place, or waits at the deadline" {
+  with_street(() => {
+    elm = elm_with_proposal(each(`{"tempo":20}`, `{"pattern":"chase","tempo":200}`))
+    operations = 35
+    operation = each(1..=operations)
+    (_, some((meanwhile, is_decided))) = sim.pause_at_file_operation(
+      operation,
+      1m,
+      () => {
+        elm.signal(:cont)
+        wait(10s)
+      },
+      _ => (watch(6), read_file("street/000001.decision") is not none),
+    ) else panic("elm is still running")
+
+    // The operations that are tried have to span the recording. Of the six looks, the last five
+    // come after the deadline.
+    if operation == 1 or operation == operations { expect is_decided == (operation > 1) }
+    waits = if is_decided { 0 } else { 5 }
+    expect check_places(meanwhile + watch(2))
+      == List<Text>.filled(waits, "now: waiting at beat 3 for the decision on change 1")
+  })
+}
+
+test "wherever status itself is held up while the show changes, it gives a true place" {
+  with_street(() => {
+    houses = stopped_houses()
+    wait(100ms)
+    operations = 30
+    operation = each(1..=operations)
+    (sighting, interruption) = sim.pause_at_file_operation(
+      operation,
+      1m,
+      () => look(),
+      _ => {
+        for house in houses { house.signal(:cont) }
+        expect run_command("propose street --tempo 20").exit_code == 0
+        wait(10s)
+      },
+    )
+
+    // The operations that are tried have to span the whole of status.
+    if operation == 1 or operation == operations {
+      expect (interruption is none) == (operation > 1)
+    }
+
+    expect check_places([sighting, look()]).is_empty()
+  })
+}
+
+test "status gives no count while a proposal is open that only others may read" {
+  with_street(() => {
+    _ = elm_with_proposal(`{"tempo":20}`)
+    main_host().edit_disk(disk => disk.denied.push("street/000001.proposal"))
+    meanwhile = watch(6)
+    main_host().edit_disk(disk => disk.denied.clear())
+    write_file("street/000001.decision", `{"agreed":{"beat":4,"change":{"tempo":20}}}`)
+    expect check_places(meanwhile + watch(2))
+      == List<Text>.filled(6, "now: waiting for the decision on change 1")
+  })
+}
