@@ -16,9 +16,9 @@ SPEC.md is silent on these, so each is a decision that the owner may want to cha
   a beat at which a required house will have stopped. It could offer only the beats that it will play.
 - **Should the answer time count before beat 0?** A deadline is a beat, so with `--in 1h` a proposal
   that lacks an answer stays open for the hour, and keeps out others. A deadline could be a time too.
-- **What if a process freezes as it records an agreement, and no house is running?** The agreement
-  counts when it wakes, even if its beat has passed. No house has played that beat, but the count in
-  `status` can jump or go back. `status` could leave out the count while a decision is overdue.
+- **What should `status` say if it's forbidden to read the open proposal?** It can't know the deadline,
+  and others may be agreeing to the change. So to keep rule 8 it gives no count from beat 0 on, and says
+  `now: waiting for the decision on change 1`. It does count past a proposal that's rubbish to everyone.
 - **What if the clock is set back?** Until it catches up, each house that was running is silent, and
   calls off any proposal whose deadline it has played, with "no answer" as the reason. That keeps rule
   1, but lets a house that isn't required stop a change. A house that restarts goes by the new clock.
@@ -31,6 +31,8 @@ SPEC.md is silent on these, so each is a decision that the owner may want to cha
 5. A house that joins late plays just what it would have played had it been there all along.
 6. A decision, once recorded, is never changed or lost.
 7. One house that freezes or dies doesn't stop the others' lights.
+8. While the clock goes forward, no decision recorded later changes the place in the show that `status`
+   has given, and its count never runs backward.
 
 ## Other rules
 - A change of tempo alone lets the pattern carry on. A change that names a pattern starts it from the
@@ -38,6 +40,8 @@ SPEC.md is silent on these, so each is a decision that the owner may want to cha
 - A proposal may be made while an agreed change is still to come, and then gets a later beat.
 - A house that isn't required, and lacks the pattern, prints `off` on each beat until it changes. So
   does any house that lacks the opening pattern, or rejoins with a sheet that lacks the current one.
+- If a process freezes as it records an agreement, and nobody calls the change off meanwhile, the
+  agreement counts when it wakes, even if its beat has passed.
 - A house that joins starts at the next beat. One that was held up skips the beats that are over.
 - If the clock is set back, a running house is silent until it reaches a beat that it hasn't played.
 - A house that learns of a change for a beat that it has played, as it can after a wrong clock or a

@@ -34,6 +34,11 @@ the pattern and what the lights do:
 The exit code is 1 if a change is called off or a command is refused, 2 for bad options or files, and
 3 if a house's cues can't be printed.
 
+`status` writes nothing. If a proposal is still undecided when its deadline's beat has begun, the count
+depends on the decision, so the last line gives the deadline in its place:
+
+    now: waiting at beat 20 for the decision on change 1
+
 A cue sheet has a line for each pattern, with a word for each beat and a bar between phrases. A
 pattern repeats until it's changed. Lines that begin with `#` are comments.
 
@@ -86,12 +91,16 @@ The numbers are those of the rules in NOTES.md. src/street.stet has the proofs t
    naming it, and syncs the folder before adopting one.
 7. **Nobody waits for another.** Once the deadline has come, a house that's held there chooses to call
    the change off, with no word from anyone else.
+8. **`status` isn't contradicted.** Once it has given a beat, no later decision puts the show at another
+   beat, pattern or tempo at that time, or makes a later count lower. It gives a beat whenever the show
+   has begun, unless the open proposal is overdue or it's forbidden to read it. The proof takes for
+   granted what 1 does, and that a proposal that's rubbish to one process is rubbish to all.
 
 A show is also proved to be started with the notice and the required houses that were asked for.
 
 ## What's only tested
 
-- Reading a cue sheet, writing and reading the folder's JSON, and the text of a cue.
+- Reading a cue sheet, writing and reading the folder's JSON, and the text of a cue or of `status`.
 - That the system does its part: of two renames just one wins, and what's synced outlasts a power cut.
 - That a house gets round to answering and deciding, that cues come on time, and that one frozen or
   dead process costs the others no beat.
@@ -100,8 +109,9 @@ A show is also proved to be started with the notice and the required houses that
 
 src/faults.tests runs whole streets on a simulated machine, with pauses, kills, a failing disk and
 power cuts, and compares every cue with a plain model's. It also freezes and kills a house at each file
-operation as it answers and decides, and a proposer as it proposes. test/street.py runs a street of real
-processes under signals, and test/large.sh tries 20,000 decisions and 150 houses.
+operation as it answers and decides, and a proposer as it proposes, and compares what `status` says
+meanwhile with the model. test/street.py runs a street of real processes under signals, and
+test/large.sh tries 20,000 decisions and 150 houses.
 
 ## What's checked as it runs
 

@@ -132,20 +132,31 @@ fn propose(folder: Path, options: Propose) -> u8 {
 }
 
 fn status(folder: Path) -> u8 {
+  // The clock is read before the folder, as a house reads it. So a proposal that this look misses
+  // can only be agreed for a later beat.
+  claim before Store.load(_) { Clock.now called }
+  claim before Show.place(show, time) {
+    Clock.now.calls.size == 1
+      and last Clock.now returned time
+      and last Store.load returned loaded
+      and identical(loaded, show)
+  }
+
+  now = Clock.now()
   show = Store.open_to_read(folder).load()
   rules = show.settings.rules
   Console.print("required: {rules.required.join(", ")}")
   Console.print("notice: {rules.notice.with_noun("beat", "beats")}")
   for index, decision in show.history { Console.print(decision.describe(index + 1)) }
   if describe_pending(show) is some(line) { Console.print(line) }
-  Console.print(describe_place(show, Clock.now()))
+  Console.print(describe_place(show, now))
   0
 }
 
 fn describe_pending(show: Show) -> Text? {
   match show.pending {
     :nothing => none
-    :unreadable => "change {show.next_number()} is undecided, and can't be read"
+    :unreadable(_) => "change {show.next_number()} is undecided, and can't be read"
     :proposal(proposal, answers) =>
       "change {show.next_number()} is undecided: {proposal.change.describe()}, with "
         + "{answers.size.with_noun("required answer", "required answers")} so far, and a "
@@ -154,11 +165,16 @@ fn describe_pending(show: Show) -> Text? {
 }
 
 fn describe_place(show: Show, now: Moment) -> Text {
-  next_beat = show.timeline.next_beat(now)
-  if next_beat == 0 { return "now: waiting for beat 0, at {show.settings.start}" }
-
-  section = show.timeline.section_of(next_beat - 1)
-  "now: beat {next_beat - 1}, {section.pattern} at {section.tempo} bpm"
+  match show.place(now) {
+    :before_beat_0 => "now: waiting for beat 0, at {show.settings.start}"
+    :waiting(some(deadline)) =>
+      "now: waiting at beat {deadline} for the decision on change {show.next_number()}"
+    :waiting(none) => "now: waiting for the decision on change {show.next_number()}"
+    :beat(beat) => {
+      section = show.timeline.section_of(beat)
+      "now: beat {beat}, {section.pattern} at {section.tempo} bpm"
+    }
+  }
 }
 
 fn run(command: Command) -> u8 {

@@ -71,6 +71,31 @@ test "status gives no count while a decision is overdue, since an agreement may 
   })
 }
 
+test "status counts until the deadline's beat begins, and past a proposal that's rubbish to everyone" {
+  with_show(() => {
+    is_rubbish = each(false, true)
+    proposal = if is_rubbish {
+      "faster!"
+    } else {
+      `{"change":{"tempo":90},"deadline":2,"within":8}`
+    }
+
+    write_file("street/000001.proposal", proposal)
+    expect run_command("status street").stdout.contains("now: waiting for beat 0")
+
+    // Beat 2 is 3 s after the start.
+    wait(2.85s)
+    expect run_command("status street").stdout.ends_with("now: beat 1, twinkle at 60 bpm\n")
+    wait(200ms)
+    expect run_command("status street").stdout.lines().last()
+      == if is_rubbish {
+        "now: beat 2, twinkle at 60 bpm"
+      } else {
+        "now: waiting at beat 2 for the decision on change 1"
+      }
+  })
+}
+
 test "a show isn't started over another, or over what's left of one" {
   with_show(() => {
     expect run_command(start_show) == failure(1, "that folder already has a show")

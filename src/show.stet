@@ -17,13 +17,19 @@ pub data Settings {
 pub Settings is Json { is_saved = true }
 
 // The proposal that's waiting for a decision, with the required houses' answers so far.
-pub type Pending = nothing | proposal(Proposal, answers: Map<Name, Answer>) | unreadable
+pub type Pending =
+  | nothing
+  | proposal(Proposal, answers: Map<Name, Answer>)
+  | unreadable(is_forbidden: Bool)  // If it's only forbidden, others may be able to read it.
+
+// Where the show is, as far as anyone can yet say.
+pub type Place = before_beat_0 | beat(Beat) | waiting(deadline: Beat?)
 
 // Whether the two differ in no more than their answers.
 pub spec fn Pending.is_same_proposal(self, other: Pending) -> Bool {
   match self {
     :nothing => other is :nothing
-    :unreadable => other is :unreadable
+    :unreadable(_) => other == self
     :proposal(proposal, _) => other is :proposal(same, _) and same == proposal
   }
 }
@@ -100,7 +106,7 @@ pub fn Show.proposal_for(self, change: Change, within: BeatCount, now: Moment) -
 pub fn Show.verdict(self, next_beat: Beat) -> Decision? {
   match @pending {
     :nothing => none
-    :unreadable => :called_off(:unreadable)
+    :unreadable(_) => :called_off(:unreadable)
     :proposal(proposal, answers) =>
       agreement.decide(@settings.rules, @timeline, proposal, answers, next_beat)
   }
@@ -127,8 +133,34 @@ pub spec fn Show.may_record(self, number: Int, decision: Decision, now: Moment) 
 pub fn Show.is_settled(self, beat: Beat) -> Bool {
   match @pending {
     :nothing => true
-    :unreadable => false
+    :unreadable(_) => false
     :proposal(proposal, _) => beat < proposal.deadline
+  }
+}
+
+// Gives no beat that an agreement could still move. The folder has to have been read after `now`
+// was, or a proposal could be missed.
+pub fn Show.place(self, now: Moment) -> Place {
+  claim (result is :before_beat_0) == (now.ms() < @timeline.time_of(0))
+  claim if result is :beat(beat) { beat + 1 == @timeline.next_beat(now) }
+
+  // It waits from when the deadline's beat begins, or throughout if it isn't allowed to know that.
+  claim if result is not :before_beat_0 {
+    match @pending {
+      :proposal(proposal, _) if proposal.deadline < @timeline.next_beat(now) =>
+        result == :waiting(proposal.deadline)
+      :unreadable(true) => result == :waiting(none)
+      else => result is :beat(_)
+    }
+  }
+
+  next_beat = @timeline.next_beat(now)
+  if next_beat == 0 { return :before_beat_0 }
+
+  match @pending {
+    :proposal(proposal, _) if proposal.is_overdue(next_beat) => :waiting(proposal.deadline)
+    :unreadable(true) => :waiting(none)
+    else => :beat(next_beat - 1)
   }
 }
 
@@ -191,7 +223,7 @@ pub proof fn no_change_takes_a_house_by_surprise(
   decider: Show,
   next_beat: Beat,
 ) {
-  require house.pending is :unreadable
+  require house.pending is :unreadable(_)
     or (house.pending is :proposal(seen, _)
       and decider.pending is :proposal(same, _)
       and seen == same)

@@ -226,12 +226,12 @@ fn Store.read_proposal(self, number: Int) -> Pending {
   claim if succeeds and result is :nothing { Store.read(name: proposal_file(number)) returned none }
 
   contents = @read(proposal_file(number), max_message_bytes) catch e {
-    if is_unusable(e) { return :unreadable }
+    if is_unusable(e) { return :unreadable(is_forbidden: e.reason is :denied) }
     fail e
   }
 
   proposal = json.decode_saved<Proposal>(contents else return :nothing) catch _ {
-    return :unreadable
+    return :unreadable(is_forbidden: false)
   }
 
   :proposal(proposal, Map())

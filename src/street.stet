@@ -23,7 +23,7 @@ spec fn is_history_between(first: Show, recordings: [Recording], last: Show) -> 
 // Whether the house had found the proposal that this process decided, even if it couldn't read it.
 spec fn has_seen(house: Show, decider: Show) -> Bool {
   house.history == decider.history
-    and (house.pending is :unreadable
+    and (house.pending is :unreadable(_)
       or (house.pending is :proposal(seen, _)
         and decider.pending is :proposal(same, _)
         and seen == same))
@@ -74,6 +74,58 @@ pub proof fn no_house_plays_a_different_show(
   } else {
     show.a_late_joiner_has_the_same_show(house, other)
   }
+}
+
+// Whatever is decided after `status` has given a beat, the show was at that beat then, with the
+// same pattern and tempo, and no later count is lower.
+pub proof fn no_decision_changes_a_place_that_was_given(
+  viewer: Show,
+  now: Moment,
+  given: Beat,
+  recordings: [Recording],
+  other: Show,
+) {
+  require viewer.place(now) == :beat(given)
+  require is_history_between(viewer, recordings, other)
+
+  // `status` reads the clock and then the folder, as a house does. A proposal that it found to be
+  // rubbish is rubbish to everyone, unless it's mended afterward.
+  require every recording in recordings {
+    recording.decision is :called_off(_)
+      or recording.at >= now
+      or (has_seen(viewer, recording.decider) and viewer.pending is not :unreadable(false))
+  }
+
+  spec next = viewer.timeline.next_beat(now)
+  claim other.timeline.section_of(given) == viewer.timeline.section_of(given)
+  claim other.timeline.section_of(next) == viewer.timeline.section_of(next)
+  claim other.timeline.next_beat(now) == given + 1
+  claim every later: Moment {
+    if later >= now and other.place(later) is :beat(beat) { beat >= given }
+  }
+
+  if recordings.last() is some(latest) {
+    no_decision_changes_a_place_that_was_given(
+      viewer,
+      now,
+      given,
+      recordings[..recordings.size - 1],
+      latest.decider,
+    )
+    if latest.decision is :agreed(agreed) {
+      if latest.at >= now {
+        timeline.a_beat_that_has_begun_is_counted(latest.decider.timeline, given, latest.at)
+      }
+
+      show.an_agreed_change_stands(latest.decider, agreed, other)
+    } else {
+      show.a_change_that_is_called_off_changes_nothing(latest.decider, latest.decision, other)
+    }
+  } else {
+    show.a_late_joiner_has_the_same_show(viewer, other)
+  }
+
+  timeline.two_beats_fix_the_count(viewer.timeline, other.timeline, given, now)
 }
 
 // A required house that answered from this sheet plays the last step of a phrase just before the

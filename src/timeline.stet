@@ -165,3 +165,35 @@ pub proof fn a_beat_that_has_begun_is_counted(timeline: Timeline, beat: Beat, no
 
   claim beat < timeline.next_beat(now)
 }
+
+// Two timelines that agree on the beat in progress and the next one have the same count.
+pub proof fn two_beats_fix_the_count(one: Timeline, other: Timeline, beat: Beat, now: Moment) {
+  require beat + 1 == one.next_beat(now)
+  require other.section_of(beat) == one.section_of(beat)
+  require other.section_of(one.next_beat(now)) == one.section_of(one.next_beat(now))
+
+  claim other.next_beat(now) == beat + 1
+  claim every later: Moment {
+    if later >= now { other.next_beat(later) > beat }
+  } by {
+    if later >= now { the_count_never_runs_backward(other, now, later) }
+  }
+
+  a_beat_that_has_begun_is_counted(other, beat, now)
+  if other.next_beat(now) > beat + 1 {
+    beats_come_in_order(other, beat + 1, other.next_beat(now) - 1)
+  }
+}
+
+proof fn beats_come_in_order(timeline: Timeline, earlier: Beat, later: Beat) {
+  require earlier <= later
+
+  claim timeline.time_of(earlier) <= timeline.time_of(later)
+
+  decreases later
+
+  if earlier < later {
+    beats_come_in_order(timeline, earlier, later - 1)
+    no_beat_is_rushed_or_dragged(timeline, later - 1, later)
+  }
+}
