@@ -380,6 +380,32 @@ test "nobody changes, or misses a beat, if a required house isn't ready" {
   })
 }
 
+test "a change isn't agreed for a beat at which a required house will have stopped" {
+  on_street(() => {
+    rules = "--require elm --require oak"
+    expect run_command("start street --pattern twinkle --tempo 240 {rules}").exit_code == 0
+    until = each(6, 23, 24)
+    (elm, _) = (start_house("elm", until), start_house("oak"))
+    result = run_command("propose street --pattern chase")
+    if until < 24 {
+      expect result == printed(1, "change 1 called off: no beat suits every required house")
+    } else {
+      expect result == printed(0, "change 1 agreed: chase from beat 24")
+      expect elm.wait_for_exit(10s) == 0 and cues(elm, 24, 30) == ["6 24 240bpm chase E0"]
+    }
+  })
+}
+
+test "a house whose last beat is long past offers nothing, and calls the change off" {
+  on_street(() => {
+    expect run_command("start street --pattern twinkle --tempo 20 --require elm").exit_code == 0
+    wait(61s)
+    write_file("street/000001.proposal", `{"change":{"tempo":60},"deadline":500000000,"within":64}`)
+    expect run_command("play street --house elm --sheet elm --until 6")
+      == CommandResult { stderr: "elm: change 1 called off: no beat suits every required house\n" }
+  })
+}
+
 test "a late joiner plays what it would have played all along" {
   with_show(() => {
     _ = (start_house("elm", 99), start_house("oak", 99))
