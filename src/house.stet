@@ -146,6 +146,13 @@ fn House.take_part(edit self) -> Bool {
         == agreement.answer(show.settings.rules, show.timeline, proposal, (old @player).sheet)
   }
 
+  // It offers no beat that it has been told not to play.
+  claim before Store.answer(_, _, _, answer) {
+    if answer is :ready(offered) and old @last_beat is some(last) {
+      every beat: Beat { if offered.has(beat) { beat <= last } }
+    }
+  }
+
   position = @player.position(@show, Clock.now())
   number = @show.next_number()
   if @show.verdict(position) is some(decision) {

@@ -406,6 +406,23 @@ test "a house whose last beat is long past offers nothing, and calls the change 
   })
 }
 
+test "a house offers just the ends of phrases that it will reach, and that stands if it restarts" {
+  with_show(() => {
+    (name, phrase) = each(("elm", 4), ("ash", 5))
+    (until, next_until) = (each(8..=21), each(3, 30))
+    write_file("street/000001.proposal", `{"change":{"pattern":"chase"},"deadline":5,"within":12}`)
+    first = start_house(name, until)
+    wait(500ms)
+    first.signal(:kill)
+    wait(100ms)
+    expect start_house(name, next_until).wait_for_exit(1m) == 0
+
+    choices = List.filled_by(12, i => 9 + i)
+    offered = choices.filter(beat => beat % phrase == 0 and beat <= until)
+    expect read_file("street/000001.answer.{name}") == "\{\"ready\":{json.encode(offered)}}\n"
+  })
+}
+
 test "a late joiner plays what it would have played all along" {
   with_show(() => {
     _ = (start_house("elm", 99), start_house("oak", 99))
