@@ -12,8 +12,6 @@ SPEC.md is silent on these, so each is a decision that the owner may want to cha
 - **What about a house that isn't required?** It adopts every change on the agreed beat, even in the
   middle of a phrase, and can't hold one up.
 - **What if two people propose at once?** One proposal is open at a time, and the other is refused.
-- **Should a house offer beats that come after its `--until`?** It does, so a change can be agreed for
-  a beat at which a required house will have stopped. It could offer only the beats that it will play.
 - **Should the answer time count before beat 0?** A deadline is a beat, so with `--in 1h` a proposal
   that lacks an answer stays open for the hour, and keeps out others. A deadline could be a time too.
 - **What should `status` say if it's forbidden to read the open proposal?** It can't know the deadline,
@@ -33,6 +31,7 @@ SPEC.md is silent on these, so each is a decision that the owner may want to cha
 7. One house that freezes or dies doesn't stop the others' lights.
 8. While the clock goes forward, no decision recorded later changes the place in the show that `status`
    has given, and its count never runs backward.
+9. No house offers a beat that it has been told not to play.
 
 ## Other rules
 - A change of tempo alone lets the pattern carry on. A change that names a pattern starts it from the

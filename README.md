@@ -48,7 +48,8 @@ pattern repeats until it's changed. Lines that begin with `#` are comments.
 
 1. `propose` writes `000001.proposal`, with a deadline: the first beat after the answer time.
 2. Each house writes an answer, such as `000001.answer.elm`. It lists the beats at which its phrases
-   end, starting from the deadline plus the notice, or says that it lacks the pattern.
+   end, from the deadline plus the notice up to and including its `--until`, or says that it lacks the
+   pattern.
 3. The first process to see a beat that all the required houses offer writes `000001.decision`, with
    the earliest such beat. If there can't be one, or the deadline comes, it calls the change off there.
 4. No house plays the deadline's beat, or a later one, until it has read the decision.
@@ -62,7 +63,8 @@ do. Network folders haven't been tried. Don't edit or remove a running show's fi
 
 A house's answer stands until the change, even if the house restarts. So until then `play` refuses a
 required house whose new sheet lacks the pattern, or doesn't end a phrase on each beat that it has
-offered or agreed to. Any sheet will do when `status` shows nothing undecided or still to come.
+offered or agreed to. Any sheet will do when `status` shows nothing undecided or still to come. A
+house may always restart with another `--until`, but that doesn't change an answer that it has given.
 
 ## What's proved
 
@@ -95,6 +97,8 @@ The numbers are those of the rules in NOTES.md. src/street.stet has the proofs t
    beat, pattern or tempo at that time, or makes a later count lower. It gives a beat whenever the show
    has begun, unless the open proposal is overdue or it's forbidden to read it. The proof takes for
    granted what 1 does, and that a proposal that's rubbish to one process is rubbish to all.
+9. **No house offers a beat after its `--until`.** So no change is agreed for a beat after the one that a
+   required house was to stop at when it answered.
 
 A show is also proved to be started with the notice and the required houses that were asked for.
 
@@ -104,7 +108,8 @@ A show is also proved to be started with the notice and the required houses that
 - That the system does its part: of two renames just one wins, and what's synced outlasts a power cut.
 - That a house gets round to answering and deciding, that cues come on time, and that one frozen or
   dead process costs the others no beat.
-- That a restarting house finds its earlier answer, and isn't refused a sheet that does suit.
+- That a restarting house finds its earlier answer, and isn't refused a sheet that does suit, or
+  another `--until`.
 - That a gap in the history is refused, and what happens when the clock is set back.
 
 src/faults.tests runs whole streets on a simulated machine, with pauses, kills, a failing disk and

@@ -60,13 +60,21 @@ pub fn Proposal.first_choice(self, rules: Rules, timeline: Timeline) -> Int {
   max(@deadline + rules.notice, timeline.latest().first_beat + 1)
 }
 
-pub fn answer(rules: Rules, timeline: Timeline, proposal: Proposal, sheet: Sheet) -> Answer {
-  // A house offers each of the choices at which its phrase ends, and nothing else.
+pub fn answer(
+  rules: Rules,
+  timeline: Timeline,
+  proposal: Proposal,
+  sheet: Sheet,
+  last_beat: Beat?,
+) -> Answer {
+  // A house offers each of the choices that it will play and at which its phrase ends, and nothing
+  // else.
   spec first_choice = proposal.first_choice(rules, timeline)
   claim if result is :ready(offered) {
     every beat: Beat {
       offered.has(beat)
         == (first_choice <= beat < first_choice + proposal.within
+          and (if last_beat is some(last) { beat <= last } else { true })
           and sheet.is_between_phrases(timeline.latest(), beat))
     }
   }
@@ -79,6 +87,7 @@ pub fn answer(rules: Rules, timeline: Timeline, proposal: Proposal, sheet: Sheet
   var beats = Set<Beat>()
   first = proposal.first_choice(rules, timeline)
   for choice in first..first + proposal.within {
+    if last_beat is some(last) and choice > last { break }
     if Beat.of(choice) is some(beat) and sheet.is_between_phrases(timeline.latest(), beat) {
       beats.add(beat)
     }

@@ -11,15 +11,15 @@ fn decision(answers: [(Name, Answer)], next_beat: Beat = 8) -> Decision? {
 
 test "a house offers the ends of its phrases, from the notice after the deadline" {
   cues = sheet.parse("twinkle: a b c | d\nchase: x")
-  expect answer(street, opening(), chase, cues) == ready([15, 16, 19, 20, 23, 24])
-  expect answer(street, opening(), chase, sheet.parse("twinkle: a")) == :lacks_pattern
+  expect answer(street, opening(), chase, cues, none) == ready([15, 16, 19, 20, 23, 24])
+  expect answer(street, opening(), chase, sheet.parse("twinkle: a"), none) == :lacks_pattern
 }
 
 test "behind a change that's still to come, a house offers the ends of that pattern's phrases" {
   var queued = opening()
   queued.change_at(20, Change { pattern: "waltz" })
   cues = sheet.parse("twinkle: a b\nwaltz: a b c d e\nchase: x")
-  expect answer(street, queued, chase, cues) == ready([25, 30])
+  expect answer(street, queued, chase, cues, none) == ready([25, 30])
 }
 
 test "the earliest beat that suits every required house is chosen" {
@@ -50,5 +50,5 @@ test "a change that can't work is called off" {
 
 test "a deadline at the end of time has no beats to offer" {
   far = Proposal { ..chase, deadline: 140_000_000_000_000 }
-  expect answer(street, opening(), far, sheet.parse("chase: x")) == ready([])
+  expect answer(street, opening(), far, sheet.parse("chase: x"), none) == ready([])
 }

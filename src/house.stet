@@ -142,14 +142,21 @@ fn House.take_part(edit self) -> Bool {
     number == show.history.size + 1
       and name == old @name
       and show.pending is :proposal(proposal, _)
-      and answer
-        == agreement.answer(show.settings.rules, show.timeline, proposal, (old @player).sheet)
+      and answer == agreement.answer(
+        show.settings.rules,
+        show.timeline,
+        proposal,
+        (old @player).sheet,
+        old @last_beat,
+      )
   }
 
   // It offers no beat that it has been told not to play.
   claim before Store.answer(_, _, _, answer) {
     if answer is :ready(offered) and old @last_beat is some(last) {
-      every beat: Beat { if offered.has(beat) { beat <= last } }
+      every beat: Beat {
+        if offered.has(beat) { beat <= last }
+      }
     }
   }
 
@@ -163,7 +170,8 @@ fn House.take_part(edit self) -> Bool {
   :proposal(proposal, _) = @show.pending else return false
   if @answered == number { return false }
 
-  answer = agreement.answer(@show.settings.rules, @show.timeline, proposal, @player.sheet)
+  answer =
+    agreement.answer(@show.settings.rules, @show.timeline, proposal, @player.sheet, @last_beat)
   @store.answer(number, @name, answer)
   @answered = number
   true

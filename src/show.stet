@@ -210,7 +210,9 @@ pub fn Show.admits(self, house: Name, sheet: Sheet, now: Moment) -> Bool {
 
   :proposal(proposal, answers) = @pending else return true
   some(:ready(offered)) = answers.get(house) else return true
-  agreement.answer(@settings.rules, @timeline, proposal, sheet) is :ready(beats)
+
+  // Only the sheet is judged. The house may come back with any last beat.
+  agreement.answer(@settings.rules, @timeline, proposal, sheet, last_beat: none) is :ready(beats)
     and beats.has_all(offered)
 }
 

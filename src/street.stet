@@ -129,11 +129,13 @@ pub proof fn no_decision_changes_a_place_that_was_given(
 }
 
 // A required house that answered from this sheet plays the last step of a phrase just before the
-// change, and has the new pattern. `Show.admits` claims the same of a later sheet.
+// change, and has the new pattern. `Show.admits` claims the same of a later sheet. Nor does the
+// change come after the last beat that the house had when it answered.
 pub proof fn no_phrase_is_cut_short(
   house: Show,
   name: Name,
   sheet: Sheet,
+  last_beat: Beat?,
   decider: Show,
   now: Moment,
   agreed: Agreed,
@@ -142,7 +144,8 @@ pub proof fn no_phrase_is_cut_short(
   require house.settings == decider.settings and house.history == decider.history
   require house.settings.rules.required.has(name)
   require decider.pending is :proposal(proposal, answers)
-    and answers.get(name) == agreement.answer(house.settings.rules, house.timeline, proposal, sheet)
+    and answers.get(name)
+      == agreement.answer(house.settings.rules, house.timeline, proposal, sheet, last_beat)
   require decider.may_record(decider.next_number(), :agreed(agreed), now)
   require later.settings == house.settings
     and (house.history + [:agreed(agreed)]).is_prefix_of(later.history)
@@ -154,6 +157,8 @@ pub proof fn no_phrase_is_cut_short(
   claim if agreed.change.pattern is not none {
     sheet.knows(later.timeline.section_of(agreed.beat).pattern)
   }
+
+  claim if last_beat is some(last) { agreed.beat <= last }
 
   show.an_agreed_change_stands(house, agreed, later)
 }
