@@ -237,6 +237,39 @@ test "a proposal that was abandoned, or can't be read, doesn't block the next" {
   })
 }
 
+const start_in_an_hour = "start street --pattern twinkle --tempo 120 --require elm --in 1h"
+
+test "before the show, a proposal that nobody answers is called off after the answer time" {
+  on_street(() => {
+    expect run_command("{start_in_an_hour} --answer-time 200ms").exit_code == 0
+    for index, change in ["--tempo 90", "--pattern chase"] {
+      proposer = start_command("propose street {change}")
+      expect proposer.wait_for_exit(500ms) == 1
+      expect proposer.stdout() == "change {index + 1} called off: no answer from elm\n"
+    }
+
+    expect run_command("status street").stdout.starts_with("""
+      required: elm
+      notice: 4 beats
+      change 1 called off: no answer from elm
+      change 2 called off: no answer from elm
+      now: waiting for beat 0, at
+      """)
+  })
+}
+
+test "before the show, a proposal that has only a deadline stays open until that beat" {
+  on_street(() => {
+    expect run_command(start_in_an_hour).exit_code == 0
+    write_file("street/000001.proposal", `{"change":{"tempo":60},"deadline":0,"within":64}`)
+    wait(59m)
+    expect run_command("propose street --tempo 90")
+      == failure(1, "another proposal is still open, so try again when it's decided")
+    expect run_command("status street").stdout
+      .contains("with 0 required answers so far, and a deadline of beat 0\nnow: waiting for beat 0")
+  })
+}
+
 test "a house that's required twice is listed once" {
   on_street(() => {
     expect run_command("{start_show} --require elm").exit_code == 0
