@@ -24,13 +24,13 @@ const street: List<Neighbor> = [
 
 fn phrase(length: Int) -> Text { List.filled_by(length, i => "{i}").join(" ") }
 
-fn with_street(scene: fn()) {
+fn with_street(scene: fn(), delay: Duration = 0s) {
   scenarios.run(main.main, autostart: false, () => {
     for house in street {
       write_file(house.name, "twinkle: {phrase(house.twinkle)}\nchase: {phrase(house.chase)}")
     }
 
-    rules = "--require elm --require oak --notice {notice} --answer-time 1s"
+    rules = "--require elm --require oak --notice {notice} --answer-time 1s --in {delay}"
     expect run_command("start street --pattern twinkle --tempo 60 {rules}").exit_code == 0
     scene()
   })
@@ -315,6 +315,82 @@ test "a proposer that freezes or dies costs no beat, and doesn't block the next"
 
     // If it lived, it reports on its own proposal, and not on the one that came after.
     if proposer.exit_code() == 0 { expect proposer.stdout().contains("agreed: chase from beat") }
+  })
+}
+
+// Returns a proposer of chase, stopped just after it has proposed, with oak's answer in.
+fn stopped_proposer() -> HostProcess {
+  proposer = start_command("propose street --pattern chase")
+  wait(100ms)
+  proposer.signal(:stop)
+  write_file("street/000001.answer.oak", `{"ready":[2]}`)
+  proposer
+}
+
+test "before the show, wherever a house freezes, all play what its proposer was told in time" {
+  with_street(delay: 10s, scene: () => {
+    elm = start_command("play street --house elm --sheet elm")
+    wait(100ms)
+    elm.signal(:stop)
+    wait(10ms)
+    proposer = stopped_proposer()
+    operations = 40
+    operation = each(1..=operations)
+    (_, some(had_answered)) = sim.pause_at_file_operation(
+      operation,
+      1m,
+      () => {
+        elm.signal(:cont)
+        wait(3s)
+      },
+      _ => {
+        proposer.signal(:cont)
+        expect proposer.wait_for_exit(1.2s) is not none
+        read_file("street/000001.answer.elm") is not none
+      },
+    ) else panic("elm is still running")
+
+    // The operations that are tried have to span elm's answering.
+    if operation == 1 or operation == operations { expect had_answered == (operation > 1) }
+    expect proposer.stdout().trim()
+      == if had_answered {
+        "change 1 agreed: chase from beat 2"
+      } else {
+        "change 1 called off: no answer from elm"
+      }
+
+    houses = [elm, start_command("play street --house oak --sheet oak")]
+    wait(12s)
+    check_against_model(houses)
+    expect houses.all(house => house.stdout().contains("chase") == had_answered)
+  })
+}
+
+test "before the show, an answer that's in time is agreed to, wherever the decider is held up" {
+  with_street(delay: 10s, scene: () => {
+    var decider = stopped_proposer()
+    command = each("", "propose street --tempo 120", "play street --house ash --sheet ash")
+    if command != "" {
+      decider = start_command(command)
+      decider.signal(:stop)
+    }
+
+    // The answer time is 1 s, so the answer comes in time, and the decider wakes after that's over.
+    _ = sim.pause_at_file_operation(
+      each(1..=35),
+      1m,
+      () => {
+        decider.signal(:cont)
+        wait(600ms)
+        write_file("street/000001.answer.elm", `{"ready":[2]}`)
+        wait(3s)
+      },
+      _ => wait(2s),
+    )
+
+    // A second proposer may have been refused, and left the decision to the next.
+    _ = run_command("propose street --tempo 120")
+    expect run_command("status street").stdout.contains("change 1 agreed: chase from beat 2")
   })
 }
 
