@@ -12,8 +12,6 @@ SPEC.md is silent on these, so each is a decision that the owner may want to cha
 - **What about a house that isn't required?** It adopts every change on the agreed beat, even in the
   middle of a phrase, and can't hold one up.
 - **What if two people propose at once?** One proposal is open at a time, and the other is refused.
-- **Should the answer time count before beat 0?** A deadline is a beat, so with `--in 1h` a proposal
-  that lacks an answer stays open for the hour, and keeps out others. A deadline could be a time too.
 - **What should `status` say if it's forbidden to read the open proposal?** It can't know the deadline,
   and others may be agreeing to the change. So to keep rule 8 it gives no count from beat 0 on, and says
   `now: waiting for the decision on change 1`. It does count past a proposal that's rubbish to everyone.
@@ -32,6 +30,8 @@ SPEC.md is silent on these, so each is a decision that the owner may want to cha
 8. While the clock goes forward, no decision recorded later changes the place in the show that `status`
    has given, and its count never runs backward.
 9. No house offers a beat that it has been told not to play.
+10. A proposal that's called off before beat 0 is adopted by no house, however late an answer or an
+    agreement comes.
 
 ## Other rules
 - A change of tempo alone lets the pattern carry on. A change that names a pattern starts it from the
@@ -52,6 +52,8 @@ SPEC.md is silent on these, so each is a decision that the owner may want to cha
 - Nobody can join a show whose history has a gap, or start one among another's proposals, answers or
   decisions.
 - A proposal that can't be read is called off, and an answer that can't be read counts as none.
+- Whether an answer met its proposal's `answer_by` goes by the time that the answer's file was last
+  modified. A late one counts as none, and one that's in time can be agreed to until beat 0.
 - Everyone who can write to the folder is trusted. A hand-written proposal may have any deadline, and
   a hand-written decision isn't checked against the answers. A required house whose sheet it doesn't
   suit adopts it if it's playing, and otherwise can't join until that beat.

@@ -46,12 +46,15 @@ pattern repeats until it's changed. Lines that begin with `#` are comments.
 
 ## How the houses agree
 
-1. `propose` writes `000001.proposal`, with a deadline: the first beat after the answer time.
+1. `propose` writes `000001.proposal`, with a deadline: the first beat after the answer time. If that
+   time ends before beat 0, the proposal also gives it as `answer_by`.
 2. Each house writes an answer, such as `000001.answer.elm`. It lists the beats at which its phrases
    end, from the deadline plus the notice up to and including its `--until`, or says that it lacks the
    pattern.
 3. The first process to see a beat that all the required houses offer writes `000001.decision`, with
    the earliest such beat. If there can't be one, or the deadline comes, it calls the change off there.
+   So it does if a required house hasn't answered by `answer_by`. A proposal without one goes by its
+   deadline alone. If nobody is running then, the next house or `propose` calls it off.
 4. No house plays the deadline's beat, or a later one, until it has read the decision.
 
 Files get their names by a rename that never replaces anything, so only one decision can win, and a
@@ -92,13 +95,16 @@ The numbers are those of the rules in NOTES.md. src/street.stet has the proofs t
 6. **A decision stays.** `lights` replaces no file, and removes only drafts. It syncs a decision before
    naming it, and syncs the folder before adopting one.
 7. **Nobody waits for another.** Once the deadline has come, a house that's held there chooses to call
-   the change off, with no word from anyone else.
+   the change off, with no word from anyone else. Before beat 0, a process that looks after the answer
+   time chooses a decision too, and one that looked sooner doesn't give up on any house.
 8. **`status` isn't contradicted.** Once it has given a beat, no later decision puts the show at another
    beat, pattern or tempo at that time, or makes a later count lower. It gives a beat whenever the show
    has begun, unless the open proposal is overdue or it's forbidden to read it. The proof takes for
    granted what 1 does, and that a proposal that's rubbish to one process is rubbish to all.
 9. **No house offers a beat after its `--until`.** So no change is agreed for a beat after the one that a
    required house was to stop at when it answered.
+10. **A change that's called off changes nothing,** before beat 0 or after. With 6, no later answer or
+    agreement can take that decision's place.
 
 A show is also proved to be started with the notice and the required houses that were asked for.
 
@@ -110,6 +116,7 @@ A show is also proved to be started with the notice and the required houses that
   dead process costs the others no beat.
 - That a restarting house finds its earlier answer, and isn't refused a sheet that does suit, or
   another `--until`.
+- That an answer is in time or late by when its file was written.
 - That a gap in the history is refused, and what happens when the clock is set back.
 
 src/faults.tests runs whole streets on a simulated machine, with pauses, kills, a failing disk and

@@ -16,6 +16,9 @@ pub data Proposal {
   change: Change,
   deadline: Beat,     // It's called off if it's still undecided when this beat begins.
   within: BeatCount,  // How many beats there are to choose from.
+
+  // When the answer time ends, if that's before beat 0, where there's no beat to mark it.
+  answer_by: Moment? = none,
 }
 
 pub type Answer = ready(beats: Set<Beat>) | lacks_pattern
@@ -53,6 +56,10 @@ fn Reason.describe(self) -> Text {
 }
 
 pub fn Proposal.is_overdue(self, next_beat: Beat) -> Bool { next_beat > @deadline }
+
+pub fn Proposal.is_closed_to_answers(self, time: Moment) -> Bool {
+  @answer_by is some(limit) and time >= limit
+}
 
 // The notice counts from the deadline, so it's kept however late the last answer comes. A change
 // also has to come after the one before it, which may still be in the future.
@@ -102,12 +109,14 @@ pub spec fn suits_everyone(rules: Rules, answers: Map<Name, Answer>, beat: Beat)
   }
 }
 
-// Returns none while it's worth waiting for more answers.
+// Returns none while it's worth waiting for more answers. `looked` is a time from before they were
+// read, so any that's missing hadn't come by then.
 pub fn decide(
   rules: Rules,
   timeline: Timeline,
   proposal: Proposal,
   answers: Map<Name, Answer>,
+  looked: Moment,
   next_beat: Beat,
 ) -> Decision? {
   claim if result is some(:agreed(agreed)) {
@@ -131,6 +140,13 @@ pub fn decide(
   // Nobody is kept waiting past the deadline.
   claim if next_beat > proposal.deadline { result is some(:called_off(_)) }
 
+  // Nor past the time to answer by, and no house is given up on sooner.
+  spec is_time_up = proposal.answer_by is some(limit) and looked >= limit
+  claim if is_time_up { result is not none }
+  claim if result is some(:called_off(:no_answer(_))) {
+    is_time_up or next_beat > proposal.deadline
+  }
+
   if rules.required.first_where(house => answers.get(house) is some(:lacks_pattern))
       is some(house) {
     return :called_off(:lacks_pattern(house))
@@ -138,7 +154,7 @@ pub fn decide(
 
   is_overdue = proposal.is_overdue(next_beat)
   if not rules.required.all(house => answers.has(house)) {
-    if not is_overdue { return none }
+    if not is_overdue and not proposal.is_closed_to_answers(looked) { return none }
     return :called_off(:no_answer(rules.required.filter(house => not answers.has(house))))
   }
 

@@ -6,7 +6,7 @@ fn ready(beats: [Beat]) -> Answer { :ready(Set.of(beats)) }
 fn agreed_for(beat: Beat) -> Decision { :agreed(Agreed { beat, change: chase.change }) }
 
 fn decision(answers: [(Name, Answer)], next_beat: Beat = 8) -> Decision? {
-  decide(street, opening(), chase, Map.of_pairs(answers), next_beat)
+  decide(street, opening(), chase, Map.of_pairs(answers), Moment.epoch(), next_beat)
 }
 
 test "a house offers the ends of its phrases, from the notice after the deadline" {

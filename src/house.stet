@@ -56,15 +56,18 @@ pub fn play(folder: Path, name: Name, sheet: Sheet, last_beat: Beat?) {
 // Call this with the name locked. An earlier process of that name may have answered until then.
 fn join(store: Store, edit show: Show, name: Name, sheet: Sheet) -> Player {
   claim before Show.admits(_, _, _, _) { Store.catch_up returned _ }
+  claim before Store.catch_up(_, _) { Clock.now called }
+  claim before proposer.settle(_, _, looked) { Clock.now.calls[0].result == looked }
   claim if succeeds {
     result.sheet == sheet and any Clock.now() returned now { show.admits(name, sheet, now) }
   }
 
+  looked = Clock.now()
   store.catch_up(edit show)
   now = Clock.now()
   if not show.admits(name, sheet, now) {
     // An abandoned proposal would keep this house out for ever, if nobody called it off.
-    _ = proposer.settle(store, edit show)
+    _ = proposer.settle(store, edit show, looked)
     if not show.admits(name, sheet, now) { fail UnsuitableSheet { name } }
   }
 
@@ -82,6 +85,9 @@ fn House.take_turn(edit self) -> Moment {
     Clock.now.calls.size == 1 and last Clock.now returned time and Store.catch_up returned _
   }
 
+  // An answer that this look misses hadn't come by that time either.
+  claim before House.take_part(_, looked) { last Clock.now returned looked }
+
   // The cue that's printed is the one for the show as that look left it.
   claim before Player.take_cue(_, show, _) {
     any Store.catch_up(_, seen) returned _ { identical(seen, show) }
@@ -96,7 +102,7 @@ fn House.take_turn(edit self) -> Moment {
   expected = @player.next_beat
   if @player.take_cue(@show, now) is some(cue) { @print(cue, expected) }
 
-  has_written = @take_part()
+  has_written = @take_part(looked: now)
   if @show.timeline.next_beat(now) < @player.next_beat {
     @complain("the clock was set back, so waiting for beat {@player.next_beat}")
   } else {
@@ -121,8 +127,9 @@ fn House.print(self, cue: Cue, expected: Beat) {
   io.write_stdout(line) catch cause { fail OutputLost { cause } }
 }
 
-// Decides or answers the pending proposal, and returns whether it wrote anything.
-fn House.take_part(edit self) -> Bool {
+// Decides or answers the pending proposal, and returns whether it wrote anything. `looked` is a
+// time from before the folder was read.
+fn House.take_part(edit self, looked: Moment) -> Bool {
   // The clock is read again, after the folder. So an agreement shows that the proposal was there
   // before its deadline, and that every house will see it before playing that beat.
   claim before Store.record(_, number, decision) {
@@ -162,7 +169,7 @@ fn House.take_part(edit self) -> Bool {
 
   position = @player.position(@show, Clock.now())
   number = @show.next_number()
-  if @show.verdict(position) is some(decision) {
+  if @show.verdict(looked, position) is some(decision) {
     @store.record(number, decision)
     return true
   }

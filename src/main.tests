@@ -347,6 +347,9 @@ test "a show keeps the houses, the notice and the delay that it was started with
     (elm, _) = (start_house("elm"), start_house("oak"))
     expect run_command("propose street --pattern chase")
       == printed(1, "change 1 called off: no answer from ash")
+    wait(57.5s)
+    expect elm.stdout() == ""
+    wait(500ms)
     expect cues(elm, 0, 30) == ["0 0 60bpm twinkle e0"]
 
     // All three end a phrase every 60 beats, and beat 60 is now too near.

@@ -11,12 +11,19 @@ pub data LostTrack { number: Int, cause: io.Error }
 
 // Returns the proposal's number and its decision, or none if another proposal is open.
 pub fn propose(folder: Path, change: Change, within: BeatCount) -> (Int, Decision)? {
+  // Each decision goes by a time from before the latest look.
+  claim before settle(_, _, looked) {
+    last Clock.now returned looked
+      and after Clock.now() returned _ { Store.load returned _ or Store.catch_up returned _ }
+  }
+
   store = Store.open(folder)
   watcher = Watcher.start(folder)
+  var looked = Clock.now()
   var show = store.load()
 
   // An earlier proposal is left undecided if everyone stopped while it was open.
-  _ = settle(store, edit show)
+  _ = settle(store, edit show, looked)
   if show.pending is not :nothing { return none }
 
   number = show.next_number()
@@ -24,25 +31,27 @@ pub fn propose(folder: Path, change: Change, within: BeatCount) -> (Int, Decisio
     if not store.propose(number, show.proposal_for(change, within, Clock.now())) { return none }
 
     loop {
+      looked = Clock.now()
       store.catch_up(edit show)
       if show.history.get(number - 1) is some(decision) { return (number, decision) }
-      if not settle(store, edit show) { watcher.wait() }
+      if not settle(store, edit show, looked) { watcher.wait() }
     }
   } catch io.Error(cause) {
     fail LostTrack { number, cause }
   }
 }
 
-// Decides the pending proposal if it's time to, and returns whether it was.
-pub fn settle(store: Store, edit show: Show) -> Bool {
+// Decides the pending proposal if it's time to, and returns whether it was. `looked` is a time from
+// before the folder was read.
+pub fn settle(store: Store, edit show: Show, looked: Moment) -> Bool {
   // It goes by a time that was read after the folder was.
   claim before Store.record(_, number, decision) {
     last Clock.now returned now
       and (old show).may_record(number, decision, now)
-      and (old show).verdict((old show).timeline.next_beat(now)) == decision
+      and (old show).verdict(looked, (old show).timeline.next_beat(now)) == decision
   }
 
-  decision = show.verdict(show.timeline.next_beat(Clock.now())) else return false
+  decision = show.verdict(looked, show.timeline.next_beat(Clock.now())) else return false
   store.record(show.next_number(), decision)
   store.catch_up(edit show)
   true

@@ -99,16 +99,29 @@ pub fn Show.adopt(edit self, decision: Decision) -> Bool {
 }
 
 pub fn Show.proposal_for(self, change: Change, within: BeatCount, now: Moment) -> Proposal {
-  Proposal { change, deadline: @timeline.next_beat(now + @settings.answer_time), within }
+  // The deadline is the first beat after the answer time. Before the show, that time counts too.
+  spec due = now + @settings.answer_time
+  claim result.change == change and result.within == within
+  claim result.deadline == @timeline.next_beat(due)
+  claim if due.ms() < @timeline.time_of(0) {
+    result.answer_by == due
+  } else {
+    result.answer_by is none
+  }
+
+  answer_by = now + @settings.answer_time
+  deadline = @timeline.next_beat(answer_by)
+  Proposal { change, deadline, within, answer_by: if deadline == 0 { answer_by } else { none } }
 }
 
-// Returns the decision to record for the pending proposal, if it's time for one.
-pub fn Show.verdict(self, next_beat: Beat) -> Decision? {
+// Returns the decision to record for the pending proposal, if it's time for one. The folder has to
+// have been read after `looked` was, and before the time that gave `next_beat`.
+pub fn Show.verdict(self, looked: Moment, next_beat: Beat) -> Decision? {
   match @pending {
     :nothing => none
     :unreadable(_) => :called_off(:unreadable)
     :proposal(proposal, answers) =>
-      agreement.decide(@settings.rules, @timeline, proposal, answers, next_beat)
+      agreement.decide(@settings.rules, @timeline, proposal, answers, looked, next_beat)
   }
 }
 
@@ -223,6 +236,7 @@ pub proof fn no_change_takes_a_house_by_surprise(
   house: Show,
   played: Beat,
   decider: Show,
+  looked: Moment,
   next_beat: Beat,
 ) {
   require house.pending is :unreadable(_)
@@ -231,16 +245,16 @@ pub proof fn no_change_takes_a_house_by_surprise(
       and seen == same)
   require house.settings == decider.settings and house.is_settled(played)
 
-  claim if decider.verdict(next_beat) is some(:agreed(agreed)) {
+  claim if decider.verdict(looked, next_beat) is some(:agreed(agreed)) {
     agreed.beat > played + house.settings.rules.notice
   }
 }
 
 // A house that can't play a beat never has to wait for anyone else.
-pub proof fn a_held_house_can_decide(house: Show, held: Beat, next_beat: Beat) {
+pub proof fn a_held_house_can_decide(house: Show, held: Beat, looked: Moment, next_beat: Beat) {
   require not house.is_settled(held) and next_beat > held
 
-  claim house.verdict(next_beat) is some(:called_off(_))
+  claim house.verdict(looked, next_beat) is some(:called_off(_))
 }
 
 // It doesn't matter when a process started, or what it saw pending along the way.

@@ -147,7 +147,7 @@ fn Store.read_pending(self, edit show: Show) {
   claim if succeeds and show.pending is :proposal(_, answers) {
     every house, answer in answers {
       ((old show).pending is :proposal(_, known) and known.get(house) == answer)
-        or any Store.read_answer(_, asked, author) returned found {
+        or any Store.read_answer(_, asked, author, _) returned found {
           asked == next and author == house and found == answer
         }
     }
@@ -165,10 +165,10 @@ fn Store.read_pending(self, edit show: Show) {
     show.pending = pending
   }
 
-  if edit show.pending is :proposal(_, answers) {
+  if edit show.pending is :proposal(proposal, answers) {
     for house in show.settings.rules.required {
       if answers.has(house) { continue }
-      if @read_answer(number, house) is some(answer) { answers[house] = answer }
+      if @read_answer(number, house, proposal) is some(answer) { answers[house] = answer }
     }
   }
 }
@@ -237,14 +237,23 @@ fn Store.read_proposal(self, number: Int) -> Pending {
   :proposal(proposal, Map())
 }
 
-// A bad answer counts as no answer, so the change is called off at the deadline.
-fn Store.read_answer(self, number: Int, house: Name) -> Answer? {
-  contents = @read(answer_file(number, house), max_message_bytes) catch e {
+// A bad or late answer counts as no answer, so the change is called off.
+fn Store.read_answer(self, number: Int, house: Name, proposal: Proposal) -> Answer? {
+  name = answer_file(number, house)
+  contents = @read(name, max_message_bytes) catch e {
     if is_unusable(e) { return none }
     fail e
   }
 
-  json.decode_saved<Answer>(try contents) catch _ { return none }
+  answer = json.decode_saved<Answer>(try contents) catch _ { return none }
+
+  // Nobody may have been looking when the time ran out, so this goes by when the file was written.
+  if proposal.answer_by is not none {
+    written = (try @folder.stat(name)).modified.moment()
+    if proposal.is_closed_to_answers(written) { return none }
+  }
+
+  answer
 }
 
 // Tells a fault of the file from a fault of the disk, which may pass.
