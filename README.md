@@ -32,7 +32,9 @@ the pattern and what the lights do:
 | `status` | Prints the decisions, and where the show is now | |
 
 The exit code is 1 if a change is called off or a command is refused, 2 for bad options or files, and
-3 if a house's cues can't be printed.
+3 if a house's cues can't be printed. `status`, `start` and `propose` can give 101 if their output can't
+be written, or 141 if it goes to a closed pipe. What they did stands: the show is started, or the change
+decided, and `status` will say how.
 
 `status` writes nothing. If a proposal is still undecided when its deadline's beat has begun, the count
 depends on the decision, so the last line gives the deadline in its place:

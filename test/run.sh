@@ -32,6 +32,15 @@ expect_text err "change 1 called off: the proposal can't be read"
 expect_exit 1 "$PROGRAM" propose street --tempo 90
 expect_text out 'change 2 called off: no answer from elm, oak'
 
+# What a command did stands, even if its output can't be written.
+to_full_disk() { "$@" > /dev/full; }
+expect_exit 101 to_full_disk "$PROGRAM" start lane --pattern twinkle --tempo 60 --require elm --in 1h
+echo '{"ready":[4]}' > lane/000001.answer.elm
+expect_exit 101 to_full_disk "$PROGRAM" propose lane --tempo 90
+expect_exit 101 to_full_disk "$PROGRAM" status lane
+expect_exit 0 "$PROGRAM" status lane
+expect_text out 'change 1 agreed: the same pattern at 90 bpm from beat 4'
+
 expect_exit 2 "$PROGRAM" status missing
 expect_text err 'no such file or folder'
 
