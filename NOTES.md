@@ -1,23 +1,9 @@
 # Notes
 
 ## Open questions
-SPEC.md is silent on these, so each is a decision that the owner may want to change.
-
-- **Who says which houses are required, and what the notice is?** Whoever starts the show, and a
-  proposal can't change either. So if a required house is gone for good, the street needs a new show.
-- **Is a house still ready if it answers and then stops?** Yes. Its answer stands, and it adopts the
-  change from the history when it comes back.
-- **And if it comes back with a different sheet?** A required house is refused if the sheet doesn't
-  suit what it has offered or agreed to, until that's over. It could instead wait, dark, and then join.
-- **What about a house that isn't required?** It adopts every change on the agreed beat, even in the
-  middle of a phrase, and can't hold one up.
-- **What if two people propose at once?** One proposal is open at a time, and the other is refused.
 - **What should `status` say if it's forbidden to read the open proposal?** It can't know the deadline,
   and others may be agreeing to the change. So to keep rule 8 it gives no count from beat 0 on, and says
   `now: waiting for the decision on change 1`. It does count past a proposal that's rubbish to everyone.
-- **What if the clock is set back?** Until it catches up, each house that was running is silent, and
-  calls off any proposal whose deadline it has played, with "no answer" as the reason. That keeps rule
-  1, but lets a house that isn't required stop a change. A house that restarts goes by the new clock.
 
 ## Rules that must always hold
 1. Every house changes on the same numbered beat, or none does.
@@ -34,6 +20,15 @@ SPEC.md is silent on these, so each is a decision that the owner may want to cha
     agreement comes.
 
 ## Other rules
+- Whoever starts the show sets the required houses and the notice, and a proposal can't change either.
+  So if a required house is gone for good, the street needs a new show.
+- An answer stands after its house stops, and the house adopts the change from the history when it
+  comes back.
+- A required house that returns with a sheet that doesn't suit what it has offered or agreed to is
+  refused, until that's over.
+- A house that isn't required adopts every change on the agreed beat, even in the middle of a phrase,
+  and can't hold one up.
+- One proposal is open at a time, and another is refused meanwhile.
 - A change of tempo alone lets the pattern carry on. A change that names a pattern starts it from the
   top, even if it's already playing.
 - A proposal may be made while an agreed change is still to come, and then gets a later beat.
@@ -43,6 +38,8 @@ SPEC.md is silent on these, so each is a decision that the owner may want to cha
   agreement counts when it wakes, even if its beat has passed.
 - A house that joins starts at the next beat. One that was held up skips the beats that are over.
 - If the clock is set back, a running house is silent until it reaches a beat that it hasn't played.
+  Meanwhile any running house, required or not, may call off a proposal whose deadline it has played. A
+  house that restarts goes by the new clock.
 - A house that learns of a change for a beat that it has played, as it can after a wrong clock or a
   hand-written decision, says so and falls in with the street from its next beat.
 - A house that can't read the folder, or can't record an overdue decision, holds its cues and keeps

@@ -66,6 +66,10 @@ late works out its place from `show.json` and the decisions.
 The houses have to share a clock, and see each other's files at once, as processes on one Linux machine
 do. Network folders haven't been tried. Don't edit or remove a running show's files.
 
+If the clock is set back, running houses are silent until it catches up. Meanwhile any of them, even one
+that isn't required, may call off a proposal whose deadline it has already played, with "no answer" as
+the reason. So wait until the cues resume before proposing. The count in `status` goes back with the clock.
+
 A house's answer stands until the change, even if the house restarts. So until then `play` refuses a
 required house whose new sheet lacks the pattern, or doesn't end a phrase on each beat that it has
 offered or agreed to. Any sheet will do when `status` shows nothing undecided or still to come. A
