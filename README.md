@@ -68,7 +68,8 @@ do. Network folders haven't been tried. Don't edit or remove a running show's fi
 
 If the clock is set back, running houses are silent until it catches up. Meanwhile any of them, even one
 that isn't required, may call off a proposal whose deadline it has already played, with "no answer" as
-the reason. So wait until the cues resume before proposing. The count in `status` goes back with the clock.
+the reason. So wait until the cues resume before proposing. The count in `status` goes back with the
+clock.
 
 A house's answer stands until the change, even if the house restarts. So until then `play` refuses a
 required house whose new sheet lacks the pattern, or doesn't end a phrase on each beat that it has
@@ -101,8 +102,9 @@ The numbers are those of the rules in NOTES.md. src/street.stet has the proofs t
 6. **A decision stays.** `lights` replaces no file, and removes only drafts. It syncs a decision before
    naming it, and syncs the folder before adopting one.
 7. **Nobody waits for another.** Once the deadline has come, a house that's held there chooses to call
-   the change off, with no word from anyone else. Before beat 0, a process that looks after the answer
-   time chooses a decision too, and one that looked sooner doesn't give up on any house.
+   the change off, with no word from anyone else. Before beat 0, the rule that each process goes by
+   gives a decision for a proposal of `propose`'s once the answer time is over, and gives up on no house
+   sooner.
 8. **`status` isn't contradicted.** Once it has given a beat, no later decision puts the show at another
    beat, pattern or tempo at that time, or makes a later count lower. It gives a beat whenever the show
    has begun, unless the open proposal is overdue or it's forbidden to read it. The proof takes for
@@ -122,14 +124,15 @@ A show is also proved to be started with the notice and the required houses that
   dead process costs the others no beat.
 - That a restarting house finds its earlier answer, and isn't refused a sheet that does suit, or
   another `--until`.
-- That an answer is in time or late by when its file was written.
+- That an answer is in time or late by when its file was written, that a proposal is told to be
+  forbidden or rubbish, and that a house takes its last beat from `--until`.
 - That a gap in the history is refused, and what happens when the clock is set back.
 
 src/faults.tests runs whole streets on a simulated machine, with pauses, kills, a failing disk and
 power cuts, and compares every cue with a plain model's. It also freezes and kills a house at each file
-operation as it answers and decides, and a proposer as it proposes, and compares what `status` says
-meanwhile with the model. test/street.py runs a street of real processes under signals, and
-test/large.sh tries 20,000 decisions and 150 houses.
+operation as it answers and decides, and a proposer as it proposes. It compares `status` with the model
+too, while a decider or `status` itself is frozen at each one. test/street.py runs a street of real
+processes under signals, and test/large.sh tries 20,000 decisions and 150 houses.
 
 ## What's checked as it runs
 

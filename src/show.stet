@@ -257,6 +257,20 @@ pub proof fn a_held_house_can_decide(house: Show, held: Beat, looked: Moment, ne
   claim house.verdict(looked, next_beat) is some(:called_off(_))
 }
 
+// However far off beat 0 is, a proposal keeps out others for no longer than the answer time. And
+// the houses get all of that time.
+pub proof fn nobody_waits_for_beat_0(show: Show, made: Moment, looked: Moment) {
+  require show.pending is :proposal(proposal, _)
+    and proposal == show.proposal_for(proposal.change, proposal.within, made)
+  require looked.ms() < show.timeline.time_of(0)
+
+  claim if looked >= made + show.settings.answer_time {
+    show.verdict(looked, 0) is not none
+  } else {
+    show.verdict(looked, 0) is not some(:called_off(:no_answer(_)))
+  }
+}
+
 // It doesn't matter when a process started, or what it saw pending along the way.
 pub proof fn a_late_joiner_has_the_same_show(early: Show, late: Show) {
   require early.settings == late.settings and early.history == late.history
