@@ -1,14 +1,14 @@
 # Notes
 
 ## Open questions
-- **What should `status` say if it's forbidden to read the open proposal?** It can't know the deadline,
-  and others may be agreeing to the change. So to keep rule 8 it gives no count from beat 0 on, and says
-  `now: waiting for the decision on change 1`. It does count past a proposal that's rubbish to everyone.
+None.
 
 ## Rules that must always hold
 1. Every house changes on the same numbered beat, or none does.
-2. No required house has a phrase cut short, and nothing changes unless all of them are ready.
-3. A change never comes with less notice than the street agreed on.
+2. Nothing changes unless every house that the proposal needs has offered its beat. It needs the
+   required houses, plus those that it requires, minus those that it releases. The pattern and tempo
+   never change without all the required houses, or cut short a phrase of a house that was needed.
+3. A change never comes with less notice than the decisions before it leave.
 4. The beat count never jumps or runs backward when the tempo changes.
 5. A house that joins late plays just what it would have played had it been there all along.
 6. A decision, once recorded, is never changed or lost.
@@ -18,20 +18,27 @@
 9. No house offers a beat that it has been told not to play.
 10. A proposal that's called off before beat 0 is adopted by no house, however late an answer or an
     agreement comes.
+11. Every process, however late it joins, judges a proposal by the same houses and notice: those that
+    the decisions before it leave, with its own newcomers and releases.
+12. No house becomes required without its own answer, and at least one is always required.
+13. A proposal with no pattern and no tempo alters no cue, not even its time by a millisecond.
 
 ## Other rules
-- Whoever starts the show sets the required houses and the notice, and a proposal can't change either.
-  So if a required house is gone for good, the street needs a new show.
+- New rules hold for every later proposal as soon as they're agreed, even before their beat has come.
+- A released house plays on like any other that isn't required, and can be required again.
+- A house can become required without having the pattern that's playing or one that's already agreed.
 - An answer stands after its house stops, and the house adopts the change from the history when it
   comes back.
-- A required house that returns with a sheet that doesn't suit what it has offered or agreed to is
-  refused, until that's over.
-- A house that isn't required adopts every change on the agreed beat, even in the middle of a phrase,
-  and can't hold one up.
-- One proposal is open at a time, and another is refused meanwhile.
+- A house that returns with a sheet that doesn't suit a change of pattern or tempo for which it was
+  needed, and that it has offered or agreed to, is refused until that's over, even if it's been released.
+- A house that a change doesn't need adopts it on the agreed beat, even in the middle of a phrase, and
+  can't hold it up.
+- One proposal is open at a time, and another is refused meanwhile, whichever houses it names.
+- `status` gives no count from beat 0 on while it's forbidden to read the open proposal. It does count
+  past one that's rubbish to everyone.
 - A change of tempo alone lets the pattern carry on. A change that names a pattern starts it from the
   top, even if it's already playing.
-- A proposal may be made while an agreed change is still to come, and then gets a later beat.
+- A proposal may be made while an agreed change of any kind is still to come, and then gets a later beat.
 - A house that isn't required, and lacks the pattern, prints `off` on each beat until it changes. So
   does any house that lacks the opening pattern, or rejoins with a sheet that lacks the current one.
 - If a process freezes as it records an agreement, and nobody calls the change off meanwhile, the
@@ -49,10 +56,13 @@
 - Nobody can join a show whose history has a gap, or start one among another's proposals, answers or
   decisions.
 - A proposal that can't be read is called off, and an answer that can't be read counts as none.
+- A hand-written proposal that `propose` would refuse is called off at once, with the reason. A decision
+  that agrees to such a change counts as damaged, unless it names nothing at all. An older show may have
+  one of those, and it times the later beats afresh from its own, as it always did.
 - Whether an answer met its proposal's `answer_by` goes by the time that the answer's file was last
   modified. A late one counts as none, and one that's in time can be agreed to until beat 0.
 - Everyone who can write to the folder is trusted. A hand-written proposal may have any deadline, and
-  a hand-written decision isn't checked against the answers. A required house whose sheet it doesn't
+  a hand-written decision isn't checked against the answers. A needed house whose sheet it doesn't
   suit adopts it if it's playing, and otherwise can't join until that beat.
 - Proposals, answers and decisions get the permissions of `show.json`, whatever their writer's umask.
 - Only one process can play under each house's name. Names of houses and patterns are 1 to 64
