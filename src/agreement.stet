@@ -2,15 +2,14 @@
 // result settles the matter.
 import json { Json }
 import ./sheet { Sheet }
-import ./timeline { Beat, Change, Name, Timeline }
+import ./timeline { Beat, BeatCount, Change, Name, Timeline }
 
 pub type Houses = List<Name> where it.size > 0, "needs at least one house"
 
-// An answer may list every beat of such a stretch, so this also limits the size of its file.
-pub type BeatCount = Int where 1 <= it <= 10_000
-
-// What the street has agreed on for the whole show.
+// What the street has agreed on. A show starts with one set of rules, and changes may alter them.
 pub data Rules { required: Houses, notice: BeatCount }
+
+pub fn Rules.apply(edit self, change: Change) { @notice = change.notice else @notice }
 
 pub data Proposal {
   change: Change,
@@ -64,7 +63,7 @@ pub fn Proposal.is_closed_to_answers(self, time: Moment) -> Bool {
 // The notice counts from the deadline, so it's kept however late the last answer comes. A change
 // also has to come after the one before it, which may still be in the future.
 pub fn Proposal.first_choice(self, rules: Rules, timeline: Timeline) -> Int {
-  max(@deadline + rules.notice, timeline.latest().first_beat + 1)
+  max(@deadline + rules.notice, timeline.last_change + 1)
 }
 
 pub fn answer(
@@ -74,15 +73,16 @@ pub fn answer(
   sheet: Sheet,
   last_beat: Beat?,
 ) -> Answer {
-  // A house offers each of the choices that it will play and at which its phrase ends, and nothing
-  // else.
+  // A house offers each of the choices that it will play, and nothing else. For a change of pattern
+  // or tempo, its phrase has to end there too.
   spec first_choice = proposal.first_choice(rules, timeline)
   claim if result is :ready(offered) {
     every beat: Beat {
       offered.has(beat)
         == (first_choice <= beat < first_choice + proposal.within
           and (if last_beat is some(last) { beat <= last } else { true })
-          and sheet.is_between_phrases(timeline.latest(), beat))
+          and ((proposal.change.pattern is none and proposal.change.tempo is none)
+            or sheet.is_between_phrases(timeline.latest(), beat)))
     }
   }
 
@@ -95,7 +95,8 @@ pub fn answer(
   first = proposal.first_choice(rules, timeline)
   for choice in first..first + proposal.within {
     if last_beat is some(last) and choice > last { break }
-    if Beat.of(choice) is some(beat) and sheet.is_between_phrases(timeline.latest(), beat) {
+    beat = Beat.of(choice) else continue
+    if not proposal.change.alters_cues() or sheet.is_between_phrases(timeline.latest(), beat) {
       beats.add(beat)
     }
   }
@@ -123,7 +124,7 @@ pub fn decide(
     suits_everyone(rules, answers, agreed.beat)
       and agreed.beat >= next_beat + rules.notice
       and agreed.beat >= proposal.deadline + rules.notice
-      and agreed.beat > timeline.latest().first_beat
+      and agreed.beat > timeline.last_change
       and agreed.change == proposal.change
   }
 

@@ -22,6 +22,17 @@ test "behind a change that's still to come, a house offers the ends of that patt
   expect answer(street, queued, chase, cues, none) == ready([25, 30])
 }
 
+test "for a change of rules alone, a house offers every choice up to its last beat" {
+  cues = sheet.parse("twinkle: a b c d e")
+  proposal = Proposal { change: Change { notice: 1 }, deadline: 10, within: 4 }
+  expect answer(street, opening(), proposal, cues, none) == ready([14, 15, 16, 17])
+  expect answer(street, opening(), proposal, cues, 15) == ready([14, 15])
+
+  var queued = opening()
+  queued.change_at(20, Change { notice: 4 })
+  expect answer(street, queued, proposal, cues, none) == ready([21, 22, 23, 24])
+}
+
 test "the earliest beat that suits every required house is chosen" {
   expect decision([("elm", ready([24, 16, 20])), ("oak", ready([15, 24, 20]))]) == agreed_for(20)
 }

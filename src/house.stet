@@ -150,7 +150,7 @@ fn House.take_part(edit self, looked: Moment) -> Bool {
       and name == old @name
       and show.pending is :proposal(proposal, _)
       and answer == agreement.answer(
-        show.settings.rules,
+        show.rules,
         show.timeline,
         proposal,
         (old @player).sheet,
@@ -177,8 +177,7 @@ fn House.take_part(edit self, looked: Moment) -> Bool {
   :proposal(proposal, _) = @show.pending else return false
   if @answered == number { return false }
 
-  answer =
-    agreement.answer(@show.settings.rules, @show.timeline, proposal, @player.sheet, @last_beat)
+  answer = agreement.answer(@show.rules, @show.timeline, proposal, @player.sheet, @last_beat)
   @store.answer(number, @name, answer)
   @answered = number
   true

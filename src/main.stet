@@ -2,14 +2,14 @@
 import cli
 import io
 import system
-import ./agreement { BeatCount, Houses, Rules }
+import ./agreement { Houses, Rules }
 import ./house
 import ./player
 import ./proposer
 import ./sheet
 import ./show { Settings, Show }
 import ./store { Broken, Store }
-import ./timeline { Beat, Change, Name, Tempo }
+import ./timeline { Beat, BeatCount, Change, Name, Tempo }
 
 // These have the claims on what may be recorded, adopted, answered and played, and when.
 claim never uses Store.record except [house.House.take_part, proposer.settle]
@@ -55,8 +55,11 @@ data Play {
 data Propose {
   pattern: Name?,          // the new pattern
   tempo: Tempo?,           // the new tempo, in beats a minute
+  notice: BeatCount?,      // the new notice, for the changes after this one
   within: BeatCount = 64,  // how many beats the houses may choose from
-} where pattern is not none or tempo is not none, "give a --pattern, a --tempo or both"
+}
+  where pattern is not none or tempo is not none or notice is not none,
+    "give a --pattern, a --tempo or a --notice"
 
 // No change can come sooner than this after it's proposed, and other proposals may have to wait.
 type AnswerTime = Duration where 1ms <= it <= 10m
@@ -78,7 +81,10 @@ Play is cli.Cli {
 }
 
 Propose is cli.Cli {
-  pattern as "--pattern NAME", tempo as "--tempo BPM", within as "--within BEATS"
+  pattern as "--pattern NAME"
+  tempo as "--tempo BPM"
+  notice as "--notice BEATS"
+  within as "--within BEATS"
 }
 
 const refused: u8 = 1
@@ -123,7 +129,7 @@ fn play(folder: Path, options: Play) -> u8 {
 }
 
 fn propose(folder: Path, options: Propose) -> u8 {
-  change = Change { pattern: options.pattern, tempo: options.tempo }
+  change = Change { pattern: options.pattern, tempo: options.tempo, notice: options.notice }
   (number, decision) = proposer.propose(folder, change, options.within)
     else return report(refused, "another proposal is still open, so try again when it's decided")
 
@@ -144,7 +150,7 @@ fn status(folder: Path) -> u8 {
 
   now = Clock.now()
   show = Store.open_to_read(folder).load()
-  rules = show.settings.rules
+  rules = show.rules
   Console.print("required: {rules.required.join(", ")}")
   Console.print("notice: {rules.notice.with_noun("beat", "beats")}")
   for index, decision in show.history { Console.print(decision.describe(index + 1)) }

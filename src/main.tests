@@ -959,3 +959,46 @@ test "whoever can read a show's settings can read all that's published, whatever
     }
   })
 }
+
+test "a change of notice comes with the old notice, and the next change with the new one" {
+  with_show(() => {
+    _ = (start_house("elm", 99), start_house("oak", 99))
+
+    // The deadline is beat 2 for all of these, and no phrase has to end for the first or the last.
+    expect run_command("propose street --notice 30")
+      == printed(0, "change 1 agreed: notice 30 beats from beat 6")
+    expect run_command("status street").stdout.contains("\nnotice: 30 beats\n")
+    expect run_command("propose street --notice 1 --tempo 90")
+      == printed(0, "change 2 agreed: the same pattern at 90 bpm, notice 1 beat from beat 36")
+    expect run_command("propose street --notice 1")
+      == printed(0, "change 3 agreed: notice 1 beat from beat 37")
+  })
+}
+
+test "a notice that's out of range is refused" {
+  with_show(() => {
+    expect run_command("propose street --notice {each(0, 10_001)}").exit_code == 2
+    expect read_file("street/000001.proposal") is none
+  })
+}
+
+test "a decision has to come after a change of rules, like any other" {
+  with_show(() => {
+    write_file("street/000001.decision", `{"agreed":{"beat":9,"change":{"notice":2}}}`)
+    write_file("street/000002.decision", `{"agreed":{"beat":9,"change":{"tempo":90}}}`)
+    expect run_command("status street")
+      == failure(2, "000002.decision is damaged: its beat isn't after the last change")
+  })
+}
+
+test "no sheet is held to a change of rules alone, whether it's answered or agreed" {
+  with_show(() => {
+    write_file("street/000001.proposal", `{"change":{"notice":9},"deadline":5,"within":8}`)
+    write_file("street/000001.answer.elm", `{"ready":[7,9,10,11]}`)
+    if each(false, true) {
+      write_file("street/000001.decision", `{"agreed":{"beat":9,"change":{"notice":9}}}`)
+    }
+
+    expect run_command("play street --house elm --sheet ash --until 2").exit_code == 0
+  })
+}

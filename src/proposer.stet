@@ -1,9 +1,9 @@
 // Puts a proposal in the common folder, and stays until it's decided.
 import io
-import ./agreement { BeatCount, Decision }
+import ./agreement { Decision }
 import ./show { Show }
 import ./store { Store }
-import ./timeline { Change }
+import ./timeline { BeatCount, Change }
 import ./watcher { Watcher }
 
 // The folder failed once the proposal may have been in it, so the houses may yet agree to it.

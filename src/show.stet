@@ -2,15 +2,15 @@
 // a process that has just started knows as much as one that was there from the first beat.
 import json { Json }
 import time
-import ./agreement { Agreed, Answer, BeatCount, Decision, Proposal, Rules }
+import ./agreement { Agreed, Answer, Decision, Proposal, Rules }
 import ./sheet { Sheet }
-import ./timeline { Beat, Change, Name, Section, Tempo, Timeline }
+import ./timeline { Beat, BeatCount, Change, Name, Section, Tempo, Timeline }
 
 pub data Settings {
   start: Moment,
   tempo: Tempo,
   pattern: Name,
-  rules: Rules,
+  rules: Rules,  // The opening ones. `Show.rules` has those that a proposal goes by.
   answer_time: time.Milliseconds,
 }
 
@@ -41,6 +41,7 @@ spec fn is_replay(sections: [Section], settings: Settings, history: [Decision]) 
 
   earlier = history[..history.size - 1]
   :agreed(agreed) = decision else return is_replay(sections, settings, earlier)
+  if not agreed.change.begins_section() { return is_replay(sections, settings, earlier) }
   sections.size > 1
     and sections[sections.size - 2].leads_to(latest, agreed.beat, agreed.change)
     and is_replay(sections[..sections.size - 1], settings, earlier)
@@ -57,6 +58,7 @@ spec fn is_opening(section: Section, settings: Settings) -> Bool {
 pub type Show {
   pub readonly settings: Settings,
   pub readonly timeline: Timeline,
+  pub readonly rules: Rules,  // After every agreed change, even one that's still to come.
   pub readonly history: List<Decision> = [],
   pub pending: Pending = :nothing,
 }
@@ -65,7 +67,8 @@ pub type Show {
 pub fn Show.new(settings: Settings) -> Show {
   claim result.settings == settings and result.history.is_empty() and result.pending is :nothing
 
-  Show { settings, timeline: Timeline.new(settings.start, settings.tempo, settings.pattern) }
+  timeline = Timeline.new(settings.start, settings.tempo, settings.pattern)
+  Show { settings, timeline, rules: settings.rules }
 }
 
 // Proposals are numbered from 1. This is the first that has no decision.
@@ -75,8 +78,8 @@ pub fn Show.next_number(self) -> Int { @history.size + 1 }
 pub fn Show.adopt(edit self, decision: Decision) -> Bool {
   claim if decision is :called_off(_) { result and @timeline == old @timeline }
   claim if decision is :agreed(agreed) {
-    result == (agreed.beat > (old @timeline).latest().first_beat)
-      and if result {
+    result == (agreed.beat > (old @timeline).last_change)
+      and if result and agreed.change.begins_section() {
         (old @timeline).latest().leads_to(@timeline.latest(), agreed.beat, agreed.change)
       }
   }
@@ -89,8 +92,9 @@ pub fn Show.adopt(edit self, decision: Decision) -> Bool {
   }
 
   if decision is :agreed(agreed) {
-    if agreed.beat <= @timeline.latest().first_beat { return false }
+    if agreed.beat <= @timeline.last_change { return false }
     @timeline.change_at(agreed.beat, agreed.change)
+    @rules.apply(agreed.change)
   }
 
   @history.push(decision)
@@ -121,7 +125,7 @@ pub fn Show.verdict(self, looked: Moment, next_beat: Beat) -> Decision? {
     :nothing => none
     :unreadable(_) => :called_off(:unreadable)
     :proposal(proposal, answers) =>
-      agreement.decide(@settings.rules, @timeline, proposal, answers, looked, next_beat)
+      agreement.decide(@rules, @timeline, proposal, answers, looked, next_beat)
   }
 }
 
@@ -134,9 +138,9 @@ pub spec fn Show.may_record(self, number: Int, decision: Decision, now: Moment) 
     and if decision is :agreed(agreed) {
       @pending is :proposal(proposal, answers)
         and agreed.change == proposal.change
-        and agreement.suits_everyone(@settings.rules, answers, agreed.beat)
+        and agreement.suits_everyone(@rules, answers, agreed.beat)
         and next_beat <= proposal.deadline
-        and agreed.beat >= proposal.deadline + @settings.rules.notice
+        and agreed.beat >= proposal.deadline + @rules.notice
     }
 }
 
@@ -180,7 +184,7 @@ pub fn Show.place(self, now: Moment) -> Place {
 // Returns whether this house may join now with this sheet. What a required house has offered or
 // agreed to stands when it restarts, so the sheet has to suit any of that which is still to come.
 pub fn Show.admits(self, house: Name, sheet: Sheet, now: Moment) -> Bool {
-  spec is_required = @settings.rules.required.has(house)
+  spec is_required = @rules.required.has(house)
   claim if not is_required { result }
 
   // No change that's been agreed cuts a phrase short, or starts a pattern that the sheet lacks.
@@ -200,6 +204,7 @@ pub fn Show.admits(self, house: Name, sheet: Sheet, now: Moment) -> Bool {
   claim if result
       and is_required
       and @pending is :proposal(proposal, answers)
+      and proposal.change.alters_cues()
       and answers.get(house) is some(:ready(offered)) {
     (if proposal.change.pattern is some(pattern) { sheet.knows(pattern) } else { true })
       and every last: Beat {
@@ -209,7 +214,7 @@ pub fn Show.admits(self, house: Name, sheet: Sheet, now: Moment) -> Bool {
       }
   }
 
-  if not @settings.rules.required.has(house) { return true }
+  if not @rules.required.has(house) { return true }
 
   next_beat = @timeline.next_beat(now)
   for i in 1..@timeline.sections.size {
@@ -223,9 +228,10 @@ pub fn Show.admits(self, house: Name, sheet: Sheet, now: Moment) -> Bool {
 
   :proposal(proposal, answers) = @pending else return true
   some(:ready(offered)) = answers.get(house) else return true
+  if not proposal.change.alters_cues() { return true }
 
   // Only the sheet is judged. The house may come back with any last beat.
-  agreement.answer(@settings.rules, @timeline, proposal, sheet, last_beat: none) is :ready(beats)
+  agreement.answer(@rules, @timeline, proposal, sheet, last_beat: none) is :ready(beats)
     and beats.has_all(offered)
 }
 
@@ -246,7 +252,7 @@ pub proof fn no_change_takes_a_house_by_surprise(
   require house.settings == decider.settings and house.is_settled(played)
 
   claim if decider.verdict(looked, next_beat) is some(:agreed(agreed)) {
-    agreed.beat > played + house.settings.rules.notice
+    agreed.beat > played + decider.rules.notice
   }
 }
 

@@ -166,7 +166,7 @@ fn Store.read_pending(self, edit show: Show) {
   }
 
   if edit show.pending is :proposal(proposal, answers) {
-    for house in show.settings.rules.required {
+    for house in show.rules.required {
       if answers.has(house) { continue }
       if @read_answer(number, house, proposal) is some(answer) { answers[house] = answer }
     }

@@ -51,7 +51,9 @@ pub proof fn no_house_plays_a_different_show(
 
   claim other.timeline.section_of(played) == house.timeline.section_of(played)
   claim every recording in recordings {
-    if recording.decision is :agreed(agreed) { agreed.beat > played + house.settings.rules.notice }
+    if recording.decision is :agreed(agreed) {
+      agreed.beat > played + recording.decider.rules.notice
+    }
   }
 
   if recordings.last() is some(latest) {
@@ -142,10 +144,10 @@ pub proof fn no_phrase_is_cut_short(
   later: Show,
 ) {
   require house.settings == decider.settings and house.history == decider.history
-  require house.settings.rules.required.has(name)
+  require house.rules.required.has(name)
   require decider.pending is :proposal(proposal, answers)
     and answers.get(name)
-      == agreement.answer(house.settings.rules, house.timeline, proposal, sheet, last_beat)
+      == agreement.answer(house.rules, house.timeline, proposal, sheet, last_beat)
   require decider.may_record(decider.next_number(), :agreed(agreed), now)
   require later.settings == house.settings
     and (house.history + [:agreed(agreed)]).is_prefix_of(later.history)

@@ -14,18 +14,34 @@ pub type Tempo = Int where 1 <= it <= 6000  // In beats a minute.
 // The fastest show doesn't reach the last of these before the clock itself runs out.
 pub type Beat = Int where 0 <= it <= 140_000_000_000_000
 
+// An answer may list every beat of such a stretch, so this also limits the size of its file.
+pub type BeatCount = Int where 1 <= it <= 10_000
+
 const minute = 60_000
 const clock_limit = 576_460_752_303_424  // No Moment is further than this from 1970.
 
 // If a change names no pattern, the current one carries on from where it is.
-pub data Change { pattern: Name? = none, tempo: Tempo? = none }
+pub data Change { pattern: Name? = none, tempo: Tempo? = none, notice: BeatCount? = none }
+
+pub fn Change.alters_cues(self) -> Bool { @pattern is not none or @tempo is not none }
+pub fn Change.alters_rules(self) -> Bool { @notice is not none }
+
+// A new section rounds its times afresh, so a change of rules alone mustn't begin one. A change
+// that names nothing always has, and an older show may have agreed to one.
+pub fn Change.begins_section(self) -> Bool { @alters_cues() or not @alters_rules() }
 
 pub fn Change.describe(self) -> Text {
-  pattern = @pattern else "the same pattern"
-  if @tempo is some(tempo) { "{pattern} at {tempo} bpm" } else { pattern }
+  var parts = List<Text>()
+  if @begins_section() {
+    pattern = @pattern else "the same pattern"
+    parts.push(if @tempo is some(tempo) { "{pattern} at {tempo} bpm" } else { pattern })
+  }
+
+  if @notice is some(notice) { parts.push("notice {notice.with_noun("beat", "beats")}") }
+  parts.join(", ")
 }
 
-// A stretch of the show between two changes.
+// A stretch of the show between two changes of pattern or tempo.
 pub data Section {
   first_beat: Beat,
   starts_at: Int,
@@ -55,8 +71,12 @@ pub spec fn Section.leads_to(self, later: Section, beat: Beat, change: Change) -
     }
 }
 
-pub type Timeline { pub readonly sections: List<Section> }
+pub type Timeline {
+  pub readonly sections: List<Section>,
+  pub readonly last_change: Beat = 0,  // The latest change's beat, even if it began no section.
+}
   claim @sections.size > 0 and @sections[0].first_beat == 0
+  claim @sections[@sections.size - 1].first_beat <= @last_change
   claim every section in @sections { section.pattern_began <= section.first_beat }
   claim every section in @sections {
     -clock_limit + section.first_beat * 10
@@ -78,7 +98,7 @@ pub fn Timeline.new(start: Moment, tempo: Tempo, pattern: Name) -> Timeline {
   Timeline { sections: [opening] }
 }
 
-// Returns the section that the latest change began, which may still be in the future.
+// Returns the last section, which may still be in the future.
 pub fn Timeline.latest(self) -> read Section { @sections[@sections.size - 1] }
 
 pub fn Timeline.section_of(self, beat: Beat) -> read Section {
@@ -123,7 +143,7 @@ pub fn Timeline.patterns_to_come(self, now: Moment) -> Set<Name> {
 }
 
 pub fn Timeline.change_at(edit self, beat: Beat, change: Change) {
-  require beat > @latest().first_beat
+  require beat > @last_change
 
   // The past stays as it was, and the beat of the change doesn't move either.
   claim every earlier: Beat {
@@ -131,8 +151,16 @@ pub fn Timeline.change_at(edit self, beat: Beat, change: Change) {
   }
 
   claim @time_of(beat) == (old self).time_of(beat)
-  claim @sections == old @sections + [@latest()]
-  claim (old self).latest().leads_to(@latest(), beat, change)
+  claim @last_change == beat
+  claim if change.begins_section() {
+    @sections == old @sections + [@latest()]
+      and (old self).latest().leads_to(@latest(), beat, change)
+  } else {
+    @sections == old @sections
+  }
+
+  @last_change = beat
+  if not change.begins_section() { return }
 
   before = @latest()
   section = Section {
