@@ -9,7 +9,42 @@ pub type Houses = List<Name> where it.size > 0, "needs at least one house"
 // What the street has agreed on. A show starts with one set of rules, and changes may alter them.
 pub data Rules { required: Houses, notice: BeatCount }
 
-pub fn Rules.apply(edit self, change: Change) { @notice = change.notice else @notice }
+// Why a change can't be agreed, whatever the houses answer.
+pub type Refusal = already_required(house: Name)
+
+pub fn Refusal.describe(self) -> Text {
+  match self {
+    :already_required(house) => "{house} is already required"
+  }
+}
+
+pub fn Rules.refusal(self, change: Change) -> Refusal? {
+  if change.newcomers.first_where(house => @required.has(house)) is some(house) {
+    return :already_required(house)
+  }
+
+  none
+}
+
+// Returns the houses that have to be ready for this change, which are also those that it leaves
+// required. They keep their order, with newcomers last.
+pub fn Rules.needed_for(self, change: Change) -> List<Name> {
+  @required + Set.of(change.newcomers).keys()
+}
+
+pub fn Rules.apply(edit self, change: Change) {
+  require @refusal(change) is none
+
+  if not change.alters_rules() { return }
+  @required = @needed_for(change)
+  @notice = change.notice else @notice
+}
+
+// Whether a change needs this house, given whether the decisions before it leave the house
+// required.
+pub fn is_needed(house: Name, was_required: Bool, change: Change) -> Bool {
+  was_required or change.newcomers.has(house)
+}
 
 pub data Proposal {
   change: Change,
@@ -32,6 +67,7 @@ pub type Reason =
   | no_common_beat
   | too_late
   | unreadable
+  | refused(Refusal)
 
 pub Proposal is Json { is_saved = true }
 pub Answer is Json { is_saved = true }
@@ -51,6 +87,7 @@ fn Reason.describe(self) -> Text {
     :no_common_beat => "no beat suits every required house"
     :too_late => "the deadline passed before anyone recorded an agreement"
     :unreadable => "the proposal can't be read"
+    :refused(refusal) => refusal.describe()
   }
 }
 
@@ -104,9 +141,16 @@ pub fn answer(
   :ready(beats)
 }
 
-pub spec fn suits_everyone(rules: Rules, answers: Map<Name, Answer>, beat: Beat) -> Bool {
-  every house in rules.required {
-    answers.get(house) is some(:ready(beats)) and beats.has(beat)
+pub spec fn suits_everyone(
+  rules: Rules,
+  change: Change,
+  answers: Map<Name, Answer>,
+  beat: Beat,
+) -> Bool {
+  every house: Name {
+    if rules.required.has(house) or change.newcomers.has(house) {
+      answers.get(house) is some(:ready(beats)) and beats.has(beat)
+    }
   }
 }
 
@@ -121,7 +165,8 @@ pub fn decide(
   next_beat: Beat,
 ) -> Decision? {
   claim if result is some(:agreed(agreed)) {
-    suits_everyone(rules, answers, agreed.beat)
+    rules.refusal(proposal.change) is none
+      and suits_everyone(rules, proposal.change, answers, agreed.beat)
       and agreed.beat >= next_beat + rules.notice
       and agreed.beat >= proposal.deadline + rules.notice
       and agreed.beat > timeline.last_change
@@ -133,7 +178,8 @@ pub fn decide(
   claim every beat: Beat {
     if next_beat <= proposal.deadline
         and first_choice <= beat < first_choice + proposal.within
-        and suits_everyone(rules, answers, beat) {
+        and rules.refusal(proposal.change) is none
+        and suits_everyone(rules, proposal.change, answers, beat) {
       result is some(:agreed(agreed)) and agreed.beat <= beat
     }
   }
@@ -148,22 +194,24 @@ pub fn decide(
     is_time_up or next_beat > proposal.deadline
   }
 
-  if rules.required.first_where(house => answers.get(house) is some(:lacks_pattern))
-      is some(house) {
+  if rules.refusal(proposal.change) is some(refusal) { return :called_off(:refused(refusal)) }
+
+  needed = rules.needed_for(proposal.change)
+  if needed.first_where(house => answers.get(house) is some(:lacks_pattern)) is some(house) {
     return :called_off(:lacks_pattern(house))
   }
 
   is_overdue = proposal.is_overdue(next_beat)
-  if not rules.required.all(house => answers.has(house)) {
+  if not needed.all(house => answers.has(house)) {
     if not is_overdue and not proposal.is_closed_to_answers(looked) { return none }
-    return :called_off(:no_answer(rules.required.filter(house => not answers.has(house))))
+    return :called_off(:no_answer(needed.filter(house => not answers.has(house))))
   }
 
   if is_overdue { return :called_off(:too_late) }
 
   first = proposal.first_choice(rules, timeline)
   for choice in first..first + proposal.within {
-    if Beat.of(choice) is some(beat) and rules.required.all(house => offers(answers, house, beat)) {
+    if Beat.of(choice) is some(beat) and needed.all(house => offers(answers, house, beat)) {
       return :agreed(Agreed { beat, change: proposal.change })
     }
   }

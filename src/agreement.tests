@@ -47,6 +47,16 @@ test "a house that isn't required has no say" {
   expect decision([guest, ("elm", ready([16]))]) is none
 }
 
+test "a newcomer has the same say as any required house, and is listed last" {
+  change = Change { pattern: "chase", newcomers: ["fir", "ash", "fir"] }
+  (answers, expected): (List<(Name, Answer)>, Decision) = each(
+    ([("elm", ready([16]))], :called_off(:no_answer(["oak", "fir", "ash"]))),
+    ([("ash", :lacks_pattern)], :called_off(:lacks_pattern("ash"))),
+  )
+  proposal = Proposal { ..chase, change }
+  expect decide(street, opening(), proposal, Map.of_pairs(answers), Moment.epoch(), 11) == expected
+}
+
 test "a silent house is waited for until the deadline's beat begins" {
   expect decision([("elm", ready([16]))], next_beat: 10) is none
   expect decision([("elm", ready([16]))], next_beat: 11) == :called_off(:no_answer(["oak"]))

@@ -2,7 +2,7 @@
 import cli
 import io
 import system
-import ./agreement { Houses, Rules }
+import ./agreement { Houses, Refusal, Rules }
 import ./house
 import ./player
 import ./proposer
@@ -55,11 +55,12 @@ data Play {
 data Propose {
   pattern: Name?,          // the new pattern
   tempo: Tempo?,           // the new tempo, in beats a minute
+  newcomers: List<Name>,   // a house that's to become required
   notice: BeatCount?,      // the new notice, for the changes after this one
   within: BeatCount = 64,  // how many beats the houses may choose from
 }
-  where pattern is not none or tempo is not none or notice is not none,
-    "give a --pattern, a --tempo or a --notice"
+  where pattern is not none or tempo is not none or not newcomers.is_empty() or notice is not none,
+    "give a --pattern, a --tempo, a --require or a --notice"
 
 // No change can come sooner than this after it's proposed, and other proposals may have to wait.
 type AnswerTime = Duration where 1ms <= it <= 10m
@@ -83,6 +84,7 @@ Play is cli.Cli {
 Propose is cli.Cli {
   pattern as "--pattern NAME"
   tempo as "--tempo BPM"
+  newcomers as "--require HOUSE"
   notice as "--notice BEATS"
   within as "--within BEATS"
 }
@@ -129,7 +131,13 @@ fn play(folder: Path, options: Play) -> u8 {
 }
 
 fn propose(folder: Path, options: Propose) -> u8 {
-  change = Change { pattern: options.pattern, tempo: options.tempo, notice: options.notice }
+  change = Change {
+    pattern: options.pattern,
+    tempo: options.tempo,
+    newcomers: options.newcomers,
+    notice: options.notice,
+  }
+
   (number, decision) = proposer.propose(folder, change, options.within)
     else return report(refused, "another proposal is still open, so try again when it's decided")
 
@@ -200,6 +208,7 @@ fn main() -> u8 {
       Broken(:replaced) => report(trouble, "that folder now has a different show")
       Broken(:lost(file)) => report(trouble, "{file} is missing from the history")
       Broken(:damaged(file, problem)) => report(trouble, "{file} is damaged: {problem}")
+      Refusal(refusal) => report(refused, refusal.describe())
       house.AlreadyPlaying(twin) => report(refused, "{twin.name} is already playing in that folder")
       house.UnsuitableSheet(unsuitable) => report(
         refused,

@@ -1002,3 +1002,111 @@ test "no sheet is held to a change of rules alone, whether it's answered or agre
     expect run_command("play street --house elm --sheet ash --until 2").exit_code == 0
   })
 }
+
+test "a house becomes required by its own answer, and is needed from the next proposal on" {
+  with_show(() => {
+    _ = (start_house("elm", 99), start_house("oak", 99))
+    expect run_command("propose street --require ash --notice 50")
+      == printed(1, "change 1 called off: no answer from ash")
+    expect run_command("status street").stdout.starts_with("required: elm, oak\nnotice: 4 beats\n")
+
+    ash = start_house("ash", 99)
+    expect run_command("propose street --require ash --require ash")
+      == printed(0, "change 2 agreed: require ash from beat 9")
+    expect run_command("status street").stdout.starts_with("required: elm, oak, ash\n")
+
+    // Beat 9 hasn't come yet.
+    expect run_command("propose street --pattern chase")
+      == printed(0, "change 3 agreed: chase from beat 60")
+    ash.signal(:kill)
+    expect run_command("propose street --tempo 90")
+      == printed(1, "change 4 called off: no answer from ash")
+  })
+}
+
+test "status counts the answers of the houses that a proposal needs" {
+  with_show(() => {
+    _ = start_command("propose street --require ash")
+    for name in ["elm", "ash", "fir"] { write_file("street/000001.answer.{name}", `{"ready":[6]}`) }
+    wait(500ms)
+    expect run_command("status street").stdout
+      .contains("change 1 is undecided: require ash, with 2 required answers so far")
+  })
+}
+
+test "a change of pattern or tempo is written as it always was" {
+  with_show(() => {
+    for name in ["elm", "oak"] { write_file("street/000001.answer.{name}", `{"ready":[6]}`) }
+    expect run_command("propose street --tempo 90").exit_code == 0
+    expect read_file("street/000001.proposal")?.trim()
+      == `{"change":{"tempo":90},"deadline":2,"within":64}`
+    expect read_file("street/000001.decision")?.trim()
+      == `{"agreed":{"beat":6,"change":{"tempo":90}}}`
+  })
+}
+
+// A change that elm and oak's rules don't allow, as `propose` takes it and as a file holds it.
+data Misfit { options: Text, change: Text, reason: Text }
+
+const misfits: List<Misfit> = [
+  Misfit {
+    options: "--require ash --require oak",
+    change: `{"require":["ash","oak"]}`,
+    reason: "oak is already required",
+  },
+]
+
+test "a change that the rules don't allow is refused, and uses no number" {
+  with_show(() => {
+    misfit = misfits[each(0..misfits.size)]
+    expect run_command("propose street {misfit.options}") == failure(1, misfit.reason)
+    expect read_file("street/000001.proposal") is none
+    expect run_command("propose street --tempo 90").stdout.starts_with("change 1 called off")
+  })
+}
+
+// Proposes by hand, with every house ready, and expects a house to call it off.
+fn check_called_off(change: Str, reason: Str) {
+  write_file("street/000001.proposal", `{"change":` + change + `,"deadline":5,"within":8}`)
+  for name in ["elm", "oak", "ash"] { write_file("street/000001.answer.{name}", `{"ready":[9]}`) }
+  expect run_command("play street --house ash --sheet ash --until 0").stderr
+    == "ash: change 1 called off: {reason}\n"
+  expect run_command("status street").stdout.starts_with("required: elm, oak\n")
+}
+
+test "a change that the rules don't allow is called off if it's proposed by hand" {
+  with_show(() => {
+    misfit = misfits[each(0..misfits.size)]
+    check_called_off(misfit.change, misfit.reason)
+  })
+}
+
+test "a decision for a change that the rules don't allow is damaged" {
+  with_show(() => {
+    misfit = misfits[each(0..misfits.size)]
+    write_file("street/000001.decision", `{"agreed":{"beat":9,"change":` + misfit.change + "}}")
+    expect run_command("status street") == failure(2, "000001.decision is damaged: {misfit.reason}")
+  })
+}
+
+test "a newcomer's sheet is held to a change that needed it, and not to an earlier one" {
+  with_show(() => {
+    write_file("street/000001.decision", `{"agreed":{"beat":12,"change":{"pattern":"waltz"}}}`)
+    change = `{"pattern":"chase","require":["ash"]}`
+    write_file("street/000002.proposal", `{"change":` + change + `,"deadline":5,"within":8}`)
+    write_file("street/000002.answer.ash", `{"ready":[18]}`)
+    if each(false, true) {
+      write_file("street/000002.decision", `{"agreed":{"beat":18,"change":` + change + "}}")
+    }
+
+    // None of these suits the first change.
+    (cue_sheet, exit_code) = each(
+      ("chase: c", 0),
+      ("chase: c\nwaltz: w w w", 0),
+      ("chase: c\nwaltz: w w w w", 1),
+      ("waltz: w w w", 1),
+    )
+    write_file("edited", "twinkle: t t t t t\n{cue_sheet}")
+    expect run_command("play street --house ash --sheet edited --until 2").exit_code == exit_code
+  })
+}

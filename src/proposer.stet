@@ -9,7 +9,8 @@ import ./watcher { Watcher }
 // The folder failed once the proposal may have been in it, so the houses may yet agree to it.
 pub data LostTrack { number: Int, cause: io.Error }
 
-// Returns the proposal's number and its decision, or none if another proposal is open.
+// Returns the proposal's number and its decision, or none if another proposal is open. Fails with
+// a Refusal if the rules don't allow the change.
 pub fn propose(folder: Path, change: Change, within: BeatCount) -> (Int, Decision)? {
   // Each decision goes by a time from before the latest look.
   claim before settle(_, _, looked) {
@@ -25,6 +26,7 @@ pub fn propose(folder: Path, change: Change, within: BeatCount) -> (Int, Decisio
   // An earlier proposal is left undecided if everyone stopped while it was open.
   _ = settle(store, edit show, looked)
   if show.pending is not :nothing { return none }
+  if show.rules.refusal(change) is some(refusal) { fail refusal }
 
   number = show.next_number()
   {

@@ -16,7 +16,7 @@ pub data Settings {
 
 pub Settings is Json { is_saved = true }
 
-// The proposal that's waiting for a decision, with the required houses' answers so far.
+// The proposal that's waiting for a decision, with the needed houses' answers so far.
 pub type Pending =
   | nothing
   | proposal(Proposal, answers: Map<Name, Answer>)
@@ -74,11 +74,14 @@ pub fn Show.new(settings: Settings) -> Show {
 // Proposals are numbered from 1. This is the first that has no decision.
 pub fn Show.next_number(self) -> Int { @history.size + 1 }
 
-// Returns false for a decision that would rewrite the show's past, as only a damaged one can.
+// Returns false for a decision that would rewrite the show's past, or that the rules refuse, as
+// only a damaged one can.
 pub fn Show.adopt(edit self, decision: Decision) -> Bool {
   claim if decision is :called_off(_) { result and @timeline == old @timeline }
   claim if decision is :agreed(agreed) {
-    result == (agreed.beat > (old @timeline).last_change)
+    result
+        == (agreed.beat > (old @timeline).last_change
+          and (old @rules).refusal(agreed.change) is none)
       and if result and agreed.change.begins_section() {
         (old @timeline).latest().leads_to(@timeline.latest(), agreed.beat, agreed.change)
       }
@@ -93,6 +96,7 @@ pub fn Show.adopt(edit self, decision: Decision) -> Bool {
 
   if decision is :agreed(agreed) {
     if agreed.beat <= @timeline.last_change { return false }
+    if @rules.refusal(agreed.change) is not none { return false }
     @timeline.change_at(agreed.beat, agreed.change)
     @rules.apply(agreed.change)
   }
@@ -138,7 +142,8 @@ pub spec fn Show.may_record(self, number: Int, decision: Decision, now: Moment) 
     and if decision is :agreed(agreed) {
       @pending is :proposal(proposal, answers)
         and agreed.change == proposal.change
-        and agreement.suits_everyone(@rules, answers, agreed.beat)
+        and @rules.refusal(agreed.change) is none
+        and agreement.suits_everyone(@rules, agreed.change, answers, agreed.beat)
         and next_beat <= proposal.deadline
         and agreed.beat >= proposal.deadline + @rules.notice
     }
@@ -181,20 +186,29 @@ pub fn Show.place(self, now: Moment) -> Place {
   }
 }
 
-// Returns whether this house may join now with this sheet. What a required house has offered or
-// agreed to stands when it restarts, so the sheet has to suit any of that which is still to come.
-pub fn Show.admits(self, house: Name, sheet: Sheet, now: Moment) -> Bool {
-  spec is_required = @rules.required.has(house)
-  claim if not is_required { result }
+// Whether the house is required after these decisions. So it's also whether the last of them needed
+// the house, if that one was agreed.
+pub spec fn is_required(house: Name, settings: Settings, history: [Decision]) -> Bool {
+  decision = history.last() else return settings.rules.required.has(house)
+  was_required = is_required(house, settings, history[..history.size - 1])
+  :agreed(agreed) = decision else return was_required
+  was_required or agreed.change.newcomers.has(house)
+}
 
+// Returns whether this house may join now with this sheet. What a house has offered or agreed to
+// stands when it restarts, so the sheet has to suit each change of pattern or tempo that needed the
+// house and is still to come.
+pub fn Show.admits(self, house: Name, sheet: Sheet, now: Moment) -> Bool {
   // No change that's been agreed cuts a phrase short, or starts a pattern that the sheet lacks.
-  claim if result and is_required {
-    every i in 1..@timeline.sections.size {
-      spec change = @timeline.sections[i]
-      if change.first_beat >= @timeline.next_beat(now) {
-        (change.pattern_began < change.first_beat or sheet.knows(change.pattern))
+  claim if result {
+    every i in 0..@history.size {
+      if @history[i] is :agreed(agreed)
+          and agreed.change.alters_cues()
+          and agreed.beat >= @timeline.next_beat(now)
+          and is_required(house, @settings, @history[..i + 1]) {
+        (if agreed.change.pattern is some(pattern) { sheet.knows(pattern) } else { true })
           and every last: Beat {
-            if last + 1 == change.first_beat { sheet.ends_phrase(@timeline.sections[i - 1], last) }
+            if last + 1 == agreed.beat { sheet.ends_phrase(@timeline.section_of(last), last) }
           }
       }
     }
@@ -202,8 +216,8 @@ pub fn Show.admits(self, house: Name, sheet: Sheet, now: Moment) -> Bool {
 
   // Nor does one that may yet be agreed, on the strength of an answer from before the restart.
   claim if result
-      and is_required
       and @pending is :proposal(proposal, answers)
+      and @rules.needed_for(proposal.change).has(house)
       and proposal.change.alters_cues()
       and answers.get(house) is some(:ready(offered)) {
     (if proposal.change.pattern is some(pattern) { sheet.knows(pattern) } else { true })
@@ -214,21 +228,23 @@ pub fn Show.admits(self, house: Name, sheet: Sheet, now: Moment) -> Bool {
       }
   }
 
-  if not @rules.required.has(house) { return true }
-
   next_beat = @timeline.next_beat(now)
-  for i in 1..@timeline.sections.size {
-    change = @timeline.sections[i]
-    if change.first_beat < next_beat { continue }
-    if not sheet.is_between_phrases(@timeline.sections[i - 1], change.first_beat) { return false }
-    if change.pattern_began == change.first_beat and not sheet.knows(change.pattern) {
+  var is_needed = @settings.rules.required.has(house)
+  for decision in @history {
+    :agreed(agreed) = decision else continue
+    is_needed = agreement.is_needed(house, is_needed, agreed.change)
+    if not is_needed or not agreed.change.alters_cues() or agreed.beat < next_beat { continue }
+    if not sheet.is_between_phrases(@timeline.section_of(agreed.beat - 1), agreed.beat) {
       return false
     }
+
+    if agreed.change.pattern is some(pattern) and not sheet.knows(pattern) { return false }
   }
 
   :proposal(proposal, answers) = @pending else return true
   some(:ready(offered)) = answers.get(house) else return true
-  if not proposal.change.alters_cues() { return true }
+  is_needed = agreement.is_needed(house, is_needed, proposal.change)
+  if not is_needed or not proposal.change.alters_cues() { return true }
 
   // Only the sheet is judged. The house may come back with any last beat.
   agreement.answer(@rules, @timeline, proposal, sheet, last_beat: none) is :ready(beats)

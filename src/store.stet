@@ -123,9 +123,17 @@ fn Store.adopt_decisions(self, edit show: Show) {
     invariant show.history == known + decisions[..index]
 
     if not show.adopt(decision) {
-      fail Broken.damaged(decision_file(show.next_number()), "its beat isn't after the last change")
+      fail Broken.damaged(decision_file(show.next_number()), describe_damage(show, decision))
     }
   }
+}
+
+fn describe_damage(show: Show, decision: Decision) -> Text {
+  if decision is :agreed(agreed) and show.rules.refusal(agreed.change) is some(refusal) {
+    return refusal.describe()
+  }
+
+  "its beat isn't after the last change"
 }
 
 fn Store.read_pending(self, edit show: Show) {
@@ -166,7 +174,7 @@ fn Store.read_pending(self, edit show: Show) {
   }
 
   if edit show.pending is :proposal(proposal, answers) {
-    for house in show.rules.required {
+    for house in show.rules.needed_for(proposal.change) {
       if answers.has(house) { continue }
       if @read_answer(number, house, proposal) is some(answer) { answers[house] = answer }
     }

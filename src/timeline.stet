@@ -1,5 +1,6 @@
 // When each numbered beat falls, and which pattern it belongs to. Times are whole milliseconds
 // since 1970, so every house works out exactly the same ones.
+import json { Json }
 
 // Names become parts of file names, so they're short and have only one spelling.
 pub type Name = Text
@@ -21,10 +22,21 @@ const minute = 60_000
 const clock_limit = 576_460_752_303_424  // No Moment is further than this from 1970.
 
 // If a change names no pattern, the current one carries on from where it is.
-pub data Change { pattern: Name? = none, tempo: Tempo? = none, notice: BeatCount? = none }
+pub data Change {
+  pattern: Name? = none,
+  tempo: Tempo? = none,
+  newcomers: List<Name> = [],  // A name that's repeated counts once.
+  notice: BeatCount? = none,
+}
+
+// A change of pattern or tempo alone is written just as it was before there were other kinds.
+pub Change is Json {
+  newcomers as "require"
+  omits_defaults = true
+}
 
 pub fn Change.alters_cues(self) -> Bool { @pattern is not none or @tempo is not none }
-pub fn Change.alters_rules(self) -> Bool { @notice is not none }
+pub fn Change.alters_rules(self) -> Bool { not @newcomers.is_empty() or @notice is not none }
 
 // A new section rounds its times afresh, so a change of rules alone mustn't begin one. A change
 // that names nothing always has, and an older show may have agreed to one.
@@ -37,6 +49,7 @@ pub fn Change.describe(self) -> Text {
     parts.push(if @tempo is some(tempo) { "{pattern} at {tempo} bpm" } else { pattern })
   }
 
+  for house in Set.of(@newcomers) { parts.push("require {house}") }
   if @notice is some(notice) { parts.push("notice {notice.with_noun("beat", "beats")}") }
   parts.join(", ")
 }
