@@ -10,17 +10,41 @@ pub type Houses = List<Name> where it.size > 0, "needs at least one house"
 pub data Rules { required: Houses, notice: BeatCount }
 
 // Why a change can't be agreed, whatever the houses answer.
-pub type Refusal = already_required(house: Name)
+pub type Refusal =
+  | release_with_cues
+  | required_and_released(house: Name)
+  | already_required(house: Name)
+  | not_required(house: Name)
+  | nobody_left
 
 pub fn Refusal.describe(self) -> Text {
   match self {
+    :release_with_cues => "a release can't go with a pattern or a tempo"
+    :required_and_released(house) => "{house} can't be both required and released"
     :already_required(house) => "{house} is already required"
+    :not_required(house) => "{house} isn't required"
+    :nobody_left => "at least one house has to be required"
   }
 }
 
 pub fn Rules.refusal(self, change: Change) -> Refusal? {
+  // Otherwise anyone could change the lights over a house's head.
+  if change.alters_cues() and not change.released.is_empty() { return :release_with_cues }
+
+  if change.newcomers.first_where(house => change.released.has(house)) is some(house) {
+    return :required_and_released(house)
+  }
+
   if change.newcomers.first_where(house => @required.has(house)) is some(house) {
     return :already_required(house)
+  }
+
+  if change.released.first_where(house => not @required.has(house)) is some(house) {
+    return :not_required(house)
+  }
+
+  if change.newcomers.is_empty() and @required.all(house => change.released.has(house)) {
+    return :nobody_left
   }
 
   none
@@ -29,7 +53,7 @@ pub fn Rules.refusal(self, change: Change) -> Refusal? {
 // Returns the houses that have to be ready for this change, which are also those that it leaves
 // required. They keep their order, with newcomers last.
 pub fn Rules.needed_for(self, change: Change) -> List<Name> {
-  @required + Set.of(change.newcomers).keys()
+  @required.filter(house => not change.released.has(house)) + Set.of(change.newcomers).keys()
 }
 
 pub fn Rules.apply(edit self, change: Change) {
@@ -43,7 +67,7 @@ pub fn Rules.apply(edit self, change: Change) {
 // Whether a change needs this house, given whether the decisions before it leave the house
 // required.
 pub fn is_needed(house: Name, was_required: Bool, change: Change) -> Bool {
-  was_required or change.newcomers.has(house)
+  (was_required and not change.released.has(house)) or change.newcomers.has(house)
 }
 
 pub data Proposal {
@@ -148,7 +172,8 @@ pub spec fn suits_everyone(
   beat: Beat,
 ) -> Bool {
   every house: Name {
-    if rules.required.has(house) or change.newcomers.has(house) {
+    if (rules.required.has(house) and not change.released.has(house))
+        or change.newcomers.has(house) {
       answers.get(house) is some(:ready(beats)) and beats.has(beat)
     }
   }

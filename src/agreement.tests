@@ -57,6 +57,18 @@ test "a newcomer has the same say as any required house, and is listed last" {
   expect decide(street, opening(), proposal, Map.of_pairs(answers), Moment.epoch(), 11) == expected
 }
 
+test "a released house's answer or silence counts for nothing" {
+  proposal = Proposal { ..chase, change: Change { released: ["oak"] } }
+  var answers = Map<Name, Answer>()
+  if each(none, some(Answer.lacks_pattern), some(ready([15]))) is some(oak) { answers["oak"] = oak }
+  expect decide(street, opening(), proposal, answers, Moment.epoch(), 11)
+    == :called_off(:no_answer(["elm"]))
+
+  answers["elm"] = ready([16])
+  expect decide(street, opening(), proposal, answers, Moment.epoch(), 8)
+    == :agreed(Agreed { beat: 16, change: proposal.change })
+}
+
 test "a silent house is waited for until the deadline's beat begins" {
   expect decision([("elm", ready([16]))], next_beat: 10) is none
   expect decision([("elm", ready([16]))], next_beat: 11) == :called_off(:no_answer(["oak"]))

@@ -56,11 +56,19 @@ data Propose {
   pattern: Name?,          // the new pattern
   tempo: Tempo?,           // the new tempo, in beats a minute
   newcomers: List<Name>,   // a house that's to become required
+  released: List<Name>,    // a house that's no longer to be required
   notice: BeatCount?,      // the new notice, for the changes after this one
   within: BeatCount = 64,  // how many beats the houses may choose from
 }
-  where pattern is not none or tempo is not none or not newcomers.is_empty() or notice is not none,
-    "give a --pattern, a --tempo, a --require or a --notice"
+  where pattern is not none
+      or tempo is not none
+      or notice is not none
+      or not newcomers.is_empty()
+      or not released.is_empty(),
+    "give a --pattern, a --tempo, a --require, a --release or a --notice",
+    released.is_empty() or (pattern is none and tempo is none),
+    "--release can't go with --pattern or --tempo",
+    not newcomers.any(name => released.has(name)), "a house can't be both required and released"
 
 // No change can come sooner than this after it's proposed, and other proposals may have to wait.
 type AnswerTime = Duration where 1ms <= it <= 10m
@@ -85,6 +93,7 @@ Propose is cli.Cli {
   pattern as "--pattern NAME"
   tempo as "--tempo BPM"
   newcomers as "--require HOUSE"
+  released as "--release HOUSE"
   notice as "--notice BEATS"
   within as "--within BEATS"
 }
@@ -135,6 +144,7 @@ fn propose(folder: Path, options: Propose) -> u8 {
     pattern: options.pattern,
     tempo: options.tempo,
     newcomers: options.newcomers,
+    released: options.released,
     notice: options.notice,
   }
 

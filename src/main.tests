@@ -1054,6 +1054,16 @@ const misfits: List<Misfit> = [
     change: `{"require":["ash","oak"]}`,
     reason: "oak is already required",
   },
+  Misfit {
+    options: "--release oak --release ash",
+    change: `{"release":["oak","ash"]}`,
+    reason: "ash isn't required",
+  },
+  Misfit {
+    options: "--release oak --release elm --notice 2",
+    change: `{"release":["oak","elm"],"notice":2}`,
+    reason: "at least one house has to be required",
+  },
 ]
 
 test "a change that the rules don't allow is refused, and uses no number" {
@@ -1108,5 +1118,116 @@ test "a newcomer's sheet is held to a change that needed it, and not to an earli
     )
     write_file("edited", "twinkle: t t t t t\n{cue_sheet}")
     expect run_command("play street --house ash --sheet edited --until 2").exit_code == exit_code
+  })
+}
+
+test "a release with a pattern or a tempo, or of a newcomer, is refused however it's proposed" {
+  with_show(() => {
+    with_cues = "a release can't go with a pattern or a tempo"
+    (options, change, reason) = each(
+      ("--release oak --tempo 90", `{"tempo":90,"release":["oak"]}`, with_cues),
+      ("--release ash --pattern chase", `{"pattern":"chase","release":["ash"]}`, with_cues),
+      (
+        "--require oak --release oak",
+        `{"require":["oak"],"release":["oak"]}`,
+        "oak can't be both required and released",
+      ),
+    )
+    result = run_command("propose street {options}")
+    expect result.exit_code == 2 and result.stdout == "" and result.stderr.contains("release")
+    expect read_file("street/000001.proposal") is none
+    check_called_off(change, reason)
+  })
+}
+
+test "a street carries on without a house that's gone, and takes it back when it returns" {
+  with_show(() => {
+    elm = start_house("elm", 99)
+    expect run_command("propose street --release oak")
+      == printed(0, "change 1 agreed: release oak from beat 6")
+    expect run_command("propose street --pattern chase")
+      == printed(0, "change 2 agreed: chase from beat 8")
+
+    oak = start_house("oak", 99)
+    expect run_command("propose street --require oak --require ash --release elm")
+      == printed(1, "change 3 called off: no answer from ash")
+    expect run_command("propose street --require oak --release elm")
+      == printed(0, "change 4 agreed: require oak, release elm from beat 9")
+    expect run_command("propose street --tempo 120")
+      == printed(0, "change 5 agreed: the same pattern at 120 bpm from beat 11")
+    wait(12s)
+    expect cues(oak, 10, 11) == ["10 10 60bpm chase O2", "11 11 120bpm chase O0"]
+    expect cues(elm, 10, 11) == ["10 10 60bpm chase E0", "11 11 120bpm chase E1"]
+  })
+}
+
+test "a released house's sheet is held to an earlier change, and not to a later one" {
+  with_show(() => {
+    write_file("street/000001.decision", `{"agreed":{"beat":12,"change":{"tempo":90}}}`)
+    write_file("street/000002.decision", `{"agreed":{"beat":13,"change":{"release":["elm"]}}}`)
+    write_file("street/000003.decision", `{"agreed":{"beat":15,"change":{"pattern":"holly"}}}`)
+    write_file("street/000004.proposal", `{"change":{"pattern":"ivy"},"deadline":50,"within":8}`)
+    write_file("street/000004.answer.elm", `{"ready":[54]}`)
+    expect run_command("play street --house elm --sheet ash --until 2") == unsuitable_sheet
+    expect run_command("play street --house elm --sheet elm --until 2").exit_code == 0
+    wait(12s)
+    expect run_command("play street --house elm --sheet ash --until 16").exit_code == 0
+  })
+}
+
+test "a proposal is checked against the rules that an abandoned one leaves" {
+  with_show(() => {
+    write_file("street/000001.proposal", `{"change":{"release":["oak"]},"deadline":5,"within":8}`)
+    write_file("street/000001.answer.elm", `{"ready":[9]}`)
+    expect run_command("propose street --release elm")
+      == failure(1, "at least one house has to be required")
+    expect read_file("street/000002.proposal") is none
+  })
+}
+
+test "before the show, each proposal goes by the houses and the notice that the earlier ones leave" {
+  on_street(() => {
+    write_file(
+      "street/show.json",
+      `{"start":"2099-12-01T17:00:00.250Z","tempo":120,"pattern":"twinkle",`
+        + `"rules":{"required":["elm","oak"],"notice":4},"answer_time":500}`,
+    )
+    for (number, name, beats) in [
+      (1, "elm", "4,5,6,7"),
+      (2, "elm", "4,8,12"),
+      (2, "oak", "6,9,12"),
+      (3, "elm", "9,10,11"),
+      (4, "elm", "12,16,20,24"),
+      (4, "ash", "10,15,20,25"),
+      (5, "ash", "21,29,30,31,32"),
+      (5, "oak", "21,29,31,32"),
+      (5, "elm", "32"),
+    ] {
+      write_file("street/00000{number}.answer.{name}", "\{\"ready\":[{beats}]}")
+    }
+
+    decisions = [
+      "change 1 agreed: release oak from beat 4",
+      "change 2 agreed: the same pattern at 90 bpm from beat 8",
+      "change 3 called off: no answer from ash",
+      "change 4 agreed: chase, require ash, notice 30 beats from beat 20",
+      "change 5 agreed: require oak, release elm, notice 1 beat from beat 31",
+    ]
+    expect run_command("propose street --release oak") == printed(0, decisions[0])
+    expect run_command("propose street --tempo 90") == printed(0, decisions[1])
+    expect run_command("propose street --require ash --notice 50") == printed(1, decisions[2])
+    expect run_command("propose street --notice 30 --require ash --pattern chase")
+      == printed(0, decisions[3])
+    expect run_command("propose street --release elm --release ash")
+      == failure(1, "at least one house has to be required")
+    expect run_command("propose street --release elm --tempo 60").exit_code == 2
+    expect run_command("propose street --release elm --notice 1 --require oak --release elm")
+      == printed(0, decisions[4])
+    expect run_command("status street") == printed(0, """
+      required: ash, oak
+      notice: 1 beat
+      {decisions.join("\n")}
+      now: waiting for beat 0, at 2099-12-01T17:00:00.250Z
+      """)
   })
 }

@@ -192,7 +192,7 @@ pub spec fn is_required(house: Name, settings: Settings, history: [Decision]) ->
   decision = history.last() else return settings.rules.required.has(house)
   was_required = is_required(house, settings, history[..history.size - 1])
   :agreed(agreed) = decision else return was_required
-  was_required or agreed.change.newcomers.has(house)
+  agreed.change.newcomers.has(house) or (was_required and not agreed.change.released.has(house))
 }
 
 // Returns whether this house may join now with this sheet. What a house has offered or agreed to

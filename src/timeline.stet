@@ -21,22 +21,28 @@ pub type BeatCount = Int where 1 <= it <= 10_000
 const minute = 60_000
 const clock_limit = 576_460_752_303_424  // No Moment is further than this from 1970.
 
-// If a change names no pattern, the current one carries on from where it is.
+// If a change names no pattern, the current one carries on from where it is. A house that's
+// repeated in a list counts once.
 pub data Change {
   pattern: Name? = none,
   tempo: Tempo? = none,
-  newcomers: List<Name> = [],  // A name that's repeated counts once.
+  newcomers: List<Name> = [],
+  released: List<Name> = [],
   notice: BeatCount? = none,
 }
 
 // A change of pattern or tempo alone is written just as it was before there were other kinds.
 pub Change is Json {
   newcomers as "require"
+  released as "release"
   omits_defaults = true
 }
 
 pub fn Change.alters_cues(self) -> Bool { @pattern is not none or @tempo is not none }
-pub fn Change.alters_rules(self) -> Bool { not @newcomers.is_empty() or @notice is not none }
+
+pub fn Change.alters_rules(self) -> Bool {
+  not @newcomers.is_empty() or not @released.is_empty() or @notice is not none
+}
 
 // A new section rounds its times afresh, so a change of rules alone mustn't begin one. A change
 // that names nothing always has, and an older show may have agreed to one.
@@ -50,6 +56,7 @@ pub fn Change.describe(self) -> Text {
   }
 
   for house in Set.of(@newcomers) { parts.push("require {house}") }
+  for house in Set.of(@released) { parts.push("release {house}") }
   if @notice is some(notice) { parts.push("notice {notice.with_noun("beat", "beats")}") }
   parts.join(", ")
 }
