@@ -11,6 +11,7 @@ pub data Rules { required: Houses, notice: BeatCount }
 
 // Why a change can't be agreed, whatever the houses answer.
 pub type Refusal =
+  | empty
   | release_with_cues
   | required_and_released(house: Name)
   | already_required(house: Name)
@@ -19,6 +20,7 @@ pub type Refusal =
 
 pub fn Refusal.describe(self) -> Text {
   match self {
+    :empty => "the proposal names nothing to change"
     :release_with_cues => "a release can't go with a pattern or a tempo"
     :required_and_released(house) => "{house} can't be both required and released"
     :already_required(house) => "{house} is already required"
@@ -28,6 +30,8 @@ pub fn Refusal.describe(self) -> Text {
 }
 
 pub fn Rules.refusal(self, change: Change) -> Refusal? {
+  if change.is_empty() { return :empty }
+
   // Otherwise anyone could change the lights over a house's head.
   if change.alters_cues() and not change.released.is_empty() { return :release_with_cues }
 
@@ -56,8 +60,13 @@ pub fn Rules.needed_for(self, change: Change) -> List<Name> {
   @required.filter(house => not change.released.has(house)) + Set.of(change.newcomers).keys()
 }
 
+// Says what's wrong with a decision for this change. An older show may have agreed to an empty one.
+pub fn Rules.damage(self, change: Change) -> Refusal? {
+  if change.is_empty() { none } else { @refusal(change) }
+}
+
 pub fn Rules.apply(edit self, change: Change) {
-  require @refusal(change) is none
+  require @damage(change) is none
 
   if not change.alters_rules() { return }
   @required = @needed_for(change)

@@ -230,7 +230,14 @@ test "only one proposal is open at a time" {
 
 test "a proposal that was abandoned, or can't be read, doesn't block the next" {
   with_show(() => {
-    write_file("street/000001.proposal", each(`{"change":{},"deadline":2,"within":8}`, "faster!"))
+    write_file(
+      "street/000001.proposal",
+      each(
+        `{"change":{"tempo":90},"deadline":2,"within":8}`,
+        `{"change":{},"deadline":2,"within":8}`,
+        "faster!",
+      ),
+    )
     wait(5s)
     expect run_command("propose street --tempo 90").stdout.starts_with("change 2 called off")
     expect run_command("status street").stdout.contains("change 1 called off")
@@ -1229,5 +1236,20 @@ test "before the show, each proposal goes by the houses and the notice that the 
       {decisions.join("\n")}
       now: waiting for beat 0, at 2099-12-01T17:00:00.250Z
       """)
+  })
+}
+
+test "a hand-written proposal that names nothing is called off" {
+  with_show(() => {
+    change = each("\{}", `{"require":[],"release":[]}`)
+    check_called_off(change, "the proposal names nothing to change")
+  })
+}
+
+test "an older show that agreed to a change that names nothing still opens" {
+  with_show(() => {
+    write_file("street/000001.decision", `{"agreed":{"beat":9,"change":{}}}`)
+    expect run_command("status street").stdout
+      .contains("change 1 agreed: the same pattern from beat 9\n")
   })
 }

@@ -81,7 +81,7 @@ pub fn Show.adopt(edit self, decision: Decision) -> Bool {
   claim if decision is :agreed(agreed) {
     result
         == (agreed.beat > (old @timeline).last_change
-          and (old @rules).refusal(agreed.change) is none)
+          and (old @rules).damage(agreed.change) is none)
       and if result and agreed.change.begins_section() {
         (old @timeline).latest().leads_to(@timeline.latest(), agreed.beat, agreed.change)
       }
@@ -96,7 +96,7 @@ pub fn Show.adopt(edit self, decision: Decision) -> Bool {
 
   if decision is :agreed(agreed) {
     if agreed.beat <= @timeline.last_change { return false }
-    if @rules.refusal(agreed.change) is not none { return false }
+    if @rules.damage(agreed.change) is not none { return false }
     @timeline.change_at(agreed.beat, agreed.change)
     @rules.apply(agreed.change)
   }

@@ -129,7 +129,7 @@ fn Store.adopt_decisions(self, edit show: Show) {
 }
 
 fn describe_damage(show: Show, decision: Decision) -> Text {
-  if decision is :agreed(agreed) and show.rules.refusal(agreed.change) is some(refusal) {
+  if decision is :agreed(agreed) and show.rules.damage(agreed.change) is some(refusal) {
     return refusal.describe()
   }
 

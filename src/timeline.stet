@@ -44,9 +44,11 @@ pub fn Change.alters_rules(self) -> Bool {
   not @newcomers.is_empty() or not @released.is_empty() or @notice is not none
 }
 
+pub fn Change.is_empty(self) -> Bool { not @alters_cues() and not @alters_rules() }
+
 // A new section rounds its times afresh, so a change of rules alone mustn't begin one. A change
 // that names nothing always has, and an older show may have agreed to one.
-pub fn Change.begins_section(self) -> Bool { @alters_cues() or not @alters_rules() }
+pub fn Change.begins_section(self) -> Bool { @alters_cues() or @is_empty() }
 
 pub fn Change.describe(self) -> Text {
   var parts = List<Text>()
