@@ -45,7 +45,20 @@ fn read_json(name: Str) -> json.Tree? {
   json.decode<json.Tree>(text) catch e { panic("{name} is torn: {e}") }
 }
 
-data Recorded { beat: Int, deadline: Int, pattern: Text?, tempo: Int? }
+data Recorded {
+  number: Int,
+  beat: Int,
+  deadline: Int,
+  pattern: Text?,
+  tempo: Int?,
+  newcomers: List<Text>,
+  released: List<Text>,
+  notice: Int?,
+}
+
+fn names_in(change: json.Node, field: Str) -> List<Text> {
+  street.map(house => house.name).filter(name => change.at(field).json().contains(name))
+}
 
 fn agreed_changes() -> List<Recorded> {
   var changes = List<Recorded>(), number = 1
@@ -53,10 +66,14 @@ fn agreed_changes() -> List<Recorded> {
     if decision.at("agreed").at("beat").as_int() is some(beat) {
       proposal = read_json("{number.zero_pad(6)}.proposal") else panic("it was never proposed")
       changes.push(Recorded {
+        number,
         beat,
         deadline: proposal.at("deadline").as_int() else panic("it has no deadline"),
         pattern: proposal.at("change").at("pattern").as_text(),
         tempo: proposal.at("change").at("tempo").as_int(),
+        newcomers: names_in(proposal.at("change"), "require"),
+        released: names_in(proposal.at("change"), "release"),
+        notice: proposal.at("change").at("notice").as_int(),
       })
     }
 
@@ -71,11 +88,18 @@ fn model(house: Neighbor, beats: Int) -> List<Text> {
   settings = read_json("show.json") else panic("the show is gone")
   var now = time.parse(settings.at("start").as_text() else "") else panic("it has no start")
   var lines = List<Text>(), pattern = "twinkle", tempo = 60, played = 0
+  var is_required = house.is_required, notice_due = notice
   changes = agreed_changes()
   for beat in 0..beats {
     if changes.first_where(change => change.beat == beat) is some(change) {
-      expect beat >= change.deadline + notice
-      if house.is_required { expect played % house.phrase_length(pattern) == 0 }
+      expect beat >= change.deadline + notice_due
+      notice_due = change.notice else notice_due
+      if change.newcomers.has(house.name) { is_required = true }
+      if change.released.has(house.name) { is_required = false }
+      if is_required and (change.pattern is not none or change.tempo is not none) {
+        expect played % house.phrase_length(pattern) == 0
+      }
+
       if change.pattern is some(next) { (pattern, played) = (next, 0) }
       tempo = change.tempo else tempo
     }
@@ -116,7 +140,38 @@ fn kill_all(processes: [HostProcess]) {
   }
 }
 
-type Step = pattern(is_chase: Bool) | tempo(is_fast: Bool) | freeze(house: u8) | restart | idle
+// Checks that each agreed change had its beat offered by every house that it leaves required, and
+// that `status` gives the rules that they all lead to.
+fn check_rules() {
+  var required: List<Text> = ["elm", "oak"], notice_due = notice, last_beat = 0
+  for change in agreed_changes() {
+    expect change.beat > last_beat and change.beat >= change.deadline + notice_due
+    expect change.released.is_empty() or (change.pattern is none and change.tempo is none)
+    required = required.filter(name => not change.released.has(name)) + change.newcomers
+    expect not required.is_empty()
+    for name in required {
+      answer =
+        read_json("{change.number.zero_pad(6)}.answer.{name}") else panic("{name} never answered")
+      expect (answer.at("ready").decode<List<Int>>() catch e { panic("{e}") }).has(change.beat)
+    }
+
+    (notice_due, last_beat) = (change.notice else notice_due, change.beat)
+  }
+
+  expect run_command("status street").stdout
+    .starts_with("required: {required.join(", ")}\nnotice: {notice_due} beat")
+}
+
+type Step =
+  | pattern(is_chase: Bool)
+  | tempo(is_fast: Bool)
+  | newcomer(house: u8, with_chase: Bool)
+  | release(house: u8)
+  | notice(beats: u8)
+  | freeze(house: u8)
+  | restart
+  | idle
+
 type Steps = List<Step> where it.size <= 8
 
 test "any run of proposals, freezes and restarts matches the model" (steps: Steps) {
@@ -128,6 +183,12 @@ test "any run of proposals, freezes and restarts matches the model" (steps: Step
           _ = run_command("propose street --pattern {if is_chase { "chase" } else { "twinkle" }}")
         :tempo(is_fast) =>
           _ = run_command("propose street --tempo {if is_fast { 200 } else { 50 }}")
+        :newcomer(house, with_chase) => {
+          pattern = if with_chase { "--pattern chase" } else { "" }
+          _ = run_command("propose street --require {street[Int(house) % 3].name} {pattern}")
+        }
+        :release(house) => _ = run_command("propose street --release {street[Int(house) % 3].name}")
+        :notice(beats) => _ = run_command("propose street --notice {1 + beats % 4}")
         :freeze(house) => houses[Int(house) % 3].signal(:stop)
         :restart => {
           kill_all(houses)
@@ -141,6 +202,7 @@ test "any run of proposals, freezes and restarts matches the model" (steps: Step
     for house in houses { house.signal(:cont) }
     wait(5s)
     check_against_model(houses)
+    check_rules()
     expect houses.all(house => beats_played(house).size >= 4)
   })
 }
@@ -161,6 +223,30 @@ test "wherever processes are held up, the houses change together or not at all" 
     wait(8s)
     check_against_model(houses)
     expect houses.all(house => house.exit_code() is none)
+  })
+}
+
+test "however proposals race, each goes by the rules before it, and some house stays required" {
+  with_street(() => {
+    houses = start_houses()
+    wait(500ms)
+    sim.set_max_delay(2s)
+    rival = each("--release oak", "--require ash --pattern chase")
+    simulate(only: [], () => {
+      _ = tasks.map(["--release elm --notice 3", rival], change => {
+        // One that loses the race tries again.
+        if run_command("propose street {change}").stderr.contains("still open") {
+          wait(500ms)
+          _ = run_command("propose street {change}")
+        }
+      })
+    })
+
+    wait(8s)
+    expect run_command("propose street --tempo 120").exit_code == 0
+    wait(8s)
+    check_against_model(houses)
+    check_rules()
   })
 }
 

@@ -27,9 +27,14 @@ def play(house):
 
 
 def propose():
+    """Starts a proposal of any kind, which the rules may not allow."""
     pattern = ["--pattern", random.choice(["twinkle", "chase"])]
     tempo = ["--tempo", str(random.choice([1200, 2000, 3000]))]
-    command = [PROGRAM, "propose", "street", *random.choice([pattern, tempo, pattern + tempo])]
+    newcomer = ["--require", random.choice(list(PHRASES))]
+    release = ["--release", random.choice(list(PHRASES))]
+    notice = ["--notice", str(random.randint(1, 3))]
+    kinds = [pattern, tempo, pattern + tempo, newcomer, newcomer + pattern, release, notice]
+    command = [PROGRAM, "propose", "street", *random.choice(kinds)]
     return subprocess.Popen(command, stdout=subprocess.DEVNULL, stderr=subprocess.DEVNULL)
 
 
@@ -52,9 +57,13 @@ def model(house, beats):
     changes = agreed_changes()
     now = parse_time(read_json("street/show.json")["start"])
     pattern, tempo, played, cues = "twinkle", 1200, 0, []
+    is_required = house in REQUIRED
     for beat in range(beats):
         if beat in changes:
-            assert house not in REQUIRED or played % PHRASES[house][pattern] == 0, (house, beat)
+            is_required |= house in changes[beat].get("require", [])
+            is_required &= house not in changes[beat].get("release", [])
+            if is_required and changes[beat].keys() & {"pattern", "tempo"}:
+                assert played % PHRASES[house][pattern] == 0, (house, beat)
             tempo = changes[beat].get("tempo", tempo)
             if "pattern" in changes[beat]:
                 pattern, played = changes[beat]["pattern"], 0
@@ -75,6 +84,21 @@ def check(house):
         at, rest = line.split(" ", 1)
         assert (parse_time(at), rest) == expected[beat], (line, expected[beat])
     assert beats[-1] >= max(agreed_changes()), f"{house} didn't reach the last change"
+
+
+def check_rules():
+    """Each agreed change has to have its notice, and an offer from every house that it needed."""
+    required, notice = set(REQUIRED), NOTICE
+    for path in sorted(glob.glob("street/*.decision")):
+        stem, agreed = path.removesuffix(".decision"), read_json(path).get("agreed")
+        if agreed:
+            beat, change = agreed["beat"], agreed["change"]
+            assert beat >= read_json(f"{stem}.proposal")["deadline"] + notice, path
+            required = (required | set(change.get("require", []))) - set(change.get("release", []))
+            notice = change.get("notice", notice)
+            assert required, path
+            for house in required:
+                assert beat in read_json(f"{stem}.answer.{house}")["ready"], (path, house)
 
 
 def disturb(houses, proposers):
@@ -136,6 +160,7 @@ def main():
 
     for house in PHRASES:
         check(house)
+    check_rules()
     print(len(agreed_changes()), "of", len(glob.glob("street/*.decision")), "changes were agreed")
 
 
