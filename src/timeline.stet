@@ -132,8 +132,7 @@ pub fn Timeline.section_of(self, beat: Beat) -> read Section {
     }
   }
 
-  index = @sections.find_last_where(section => section.first_beat <= beat)
-  @sections[index else panic("the first section starts at beat 0")]
+  @sections[@sections.partition_point(section => section.first_beat <= beat) - 1]
 }
 
 pub fn Timeline.time_of(self, beat: Beat) -> Int {
