@@ -34,13 +34,15 @@ pub spec fn Pending.is_same_proposal(self, other: Pending) -> Bool {
   }
 }
 
-// Whether these sections are the opening, and then each agreed change in the history, in order.
+// Whether these sections are the opening, and then each agreed change in the history that begins
+// one, in order.
 spec fn is_replay(sections: [Section], settings: Settings, history: [Decision]) -> Bool {
   latest = sections.last() else return false
   decision = history.last() else return sections.size == 1 and is_opening(latest, settings)
 
   earlier = history[..history.size - 1]
   :agreed(agreed) = decision else return is_replay(sections, settings, earlier)
+  if agreed.beat <= last_agreed_beat(earlier) { return false }
   if not agreed.change.begins_section() { return is_replay(sections, settings, earlier) }
   sections.size > 1
     and sections[sections.size - 2].leads_to(latest, agreed.beat, agreed.change)
@@ -55,6 +57,30 @@ spec fn is_opening(section: Section, settings: Settings) -> Bool {
     and section.pattern_began == 0
 }
 
+spec fn last_agreed_beat(history: [Decision]) -> Beat {
+  decision = history.last() else return 0
+  if decision is :agreed(agreed) {
+    agreed.beat
+  } else {
+    last_agreed_beat(history[..history.size - 1])
+  }
+}
+
+// Whether the house is required after these decisions. So it's also whether the last of them needed
+// the house, if that one was agreed.
+pub spec fn is_required(house: Name, settings: Settings, history: [Decision]) -> Bool {
+  decision = history.last() else return settings.rules.required.has(house)
+  was_required = is_required(house, settings, history[..history.size - 1])
+  :agreed(agreed) = decision else return was_required
+  agreed.change.newcomers.has(house) or (was_required and not agreed.change.released.has(house))
+}
+
+spec fn notice_after(settings: Settings, history: [Decision]) -> Int {
+  decision = history.last() else return settings.rules.notice
+  if decision is :agreed(agreed) and agreed.change.notice is some(notice) { return notice }
+  notice_after(settings, history[..history.size - 1])
+}
+
 pub type Show {
   pub readonly settings: Settings,
   pub readonly timeline: Timeline,
@@ -63,6 +89,13 @@ pub type Show {
   pub pending: Pending = :nothing,
 }
   claim is_replay(@timeline.sections, @settings, @history)
+  claim @timeline.last_change == last_agreed_beat(@history)
+
+  // The rules are those that the decisions leave.
+  claim every house: Name {
+    @rules.required.has(house) == is_required(house, @settings, @history)
+  }
+  claim @rules.notice == notice_after(@settings, @history)
 
 pub fn Show.new(settings: Settings) -> Show {
   claim result.settings == settings and result.history.is_empty() and result.pending is :nothing
@@ -186,13 +219,13 @@ pub fn Show.place(self, now: Moment) -> Place {
   }
 }
 
-// Whether the house is required after these decisions. So it's also whether the last of them needed
-// the house, if that one was agreed.
-pub spec fn is_required(house: Name, settings: Settings, history: [Decision]) -> Bool {
-  decision = history.last() else return settings.rules.required.has(house)
-  was_required = is_required(house, settings, history[..history.size - 1])
-  :agreed(agreed) = decision else return was_required
-  agreed.change.newcomers.has(house) or (was_required and not agreed.change.released.has(house))
+// Whether this decision is a change of pattern or tempo that needed the house, and is still to
+// come.
+spec fn Show.is_held_to(self, index: Int, house: Name, now: Moment) -> Bool {
+  @history.get(index) is some(:agreed(agreed))
+    and (agreed.change.pattern is not none or agreed.change.tempo is not none)
+    and agreed.beat >= @timeline.next_beat(now)
+    and is_required(house, @settings, @history[..index + 1])
 }
 
 // Returns whether this house may join now with this sheet. What a house has offered or agreed to
@@ -202,10 +235,7 @@ pub fn Show.admits(self, house: Name, sheet: Sheet, now: Moment) -> Bool {
   // No change that's been agreed cuts a phrase short, or starts a pattern that the sheet lacks.
   claim if result {
     every i in 0..@history.size {
-      if @history[i] is :agreed(agreed)
-          and agreed.change.alters_cues()
-          and agreed.beat >= @timeline.next_beat(now)
-          and is_required(house, @settings, @history[..i + 1]) {
+      if @is_held_to(i, house, now) and @history[i] is :agreed(agreed) {
         (if agreed.change.pattern is some(pattern) { sheet.knows(pattern) } else { true })
           and every last: Beat {
             if last + 1 == agreed.beat { sheet.ends_phrase(@timeline.section_of(last), last) }
@@ -218,7 +248,7 @@ pub fn Show.admits(self, house: Name, sheet: Sheet, now: Moment) -> Bool {
   claim if result
       and @pending is :proposal(proposal, answers)
       and @rules.needed_for(proposal.change).has(house)
-      and proposal.change.alters_cues()
+      and (proposal.change.pattern is not none or proposal.change.tempo is not none)
       and answers.get(house) is some(:ready(offered)) {
     (if proposal.change.pattern is some(pattern) { sheet.knows(pattern) } else { true })
       and every last: Beat {
@@ -228,9 +258,18 @@ pub fn Show.admits(self, house: Name, sheet: Sheet, now: Moment) -> Bool {
       }
   }
 
+  // A house is held to nothing else.
+  claim result
+    or (any i in 0..@history.size { @is_held_to(i, house, now) })
+    or (@pending is :proposal(proposal, _)
+      and (proposal.change.pattern is not none or proposal.change.tempo is not none)
+      and @rules.needed_for(proposal.change).has(house))
+
   next_beat = @timeline.next_beat(now)
   var is_needed = @settings.rules.required.has(house)
-  for decision in @history {
+  for index, decision in @history {
+    invariant is_needed == is_required(house, @settings, @history[..index])
+
     :agreed(agreed) = decision else continue
     is_needed = agreement.is_needed(house, is_needed, agreed.change)
     if not is_needed or not agreed.change.alters_cues() or agreed.beat < next_beat { continue }
@@ -265,7 +304,7 @@ pub proof fn no_change_takes_a_house_by_surprise(
     or (house.pending is :proposal(seen, _)
       and decider.pending is :proposal(same, _)
       and seen == same)
-  require house.settings == decider.settings and house.is_settled(played)
+  require house.is_settled(played)
 
   claim if decider.verdict(looked, next_beat) is some(:agreed(agreed)) {
     agreed.beat > played + decider.rules.notice
@@ -298,6 +337,10 @@ pub proof fn a_late_joiner_has_the_same_show(early: Show, late: Show) {
   require early.settings == late.settings and early.history == late.history
 
   claim early.timeline == late.timeline
+  claim early.rules.notice == late.rules.notice
+  claim every house: Name {
+    early.rules.required.has(house) == late.rules.required.has(house)
+  }
 
   replay_only_grows(
     early.timeline.sections, late.timeline.sections, early.settings, early.history, late.history,
@@ -309,8 +352,13 @@ pub proof fn an_agreed_change_stands(before: Show, agreed: Agreed, later: Show) 
   require before.settings == later.settings
   require (before.history + [:agreed(agreed)]).is_prefix_of(later.history)
 
-  claim before.timeline.latest()
-    .leads_to(later.timeline.section_of(agreed.beat), agreed.beat, agreed.change)
+  claim if agreed.change.begins_section() {
+    before.timeline.latest()
+      .leads_to(later.timeline.section_of(agreed.beat), agreed.beat, agreed.change)
+  } else {
+    later.timeline.section_of(agreed.beat) == before.timeline.section_of(agreed.beat)
+  }
+
   claim every beat: Beat {
     if beat < agreed.beat {
       later.timeline.section_of(beat) == before.timeline.section_of(beat)
@@ -332,6 +380,10 @@ pub proof fn a_change_that_is_called_off_changes_nothing(
   require before.settings == later.settings and later.history == before.history + [decision]
 
   claim later.timeline == before.timeline
+  claim later.rules.notice == before.rules.notice
+  claim every house: Name {
+    later.rules.required.has(house) == before.rules.required.has(house)
+  }
 
   replay_only_grows(
     before.timeline.sections, later.timeline.sections, before.settings, before.history,
@@ -350,16 +402,30 @@ proof fn replay_only_grows(
   require history.is_prefix_of(more)
 
   claim sections.is_prefix_of(longer)
-  claim if more[history.size..].all(decision => decision is :called_off(_)) { longer == sections }
+  claim if more[history.size..].all(
+    decision => decision is not :agreed(agreed) or not agreed.change.begins_section()
+  ) {
+    longer == sections
+  }
+
   claim if more.get(history.size) is some(:agreed(agreed)) {
-    longer.size > sections.size
-      and sections[sections.size - 1].leads_to(longer[sections.size], agreed.beat, agreed.change)
+    last_agreed_beat(history) < agreed.beat <= last_agreed_beat(more)
+      and if agreed.change.begins_section() {
+        longer.size > sections.size
+          and sections[sections.size - 1].leads_to(
+            longer[sections.size],
+            agreed.beat,
+            agreed.change,
+          )
+      } else {
+        longer.size == sections.size or longer[sections.size].first_beat > agreed.beat
+      }
   }
 
   decreases more.size
 
   if more.last() is some(decision) {
-    dropped = if decision is :agreed(_) { 1 } else { 0 }
+    dropped = if decision is :agreed(agreed) and agreed.change.begins_section() { 1 } else { 0 }
     if history.size < more.size {
       replay_only_grows(
         sections,

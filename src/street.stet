@@ -130,9 +130,9 @@ pub proof fn no_decision_changes_a_place_that_was_given(
   timeline.two_beats_fix_the_count(viewer.timeline, other.timeline, given, now)
 }
 
-// A required house that answered from this sheet plays the last step of a phrase just before the
-// change, and has the new pattern. `Show.admits` claims the same of a later sheet. Nor does the
-// change come after the last beat that the house had when it answered.
+// A needed house that answered from this sheet plays the last step of a phrase just before a change
+// of pattern or tempo, and has the new pattern. `Show.admits` claims the same of a later sheet. Nor
+// does any change come after the last beat that the house had when it answered.
 pub proof fn no_phrase_is_cut_short(
   house: Show,
   name: Name,
@@ -152,8 +152,10 @@ pub proof fn no_phrase_is_cut_short(
   require later.settings == house.settings
     and (house.history + [:agreed(agreed)]).is_prefix_of(later.history)
 
-  claim every last: Beat {
-    if last + 1 == agreed.beat { sheet.ends_phrase(later.timeline.section_of(last), last) }
+  claim if agreed.change.pattern is not none or agreed.change.tempo is not none {
+    every last: Beat {
+      if last + 1 == agreed.beat { sheet.ends_phrase(later.timeline.section_of(last), last) }
+    }
   }
 
   claim if agreed.change.pattern is not none {
