@@ -30,6 +30,16 @@ pub fn Refusal.describe(self) -> Text {
 }
 
 pub fn Rules.refusal(self, change: Change) -> Refusal? {
+  spec names_cues = change.pattern is not none or change.tempo is not none
+  claim (result is none)
+    == ((names_cues
+        or change.notice is not none
+        or change.newcomers.size + change.released.size > 0)
+      and (not names_cues or change.released.size == 0)
+      and (every house in change.newcomers { not @required.has(house) })
+      and (every house in change.released { @required.has(house) })
+      and (change.newcomers.size > 0 or any house in @required { not change.released.has(house) }))
+
   if change.is_empty() { return :empty }
 
   // Otherwise anyone could change the lights over a house's head.

@@ -391,6 +391,17 @@ pub proof fn a_change_that_is_called_off_changes_nothing(
   )
 }
 
+pub proof fn a_change_of_rules_alone_keeps_the_sections(before: Show, agreed: Agreed, later: Show) {
+  require before.settings == later.settings and later.history == before.history + [:agreed(agreed)]
+
+  claim agreed.change.begins_section() or later.timeline.sections == before.timeline.sections
+
+  replay_only_grows(
+    before.timeline.sections, later.timeline.sections, before.settings, before.history,
+    later.history,
+  )
+}
+
 proof fn replay_only_grows(
   sections: [Section],
   longer: [Section],

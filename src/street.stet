@@ -166,3 +166,49 @@ pub proof fn no_phrase_is_cut_short(
 
   show.an_agreed_change_stands(house, agreed, later)
 }
+
+// Every house that's required after a change offered its beat, so none becomes required without its
+// own answer. And the lights don't change without any house that was required before.
+pub proof fn nothing_is_agreed_over_a_houses_head(
+  decider: Show,
+  now: Moment,
+  agreed: Agreed,
+  later: Show,
+) {
+  require decider.may_record(decider.next_number(), :agreed(agreed), now)
+  require later.settings == decider.settings
+    and later.history == decider.history + [:agreed(agreed)]
+
+  claim any house: Name { show.is_required(house, later.settings, later.history) }
+  claim every house in later.rules.required { has_offered(decider, house, agreed.beat) }
+  claim if later.timeline.sections != decider.timeline.sections {
+    every house in decider.rules.required { has_offered(decider, house, agreed.beat) }
+  }
+
+  show.a_change_of_rules_alone_keeps_the_sections(decider, agreed, later)
+}
+
+spec fn has_offered(decider: Show, house: Name, beat: Beat) -> Bool {
+  decider.pending is :proposal(_, answers)
+    and answers.get(house) is some(:ready(beats))
+    and beats.has(beat)
+}
+
+// A cue depends only on the sheet, and on its beat's section and time.
+pub proof fn a_change_of_rules_alone_alters_no_cue(
+  decider: Show,
+  now: Moment,
+  agreed: Agreed,
+  later: Show,
+  beat: Beat,
+) {
+  require agreed.change.pattern is none and agreed.change.tempo is none
+  require decider.may_record(decider.next_number(), :agreed(agreed), now)
+  require later.settings == decider.settings
+    and later.history == decider.history + [:agreed(agreed)]
+
+  claim later.timeline.section_of(beat) == decider.timeline.section_of(beat)
+  claim later.timeline.time_of(beat) == decider.timeline.time_of(beat)
+
+  show.a_change_of_rules_alone_keeps_the_sections(decider, agreed, later)
+}
