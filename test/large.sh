@@ -29,3 +29,12 @@ for house in $houses; do
   pids="$pids $!"
 done
 "$PROGRAM" propose wide --tempo 90 --within 10000
+
+# All but one are released and then required again, with the longest notice.
+others=$(seq -f 'h%g' 2 150)
+"$PROGRAM" propose wide $(printf -- '--release %s ' $others) --within 10000 > out
+"$PROGRAM" propose wide $(printf -- '--require %s ' $others) --notice 10000 --within 10000 > out
+"$PROGRAM" status wide > out
+grep -qx "required: $(echo $houses | sed 's/ /, /g')" out
+grep -q 'require h150, notice 10,000 beats from beat' out
+grep -qx 'notice: 10,000 beats' out
