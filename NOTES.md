@@ -25,6 +25,7 @@ None.
 
 ## Other rules
 - New rules hold for every later proposal as soon as they're agreed, even before their beat has come.
+- A change's wording gives a long notice as `status` does, as in `notice 10,000 beats`.
 - A released house plays on like any other that isn't required, and can be required again.
 - A house can become required without having the pattern that's playing or one that's already agreed.
 - An answer stands after its house stops, and the house adopts the change from the history when it
@@ -55,7 +56,8 @@ None.
   path that it was given.
 - Nobody can join a show whose history has a gap, or start one among another's proposals, answers or
   decisions.
-- A proposal that can't be read is called off, and an answer that can't be read counts as none.
+- A proposal that can't be read is called off, and an answer that can't be read counts as none. That
+  includes one of over 1 MiB, as a proposal is with some 15,000 of the longest names.
 - A hand-written proposal that `propose` would refuse is called off at once, with the reason. A decision
   that agrees to such a change counts as damaged, unless it names nothing at all. An older show may have
   one of those, and it times the later beats afresh from its own, as it always did.

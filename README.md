@@ -1,8 +1,8 @@
 # Changing the Lights Together
 
 `lights` keeps a street's holiday display in step. Each house runs its own process, which prints a
-cue on every beat of a shared tempo. Anyone can propose a new pattern or speed, and the houses agree
-on a beat for it through files in a common folder. There's no server and no leader.
+cue on every beat of a shared tempo. Anyone can propose a new pattern or speed, or new rules, and the
+houses agree on a beat for it through files in a common folder. There's no server and no leader.
 
 ## Try it
 
@@ -28,8 +28,8 @@ the pattern and what the lights do:
 |-|-|-|
 | `start` | Begins a show, at 1 to 6,000 beats a minute | `--notice 4` beats, `--answer-time 2s`, and `--in 0s` to begin later |
 | `play` | Runs one house. Decisions and trouble go to standard error | Without `--until`, it plays until it's stopped |
-| `propose` | Proposes a `--pattern`, a `--tempo` or both, and prints the decision | `--within 64`, the number of beats to choose from |
-| `status` | Prints the decisions, and where the show is now | |
+| `propose` | Proposes a `--pattern`, a `--tempo`, a `--notice`, or houses to `--require` or `--release`, and prints the decision | `--within 64`, the number of beats to choose from |
+| `status` | Prints the rules, the decisions, and where the show is now | |
 
 The exit code is 1 if a change is called off or a command is refused, 2 for bad options or files, and
 3 if a house's cues can't be printed. `status`, `start` and `propose` can give 101 if their output can't
@@ -46,16 +46,44 @@ pattern repeats until it's changed. Lines that begin with `#` are comments.
 
     twinkle: red green red green | white white gold off
 
+## Carrying on without a house
+
+If oak is gone, every proposal is `called off: no answer from oak`. Release it, which takes only the
+other required houses:
+
+    $ tmp/lights propose tmp/street --release oak
+    change 2 agreed: release oak from beat 40
+
+Nobody has to restart. If oak comes back, it plays like any house that isn't required. To require it
+again, or a new neighbor, start that house's `play` first, since it has to answer:
+
+    $ tmp/lights propose tmp/street --pattern chase --require ash --notice 30
+    change 3 agreed: chase, require ash, notice 30 beats from beat 60
+
+- A proposal **needs** the required houses, plus those that it requires, minus those that it releases.
+  It's agreed or called off as a whole.
+- `--require` and `--release` can be repeated. All the options go together, except that `--release`
+  doesn't go with `--pattern` or `--tempo`.
+- A change with no pattern and no tempo alters no cue, so it doesn't wait for phrases to end.
+- A new notice itself comes with the old one. Every later proposal gets a later beat and goes by the new
+  rules, even before their beat has come. Those are the rules that `status` gives.
+- `propose` exits with 2 for a release with a pattern or tempo, a house that's both required and
+  released, or nothing to change. It exits with 1 for requiring a house that's already required,
+  releasing one that isn't, or leaving none. It then writes no proposal, and uses no number.
+
+Upgrade every house before changing the rules. An older build calls such a proposal off as unreadable,
+and stops at a decision for one.
+
 ## How the houses agree
 
 1. `propose` writes `000001.proposal`, with a deadline: the first beat after the answer time. If that
    time ends before beat 0, the proposal also gives it as `answer_by`.
 2. Each house writes an answer, such as `000001.answer.elm`. It lists the beats at which its phrases
    end, from the deadline plus the notice up to and including its `--until`, or says that it lacks the
-   pattern.
-3. The first process to see a beat that all the required houses offer writes `000001.decision`, with
+   pattern. With no pattern and no tempo to change, it lists all of those beats.
+3. The first process to see a beat that all the needed houses offer writes `000001.decision`, with
    the earliest such beat. If there can't be one, or the deadline comes, it calls the change off there.
-   So it does if a required house hasn't answered by `answer_by`. A proposal without one goes by its
+   So it does if a needed house hasn't answered by `answer_by`. A proposal without one goes by its
    deadline alone. If nobody is running then, the next house or `propose` calls it off.
 4. No house plays the deadline's beat, or a later one, until it has read the decision.
 
@@ -71,10 +99,11 @@ that isn't required, may call off a proposal whose deadline it has already playe
 the reason. So wait until the cues resume before proposing. The count in `status` goes back with the
 clock.
 
-A house's answer stands until the change, even if the house restarts. So until then `play` refuses a
-required house whose new sheet lacks the pattern, or doesn't end a phrase on each beat that it has
-offered or agreed to. Any sheet will do when `status` shows nothing undecided or still to come. A
-house may always restart with another `--until`, but that doesn't change an answer that it has given.
+A house's answer stands until the change, even if the house restarts. So until a change of pattern or
+tempo that needed the house, `play` refuses a new sheet that lacks the pattern, or doesn't end a phrase
+on each beat that the house has offered or agreed to. That holds even if it's been released since. Any
+sheet will do when `status` shows nothing undecided or still to come. A house may always restart with
+another `--until`, but that doesn't change an answer that it has given.
 
 ## What's proved
 
@@ -84,9 +113,10 @@ The numbers are those of the rules in NOTES.md. src/street.stet has the proofs t
    that beat another time, tempo, pattern or step for anyone. That holds even if the house couldn't
    read the proposal. The proof takes for granted that the houses share a clock that isn't set back,
    see each other's files at once, and get one decision for each number, which `lights` wrote.
-2. **No phrase is cut short.** A change is agreed only for a beat that every required house offered.
-   Such a house has the new pattern, and plays the last step of a phrase just before the change. If
-   it restarts meanwhile, it's let in only with a sheet of which that's still true. If some choice
+2. **No phrase is cut short.** A change is agreed only for a beat that every needed house offered.
+   Such a house has the new pattern, and plays the last step of a phrase just before a change of pattern
+   or tempo. If it restarts meanwhile, it's let in only with a sheet of which that's still true. A house
+   that no such change needs is let in with any sheet. If the rules allow a change, and some choice
    suits them all in time, the earliest is chosen.
 3. **The notice is kept.** A process records an agreement only if the deadline hadn't begun when it
    last read the clock, and the whole notice comes after the deadline. Given what 1 takes for granted,
@@ -110,9 +140,19 @@ The numbers are those of the rules in NOTES.md. src/street.stet has the proofs t
    has begun, unless the open proposal is overdue or it's forbidden to read it. The proof takes for
    granted what 1 does, and that a proposal that's rubbish to one process is rubbish to all.
 9. **No house offers a beat after its `--until`.** So no change is agreed for a beat after the one that a
-   required house was to stop at when it answered.
+   needed house was to stop at when it answered.
 10. **A change that's called off changes nothing,** before beat 0 or after. With 6, no later answer or
     agreement can take that decision's place.
+11. **All go by the same rules.** Each process's required houses and notice are just those that the
+    decisions so far leave, and it agrees to a change by those, with the change's own newcomers and
+    releases. It agrees to none that the list above refuses, and each gets a later beat than the last.
+12. **No house becomes required without its own answer.** Every house that's required after a change
+    offered its beat, and there's always at least one. The pattern and tempo don't change unless every
+    house that was required before offered that beat too.
+13. **A change of rules alone alters no cue.** Every beat keeps its time, tempo, pattern and step. A house
+    offers every choice for it, up to its `--until`.
+
+These are about the decisions that `lights` records. A hand-written one isn't checked against the answers.
 
 A show is also proved to be started with the notice and the required houses that were asked for.
 
@@ -126,16 +166,19 @@ A show is also proved to be started with the notice and the required houses that
   another `--until`.
 - That an answer is in time or late by when its file was written, that a proposal is told to be
   forbidden or rubbish, and that a house takes its last beat from `--until`.
+- The order of the required houses, and that `propose` refuses with the right code and writes nothing.
 - That a gap in the history is refused, and what happens when the clock is set back.
 
-src/faults.tests runs whole streets on a simulated machine, with pauses, kills, a failing disk and
-power cuts, and compares every cue with a plain model's. It also freezes and kills a house at each file
-operation as it answers and decides, and a proposer as it proposes. It compares `status` with the model
-too, while a decider or `status` itself is frozen at each one. test/street.py runs a street of real
-processes under signals, and test/large.sh tries 20,000 decisions and 150 houses.
+src/faults.tests runs whole streets on a simulated machine, with pauses, kills, a failing disk and power
+cuts, and compares every cue with a plain model's. It races changes of rules against each other, and
+checks each agreed change against the answers that it needed. It also freezes and kills a house at each
+file operation as it answers and decides, and a proposer as it proposes. It compares `status` with the
+model too, while a decider or `status` itself is frozen at each one. test/street.py runs a street of
+real processes under signals, and test/large.sh tries 20,000 decisions and 150 houses.
 
 ## What's checked as it runs
 
 Each file that's read is checked against its type's ranges, and each agreed beat has to come after the
-last change. A process also checks on every look that `show.json` is still the one that it joined, and
-that no other folder has taken its path.
+last change. A decision that leaves no house required, or that the rules refuse in another way, is
+reported as damaged, unless it just names nothing. A process also checks on every look that `show.json`
+is still the one that it joined, and that no other folder has taken its path.
