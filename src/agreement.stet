@@ -72,6 +72,8 @@ pub fn Rules.needed_for(self, change: Change) -> List<Name> {
 
 // Says what's wrong with a decision for this change. An older show may have agreed to an empty one.
 pub fn Rules.damage(self, change: Change) -> Refusal? {
+  claim if @refusal(change) is none { result is none }
+
   if change.is_empty() { none } else { @refusal(change) }
 }
 

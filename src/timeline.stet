@@ -48,7 +48,11 @@ pub fn Change.is_empty(self) -> Bool { not @alters_cues() and not @alters_rules(
 
 // A new section rounds its times afresh, so a change of rules alone mustn't begin one. A change
 // that names nothing always has, and an older show may have agreed to one.
-pub fn Change.begins_section(self) -> Bool { @alters_cues() or @is_empty() }
+pub fn Change.begins_section(self) -> Bool {
+  claim if @pattern is not none or @tempo is not none { result }
+
+  @alters_cues() or @is_empty()
+}
 
 pub fn Change.describe(self) -> Text {
   var parts = List<Text>()
