@@ -22,6 +22,8 @@ None.
     the decisions before it leave, with its own newcomers and releases.
 12. No house becomes required without its own answer, and at least one is always required.
 13. A proposal with no pattern and no tempo alters no cue, not even its time by a millisecond.
+14. No cue is printed more than its house's lead before its beat.
+15. A running house prints no beat's cue twice, or out of order.
 
 ## Other rules
 - New rules hold for every later proposal as soon as they're agreed, even before their beat has come.
@@ -44,12 +46,19 @@ None.
   does any house that lacks the opening pattern, or rejoins with a sheet that lacks the current one.
 - If a process freezes as it records an agreement, and nobody calls the change off meanwhile, the
   agreement counts when it wakes, even if its beat has passed.
-- A house that joins starts at the next beat. One that was held up skips the beats that are over.
-- If the clock is set back, a running house is silent until it reaches a beat that it hasn't played.
-  Meanwhile any running house, required or not, may call off a proposal whose deadline it has played. A
-  house that restarts goes by the new clock.
-- A house that learns of a change for a beat that it has played, as it can after a wrong clock or a
-  hand-written decision, says so and falls in with the street from its next beat.
+- Rule 1 outranks the lead: no cue is printed while a change could still be agreed for its beat. So a
+  house gets no more than the notice ahead, in beats, except up to a change that's already agreed.
+- The notice, a deadline and a house's answers go by the beats' own times, whatever its lead.
+- A house that joins starts with the first beat that's at least its lead away, even if the notice
+  keeps it from using all of that lead. If that's after its `--until`, it exits when it would have
+  printed that first cue.
+- A house that was held up skips the beats that are over, and prints at once all others that are due.
+- A house that restarts with a shorter lead may print cues that its last run had printed.
+- If the clock is set back, a running house is silent until a cue is due that it hasn't printed.
+  Meanwhile any running house, required or not, may call off a proposal whose deadline had begun when
+  it last printed one. A house that restarts goes by the new clock.
+- A house that learns of a change for a beat whose cue it has printed, as it can after a wrong clock or
+  a hand-written decision, says so and falls in with the street from its next cue.
 - A house that can't read the folder, or can't record an overdue decision, holds its cues and keeps
   trying. It stops if the show is removed or replaced, or a decision is damaged.
 - A house plays on if its folder is only moved. It stops once another folder, even a copy, takes the
