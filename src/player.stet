@@ -20,7 +20,7 @@ pub fn Player.take_cue(edit self, show: Show, now: Moment) -> Cue? {
   claim if result is some(cue) {
     old @next_beat <= cue.beat < @next_beat
       and cue.beat + 1 == show.timeline.next_beat(now)
-      and show.is_settled(cue.beat)
+      and show.is_settled(cue.beat, now)
   } else {
     @next_beat == old @next_beat
   }
@@ -30,7 +30,7 @@ pub fn Player.take_cue(edit self, show: Show, now: Moment) -> Cue? {
     if beat + 1 == show.timeline.next_beat(now)
         and beat >= old @next_beat
         and show.timeline.time_of(beat) >= @joined.ms()
-        and show.is_settled(beat) {
+        and show.is_settled(beat, now) {
       result is not none
     }
   }
@@ -42,7 +42,7 @@ pub fn Player.take_cue(edit self, show: Show, now: Moment) -> Cue? {
   if upcoming <= @next_beat { return none }
 
   beat = upcoming - 1
-  if show.timeline.time_of(beat) < @joined.ms() or not show.is_settled(beat) { return none }
+  if show.timeline.time_of(beat) < @joined.ms() or not show.is_settled(beat, now) { return none }
 
   @next_beat = upcoming
   cue_for(show.timeline, @sheet, beat)

@@ -1,4 +1,4 @@
-import ./agreement { Proposal, Rules }
+import ./agreement { Agreed, Proposal, Rules }
 import ./show { Settings }
 import ./timeline { Change }
 
@@ -32,4 +32,20 @@ test "a house doesn't play a proposal's deadline until it knows the decision" {
   expect player.take_cue(show, second(5)) is none
   expect show.adopt(:called_off(:too_late))
   expect player.take_cue(show, second(5))?.beat == 5
+}
+
+fn last_settled(show: Show, now: Moment) -> Int? {
+  List.filled_by(30, i => i).find_last_where(beat => show.is_settled(beat, now))
+}
+
+test "a beat is settled once the notice, or a change that's agreed, rules out another for it" {
+  var show = one_beat_a_second()
+  times = [second(-9), second(0), second(5) - 1us, second(5), second(20)]
+  expect times.map(now => last_settled(show, now)) == [3, 4, 8, 9, 24]
+
+  show.pending = :proposal(Proposal { change: Change { notice: 1 }, deadline: 5, within: 8 }, Map())
+  expect times.map(now => last_settled(show, now)) == [3, 4, 8, none, none]
+
+  expect show.adopt(:agreed(Agreed { beat: 12, change: Change { notice: 1 } }))
+  expect times.map(now => last_settled(show, now)) == [12, 12, 12, 12, 21]
 }

@@ -182,15 +182,24 @@ pub spec fn Show.may_record(self, number: Int, decision: Decision, now: Moment) 
     }
 }
 
-// Returns whether a house may play this beat. From the deadline on it has to know the decision,
+// Returns whether a house has to hold its cues. From the deadline on it has to know the decision,
 // which it can always bring about by calling the change off. Then an agreement that someone else is
 // slow to record either loses that race, or is known with all its notice still to come.
-pub fn Show.is_settled(self, beat: Beat) -> Bool {
+pub fn Show.awaits_decision(self, next_beat: Beat) -> Bool {
   match @pending {
-    :nothing => true
-    :unreadable(_) => false
-    :proposal(proposal, _) => beat < proposal.deadline
+    :nothing => false
+    :unreadable(_) => true
+    :proposal(proposal, _) => proposal.is_overdue(next_beat)
   }
+}
+
+// Returns whether it's too late for any change to this beat, so that a house may print its cue. The
+// answer time is no help, since a proposal that's slow to be written can appear just before its
+// deadline. The folder has to have been read after `now` was, or a proposal could be missed.
+pub fn Show.is_settled(self, beat: Beat, now: Moment) -> Bool {
+  next_beat = @timeline.next_beat(now)
+  not @awaits_decision(next_beat)
+    and (beat < next_beat + @rules.notice or beat <= @timeline.last_change)
 }
 
 // Gives no beat that an agreement could still move. The folder has to have been read after `now`
@@ -291,10 +300,11 @@ pub fn Show.admits(self, house: Name, sheet: Sheet, now: Moment) -> Bool {
 }
 
 // Whatever answers and time another process sees, it can't agree on a beat that this one may have
-// played, or on one within the notice after that. That includes a proposal that only the other
-// process could read.
+// played, or on one within the notice after the beat in progress. That includes a proposal that
+// only the other process could read.
 pub proof fn no_change_takes_a_house_by_surprise(
   house: Show,
+  now: Moment,
   played: Beat,
   decider: Show,
   looked: Moment,
@@ -304,16 +314,25 @@ pub proof fn no_change_takes_a_house_by_surprise(
     or (house.pending is :proposal(seen, _)
       and decider.pending is :proposal(same, _)
       and seen == same)
-  require house.is_settled(played)
+  require house.is_settled(played, now)
 
   claim if decider.verdict(looked, next_beat) is some(:agreed(agreed)) {
-    agreed.beat > played + decider.rules.notice
+    agreed.beat >= house.timeline.next_beat(now) + decider.rules.notice
+      and if house.settings == decider.settings and house.history == decider.history {
+        agreed.beat > played
+      }
   }
 }
 
-// A house that can't play a beat never has to wait for anyone else.
-pub proof fn a_held_house_can_decide(house: Show, held: Beat, looked: Moment, next_beat: Beat) {
-  require not house.is_settled(held) and next_beat > held
+// A house that can't play a beat that has begun never has to wait for anyone else.
+pub proof fn a_held_house_can_decide(
+  house: Show,
+  now: Moment,
+  held: Beat,
+  looked: Moment,
+  next_beat: Beat,
+) {
+  require not house.is_settled(held, now) and held < house.timeline.next_beat(now) <= next_beat
 
   claim house.verdict(looked, next_beat) is some(:called_off(_))
 }

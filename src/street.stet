@@ -31,7 +31,7 @@ spec fn has_seen(house: Show, decider: Show) -> Bool {
 
 // Every house changes on the same beat, or none does: whatever is decided after a house has played
 // a beat, all who know those decisions give that beat the same time, tempo, pattern and step. And
-// each change among them leaves that house the whole notice.
+// each change among them leaves the whole notice after the beat that was then in progress.
 pub proof fn no_house_plays_a_different_show(
   house: Show,
   now: Moment,
@@ -40,7 +40,7 @@ pub proof fn no_house_plays_a_different_show(
   other: Show,
 ) {
   // `Player.take_cue` claims this of each cue.
-  require played + 1 == house.timeline.next_beat(now) and house.is_settled(played)
+  require house.is_settled(played, now)
   require is_history_between(house, recordings, other)
 
   // The house read the clock and then the folder, and a decider reads the folder and then the
@@ -49,10 +49,11 @@ pub proof fn no_house_plays_a_different_show(
     has_seen(house, recording.decider) or recording.at >= now
   }
 
+  spec next = house.timeline.next_beat(now)
   claim other.timeline.section_of(played) == house.timeline.section_of(played)
   claim every recording in recordings {
     if recording.decision is :agreed(agreed) {
-      agreed.beat > played + recording.decider.rules.notice
+      agreed.beat > played and agreed.beat >= next + recording.decider.rules.notice
     }
   }
 
