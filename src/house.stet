@@ -1,9 +1,9 @@
-// One house's controller. It prints a cue on each beat, and deals with proposals in between.
+// One house's controller. It prints a cue for each beat, and deals with proposals in between.
 import io
 import system
 import tasks
 import ./agreement
-import ./player { Cue, Player }
+import ./player { Cue, Lead, Player }
 import ./proposer
 import ./sheet { Sheet }
 import ./show { Show }
@@ -27,15 +27,15 @@ type House {
 }
 
 // Plays until `last_beat`, or for ever. There's nothing to clean up, so any signal may end it.
-pub fn play(folder: Path, name: Name, sheet: Sheet, last_beat: Beat?) {
+pub fn play(folder: Path, name: Name, sheet: Sheet, lead: Lead, last_beat: Beat?) {
   store = Store.open(folder)
   watcher = Watcher.start(folder)
   var show = store.load()
   _lock = store.lock_name(name) else fail AlreadyPlaying { name }
 
-  player = join(store, edit show, name, sheet)
+  player = join(store, edit show, name, sheet, lead)
   var house = House { name, last_beat, store, show, player, announced: show.history.size }
-  for pattern in house.show.timeline.patterns_to_come(Clock.now()) {
+  for pattern in house.show.timeline.patterns_to_come(Clock.now() + lead) {
     house.warn_if_unknown(pattern)
   }
 
@@ -54,12 +54,14 @@ pub fn play(folder: Path, name: Name, sheet: Sheet, last_beat: Beat?) {
 }
 
 // Call this with the name locked. An earlier process of that name may have answered until then.
-fn join(store: Store, edit show: Show, name: Name, sheet: Sheet) -> Player {
+fn join(store: Store, edit show: Show, name: Name, sheet: Sheet, lead: Lead) -> Player {
   claim before Show.admits(_, _, _, _) { Store.catch_up returned _ }
   claim before Store.catch_up(_, _) { Clock.now called }
   claim before proposer.settle(_, _, looked) { Clock.now.calls[0].result == looked }
   claim if succeeds {
-    result.sheet == sheet and any Clock.now() returned now { show.admits(name, sheet, now) }
+    result.sheet == sheet
+      and result.lead == lead
+      and any Clock.now() returned now { show.admits(name, sheet, now) }
   }
 
   looked = Clock.now()
@@ -71,7 +73,7 @@ fn join(store: Store, edit show: Show, name: Name, sheet: Sheet) -> Player {
     if not show.admits(name, sheet, now) { fail UnsuitableSheet { name } }
   }
 
-  Player.new(sheet, now)
+  Player.new(sheet, lead, now)
 }
 
 fn House.is_finished(self) -> Bool { @last_beat is some(last) and @player.next_beat > last }
@@ -79,7 +81,7 @@ fn House.is_finished(self) -> Bool { @last_beat is some(last) and @player.next_b
 // Returns the time of the next turn, unless the folder changes first.
 fn House.take_turn(edit self) -> Moment {
   // The clock is read before the folder. So a proposal that this look misses was made after this
-  // beat began, and can only be agreed for a later one.
+  // beat began, and can only be agreed for one that's beyond the notice.
   claim before Store.catch_up(_, _) { Clock.now called }
   claim before Player.take_cue(_, _, time) {
     Clock.now.calls.size == 1 and last Clock.now returned time and Store.catch_up returned _
@@ -99,11 +101,14 @@ fn House.take_turn(edit self) -> Moment {
   @store.catch_up(edit @show)
   @announce_decisions()
 
-  expected = @player.next_beat
-  if @player.take_cue(@show, now) is some(cue) { @print(cue, expected) }
+  var expected = @player.next_beat
+  while @player.take_cue(@show, now) is some(cue) {
+    @print(cue, expected)
+    expected = @player.next_beat
+  }
 
   has_written = @take_part(looked: now)
-  if @show.timeline.next_beat(now) < @player.next_beat {
+  if @show.timeline.next_beat(now) < @player.begun {
     @complain("the clock was set back, so waiting for beat {@player.next_beat}")
   } else {
     @complaint = none
@@ -136,10 +141,10 @@ fn House.take_part(edit self, looked: Moment) -> Bool {
     last Clock.now returned now and (old @show).may_record(number, decision, now)
   }
 
-  // Even if the clock was set back, it never agrees once it has played the deadline's beat.
+  // Even if the clock was set back, it never agrees once it has played with the deadline past.
   claim before Store.record(_, _, decision) {
     if decision is :agreed(_) and (old @show).pending is :proposal(proposal, _) {
-      (old @player).next_beat <= proposal.deadline
+      (old @player).begun <= proposal.deadline
     }
   }
 

@@ -4,7 +4,7 @@ import io
 import system
 import ./agreement { Houses, Refusal, Rules }
 import ./house
-import ./player
+import ./player { Lead }
 import ./proposer
 import ./sheet
 import ./show { Settings, Show }
@@ -50,6 +50,7 @@ data Play {
   house: Name,      // this house's name
   sheet: cli.File,  // its cue sheet
   until: Beat?,     // the last beat to play
+  lead: Lead = 0s,  // how long before its beat to print each cue
 }
 
 data Propose {
@@ -86,7 +87,10 @@ Start is cli.Cli {
 }
 
 Play is cli.Cli {
-  house as "--house NAME", sheet as "--sheet FILE", until as "--until BEAT"
+  house as "--house NAME"
+  sheet as "--sheet FILE"
+  until as "--until BEAT"
+  lead as "--lead DURATION"
 }
 
 Propose is cli.Cli {
@@ -135,7 +139,7 @@ fn play(folder: Path, options: Play) -> u8 {
     return report(trouble, "{options.sheet}, line {line.number}: {line.mistake.message}")
   }
 
-  house.play(folder, options.house, cues, options.until)
+  house.play(folder, options.house, cues, options.lead, options.until)
   0
 }
 

@@ -1253,3 +1253,72 @@ test "an older show that agreed to a change that names nothing still opens" {
       .contains("change 1 agreed: the same pattern from beat 9\n")
   })
 }
+
+test "a lead is from 0s to 5s" {
+  with_show(() => {
+    wait(1m)
+    command = "play street --house elm --sheet elm --until 6 --lead"
+    for lead in ["0s", "300ms", "5s"] { expect run_command("{command} {lead}") == CommandResult {} }
+    for lead in ["5001ms", "soon", "-1ms", "300", ""] {
+      result = run_command("{command} {lead}")
+      expect result.exit_code == 2 and result.stdout == "" and result.stderr.contains("--lead")
+    }
+  })
+}
+
+test "a house with a lead is held to its sheet, and leaves no trace in status" {
+  with_show(() => {
+    write_file("fir", "twinkle: red green red green")
+    write_file("street/000001.proposal", `{"change":{"pattern":"chase"},"deadline":0,"within":64}`)
+    write_file("street/000001.decision", `{"agreed":{"beat":12,"change":{"pattern":"chase"}}}`)
+    expect run_command("play street --house elm --sheet fir --lead 300ms") == unsuitable_sheet
+    expect run_command("status street") == printed(0, """
+      required: elm, oak
+      notice: 4 beats
+      change 1 agreed: chase from beat 12
+      now: waiting for beat 0, at {time_after_beat_0(0s)}
+      """)
+  })
+}
+
+fn start_early(name: Str, lead: Duration, until: Int = 30) -> HostProcess {
+  start_command("play street --house {name} --sheet {name} --until {until} --lead {lead}")
+}
+
+fn time_after_beat_0(offset: Duration) -> Moment {
+  settings = json.decode<Settings>(read_file("street/show.json") else "") catch e { panic("{e}") }
+  settings.start + offset
+}
+
+fn wait_until(offset: Duration) { wait(time_after_beat_0(offset) - Clock.now()) }
+
+// Expects these beats' cues, and no others, to come just at this time after beat 0. On the
+// simulated disk, calling a change off and looking again take up to 30 ms.
+fn expect_printed(process: HostProcess, at: Duration, beats: [Int]) {
+  wait_until(at - 1ms)
+  before = process.stdout().lines().size
+  wait(31ms)
+  expect process.stdout().lines()[before..].map(line => line.words().get(2)?.to_int() else -1)
+    == beats
+}
+
+test "a house with a lead prints the same lines early, whatever the tempo, and exits after its last" {
+  on_street(() => {
+    rules = "--require elm --require oak --in 1s"
+    expect run_command("start street --pattern twinkle --tempo 120 {rules}").exit_code == 0
+    (elm, oak) = (start_early("elm", 300ms, until: 13), start_house("oak"))
+    expect run_command("propose street --pattern chase --tempo 180")
+      == printed(0, "change 1 agreed: chase at 180 bpm from beat 12")
+
+    for beat in 0..=12 {
+      expect_printed(elm, 500ms * beat - 300ms, [beat])
+      if beat < 12 { expect_printed(oak, 500ms * beat, [beat]) }
+    }
+
+    expect_printed(elm, 6033ms, [13])
+    expect elm.exit_code() == 0
+    expect cues(elm, 11, 30)
+      == ["5.5 11 120bpm twinkle e3", "6 12 180bpm chase E0", "6.333 13 180bpm chase E1"]
+    expect elm.stderr() == "elm: change 1 agreed: chase at 180 bpm from beat 12\n"
+  })
+}

@@ -5,47 +5,72 @@ import ./timeline { Beat, Name, Tempo, Timeline }
 
 pub data Cue { beat: Beat, time: Moment, tempo: Tempo, pattern: Name, lights: Text }
 
+// How long before its beat a house prints a cue, if it can.
+pub type Lead = Duration where 0s <= it <= 5s, "must be from 0s to 5s"
+
 pub type Player {
   pub readonly sheet: Sheet,
+  pub readonly lead: Lead,
   joined: Moment,
   pub readonly next_beat: Beat = 0,  // The beat after the last one that was played.
+  pub readonly begun: Beat = 0,      // How many beats had begun by then.
+}
+  claim if @lead == 0s { @begun == @next_beat }
+
+pub fn Player.new(sheet: Sheet, lead: Lead, joined: Moment) -> Player {
+  Player { sheet, lead, joined }
 }
 
-pub fn Player.new(sheet: Sheet, joined: Moment) -> Player { Player { sheet, joined } }
-
-// Returns the cue of the beat in progress, once. A house that was held up skips the beats that are
-// over. The folder has to have been read after `now` was, or a proposal could be missed.
+// Returns the next cue that's due, once. Several may be due at a time. The folder has to have been
+// read after `now` was, or a proposal could be missed.
 pub fn Player.take_cue(edit self, show: Show, now: Moment) -> Cue? {
-  // No beat is played twice, out of order, early, or while a decision could still affect it.
+  // No beat is played twice, out of order, more than the lead early, when it's over, or while a
+  // decision could still affect it.
   claim if result is some(cue) {
     old @next_beat <= cue.beat < @next_beat
-      and cue.beat + 1 == show.timeline.next_beat(now)
+      and cue.time - now <= @lead
+      and cue.beat + 1 >= show.timeline.next_beat(now)
       and show.is_settled(cue.beat, now)
   } else {
-    @next_beat == old @next_beat
+    identical(self, old self)
   }
 
-  // Any other beat that has begun since the house joined is played.
+  // Nor is one that was less than the lead away when the house joined.
+  claim if result is some(cue) { cue.time.ms() >= (@joined + @lead).ms() }
+
+  // Any other beat is played as soon as it's within the lead, and none is passed over.
   claim every beat: Beat {
-    if beat + 1 == show.timeline.next_beat(now)
+    if beat + 1 >= show.timeline.next_beat(now)
         and beat >= old @next_beat
-        and show.timeline.time_of(beat) >= @joined.ms()
-        and show.is_settled(beat, now) {
-      result is not none
+        and show.timeline.time_of(beat) >= (@joined + @lead).ms() {
+      beat + 1 >= @next_beat
+        and if show.timeline.time_of(beat) <= (now + @lead).ms() and show.is_settled(beat, now) {
+          result is not none
+        }
     }
   }
 
-  // A cue depends only on the history and the sheet, and not on when the house joined.
+  // A cue depends only on the history and the sheet, and not on the lead or when the house joined.
   claim if result is some(cue) { cue == cue_for(show.timeline, @sheet, cue.beat) }
 
-  upcoming = show.timeline.next_beat(now)
-  if upcoming <= @next_beat { return none }
+  // Playing early doesn't bring a deadline any nearer.
+  claim @begun <= max(old @begun, show.timeline.next_beat(now))
 
-  beat = upcoming - 1
-  if show.timeline.time_of(beat) < @joined.ms() or not show.is_settled(beat, now) { return none }
+  beat = @upcoming(show.timeline, now)
+  if show.timeline.time_of(beat) > (now + @lead).ms() or not show.is_settled(beat, now) {
+    return none
+  }
 
-  @next_beat = upcoming
+  (@next_beat, @begun) = (beat + 1, @position(show, now))
   cue_for(show.timeline, @sheet, beat)
+}
+
+// Returns the beat to play next. A house that was held up skips the beats that are over, and one
+// that has just joined skips those that are nearer than its lead.
+fn Player.upcoming(self, timeline: Timeline, now: Moment) -> Beat {
+  beat = max(@next_beat, timeline.next_beat(now) - 1)
+  earliest = @joined + @lead
+  if timeline.time_of(beat) >= earliest.ms() { beat } else { timeline.next_beat(earliest - 1ms) }
 }
 
 fn cue_for(timeline: Timeline, sheet: Sheet, beat: Beat) -> Cue {
@@ -64,11 +89,20 @@ fn cue_for(timeline: Timeline, sheet: Sheet, beat: Beat) -> Cue {
   }
 }
 
-// Returns how far the show has got. If the clock is set back, that's still past what was played.
+// Returns how many beats have begun, whatever the lead. If the clock is set back, that's still as
+// many as when the last cue was played.
 pub fn Player.position(self, show: Show, now: Moment) -> Beat {
-  max(@next_beat, show.timeline.next_beat(now))
+  max(@begun, show.timeline.next_beat(now))
 }
 
+// Returns when the next cue is due, or the next beat begins if that's sooner. That beat may be a
+// deadline, or may settle a cue that's due already.
 pub fn Player.wake_time(self, show: Show, now: Moment) -> Moment {
-  Moment.epoch() + Duration.from_ms(show.timeline.time_of(@position(show, now)))
+  next_begins = moment_of(show.timeline, @position(show, now))
+  due = moment_of(show.timeline, @upcoming(show.timeline, now)) - @lead
+  if now < due < next_begins { due } else { next_begins }
+}
+
+fn moment_of(timeline: Timeline, beat: Beat) -> Moment {
+  Moment.epoch() + Duration.from_ms(timeline.time_of(beat))
 }

@@ -9,7 +9,9 @@ fn one_beat_a_second() -> Show {
   Show.new(Settings { start: second(0), tempo: 60, pattern: "twinkle", rules, answer_time: 2s })
 }
 
-fn joined_at(time: Moment) -> Player { Player.new(sheet.parse("twinkle: red green blue"), time) }
+fn joined_at(time: Moment, lead: Lead = 0s) -> Player {
+  Player.new(sheet.parse("twinkle: red green blue"), lead, time)
+}
 
 test "a late joiner waits for the next beat, and comes in at its place in the pattern" {
   var player = joined_at(second(3) + 1ms)
@@ -48,4 +50,37 @@ test "a beat is settled once the notice, or a change that's agreed, rules out an
 
   expect show.adopt(:agreed(Agreed { beat: 12, change: Change { notice: 1 } }))
   expect times.map(now => last_settled(show, now)) == [12, 12, 12, 12, 21]
+}
+
+fn Player.take_beats(edit self, show: Show, now: Moment) -> List<Int> {
+  var beats = List<Int>()
+  while @take_cue(show, now) is some(cue) { beats.push(cue.beat) }
+  beats
+}
+
+test "a cue is due just its lead before its beat, to the microsecond" {
+  show = one_beat_a_second()
+  lead = each(1us, 1500us, 300ms, 1s, 2.5s, 4s)
+  var player = joined_at(second(-9), lead)
+  for beat in 0..9 {
+    due = second(beat) - lead
+    expect player.take_beats(show, due - 1us) == []
+    expect player.wake_time(show, due - 1us) == due
+    expect player.take_beats(show, due) == [beat]
+  }
+}
+
+test "a house starts with the first beat that's at least its lead away" {
+  (joined, first) = each((second(3), 5), (second(3) + 1ms, 6), (second(-2), 0), (second(-1), 1))
+  var player = joined_at(joined, lead: 2s)
+  expect player.take_beats(one_beat_a_second(), second(first) - 2s - 1ms) == []
+  expect player.take_beats(one_beat_a_second(), second(first) - 2s) == [first]
+}
+
+test "a house with a lead skips only the beats that are over, and repeats none" {
+  show = one_beat_a_second()
+  var player = joined_at(second(-9), lead: 2s)
+  beats = [-2, 1, 9, 3, 9, 10].map(n => player.take_beats(show, second(n)))
+  expect beats == [[0], [1, 2, 3], [9, 10, 11], [], [], [12]]
+  expect player.position(show, second(2)) == 11
 }
