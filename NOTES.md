@@ -48,7 +48,8 @@ None.
   agreement counts when it wakes, even if its beat has passed.
 - Rule 1 outranks the lead: no cue is printed while a change could still be agreed for its beat. So a
   house gets no more than the notice ahead, in beats, except up to a change that's already agreed.
-- The notice, a deadline and a house's answers go by the beats' own times, whatever its lead.
+- The notice, a deadline and a house's answers go by the beats' own times, whatever its lead. So one
+  that has just joined may offer a beat before its first cue, and then starts after the change.
 - A house that joins starts with the first beat that's at least its lead away, even if the notice
   keeps it from using all of that lead. If that's after its `--until`, it exits when it would have
   printed that first cue.

@@ -1322,3 +1322,127 @@ test "a house with a lead prints the same lines early, whatever the tempo, and e
     expect elm.stderr() == "elm: change 1 agreed: chase at 180 bpm from beat 12\n"
   })
 }
+
+test "a lead gives way to the notice, so even the nearest change is in time for it" {
+  with_show(() => {
+    wait(500ms)
+    ash = start_early("ash", 5s)
+
+    // It joins half a second before beat 0, so it starts with beat 5, four beats ahead.
+    expect_printed(ash, 1s, [5])
+    expect_printed(ash, 2s, [6])
+    wait_until(2.8s)
+    write_file("street/000001.proposal", `{"change":{"pattern":"chase"},"deadline":3,"within":1}`)
+    for name in ["elm", "oak"] { write_file("street/000001.answer.{name}", `{"ready":[7]}`) }
+    wait_until(2.99s)
+    expect cues(ash, 0, 30)
+      == ["5 5 60bpm twinkle a0", "6 6 60bpm twinkle a1", "7 7 60bpm chase A0"]
+    expect ash.stderr() == "ash: change 1 agreed: chase from beat 7\n"
+  })
+}
+
+test "a house has its whole lead up to a change that's agreed, and then goes by the new notice" {
+  with_show(() => {
+    write_file("street/000001.decision", `{"agreed":{"beat":9,"change":{"notice":1}}}`)
+    wait(500ms)
+    ash = start_early("ash", 5s)
+    for beat in 5..=9 { expect_printed(ash, 1s * beat - 5s, [beat]) }
+    expect_printed(ash, 8s, [])
+    for beat in 10..=12 { expect_printed(ash, 1s * beat - 1s, [beat]) }
+    expect ash.stderr() == ""
+  })
+}
+
+test "a house with a lead gives the others until the deadline, and stays ahead meanwhile" {
+  with_show(() => {
+    elm = start_early("elm", 900ms)
+    write_file("street/000001.proposal", `{"change":{"pattern":"chase"},"deadline":4,"within":8}`)
+    for beat in 0..=4 { expect_printed(elm, 1s * beat - 900ms, [beat]) }
+
+    wait_until(3.9s)
+    expect read_file("street/000001.decision") is none
+    is_answered = each(false, true)
+    if is_answered { write_file("street/000001.answer.oak", `{"ready":[8]}`) }
+    wait_until(4.05s)
+    expect elm.stderr()
+      == if is_answered {
+        "elm: change 1 agreed: chase from beat 8\n"
+      } else {
+        "elm: change 1 called off: no answer from oak\n"
+      }
+
+    for beat in 5..=9 { expect_printed(elm, 1s * beat - 900ms, [beat]) }
+  })
+}
+
+test "a house that has printed its first cues can still agree to a change before the show" {
+  on_street(() => {
+    expect run_command("start street --pattern twinkle --tempo 240 --require elm --in 6s").exit_code
+      == 0
+    elm = start_early("elm", 5s)
+    for beat in 0..4 { expect_printed(elm, 250ms * beat - 5s, [beat]) }
+    wait_until(-3s)
+    expect run_command("propose street --pattern chase")
+      == printed(0, "change 1 agreed: chase from beat 4")
+    wait(100ms)
+    expect cues(elm, 3, 30) == ["0.75 3 240bpm twinkle e3", "1 4 240bpm chase E0"]
+  })
+}
+
+fn elms_twinkle(first: Int, last: Int) -> List<Text> {
+  List.filled_by(last + 1, beat => "{beat} {beat} 60bpm twinkle e{beat % 4}")[first..]
+}
+
+test "a house with a lead that was held up prints all that's due, and stops at its last beat" {
+  with_show(() => {
+    elm = start_early("elm", 2.5s, until: 8)
+    expect_printed(elm, -500ms, [2])
+    elm.signal(:stop)
+    (woken, first, last, log) =
+      each((3.7s, 3, 6, ""), (7.7s, 7, 8, "elm: skipped from beat 2 to 7\n"))
+    wait_until(woken)
+    elm.signal(:cont)
+    wait(30ms)
+    expect cues(elm, 3, 30) == elms_twinkle(first, last)
+    expect elm.wait_for_exit(2s) == 0 and elm.stderr() == log
+  })
+}
+
+test "a house with a lead plays on through a full disk, until a deadline that it can't settle begins" {
+  with_show(() => {
+    elm = start_early("elm", 1.5s)
+    wait(100ms)
+    write_file("street/000001.proposal", `{"change":{"tempo":90},"deadline":5,"within":64}`)
+    set_disk_fault(:full)
+    for beat in 1..=6 { expect_printed(elm, 1s * beat - 1.5s, [beat]) }
+    wait_until(7.6s)
+    expect cues(elm, 0, 30).size == 6
+    set_disk_fault(:ok)
+    wait(200ms)
+    expect cues(elm, 0, 30).size == 9 and not elm.stderr().contains("skipped")
+  })
+}
+
+test "after the clock is set back, a house with a lead repeats no cue, and has none changed" {
+  with_show(() => {
+    (elm, _) = (start_early("elm", each(300ms, 5s), until: 40), start_house("oak", 40))
+    wait(21.5s)
+    move_clock(-20s)
+    expect run_command("propose street --pattern chase").exit_code == 1
+    first = elm.stdout().words().get(2)?.to_int() else panic("elm has played")
+    next = first + elm.stdout().lines().size
+    expect elm.wait_for_exit(1m) == 0
+    expect cues(elm, 0, 40) == elms_twinkle(first, 40)
+    expect elm.stderr().count("the clock was set back, so waiting for beat {next}") == 1
+  })
+}
+
+test "a house isn't warned of a pattern that's over before its lead lets it start" {
+  with_show(() => {
+    write_file("fir", "chase: f")
+    write_file("street/000001.decision", `{"agreed":{"beat":2,"change":{"pattern":"chase"}}}`)
+    fir = start_early("fir", 3.5s, until: 3)
+    expect fir.wait_for_exit(1s) == 0 and fir.stderr() == ""
+    expect cues(fir, 0, 30) == ["3 3 60bpm chase f"]
+  })
+}
