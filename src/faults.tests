@@ -1,5 +1,6 @@
 // Whole streets under pauses, kills and power cuts. Whatever happens, each cue that any house
 // printed has to be the one that a plain model works out from the recorded decisions.
+import arrays
 import json
 import sim
 import tasks
@@ -36,8 +37,10 @@ fn with_street(scene: fn(), delay: Duration = 0s) {
   })
 }
 
-fn start_houses() -> List<HostProcess> {
-  street.map(house => start_command("play street --house {house.name} --sheet {house.name}"))
+fn start_houses(leads: [Duration] = [0s, 0s, 0s]) -> List<HostProcess> {
+  List.filled_by(street.size, i => {
+    start_command("play street --house {street[i].name} --sheet {street[i].name} --lead {leads[i]}")
+  })
 }
 
 fn read_json(name: Str) -> json.Tree? {
@@ -174,9 +177,18 @@ type Step =
 
 type Steps = List<Step> where it.size <= 8
 
-test "any run of proposals, freezes and restarts matches the model" (steps: Steps) {
+fn check_leads(houses: [HostProcess], leads: [Duration]) {
+  for index, house in houses {
+    at = house.stdout().lines().last()?.words().first() else continue
+    expect (time.parse(at) else panic("a cue starts with its time")) <= Clock.now() + leads[index]
+  }
+}
+
+// Each restart passes every house's lead on to its neighbor.
+fn check_run(steps: Steps, first_leads: [Duration; 3]) {
   with_street(() => {
-    var houses = start_houses()
+    var leads = first_leads
+    var houses = start_houses(leads)
     for step in steps {
       match step {
         :pattern(is_chase) =>
@@ -193,23 +205,35 @@ test "any run of proposals, freezes and restarts matches the model" (steps: Step
         :restart => {
           kill_all(houses)
           check_against_model(houses)
-          houses = start_houses()
+          leads = [leads[2], leads[0], leads[1]]
+          houses = start_houses(leads)
         }
         :idle => wait(1.3s)
       }
+
+      check_leads(houses, leads)
     }
 
     for house in houses { house.signal(:cont) }
-    wait(5s)
+    wait(5s + (leads.max() else 0s))
+    check_leads(houses, leads)
     check_against_model(houses)
     check_rules()
     expect houses.all(house => beats_played(house).size >= 4)
   })
 }
 
+test "any run of proposals, freezes and restarts matches the model" (steps: Steps) {
+  check_run(steps, [0s, 0s, 0s])
+}
+
+test "so does any such run with leads" (steps: Steps, leads: [u8; 3]) {
+  check_run(steps, arrays.map(leads, lead => 5s * Int(lead) / 255))
+}
+
 test "wherever processes are held up, the houses change together or not at all" {
   with_street(() => {
-    houses = start_houses()
+    houses = start_houses(each([0s, 0s, 0s], [300ms, 0s, 3s]))
     wait(500ms)
     sim.set_max_delay(5s)
     simulate(only: [], () => {
@@ -401,6 +425,39 @@ test "a proposer that freezes or dies costs no beat, and doesn't block the next"
 
     // If it lived, it reports on its own proposal, and not on the one that came after.
     if proposer.exit_code() == 0 { expect proposer.stdout().contains("agreed: chase from beat") }
+  })
+}
+
+test "wherever a proposer is held up, its change spares the cues that were printed early" {
+  with_street(() => {
+    // Every beat ends a phrase, so the change comes as soon as the rules allow.
+    write_file("brief", "twinkle: 0\nchase: 0")
+    houses = [("elm", 0s), ("oak", 5s), ("ash", 5s)].map(((name, lead)) => {
+      start_command("play street --house {name} --sheet brief --lead {lead}")
+    })
+
+    // Its deadline is beat 8, so a pause of 1.5 s uses up all the answer time, and leaves 0.4 s.
+    wait(6.1s)
+    operations = 30
+    operation = each(1..=operations)
+    (result, some(had_proposed)) = sim.pause_at_file_operation(
+      operation,
+      1m,
+      () => run_command("propose street --pattern chase"),
+      _ => {
+        wait(1.5s)
+        read_file("street/000001.proposal") is not none
+      },
+    ) else panic("the proposer is still running")
+
+    // The operations that are tried have to span the proposing.
+    if operation == 1 or operation == operations { expect had_proposed == (operation > 1) }
+    expect result.exit_code == 0
+    wait(5s)
+    for index, house in houses {
+      check_house(Neighbor { ..street[index], twinkle: 1, chase: 1 }, house)
+      expect house.stdout().contains("chase") and house.stderr().lines().size == 1
+    }
   })
 }
 
