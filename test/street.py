@@ -17,12 +17,15 @@ PHRASES = {
     "oak": {"twinkle": 3, "chase": 4},
     "ash": {"twinkle": 5, "chase": 7},
     "fir": {"twinkle": 1, "chase": 9},
+    "yew": {"twinkle": 1, "chase": 2},
 }
+LEADS = {"oak": "30ms", "yew": "400ms"}
 
 
 def play(house):
     with open(f"{house}.out", "a") as out, open(f"{house}.log", "a") as log:
         command = [PROGRAM, "play", "street", "--house", house, "--sheet", house]
+        command += ["--lead", LEADS[house]] if house in LEADS else []
         return subprocess.Popen(command, stdout=out, stderr=log)
 
 
@@ -107,7 +110,7 @@ def disturb(houses, proposers):
     action = random.random()
     if action < 0.4:
         # Changes that queue far ahead would have so much notice that no race could matter.
-        if max(map(last_beat, houses)) >= max(agreed_changes(), default=0):
+        if max(map(last_beat, houses.keys() - LEADS)) >= max(agreed_changes(), default=0):
             proposers.append(propose())
     elif action < 0.5:
         victim.send_signal(signal.SIGSTOP)
