@@ -148,6 +148,13 @@ fn House.take_part(edit self, looked: Moment) -> Bool {
     }
   }
 
+  // It goes by the beats that have begun, so its lead takes no time from the others.
+  claim before Store.record(_, _, decision) {
+    spec show = old @show
+    last Clock.now returned now
+      and show.verdict(looked, max((old @player).begun, show.timeline.next_beat(now))) == decision
+  }
+
   // It answers the pending proposal in its own name, and from the sheet that it's playing.
   claim before Store.answer(_, number, name, answer) {
     spec show = old @show

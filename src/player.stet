@@ -1,7 +1,9 @@
 // Which cue a house plays when.
 import ./sheet { Sheet }
 import ./show { Show }
-import ./timeline { Beat, Name, Tempo, Timeline }
+import ./timeline {
+  Beat, Name, Tempo, Timeline, a_beat_that_has_begun_is_counted, beats_come_in_order,
+}
 
 pub data Cue { beat: Beat, time: Moment, tempo: Tempo, pattern: Name, lights: Text }
 
@@ -40,9 +42,7 @@ pub fn Player.take_cue(edit self, show: Show, now: Moment) -> Cue? {
 
   // Any other beat is played as soon as it's within the lead, and none is passed over.
   claim every beat: Beat {
-    if beat + 1 >= show.timeline.next_beat(now)
-        and beat >= old @next_beat
-        and show.timeline.time_of(beat) >= (@joined + @lead).ms() {
+    if (old self).wants(show.timeline, beat, now) {
       beat + 1 >= @next_beat
         and if show.timeline.time_of(beat) <= (now + @lead).ms() and show.is_settled(beat, now) {
           result is not none
@@ -54,13 +54,14 @@ pub fn Player.take_cue(edit self, show: Show, now: Moment) -> Cue? {
   claim if result is some(cue) { cue == cue_for(show.timeline, @sheet, cue.beat) }
 
   // Playing early doesn't bring a deadline any nearer.
-  claim @begun <= max(old @begun, show.timeline.next_beat(now))
+  claim if result is not none { @begun == max(old @begun, show.timeline.next_beat(now)) }
 
   beat = @upcoming(show.timeline, now)
   if show.timeline.time_of(beat) > (now + @lead).ms() or not show.is_settled(beat, now) {
     return none
   }
 
+  proof a_beat_that_has_begun_is_counted(show.timeline, beat, now + @lead)
   (@next_beat, @begun) = (beat + 1, @position(show, now))
   cue_for(show.timeline, @sheet, beat)
 }
@@ -68,9 +69,33 @@ pub fn Player.take_cue(edit self, show: Show, now: Moment) -> Cue? {
 // Returns the beat to play next. A house that was held up skips the beats that are over, and one
 // that has just joined skips those that are nearer than its lead.
 fn Player.upcoming(self, timeline: Timeline, now: Moment) -> Beat {
+  claim @wants(timeline, result, now)
+  claim every other: Beat {
+    if @wants(timeline, other, now) {
+      result <= other and timeline.time_of(result) <= timeline.time_of(other)
+    }
+  } by {
+    if other < timeline.next_beat(@joined + @lead - 1ms) {
+      beats_come_in_order(timeline, other, timeline.next_beat(@joined + @lead - 1ms) - 1)
+    }
+
+    if result <= other { beats_come_in_order(timeline, result, other) }
+  }
+
   beat = max(@next_beat, timeline.next_beat(now) - 1)
   earliest = @joined + @lead
-  if timeline.time_of(beat) >= earliest.ms() { beat } else { timeline.next_beat(earliest - 1ms) }
+  if timeline.time_of(beat) >= earliest.ms() { return beat }
+
+  proof a_beat_that_has_begun_is_counted(timeline, beat, earliest - 1ms)
+  timeline.next_beat(earliest - 1ms)
+}
+
+// Whether this beat is after those that were played, isn't over, and was at least the lead away
+// when the house joined.
+spec fn Player.wants(self, timeline: Timeline, beat: Beat, now: Moment) -> Bool {
+  beat >= @next_beat
+    and beat + 1 >= timeline.next_beat(now)
+    and timeline.time_of(beat) >= (@joined + @lead).ms()
 }
 
 fn cue_for(timeline: Timeline, sheet: Sheet, beat: Beat) -> Cue {

@@ -51,23 +51,24 @@ pub proof fn no_house_plays_a_different_show(
 
   spec next = house.timeline.next_beat(now)
   claim other.timeline.section_of(played) == house.timeline.section_of(played)
+  claim other.timeline.time_of(played) == house.timeline.time_of(played)
   claim every recording in recordings {
     if recording.decision is :agreed(agreed) {
       agreed.beat > played and agreed.beat >= next + recording.decider.rules.notice
     }
   }
 
+  // A shorter notice is no danger, since it only holds after the beat of its own change.
+  claim played <= other.timeline.last_change or played < next + other.rules.notice
+
   if recordings.last() is some(latest) {
-    no_house_plays_a_different_show(
-      house,
-      now,
-      played,
-      recordings[..recordings.size - 1],
-      latest.decider,
-    )
+    earlier = recordings[..recordings.size - 1]
+    no_house_plays_a_different_show(house, now, played, earlier, latest.decider)
     if latest.decision is :agreed(agreed) {
-      if not has_seen(house, latest.decider) {
-        timeline.a_beat_that_has_begun_is_counted(latest.decider.timeline, played, latest.at)
+      // The beat that was in progress is settled too, so this decider's count is no lower.
+      if not has_seen(house, latest.decider) and next > 0 {
+        no_house_plays_a_different_show(house, now, next - 1, earlier, latest.decider)
+        timeline.a_beat_that_has_begun_is_counted(latest.decider.timeline, next - 1, latest.at)
       }
 
       show.an_agreed_change_stands(latest.decider, agreed, other)

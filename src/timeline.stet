@@ -238,7 +238,7 @@ pub proof fn two_beats_fix_the_count(one: Timeline, other: Timeline, beat: Beat,
   }
 }
 
-proof fn beats_come_in_order(timeline: Timeline, earlier: Beat, later: Beat) {
+pub proof fn beats_come_in_order(timeline: Timeline, earlier: Beat, later: Beat) {
   require earlier <= later
 
   claim timeline.time_of(earlier) <= timeline.time_of(later)
