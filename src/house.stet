@@ -97,12 +97,28 @@ fn House.take_turn(edit self) -> Moment {
 
   claim before House.print(_, cue, _) { last Player.take_cue returned some(taken) and taken == cue }
 
+  // No cue is printed more than the lead before its beat.
+  claim before House.print(_, cue, _) {
+    last Clock.now returned time and cue.time - time <= (old @player).lead
+  }
+
+  // Each is for a later beat than any before it, in this turn or an earlier one.
+  claim before House.print(_, cue, _) {
+    cue.beat >= (old @player).next_beat
+      and every House.print(_, earlier, _) returned _ { earlier.beat < cue.beat }
+  }
+
+  claim @player.next_beat >= (old @player).next_beat and @player.lead == (old @player).lead
+  claim every House.print(_, cue, _) returned _ { cue.beat < @player.next_beat }
+
   now = Clock.now()
   @store.catch_up(edit @show)
   @announce_decisions()
 
   var expected = @player.next_beat
   while @player.take_cue(@show, now) is some(cue) {
+    invariant every House.print(_, earlier, _) returned _ { earlier.beat < @player.next_beat }
+
     @print(cue, expected)
     expected = @player.next_beat
   }
