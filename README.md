@@ -16,8 +16,8 @@ Build it with `stet build`, which writes tmp/main. Then:
     wait
     tmp/lights status tmp/street
 
-A cue is printed as its beat begins. It has the beat's time, the house, the beat's number, the tempo,
-the pattern and what the lights do:
+A cue is printed as its beat begins, unless its house has a lead. It has the beat's time, the house, the
+beat's number, the tempo, the pattern and what the lights do:
 
     2027-01-08T17:00:05.500Z elm 11 120bpm twinkle green
     2027-01-08T17:00:05.500Z oak 11 120bpm twinkle off
@@ -27,7 +27,7 @@ the pattern and what the lights do:
 | Command | What it does | Other options |
 |-|-|-|
 | `start` | Begins a show, at 1 to 6,000 beats a minute | `--notice 4` beats, `--answer-time 2s`, and `--in 0s` to begin later |
-| `play` | Runs one house. Decisions and trouble go to standard error | Without `--until`, it plays until it's stopped |
+| `play` | Runs one house. Decisions and trouble go to standard error | `--lead 0s`, to print cues early. Without `--until`, it plays until it's stopped |
 | `propose` | Proposes a `--pattern`, a `--tempo`, a `--notice`, or houses to `--require` or `--release`, and prints the decision | `--within 64`, the number of beats to choose from |
 | `status` | Prints the rules, the decisions, and where the show is now | |
 
@@ -45,6 +45,31 @@ A cue sheet has a line for each pattern, with a word for each beat and a bar bet
 pattern repeats until it's changed. Lines that begin with `#` are comments.
 
     twinkle: red green red green | white white gold off
+
+## Making up for slow lights
+
+If a house's lights take 300 ms to respond, give it that much of a lead, from 0s to 5s:
+
+    tmp/lights play tmp/street --house elm --sheet examples/elm.cues --lead 300ms
+
+Each cue then comes 300 ms early, whatever the tempo. The line is the same, with the beat's own time:
+
+| Printed at | Line |
+|-|-|
+| 17:00:05.700 | `2027-01-08T17:00:06.000Z elm 12 180bpm chase porch` |
+| 17:00:06.033 | `2027-01-08T17:00:06.333Z elm 13 180bpm chase eaves` |
+
+- **The notice has to last as long as the lead.** A cue can't be taken back, so it waits until it's too
+  late to agree on a change for its beat. With the usual notice of 4 beats, a house can be 2 s early at
+  120 bpm, but only 200 ms at 1,200. It uses as much of its lead as that allows, and says nothing. For
+  more, raise the notice, as in `propose --notice 8`. Up to a change that's already agreed, it has all
+  of its lead.
+- A house starts with the first beat that's at least its lead away. To play beat 0, start the show with
+  `--in`, and have the house running at least its lead before then.
+- A house that was held up skips only the beats that are over. With `--until`, it exits once it has
+  printed that beat's cue.
+- The lead isn't saved, and may differ at a restart. It doesn't alter a house's answers, or bring a
+  deadline any nearer.
 
 ## Carrying on without a house
 
@@ -85,7 +110,8 @@ and stops at a decision for one.
    the earliest such beat. If there can't be one, or the deadline comes, it calls the change off there.
    So it does if a needed house hasn't answered by `answer_by`. A proposal without one goes by its
    deadline alone. If nobody is running then, the next house or `propose` calls it off.
-4. No house plays the deadline's beat, or a later one, until it has read the decision.
+4. Once the deadline's beat has begun, no house prints a cue until it has read the decision. Before
+   then, one with a lead may print that beat's cue, and any other that the change can't reach.
 
 Files get their names by a rename that never replaces anything, so only one decision can win, and a
 frozen process holds nobody up. Houses wake by inotify, and also look every 100 ms. A house that joins
@@ -95,8 +121,8 @@ The houses have to share a clock, and see each other's files at once, as process
 do. Network folders haven't been tried. Don't edit or remove a running show's files.
 
 If the clock is set back, running houses are silent until it catches up. Meanwhile any of them, even one
-that isn't required, may call off a proposal whose deadline it has already played, with "no answer" as
-the reason. So wait until the cues resume before proposing. The count in `status` goes back with the
+that isn't required, may call off a proposal whose deadline had begun by its last cue, with "no answer"
+as the reason. So wait until the cues resume before proposing. The count in `status` goes back with the
 clock.
 
 A house's answer stands until the change, even if the house restarts. So until a change of pattern or
@@ -109,10 +135,11 @@ another `--until`, but that doesn't change an answer that it has given.
 
 The numbers are those of the rules in NOTES.md. src/street.stet has the proofs that span processes.
 
-1. **All change on one beat, or none does.** Once a house has played a beat, no later decision gives
-   that beat another time, tempo, pattern or step for anyone. That holds even if the house couldn't
-   read the proposal. The proof takes for granted that the houses share a clock that isn't set back,
-   see each other's files at once, and get one decision for each number, which `lights` wrote.
+1. **All change on one beat, or none does.** Once a house has printed a beat's cue, however early, no
+   later decision gives that beat another time, tempo, pattern or step for anyone. That holds even if
+   the house couldn't read the proposal. The proof takes for granted that the houses share a clock that
+   isn't set back, see each other's files at once, and get one decision for each number, which `lights`
+   wrote.
 2. **No phrase is cut short.** A change is agreed only for a beat that every needed house offered.
    Such a house has the new pattern, and plays the last step of a phrase just before a change of pattern
    or tempo. If it restarts meanwhile, it's let in only with a sheet of which that's still true. A house
@@ -120,11 +147,12 @@ The numbers are those of the rules in NOTES.md. src/street.stet has the proofs t
    suits them all in time, the earliest is chosen.
 3. **The notice is kept.** A process records an agreement only if the deadline hadn't begun when it
    last read the clock, and the whole notice comes after the deadline. Given what 1 takes for granted,
-   it also comes after any beat that a house played without knowing of the change. The proof doesn't
+   it also comes after the beat that was in progress whenever a house took a cue without knowing of the
+   change. A house with a lead may already have printed the cues of the notice itself. The proof doesn't
    limit how long a write or a read takes, so a house that's held up may hear of a change later.
 4. **The count never jumps.** Every beat lasts as long as its tempo says, to the millisecond, even at a
    change. As time passes the count never runs backward, and a change moves no beat up to and including
-   its own. A running house takes no beat's cue twice, early or out of order.
+   its own.
 5. **A late joiner has the same show.** The show is just the settings with each agreed change applied
    in order, and a cue depends only on that and the sheet. A pattern starts from the top on the beat of
    a change that names it, takes one step a beat, and carries on through a change of tempo. A look at
@@ -151,6 +179,11 @@ The numbers are those of the rules in NOTES.md. src/street.stet has the proofs t
     house that was required before offered that beat too.
 13. **A change of rules alone alters no cue.** Every beat keeps its time, tempo, pattern and step. A house
     offers every choice for it, up to its `--until`.
+14. **No cue comes more than the lead before its beat,** by the clock as the house last read it. When a
+    house looks for a cue, it takes the first that isn't over, played or too near its joining, provided
+    that the cue is within the lead and no longer has to wait for the notice or a decision. Its answers
+    and decisions go by the beats that have begun, and not by those that it has printed.
+15. **A running house prints no cue twice, or out of order,** whatever the clock does.
 
 These are about the decisions that `lights` records. A hand-written one isn't checked against the answers.
 
@@ -162,6 +195,8 @@ A show is also proved to be started with the notice and the required houses that
 - That the system does its part: of two renames just one wins, and what's synced outlasts a power cut.
 - That a house gets round to answering and deciding, that cues come on time, and that one frozen or
   dead process costs the others no beat.
+- That a house takes its lead from `--lead`, wakes when a cue is due, and holds none back for longer
+  than a change could reach its beat.
 - That a restarting house finds its earlier answer, and isn't refused a sheet that does suit, or
   another `--until`.
 - That an answer is in time or late by when its file was written, that a proposal is told to be
@@ -174,7 +209,8 @@ cuts, and compares every cue with a plain model's. It races changes of rules aga
 checks each agreed change against the answers that it needed. It also freezes and kills a house at each
 file operation as it answers and decides, and a proposer as it proposes. It compares `status` with the
 model too, while a decider or `status` itself is frozen at each one. test/street.py runs a street of
-real processes under signals, and test/large.sh tries 20,000 decisions and 150 houses.
+real processes under signals, and test/large.sh tries 20,000 decisions and 150 houses. Some houses in
+both kinds of street have leads, and test/lead.py times real houses' cues.
 
 ## What's checked as it runs
 
