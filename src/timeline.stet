@@ -152,8 +152,10 @@ pub fn Timeline.next_beat(self, now: Moment) -> Beat {
   claim if result > 0 { @time_of(result - 1) <= now.ms() }
 
   time = now.ms()
-  index = @sections.find_last_where(section => section.starts_at <= time) else return 0
-  section = @sections[index]
+  started = @sections.partition_point(section => section.starts_at <= time)
+  if started == 0 { return 0 }
+
+  section = @sections[started - 1]
   section.first_beat + ((time - section.starts_at + 1) * section.tempo - 1) / minute + 1
 }
 
