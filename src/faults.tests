@@ -1,6 +1,5 @@
 // Whole streets under pauses, kills and power cuts. Whatever happens, each cue that any house
 // printed has to be the one that a plain model works out from the recorded decisions.
-import arrays
 import json
 import sim
 import tasks
@@ -185,9 +184,9 @@ fn check_leads(houses: [HostProcess], leads: [Duration]) {
 }
 
 // Each restart passes every house's lead on to its neighbor.
-fn check_run(steps: Steps, first_leads: [Duration; 3]) {
+fn check_run(steps: Steps, first_leads: [Duration]) {
   with_street(() => {
-    var leads = first_leads
+    var leads = copy first_leads
     var houses = start_houses(leads)
     for step in steps {
       match step {
@@ -228,7 +227,7 @@ test "any run of proposals, freezes and restarts matches the model" (steps: Step
 }
 
 test "so does any such run with leads" (steps: Steps, leads: [u8; 3]) {
-  check_run(steps, arrays.map(leads, lead => 5s * Int(lead) / 255))
+  check_run(steps, leads.map(lead => 5s * Int(lead) / 255))
 }
 
 test "wherever processes are held up, the houses change together or not at all" {
