@@ -135,73 +135,80 @@ another `--until`, but that doesn't change an answer that it has given.
 
 The numbers are those of the rules in NOTES.md. src/street.stet has the proofs that span processes.
 
+The proofs are about the decisions that `lights` records. A hand-written one isn't checked against the
+answers. Rules 1, 3 and 8 also take for granted that the houses share a clock that isn't set back, that
+they see each other's files at once, and that nobody edits or removes those files.
+
+Most of the rules say what can't happen. That a good change does get agreed, and that each cue does get
+printed on time, is only tested.
+
 1. **All change on one beat, or none does.** Once a house has printed a beat's cue, however early, no
    later decision gives that beat another time, tempo, pattern or step for anyone. That holds even if
-   the house couldn't read the proposal. The proof takes for granted that the houses share a clock that
-   isn't set back, see each other's files at once, and get one decision for each number, which `lights`
-   wrote.
-2. **No phrase is cut short.** A change is agreed only for a beat that every needed house offered.
-   Such a house has the new pattern, and plays the last step of a phrase just before a change of pattern
-   or tempo. If it restarts meanwhile, it's let in only with a sheet of which that's still true. A house
-   that no such change needs is let in with any sheet. If the rules allow a change, and some choice
-   suits them all in time, the earliest is chosen.
-3. **The notice is kept.** A process records an agreement only if the deadline hadn't begun when it
-   last read the clock, and the whole notice comes after the deadline. Given what 1 takes for granted,
-   it also comes after the beat that was in progress whenever a house took a cue without knowing of the
-   change. A house with a lead may already have printed the cues of the notice itself. The proof doesn't
-   limit how long a write or a read takes, so a house that's held up may hear of a change later.
+   the house couldn't read the proposal.
+2. **No phrase of a needed house is cut short.** A change is agreed only for a beat that every needed
+   house offered. Such a house has the new pattern, and finishes a phrase just before a change of
+   pattern or tempo. If it restarts meanwhile, it's let in only with a sheet of which that's still true.
+   The rule for deciding picks the earliest choice that suits all the answers that it's given.
+3. **The notice is kept.** A change is agreed only if its deadline hadn't begun when the deciding
+   process last read the clock, and the whole notice comes after that deadline. A house that prints a
+   cue without knowing of a change still has the whole notice after the beat in progress. With a lead,
+   it may have printed the cues of the notice already. A house that's held up may hear of the change
+   with less time left.
 4. **The count never jumps.** Every beat lasts as long as its tempo says, to the millisecond, even at a
    change. As time passes the count never runs backward, and a change moves no beat up to and including
    its own.
 5. **A late joiner has the same show.** The show is just the settings with each agreed change applied
    in order, and a cue depends only on that and the sheet. A pattern starts from the top on the beat of
-   a change that names it, takes one step a beat, and carries on through a change of tempo. A look at
-   the folder that succeeds adopts every decision up to the first that isn't there.
-6. **A decision stays.** `lights` replaces no file, and removes only drafts. It syncs a decision before
-   naming it, and syncs the folder before adopting one.
-7. **Nobody waits for another.** Once the deadline has come, a house that's held there chooses to call
-   the change off, with no word from anyone else. Before beat 0, the rule that each process goes by
-   gives a decision for a proposal of `propose`'s once the answer time is over, and gives up on no house
-   sooner.
+   a change that names it, takes one step a beat, and carries on through a change of tempo. Each time a
+   process reads the folder without an error, it adopts every decision up to the first that isn't there.
+6. **A decision stays.** `lights` replaces no file, and removes only its unfinished drafts. It syncs a
+   decision to the disk before giving it its name, and syncs the folder before acting on one.
+7. **Nobody waits for another.** A house that's holding its cues for a decision can always call the
+   change off by itself. Before beat 0, a proposal can be decided as soon as its `answer_by` has come,
+   and no house is given up on sooner.
 8. **`status` isn't contradicted.** Once it has given a beat, no later decision puts the show at another
    beat, pattern or tempo at that time, or makes a later count lower. It gives a beat whenever the show
-   has begun, unless the open proposal is overdue or it's forbidden to read it. The proof takes for
-   granted what 1 does, and that a proposal that's rubbish to one process is rubbish to all.
+   has begun, unless the open proposal is overdue or it has no permission to read it. The proof takes
+   for granted that a proposal that's rubbish to one process is rubbish to all.
 9. **No house offers a beat after its `--until`.** So no change is agreed for a beat after the one that a
    needed house was to stop at when it answered.
-10. **A change that's called off changes nothing,** before beat 0 or after. With 6, no later answer or
+10. **A change that's called off changes nothing,** before beat 0 or after. By rule 6, no later answer or
     agreement can take that decision's place.
-11. **All go by the same rules.** Each process's required houses and notice are just those that the
-    decisions so far leave, and it agrees to a change by those, with the change's own newcomers and
-    releases. It agrees to none that the list above refuses, and each gets a later beat than the last.
+11. **All go by the same rules.** Each process has just the required houses and the notice that the
+    decisions so far leave. It judges a proposal by those, with that proposal's newcomers and releases.
+    It agrees to nothing that "Carrying on without a house" says is refused, and each change gets a
+    later beat than the last.
 12. **No house becomes required without its own answer.** Every house that's required after a change
     offered its beat, and there's always at least one. The pattern and tempo don't change unless every
     house that was required before offered that beat too.
 13. **A change of rules alone alters no cue.** Every beat keeps its time, tempo, pattern and step. A house
-    offers every choice for it, up to its `--until`.
-14. **No cue comes more than the lead before its beat,** by the clock as the house last read it. When a
-    house looks for a cue, it takes the first that isn't over, played or too near its joining, provided
-    that the cue is within the lead and no longer has to wait for the notice or a decision. Its answers
-    and decisions go by the beats that have begun, and not by those that it has printed.
+    offers every choice of beat for it, up to its `--until`.
+14. **No cue comes more than the lead before its beat.** A house passes over a beat only if it's over, or
+    was nearer than the lead when the house joined. A lead doesn't bring a deadline any nearer. All this
+    goes by the clock as the house last read it, so one that's held up while printing may still print
+    beats that are over (see REVIEWS.md).
 15. **A running house prints no cue twice, or out of order,** whatever the clock does.
-
-These are about the decisions that `lights` records. A hand-written one isn't checked against the answers.
 
 A show is also proved to be started with the notice and the required houses that were asked for.
 
 ## What's only tested
 
-- Reading a cue sheet, writing and reading the folder's JSON, and the text of a cue or of `status`.
+- Reading a cue sheet, and the text of a cue or of `status`.
+- Writing and reading the folder's JSON, and that each answer is in its own house's file.
 - That the system does its part: of two renames just one wins, and what's synced outlasts a power cut.
-- That a house gets round to answering and deciding, that cues come on time, and that one frozen or
-  dead process costs the others no beat.
+- That a house gets round to answering and deciding, that every answer is read, and that the choices
+  start no later than the notice and the last change require.
+- That cues come on time, and that one frozen or dead process costs the others no beat.
 - That a house takes its lead from `--lead`, wakes when a cue is due, and holds none back for longer
   than a change could reach its beat.
-- That a restarting house finds its earlier answer, and isn't refused a sheet that does suit, or
-  another `--until`.
-- That an answer is in time or late by when its file was written, that a proposal is told to be
-  forbidden or rubbish, and that a house takes its last beat from `--until`.
-- The order of the required houses, and that `propose` refuses with the right code and writes nothing.
+- That a restarting house finds its earlier answer, and that no house is refused for a sheet that does
+  suit, or for another `--until`.
+- That a house takes its last beat from `--until`, and stops there.
+- That an answer is in time or late by when its file was written, and that a proposal that a process has
+  no permission to read is told apart from one that's rubbish.
+- That `propose` writes the change that was asked for, with the right deadline and `answer_by`, and
+  reports that change's decision. That it refuses with the right code, and then writes nothing.
+- The order of the required houses.
 - That a gap in the history is refused, and what happens when the clock is set back.
 
 src/faults.tests runs whole streets on a simulated machine, with pauses, kills, a failing disk and power
