@@ -53,3 +53,84 @@ README.md or NOTES.md allows or warns of each of these. Each was tried, and coul
    120 bpm: chase was agreed from beat 8, and the house exited with 0, having printed no cue at all.
 6. **A restart with a shorter lead repeats cues.** `--lead 2s --until 8`, and then no lead, printed beats
    5 to 8 twice. That matters if a cue toggles something.
+
+## 2027-01-09, a second look, at c783880
+
+Two more bugs, each of which needs something else to go wrong first. The code hasn't changed since the
+review above, so its bug and its six cases still stand.
+
+### What was tried, on the built program
+- 35 faults put into system calls with `strace`, for `play`, `propose` and `start`: failed and slow syncs,
+  failed reads, writes, renames and locks, and no inotify. No house printed a wrong cue.
+- The clock set back and forward, by 3 s to 173 years, through a tracer that shifted each process's clock.
+- Files as a power cut might leave them: empty, zeroed or cut short.
+- A running show's folder moved, replaced or emptied, and links to it pointed elsewhere. Lock files that
+  were links, folders or pipes, or were removed. Stop signals, and odd orders and spellings of options.
+- 775 changes in 200 s at 6,000 bpm, with one house logging into the folder and another's pipe full
+  throughout. All were agreed, the cues matched, and memory stayed under 3 MB. Streets of up to 150 houses.
+- Still not tried: a real power cut, a second user, and a network folder.
+
+### Bug 1: after one failed sync of the folder, a house stays dark for good, and says that it's trying again
+**Input.** `strace` makes the house's first sync fail, and no other call:
+
+    lights start street --pattern twinkle --tempo 120 --require elm
+    strace -f -e trace=fsync -e inject=fsync:error=ENOSPC:when=1 \
+      lights play street --house elm --sheet examples/elm.cues --until 20 &
+    sleep 1
+    lights propose street --pattern chase
+
+**Right answer.** The house plays again once the disk works, which here is at once. NOTES.md says that it
+"holds its cues and keeps trying", and it does recover from a failed read, write or rename. If it can't
+safely go on, it should say so and exit, so that it can be restarted.
+
+**What it did.** It said `trouble with the folder, so trying again: "street": the disk is full`, and never
+printed another cue, made another sync or exited, even past its `--until`. With `EIO` it was still so a
+minute later, and `EDQUOT` did the same. Meanwhile each proposal was `called off: no answer from elm`, and
+a new `play` was refused with `elm is already playing`. Once it was killed, a new one played at once.
+
+### Bug 2: a house that's held up can write its old show's decision into a new show, which then can't be opened
+**Input.** Run these, with elm printing to a terminal, and no oak:
+
+    lights start street --pattern twinkle --tempo 120 --require elm --require oak
+    lights play street --house elm --sheet examples/elm.cues
+    lights propose street --pattern chase    # From here on, in another terminal.
+    lights propose street --pattern chase    # While this waits, pause elm's terminal with Ctrl-S.
+    rm street/*
+    lights start street --pattern twinkle --tempo 120 --require ash
+
+Start ash, and a second later resume elm's terminal with Ctrl-Q.
+
+**Right answer.** elm stops, and leaves the new show alone. README.md says not to remove a running show's
+files, but NOTES.md says what a house does then: "It stops if the show is removed or replaced". The show
+that's harmed is the new one, whose files nobody touched.
+
+**What it did,** three times out of three. elm wrote `000002.decision`, calling off the old show's change
+for want of oak, and only then stopped with `that folder now has a different show`. ash kept running, but
+`status`, `propose` and `play` all exited with 2: `000001.decision is missing from the history`.
+
+### For the owner to decide
+These carry on from the list above. The docs allow each or are silent on it, and each was tried.
+
+7. **A clock that's wrong for a moment can darken the street for as long as it was wrong by.** It was an
+   hour fast for one second. Every house then fell silent, to wait out the hour. Restarting the required
+   house brought its lights back, but a silent one that wasn't required called off 12 proposals out of
+   12, each with `no answer from elm`. README.md says to wait, and not that restarting them all is the
+   way out. A change that was agreed during the jump put every later one an hour off, restart or not.
+8. **A house can be silent and not say why.** If the clock is set back after it joins and before its first
+   cue, it prints nothing, not even the usual `the clock was set back`. It still answers, so a change was
+   agreed for it.
+9. **A comment after a pattern is played.** `twinkle: red green red green # four beats` is a phrase of
+   seven, with the cues `#`, `four` and `beats`. A sheet whose lines end in CR alone is one long pattern,
+   and a no-break space joins two cues into one. None of these gets a warning.
+10. **A slow tempo is slow to undo.** After `--tempo 1`, going back to 120 was agreed for eight minutes
+    later, since the notice and the phrases are counted in beats. Nor does Ctrl-C withdraw a proposal:
+    that one was agreed after its `propose` had been stopped.
+11. **Two proposals get round a house that's running.** oak lacked chase, so chase was called off. After
+    `--release oak`, which oak has no say in, chase was agreed, and oak went dark in mid-phrase.
+12. **A slip in a hand-written file can stall the show.** A proposal with a deadline of beat 100,000 kept
+    out every other while oak was gone, even its release. Once it was agreed, the next change came at
+    beat 100,020. A decision for 1 bpm from a beat that had passed took `status` from beat 12 back to 2,
+    and left the house waiting about 11 minutes for its next cue, blaming the clock.
+13. **One wide proposal can swamp a large street.** With 150 houses on four cores, at 120 bpm,
+    `propose --notice 5 --within 10000` was called off for `no answer` three times out of three, though
+    all were running. Houses skipped up to six beats. 30 houses, or the usual `--within`, were fine.
