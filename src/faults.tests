@@ -5,7 +5,8 @@ import sim
 import tasks
 import time
 import server/scenarios {
-  HostProcess, main_host, power_loss, read_file, run_command, start_command, wait, write_file,
+  HostProcess, main_host, power_loss, read_file, run_command, set_disk_fault, start_command, wait,
+  write_file,
 }
 import ./main
 
@@ -639,5 +640,37 @@ test "status gives no count while a proposal is open that only others may read" 
     write_file("street/000001.decision", `{"agreed":{"beat":4,"change":{"tempo":20}}}`)
     expect check_places(meanwhile + watch(2))
       == List<Text>.filled(6, "now: waiting for the decision on change 1")
+  })
+}
+
+// Starts a show of twinkle at 120 bpm that requires only elm.
+fn with_elm_alone(scene: fn()) {
+  scenarios.run(main.main, autostart: false, () => {
+    write_file("elm", "twinkle: {phrase(2)}\nchase: {phrase(3)}")
+    expect run_command("start street --pattern twinkle --tempo 120 --require elm").exit_code == 0
+    scene()
+  })
+}
+
+const chase_proposal = `{"change":{"pattern":"chase"},"deadline":6,"within":8}`
+
+test "a house plays and answers again after a sync fails" {
+  with_elm_alone(() => {
+    elm = start_command("play street --house elm --sheet elm --until 20")
+    wait(1.1s)
+    elm.signal(:stop)
+    write_file("street/000001.proposal", chase_proposal)
+
+    // It syncs the folder for the proposal, then its decision, and then the folder for that.
+    good_syncs = each(0, 1, 2)
+    set_disk_fault(:error_after(good_syncs))
+    elm.signal(:cont)
+    wait(50ms)
+    expect elm.stderr().contains("trying again")
+    set_disk_fault(:ok)
+
+    expect elm.wait_for_exit(10s) == 0
+    expect beats_played(elm) == List.filled_by(20, i => i + 1)
+    expect elm.stdout().contains("elm 10 120bpm chase 0\n")
   })
 }
