@@ -1,5 +1,6 @@
 // Whole streets under pauses, kills and power cuts. Whatever happens, each cue that any house
 // printed has to be the one that a plain model works out from the recorded decisions.
+import io
 import json
 import sim
 import tasks
@@ -672,5 +673,55 @@ test "a house plays and answers again after a sync fails" {
     expect elm.wait_for_exit(10s) == 0
     expect beats_played(elm) == List.filled_by(20, i => i + 1)
     expect elm.stdout().contains("elm 10 120bpm chase 0\n")
+  })
+}
+
+// Expects the house to play each beat from a second after the disk works, and to answer.
+fn check_plays_again(elm: HostProcess, folder: Str) {
+  wait(1s)
+  played = beats_played(elm).size
+  wait(2s)
+  expect beats_played(elm).size == played + 4
+  expect run_command("propose {folder} --tempo 60").exit_code == 0
+}
+
+test "whichever file operation fails, a house plays and answers again" {
+  with_elm_alone(() => {
+    elm = start_command("play street --house elm --sheet elm")
+    wait(1.1s)
+    elm.signal(:stop)
+    write_file("street/000001.proposal", chase_proposal)
+    calls = 150
+    good_calls = each(0..=calls)
+    main_host().edit_disk(disk => { disk.failing_calls = [good_calls] })
+    elm.signal(:cont)
+    while main_host().edit_disk(disk => not disk.failing_calls.is_empty()) { wait(1ms) }
+
+    // The operations that are tried have to span the whole change.
+    if good_calls == 0 or good_calls == calls {
+      expect elm.stderr().contains("change 1 agreed") == (good_calls > 0)
+    }
+
+    check_plays_again(elm, "street")
+  })
+}
+
+test "however long the disk fails, a house plays and answers again, even if its folder has moved" {
+  with_elm_alone(() => {
+    elm = start_command("play street --house elm --sheet elm")
+    wait(1.1s)
+    folder = each("street", "lane")
+    if folder == "lane" {
+      main_host().run_function(() => io.rename("street", "lane") catch e { panic("{e}") })
+    }
+
+    elm.signal(:stop)
+    write_file("{folder}/000001.proposal", chase_proposal)
+    set_disk_fault(each(:full, :error_after(0), :error_after(1), :error_after(2)))
+    elm.signal(:cont)
+    wait(each(50ms, 1s, 10s))
+    expect elm.stderr().contains("trying again")
+    set_disk_fault(:ok)
+    check_plays_again(elm, folder)
   })
 }
