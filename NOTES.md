@@ -24,6 +24,8 @@ None.
 13. A proposal with no pattern and no tempo alters no cue, not even its time by a millisecond.
 14. No cue is printed more than its house's lead before its beat.
 15. A running house prints no beat's cue twice, or out of order.
+16. A house that says that it's trying again plays and answers again within a second of the folder
+    working, and skips the beats that are over.
 
 ## Other rules
 - New rules hold for every later proposal as soon as they're agreed, even before their beat has come.
@@ -60,8 +62,9 @@ None.
   it last printed one. A house that restarts goes by the new clock.
 - A house that learns of a change for a beat whose cue it has printed, as it can after a wrong clock or
   a hand-written decision, says so and falls in with the street from its next cue.
-- A house that can't read the folder, or can't record an overdue decision, holds its cues and keeps
-  trying. It stops if the show is removed or replaced, or a decision is damaged.
+- A house that can't read or sync the folder, or can't record an overdue decision, holds its cues and
+  keeps trying. It exits with 2 if that happens as it joins, if the show is removed or replaced, or if a
+  decision is damaged.
 - A house plays on if its folder is only moved. It stops once another folder, even a copy, takes the
   path that it was given.
 - Nobody can join a show whose history has a gap, or start one among another's proposals, answers or

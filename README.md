@@ -196,6 +196,7 @@ A show is also proved to be started with the notice and the required houses that
 - Reading a cue sheet, and the text of a cue or of `status`.
 - Writing and reading the folder's JSON, and that each answer is in its own house's file.
 - That the system does its part: of two renames just one wins, and what's synced outlasts a power cut.
+- That a house plays and answers again once the folder works, whichever file operation failed (rule 16).
 - That a house gets round to answering and deciding, that every answer is read, and that the choices
   start no later than the notice and the last change require.
 - That cues come on time, and that one frozen or dead process costs the others no beat.

@@ -23,7 +23,7 @@ claim never uses files except [
   files.read,
   io.Folder.open_or_create,
   io.Folder.open_to_edit,
-  io.Folder.sync,
+  Store.sync,
   Store.publish,
   Store.lock_name,
 ]

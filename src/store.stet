@@ -9,9 +9,10 @@
 // Each file appears whole, and is never replaced. So of all who try to write one, exactly one
 // succeeds, and nobody holds a lock that the others would have to wait for.
 import codec
+import file_details
 import io
 import json
-import system
+import system { Disk }
 import ./agreement { Answer, Decision, Proposal }
 import ./show { Pending, Settings, Show }
 import ./timeline { Name }
@@ -51,7 +52,7 @@ pub fn Store.start(self, settings: Settings) -> Bool {
   if @folder.list_names().any(name => parse_file_name(name) is not none) { return false }
 
   is_first = @publish(settings_file, json.encode(settings))
-  @folder.sync()
+  @sync()
   is_first
 }
 
@@ -117,7 +118,7 @@ fn Store.adopt_decisions(self, edit show: Show) {
   }
 
   if @is_displaced() or @read_settings() != show.settings { fail Broken.replaced }
-  if not decisions.is_empty() { @folder.sync() }
+  if not decisions.is_empty() { @sync() }
 
   for index, decision in decisions {
     invariant show.history == known + decisions[..index]
@@ -169,7 +170,7 @@ fn Store.read_pending(self, edit show: Show) {
   number = show.next_number()
   if show.pending is :nothing {
     pending = @read_proposal(number)
-    if pending is not :nothing { @folder.sync() }
+    if pending is not :nothing { @sync() }
     show.pending = pending
   }
 
@@ -207,6 +208,29 @@ pub fn Store.lock_name(self, house: Name) -> io.File? {
   file = @folder.open_to_write("{house}.lock", durable: false)
   file.lock(0s) catch io.Error { reason: :busy, .. } { return none }
   file
+}
+
+// Makes the folder's names durable. A handle is useless once a sync through it has failed, so each
+// sync gets its own. That's opened from the folder and not the path, since the folder may have
+// moved.
+fn Store.sync(self) {
+  claim if succeeds { io.Folder.sync returned _ }
+
+  // It changes no file.
+  claim never uses files except [Disk.open, Disk.close, file_details.folder_of, io.Folder.sync]
+  claim before Disk.open(_, mode, _) { mode is :read }
+
+  handle = match Disk.open(@folder.handle.below([]), :read, :default) {
+    :ok(opened) => opened
+    :failed(reason) => fail @folder.error("", reason)
+  }
+
+  folder = file_details.folder_of(io.File.of(handle, @folder.name))
+  folder.sync() catch e {
+    // If it were just dropped, the runtime would log the failure too.
+    _ = Disk.close(folder.handle)
+    fail e
+  }
 }
 
 // The open folder follows a rename, but each new process goes by the path. If that leads to another
