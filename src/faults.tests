@@ -6,8 +6,8 @@ import sim
 import tasks
 import time
 import server/scenarios {
-  HostProcess, main_host, power_loss, read_file, run_command, set_disk_fault, start_command, wait,
-  write_file,
+  HostProcess, main_host, power_loss, read_file, remove_file, run_command, set_disk_fault,
+  start_command, wait, write_file,
 }
 import ./main
 
@@ -723,5 +723,54 @@ test "however long the disk fails, a house plays and answers again, even if its 
     expect elm.stderr().contains("trying again")
     set_disk_fault(:ok)
     check_plays_again(elm, folder)
+  })
+}
+
+// Does what `rm street/*` does, which leaves hidden files alone.
+fn empty_the_folder() {
+  for name in names_in_folder() {
+    if not name.starts_with(".") { remove_file("street/{name}") }
+  }
+}
+
+fn names_in_folder() -> List<Text> {
+  main_host().run_function(() => io.list_names("street") catch e { panic("{e}") })
+}
+
+const start_new_show = "start street --pattern twinkle --tempo 120 --require ash"
+
+// Expects the process to stop, and to leave the folder with nothing but the settings and locks.
+fn check_leaves_no_trace(process: HostProcess) {
+  expect process.wait_for_exit(5s) == 2
+  expect process.stderr().ends_with("lights: that folder now has a different show\n")
+  expect names_in_folder().filter(name => not name.ends_with(".lock")) == ["show.json"]
+}
+
+test "an agreement that's delayed by a slow sync stays out of the next show" {
+  with_elm_alone(() => {
+    elm = start_command("play street --house elm --sheet elm")
+    wait(100ms)
+    write_file("street/000001.proposal", `{"change":{"tempo":60},"deadline":20,"within":8}`)
+    while read_file("street/000001.answer.elm") is none { wait(1ms) }
+    set_disk_fault(:slow(3s))
+    wait(1s)
+    set_disk_fault(:ok)
+
+    empty_the_folder()
+    expect run_command(start_new_show).exit_code == 0
+    check_leaves_no_trace(elm)
+  })
+}
+
+test "a proposal that's delayed by a slow sync stays out of the next show" {
+  with_elm_alone(() => {
+    set_disk_fault(:slow(3s))
+    proposer = start_command("propose street --tempo 60")
+    wait(1s)
+    set_disk_fault(:ok)
+
+    empty_the_folder()
+    expect run_command(start_new_show).exit_code == 0
+    check_leaves_no_trace(proposer)
   })
 }
