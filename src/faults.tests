@@ -774,3 +774,143 @@ test "a proposal that's delayed by a slow sync stays out of the next show" {
     check_leaves_no_trace(proposer)
   })
 }
+
+// Returns a process that has read the show's settings, and is stopped before its first decision.
+fn stopped_as_it_joins(command: Str) -> HostProcess {
+  write_file("street/000001.decision", `{"called_off":"too_late"}`)
+  set_disk_fault(:stalled("street/000001.decision"))
+  process = start_command(command)
+  wait(100ms)
+  process.signal(:stop)
+  set_disk_fault(:ok)
+  wait(10ms)
+  process
+}
+
+fn show_files() -> List<(Text, Text?)> {
+  names = names_in_folder().filter(name => not name.ends_with(".lock"))
+  names.map(name => (name, read_file("street/{name}")))
+}
+
+// Puts another show in the folder, and returns its files. A busy one has the same numbers in use as
+// the old one, and its own elm.
+fn replace_show(is_busy: Bool) -> List<(Text, Text?)> {
+  empty_the_folder()
+  if is_busy {
+    expect run_command(start_new_show).exit_code == 0
+    write_file("street/000001.decision", `{"agreed":{"beat":3,"change":{"tempo":90}}}`)
+    write_file("street/000002.proposal", `{"change":{"tempo":30},"deadline":99,"within":8}`)
+    rival = start_command("play street --house elm --sheet elm")
+    wait(200ms)
+    rival.signal(:stop)
+  } else {
+    rules = `"rules":{"required":["ash"],"notice":4},"answer_time":2000`
+    write_file(
+      "street/show.json",
+      `{"start":"2099-12-01T17:00:00Z","tempo":120,"pattern":"twinkle",` + rules + "}",
+    )
+  }
+
+  show_files().filter(((name, _)) => not name.starts_with("."))
+}
+
+// Lets a stopped process go on, and replaces its show just before one of its file operations.
+// Returns false if it ended sooner.
+fn check_replaced_at(operation: Int, process: HostProcess) -> Bool {
+  (_, some((files, counted))) = sim.pause_at_file_operation(
+    operation,
+    1m,
+    () => {
+      process.signal(:cont)
+      wait(2s)
+    },
+    _ => (replace_show(is_busy: each(false, true)), sim.file_operations()),
+  ) else return false
+
+  // In its very last operation, a command already has the old settings open.
+  if process.wait_for_exit(1s) != 0 or sim.file_operations() > counted {
+    expect process.exit_code() == 2
+    expect process.stderr().ends_with("lights: that folder now has a different show\n")
+    expect not process.stderr().contains("trying again")
+  }
+
+  expect show_files() == files
+  true
+}
+
+test "wherever a house is held up as it joins, answers or decides, it leaves the next show alone" {
+  set_time_limit(120s)
+  with_elm_alone(() => {
+    write_file("street/000002.proposal", chase_proposal)
+    elm = stopped_as_it_joins("play street --house elm --sheet elm")
+    operations = 90
+    operation = each(1..=operations)
+    expect check_replaced_at(operation, elm)
+
+    // The operations that are tried have to span the whole change.
+    if operation == operations { expect elm.stderr().contains("change 2 agreed") }
+  })
+}
+
+test "wherever propose or status is held up, it leaves the next show alone" {
+  set_time_limit(120s)
+  with_elm_alone(() => {
+    write_file("street/000002.answer.elm", `{"ready":[10]}`)
+    (command, operations) = each(("propose street --tempo 60", 90), ("status street", 40))
+    operation = each(1..=operations)
+    was_running = check_replaced_at(operation, stopped_as_it_joins(command))
+
+    // The operations that are tried have to span the whole command.
+    if operation == 1 or operation == operations { expect was_running == (operation == 1) }
+  })
+}
+
+test "wherever a proposer is held up, it leaves nothing in a folder that's emptied meanwhile" {
+  with_elm_alone(() => {
+    write_file("street/000002.answer.elm", `{"ready":[10]}`)
+    proposer = stopped_as_it_joins("propose street --tempo 60")
+    (_, some(_)) = sim.pause_at_file_operation(
+      each(1..=90),
+      1m,
+      () => {
+        proposer.signal(:cont)
+        wait(2s)
+      },
+      _ => empty_the_folder(),
+    ) else return
+
+    expect names_in_folder() == []
+    expect run_command(start_new_show).exit_code == 0
+  })
+}
+
+test "no show is started while a file that was drafted for the last one could still get its name" {
+  with_elm_alone(() => {
+    set_disk_fault(:slow(3s))
+    proposer = start_command("propose street --tempo 60")
+    wait(1s)
+    set_disk_fault(:ok)
+    remove_file("street/show.json")
+    expect run_command(start_new_show).exit_code == 1
+    expect proposer.wait_for_exit(5s) == 2
+    expect run_command(start_new_show).exit_code == 0
+  })
+}
+
+test "wherever start is held up, it doesn't take the next show for its own" {
+  with_elm_alone(() => {
+    empty_the_folder()
+    (result, some((has_written, files, counted))) = sim.pause_at_file_operation(
+      each(1..=40),
+      1m,
+      () => run_command("start street --pattern chase --tempo 60 --require elm"),
+      _ => (not names_in_folder().is_empty(), replace_show(is_busy: false), sim.file_operations()),
+    ) else return
+
+    if result.exit_code != 0 or sim.file_operations() > counted {
+      expect result.exit_code == if has_written { 2 } else { 1 }
+    }
+
+    expect show_files() == files
+  })
+}
