@@ -26,6 +26,7 @@ None.
 15. A running house prints no beat's cue twice, or out of order.
 16. A house that says that it's trying again plays and answers again within a second of the folder
     working, and skips the beats that are over.
+17. Nothing that a process writes for one show affects another, wherever that process is held up.
 
 ## Other rules
 - New rules hold for every later proposal as soon as they're agreed, even before their beat has come.
@@ -67,8 +68,9 @@ None.
   decision is damaged.
 - A house plays on if its folder is only moved. It stops once another folder, even a copy, takes the
   path that it was given.
-- Nobody can join a show whose history has a gap, or start one among another's proposals, answers or
-  decisions.
+- A show is known by its settings, so a `show.json` that's put back just as it was is the same show.
+- Nobody can join a show whose history has a gap, or start one among another's proposals, answers,
+  decisions or drafts of those.
 - A proposal that can't be read is called off, and an answer that can't be read counts as none. That
   includes one of over 1 MiB, as a proposal is with some 15,000 of the longest names.
 - A hand-written proposal that `propose` would refuse is called off at once, with the reason. A decision
@@ -84,4 +86,5 @@ None.
   lower-case letters, digits, dashes or underscores.
 - The notice and `--within` are 1 to 10,000 beats, the answer time is 1 ms to 10 minutes, and a show
   can be started up to a year ahead.
-- A process that's killed as it writes may leave a `.draft-` file, which nothing reads.
+- A process that's killed as it writes may leave a file such as `000001.draft-…`, which nothing reads.
+  Drafts aren't hidden, so that `rm street/*` removes them.

@@ -120,6 +120,10 @@ late works out its place from `show.json` and the decisions.
 The houses have to share a clock, and see each other's files at once, as processes on one Linux machine
 do. Network folders haven't been tried. Don't edit or remove a running show's files.
 
+To use the folder for a new show, empty it, as with `rm street/*`, and `start` again. The old show's
+processes exit with 2, however long they were held up, and none of their proposals, answers or decisions
+gets into the new one. An older build doesn't promise that, so stop those first.
+
 If the clock is set back, running houses are silent until it catches up. Meanwhile any of them, even one
 that isn't required, may call off a proposal whose deadline had begun by its last cue, with "no answer"
 as the reason. So wait until the cues resume before proposing. The count in `status` goes back with the
@@ -189,6 +193,9 @@ printed on time, is only tested.
     beats that are over (see REVIEWS.md).
 15. **A running house prints no cue twice, or out of order,** whatever the clock does.
 
+For rule 17, a proposal, an answer or a decision is proved to get its name only if its show's settings
+were read from the folder after its draft was made. Each look at the folder ends by reading them too.
+
 A show is also proved to be started with the notice and the required houses that were asked for.
 
 ## What's only tested
@@ -197,6 +204,8 @@ A show is also proved to be started with the notice and the required houses that
 - Writing and reading the folder's JSON, and that each answer is in its own house's file.
 - That the system does its part: of two renames just one wins, and what's synced outlasts a power cut.
 - That a house plays and answers again once the folder works, whichever file operation failed (rule 16).
+- The rest of rule 17: that a draft goes when the folder is emptied, that no show is started until it has,
+  and that the old process exits with 2.
 - That a house gets round to answering and deciding, that every answer is read, and that the choices
   start no later than the notice and the last change require.
 - That cues come on time, and that one frozen or dead process costs the others no beat.
@@ -216,7 +225,8 @@ src/faults.tests runs whole streets on a simulated machine, with pauses, kills, 
 cuts, and compares every cue with a plain model's. It races changes of rules against each other, and
 checks each agreed change against the answers that it needed. It also freezes and kills a house at each
 file operation as it answers and decides, and a proposer as it proposes. It compares `status` with the
-model too, while a decider or `status` itself is frozen at each one. test/street.py runs a street of
+model too, while a decider or `status` itself is frozen at each one, and replaces the show while each
+command is. test/paused.py pauses real houses' terminals, test/street.py runs a street of
 real processes under signals, and test/large.sh tries 20,000 decisions and 150 houses. Some houses in
 both kinds of street have leads, and test/lead.py times real houses' cues.
 

@@ -439,7 +439,7 @@ test "wherever a proposer is held up, its change spares the cues that were print
 
     // Its deadline is beat 8, so a pause of 1.5 s uses up all the answer time, and leaves 0.4 s.
     wait(6.1s)
-    operations = 30
+    operations = 40
     operation = each(1..=operations)
     (result, some(had_proposed)) = sim.pause_at_file_operation(
       operation,

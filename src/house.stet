@@ -31,7 +31,7 @@ pub fn play(folder: Path, name: Name, sheet: Sheet, lead: Lead, last_beat: Beat?
   store = Store.open(folder)
   watcher = Watcher.start(folder)
   var show = store.load()
-  _lock = store.lock_name(name) else fail AlreadyPlaying { name }
+  _lock = store.lock_name(show, name) else fail AlreadyPlaying { name }
 
   player = join(store, edit show, name, sheet, lead)
   var house = House { name, last_beat, store, show, player, announced: show.history.size }
@@ -153,8 +153,10 @@ fn House.print(self, cue: Cue, expected: Beat) {
 fn House.take_part(edit self, looked: Moment) -> Bool {
   // The clock is read again, after the folder. So an agreement shows that the proposal was there
   // before its deadline, and that every house will see it before playing that beat.
-  claim before Store.record(_, number, decision) {
-    last Clock.now returned now and (old @show).may_record(number, decision, now)
+  claim before Store.record(_, known, decision) {
+    last Clock.now returned now
+      and identical(known, old @show)
+      and (old @show).may_record(known.next_number(), decision, now)
   }
 
   // Even if the clock was set back, it never agrees once it has played with the deadline past.
@@ -172,9 +174,9 @@ fn House.take_part(edit self, looked: Moment) -> Bool {
   }
 
   // It answers the pending proposal in its own name, and from the sheet that it's playing.
-  claim before Store.answer(_, number, name, answer) {
+  claim before Store.answer(_, known, name, answer) {
     spec show = old @show
-    number == show.history.size + 1
+    identical(known, show)
       and name == old @name
       and show.pending is :proposal(proposal, _)
       and answer == agreement.answer(
@@ -198,7 +200,7 @@ fn House.take_part(edit self, looked: Moment) -> Bool {
   position = @player.position(@show, Clock.now())
   number = @show.next_number()
   if @show.verdict(looked, position) is some(decision) {
-    @store.record(number, decision)
+    @store.record(@show, decision)
     return true
   }
 
@@ -206,7 +208,7 @@ fn House.take_part(edit self, looked: Moment) -> Bool {
   if @answered == number { return false }
 
   answer = agreement.answer(@show.rules, @show.timeline, proposal, @player.sheet, @last_beat)
-  @store.answer(number, @name, answer)
+  @store.answer(@show, @name, answer)
   @answered = number
   true
 }

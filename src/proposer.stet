@@ -30,7 +30,7 @@ pub fn propose(folder: Path, change: Change, within: BeatCount) -> (Int, Decisio
 
   number = show.next_number()
   {
-    if not store.propose(number, show.proposal_for(change, within, Clock.now())) { return none }
+    if not store.propose(show, show.proposal_for(change, within, Clock.now())) { return none }
 
     loop {
       looked = Clock.now()
@@ -47,14 +47,15 @@ pub fn propose(folder: Path, change: Change, within: BeatCount) -> (Int, Decisio
 // before the folder was read.
 pub fn settle(store: Store, edit show: Show, looked: Moment) -> Bool {
   // It goes by a time that was read after the folder was.
-  claim before Store.record(_, number, decision) {
+  claim before Store.record(_, known, decision) {
     last Clock.now returned now
-      and (old show).may_record(number, decision, now)
+      and identical(known, old show)
+      and (old show).may_record(known.next_number(), decision, now)
       and (old show).verdict(looked, (old show).timeline.next_beat(now)) == decision
   }
 
   decision = show.verdict(looked, show.timeline.next_beat(Clock.now())) else return false
-  store.record(show.next_number(), decision)
+  store.record(show, decision)
   store.catch_up(edit show)
   true
 }

@@ -4,6 +4,7 @@
 //     000001.proposal     the first proposal
 //     000001.answer.elm   the answer to it from the house named elm
 //     000001.decision     what came of it
+//     000001.draft-…      one of those while it's being written
 //     elm.lock            locked while elm is playing, to keep out a second copy
 //
 // Each file appears whole, and is never replaced. So of all who try to write one, exactly one
@@ -35,7 +36,8 @@ fn decision_file(number: Int) -> Text { "{number.zero_pad(6)}.decision" }
 // isn't one of a show's.
 fn parse_file_name(name: Str) -> (Int, Str)? {
   (digits, some(kind)) = name.cut('.') else return none
-  is_ours = kind is "proposal" | "decision" or kind.starts_with("answer.")
+  is_ours =
+    kind is "proposal" | "decision" or kind.starts_with("answer.") or kind.starts_with("draft-")
   if digits.size < 6 or not is_ours { return none }
   (try digits.to_int(), kind)
 }
@@ -51,14 +53,15 @@ pub fn Store.open_to_read(path: Path) -> Store {
 pub fn Store.start(self, settings: Settings) -> Bool {
   if @folder.list_names().any(name => parse_file_name(name) is not none) { return false }
 
-  is_first = @publish(settings_file, json.encode(settings))
+  is_first = @publish(settings_file, json.encode(settings), none)
   @sync()
+  if is_first { @confirm(settings) }
   is_first
 }
 
 pub fn Store.load(self) -> Show {
-  names = @folder.list_names()
   var show = Show.new(@read_settings())
+  names = @folder.list_names()
   @catch_up(edit show)
 
   // A gap would look like the end of the history, and this process would play a different show.
@@ -78,8 +81,20 @@ pub fn Store.catch_up(self, edit show: Show) {
       and after Store.adopt_decisions(_, _) returned _ { Store.read_pending returned _ }
   }
 
-  @adopt_decisions(edit show)
-  @read_pending(edit show)
+  // What it read, or failed to, may have been another show's, unless this one is still there after.
+  claim if succeeds {
+    after Store.read_pending(_, _) returned _ { Store.confirm(settings: show.settings) returned _ }
+  }
+
+  {
+    @adopt_decisions(edit show)
+    @read_pending(edit show)
+  } catch e {
+    @confirm(show.settings)
+    fail e
+  }
+
+  @confirm(show.settings)
 }
 
 fn Store.adopt_decisions(self, edit show: Show) {
@@ -117,7 +132,6 @@ fn Store.adopt_decisions(self, edit show: Show) {
     decisions.push(decision)
   }
 
-  if @is_displaced() or @read_settings() != show.settings { fail Broken.replaced }
   if not decisions.is_empty() { @sync() }
 
   for index, decision in decisions {
@@ -183,30 +197,36 @@ fn Store.read_pending(self, edit show: Show) {
 }
 
 // Returns false if someone else's proposal got that number first.
-pub fn Store.propose(self, number: Int, proposal: Proposal) -> Bool {
-  @publish(proposal_file(number), json.encode(proposal))
+pub fn Store.propose(self, show: Show, proposal: Proposal) -> Bool {
+  @publish(proposal_file(show.next_number()), json.encode(proposal), show)
 }
 
 // An answer is only of use until the deadline, so it isn't worth delaying a cue to sync it. If the
 // house answered before a restart, that answer stands.
-pub fn Store.answer(self, number: Int, house: Name, answer: Answer) {
-  _ = @publish(answer_file(number, house), json.encode(answer), is_synced: false)
+pub fn Store.answer(self, show: Show, house: Name, answer: Answer) {
+  _ = @publish(answer_file(show.next_number(), house), json.encode(answer), show, is_synced: false)
 }
 
 // Someone else's decision may get there first, so only `catch_up` says what was decided.
-pub fn Store.record(self, number: Int, decision: Decision) {
-  claim before Store.publish(_, name, _, is_synced) { name == decision_file(number) and is_synced }
+pub fn Store.record(self, show: Show, decision: Decision) {
+  claim before Store.publish(_, name, _, _, is_synced) {
+    name == decision_file(show.history.size + 1) and is_synced
+  }
 
-  _ = @publish(decision_file(number), json.encode(decision))
+  _ = @publish(decision_file(show.next_number()), json.encode(decision), show)
 }
 
 // Returns none if another process has this name. The kernel unlocks it however the process ends.
-pub fn Store.lock_name(self, house: Name) -> io.File? {
-  claim never uses files except [io.Folder.open_to_write, io.File.lock]
+pub fn Store.lock_name(self, show: Show, house: Name) -> io.File? {
+  claim never uses files except [files.read, io.Folder.open_to_write, io.File.lock]
   claim before io.Folder.open_to_write(_, path, _, _, _) { path.ends_with(".lock") }
 
   file = @folder.open_to_write("{house}.lock", durable: false)
-  file.lock(0s) catch io.Error { reason: :busy, .. } { return none }
+  file.lock(0s) catch io.Error { reason: :busy, .. } {
+    @confirm(show.settings)  // That process may be playing in a later show.
+    return none
+  }
+
   file
 }
 
@@ -231,6 +251,15 @@ fn Store.sync(self) {
     _ = Disk.close(folder.handle)
     fail e
   }
+}
+
+// Fails unless the folder still has the show with these settings.
+fn Store.confirm(self, settings: Settings) {
+  claim if succeeds {
+    last Store.read_settings returned found and found == settings
+  }
+
+  if @is_displaced() or @read_settings() != settings { fail Broken.replaced }
 }
 
 // The open folder follows a rename, but each new process goes by the path. If that leads to another
@@ -304,21 +333,26 @@ fn Store.read(self, name: Str, max_bytes: Int = system.no_limit) -> List<u8>? {
 
 // Returns false if someone else got there first. `save_new` won't do, since it refuses while
 // another save of the name is under way, and that one's process may be frozen.
-fn Store.publish(self, name: Str, contents: Str, is_synced: Bool = true) -> Bool {
+//
+// Every file but the settings is written for a show, which has to be there still once the draft is.
+// So however long this process is held up, the draft can't get its name in a later show: it isn't
+// hidden, so it goes when the folder is emptied, and until then no show can be started.
+fn Store.publish(self, name: Str, contents: Str, show: read Show?, is_synced: Bool = true) -> Bool {
+  proved require show is not none or name == settings_file
+
   // It writes to a new file only, names it by a rename that never replaces, and removes only a
   // draft.
   claim never uses files except [
+    files.read,
     io.Folder.create_new,
     io.File.add,
     io.File.sync,
     io.Folder.rename_new,
     io.Folder.remove,
   ]
-  claim before io.Folder.create_new(_, path, _, _, _) { path.starts_with(".draft-") }
-  claim before io.Folder.remove(_, path, _) { path.starts_with(".draft-") }
-  claim before io.Folder.rename_new(_, from, to, _, _) {
-    from.starts_with(".draft-") and to == name
-  }
+  claim before io.Folder.create_new(_, path, _, _, _) { path.contains(".draft-") }
+  claim before io.Folder.remove(_, path, _) { path.contains(".draft-") }
+  claim before io.Folder.rename_new(_, from, to, _, _) { from.contains(".draft-") and to == name }
 
   // The file is whole before it has its name, and if it's synced, that's after the last write.
   claim before io.File.add(_, _) {
@@ -329,18 +363,32 @@ fn Store.publish(self, name: Str, contents: Str, is_synced: Bool = true) -> Bool
     io.File.add returned _ and (not is_synced or io.File.sync returned _)
   }
 
-  draft = ".draft-{codec.hex(Random.bytes(12))}"
+  claim before io.Folder.rename_new(_, _, _, _, _) {
+    if show is some(known) {
+      after io.Folder.create_new(_, _, _, _, _) returned _ {
+        Store.confirm(settings: known.settings) returned _
+      }
+    }
+  }
+
+  (stem, _) = name.cut('.')
+  draft = "{stem}.draft-{codec.hex(Random.bytes(12))}"
   {
     // This copies the settings' permissions. With this user's own, the neighbors might be unable to
     // read a decision, and would hold their cues for ever.
     file = @folder.create_new(draft, replacing: settings_file)
     file.add("{contents}\n")
     if is_synced { file.sync() }
+    if show is some(known) { @confirm(known.settings) }
     @folder.rename_new(draft, name, durable: false)
   } catch e {
     @folder.remove(draft, durable: false) catch _ {}  // Nothing reads a draft that's left behind.
-    if e.reason is :exists { return false }
-    fail @folder.error(name, e.reason)
+    io.Error(failure) = e else fail e
+    if failure.reason is :exists { return false }
+
+    // The draft may have gone with its show.
+    if show is some(known) { @confirm(known.settings) }
+    fail @folder.error(name, failure.reason)
   }
 
   true
