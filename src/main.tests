@@ -1446,3 +1446,32 @@ test "a house isn't warned of a pattern that's over before its lead lets it star
     expect cues(fir, 0, 30) == ["3 3 60bpm chase f"]
   })
 }
+
+test "a sheet is judged by its cues, whatever its comments, spaces and line endings" {
+  with_show(() => {
+    write_file(
+      "street/000001.decision",
+      `{"agreed":{"beat":500000000,"change":{"pattern":"chase"}}}`,
+    )
+    wait(1m)
+    (text, result) = each(
+      ("twinkle: red green red green # four beats\nchase: porch eaves\n", CommandResult {}),
+      ("twinkle: red green red # waltz\nchase: porch eaves\n", unsuitable_sheet),
+      (
+        "twinkle: red green red #00ff00 red green #note off # eight | beats |\nchase: porch eaves\n",
+        CommandResult {},
+      ),
+      ("# Elm\rtwinkle: red green red green\rchase: porch eaves\r", CommandResult {}),
+      (
+        "# Elm\r\ntwinkle: red green\rchase: # to do\n",
+        failure(2, "edited, line 3: a phrase needs at least one cue"),
+      ),
+      (
+        "twinkle: red\u{a0}green red\u{3000}green red green red green\nchase: porch eaves\n",
+        CommandResult {},
+      ),
+    )
+    write_file("edited", text)
+    expect run_command("play street --house elm --sheet edited --until 6") == result
+  })
+}

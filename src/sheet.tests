@@ -54,3 +54,32 @@ test "the cues are the sheet's words in order, wherever its bars are" (bars: Lis
 test "no text makes the parser panic" (text: Text) {
   _ = parse(each("", "a:") + text) catch _ { return }
 }
+
+fn cues_of(text: Str, pattern: Name) -> List<Text> {
+  (parse(text).patterns.get(pattern) else panic("{pattern} isn't there")).map(step => step.cue)
+}
+
+test "a # by itself begins a comment, and a longer word is a cue" {
+  expect cues_of("a: red green red green # four beats", "a") == ["red", "green", "red", "green"]
+  expect cues_of("a: #ff0000 #note ## x# # eight | beats |", "a")
+    == ["#ff0000", "#note", "##", "x#"]
+  expect cues_of(each("a: x #", "a: x #|y", "a: x\t#\t\u{1b}", "#a: y\na: x"), "a") == ["x"]
+  expect parse(each("chase: # to do", "chase:#", "chase: x |# y")) fails BadLine {
+    number: 1,
+    mistake: :empty_phrase,
+  }
+}
+
+test "CR ends a line, and so does CR LF, once" {
+  expect cues_of("# Elm\rtwinkle: red green\rchase: porch\r", "twinkle") == ["red", "green"]
+  expect parse("# Elm\r\ntwinkle: red green\rchase: # to do\n") fails BadLine {
+    number: 3,
+    mistake: :empty_phrase,
+  }
+
+  expect parse("\r\r\n\n\rtwinkle") fails BadLine { number: 5, mistake: :no_colon }
+}
+
+test "a no-break space parts two cues" {
+  expect cues_of("a: red\u{a0}green red\u{3000}green", "a") == ["red", "green", "red", "green"]
+}
