@@ -83,3 +83,48 @@ test "CR ends a line, and so does CR LF, once" {
 test "a no-break space parts two cues" {
   expect cues_of("a: red\u{a0}green red\u{3000}green", "a") == ["red", "green", "red", "green"]
 }
+
+// All of Unicode's White_Space but CR and LF.
+const spaces = "\t\u{b}\u{c} \u{85}\u{a0}\u{1680}\u{2000}\u{2001}\u{2002}\u{2003}\u{2004}\u{2005}"
+  + "\u{2006}\u{2007}\u{2008}\u{2009}\u{200a}\u{2028}\u{2029}\u{202f}\u{205f}\u{3000}"
+
+// One way to write a line of a sheet. Each number picks from a list of choices.
+data Layout {
+  cues: List<(u8, Bool)>,  // After the first, each with whether a bar comes before it.
+  space: u8,
+  is_padded: Bool,
+  comment: Text?,
+  line_above: u8,
+  ending: u8,
+}
+
+fn pick<T: Copy>(choices: [T], number: u8) -> T { choices[Int(number) % choices.size] }
+
+test "a sheet has just the cues and phrases that were meant, however it's laid out" (
+  layouts: List<Layout>,
+) {
+  var text = "", meant = Map<Name, Pattern>()
+  for index, layout in layouts {
+    space = "{pick(spaces.char_list(), layout.space)}"
+    pad = if layout.is_padded { space } else { "" }
+    ending = pick<Text>(["\n", "\r\n", "\r"], layout.ending)
+    text.add(pick<Text>(["", "{pad}{ending}", "{pad}#p{index}: x{ending}"], layout.line_above))
+
+    var steps: List<Step> = [Step { cue: "on", starts_phrase: true }]
+    text.add("{pad}p{index}{pad}:{pad}on")
+    for (choice, starts_phrase) in layout.cues {
+      cue = pick<Text>(["red", "#ff0000", "#note", "##", "c#", "a:#", "grün"], choice)
+      text.add(if starts_phrase { "{pad}|{pad}{cue}" } else { "{space}{cue}" })
+      steps.push(Step { cue, starts_phrase })
+    }
+
+    if layout.comment is some(comment) {
+      text.add("{space}#{space}{comment.replace("\r", "|").replace("\n", ":")}")
+    }
+
+    text.add("{pad}{ending}")
+    meant["p{index}"] = steps
+  }
+
+  expect parse(text).patterns == meant
+}
