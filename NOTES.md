@@ -82,6 +82,8 @@ None.
   a hand-written decision isn't checked against the answers. A needed house whose sheet it doesn't
   suit adopts it if it's playing, and otherwise can't join until that beat.
 - Proposals, answers and decisions get the permissions of `show.json`, whatever their writer's umask.
+- A sheet's spaces are the characters that Unicode calls White_Space. So its line and paragraph
+  separators part two cues and don't end a line, and a zero-width space is part of a cue.
 - Only one process can play under each house's name. Names of houses and patterns are 1 to 64
   lower-case letters, digits, dashes or underscores.
 - The notice and `--within` are 1 to 10,000 beats, the answer time is 1 ms to 10 minutes, and a show

@@ -42,9 +42,14 @@ depends on the decision, so the last line gives the deadline in its place:
     now: waiting at beat 20 for the decision on change 1
 
 A cue sheet has a line for each pattern, with a word for each beat and a bar between phrases. A
-pattern repeats until it's changed. Lines that begin with `#` are comments.
+pattern repeats until it's changed. Lines that begin with `#` are comments. So is the rest of a line,
+bars and all, from a `#` that would be a whole cue by itself.
 
-    twinkle: red green red green | white white gold off
+    twinkle: red green red green | white white gold off  # two phrases
+
+A longer word is still a cue, so that `#ff0000` can be a color. That goes for `#note` too, with no
+warning, so put a space after a comment's `#`. Lines may end in LF, CR LF or CR, and any Unicode space
+counts as an ordinary one.
 
 ## Making up for slow lights
 

@@ -1,7 +1,8 @@
 // A house's cue sheet, which says what its lights do on each beat of the patterns that it knows.
 // Each line is a pattern, with bars between its phrases:
 //
-//     twinkle: red green red green | white off
+//     twinkle: red green red green | white off  # a comment
+import unicode
 import ./timeline { Beat, Name, Section }
 
 data Step { cue: Text, starts_phrase: Bool }
@@ -26,9 +27,10 @@ pub data BadLine { number: Int, mistake: Mistake }
 
 pub fn parse(text: Str) -> Sheet {
   var patterns = Map<Name, Pattern>()
-  for index, line in text.trim_prefix("\u{feff}").lines() {
-    // Only a whole line can be a comment, since a cue may be a color such as #ff0000.
-    if line.is_blank() or line.trim().starts_with("#") { continue }
+  lines = text.trim_prefix("\u{feff}").replace("\r\n", "\n").replace("\r", "\n")
+  for index, padded in lines.lines() {
+    line = unicode.trim(padded)
+    if line.is_empty() or line.starts_with("#") { continue }
     add_pattern(edit patterns, line) catch mistake { fail BadLine { number: index + 1, mistake } }
   }
 
@@ -37,17 +39,22 @@ pub fn parse(text: Str) -> Sheet {
 
 fn add_pattern(edit patterns: Map<Name, Pattern>, line: Str) {
   (label, some(phrases)) = line.cut(':') else fail Mistake.no_colon
-  name = Name.of(label.trim()) else fail Mistake.bad_name
+  name = Name.of(unicode.trim(label)) else fail Mistake.bad_name
   if patterns.has(name) { fail Mistake.repeated }
 
   var steps = List<Step>()
   for phrase in phrases.split('|') {
-    cues = phrase.words().list()
+    // Only a # by itself begins a comment, since a cue may be a color such as #ff0000.
+    words = unicode.words(phrase)
+    comment = words.find("#")
+    cues = words[..comment else words.size]
     if cues.is_empty() { fail Mistake.empty_phrase }
     for index, cue in cues {
       if cue.char_list().any(c => c.is_unsafe_to_print()) { fail Mistake.unprintable }
       steps.push(Step { cue, starts_phrase: index == 0 })
     }
+
+    if comment is not none { break }
   }
 
   patterns[name] = steps
