@@ -1475,3 +1475,28 @@ test "a sheet is judged by its cues, whatever its comments, spaces and line endi
     expect run_command("play street --house elm --sheet edited --until 6") == result
   })
 }
+
+test "a house stops if the latest decision is lost, and goes by the folder once it's restarted" {
+  with_show(() => {
+    (elm, oak) = (start_house("elm"), start_house("oak"))
+    expect run_command("propose street --pattern chase")
+      == printed(0, "change 1 agreed: chase from beat 12")
+    wait(5s)
+    oak.signal(:stop)
+    remove_file("street/000001.decision")
+    expect elm.wait_for_exit(150ms) == 2
+    expect elm.stderr().ends_with("lights: 000001.decision is missing from the history\n")
+
+    // Oak doesn't look until ash has called the change off.
+    ash = start_house("ash")
+    wait(1s)
+    oak.signal(:cont)
+    expect oak.wait_for_exit(150ms) == 2
+    expect oak.stderr().ends_with("lights: 000001.decision has changed since it was read\n")
+
+    returned = start_house("elm")
+    wait(12s)
+    expect cues(returned, 16, 16) == ["16 16 60bpm twinkle e0"]
+    expect cues(ash, 16, 16) == ["16 16 60bpm twinkle a1"]
+  })
+}
