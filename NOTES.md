@@ -27,6 +27,8 @@ None.
 16. A house that says that it's trying again plays and answers again within a second of the folder
     working, and skips the beats that are over.
 17. Nothing that a process writes for one show affects another, wherever that process is held up.
+18. A house or a proposer exits with 2 at its next look if the latest decision that it has read is gone,
+    or says something else.
 
 ## Other rules
 - New rules hold for every later proposal as soon as they're agreed, even before their beat has come.
@@ -65,7 +67,7 @@ None.
   a hand-written decision, says so and falls in with the street from its next cue.
 - A house that can't read or sync the folder, or can't record an overdue decision, holds its cues and
   keeps trying. It exits with 2 if that happens as it joins, if the show is removed or replaced, or if a
-  decision is damaged.
+  decision is damaged. A latest decision that can't be read again is only tried again.
 - A house plays on if its folder is only moved. It stops once another folder, even a copy, takes the
   path that it was given.
 - A show is known by its settings, so a `show.json` that's put back just as it was is the same show.

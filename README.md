@@ -125,6 +125,11 @@ late works out its place from `show.json` and the decisions.
 The houses have to share a clock, and see each other's files at once, as processes on one Linux machine
 do. Network folders haven't been tried. Don't edit or remove a running show's files.
 
+If the latest decision that a running house has read is removed, or changed to say something else, the
+house exits with 2 and names it. So does a waiting `propose`. Restarted, it goes by the folder. **A process
+that starts after the loss can't tell,** since no later decision shows a gap. It takes that change to be
+undecided, and may call it off. A running house doesn't read the earlier decisions again.
+
 To use the folder for a new show, empty it, as with `rm street/*`, and `start` again. The old show's
 processes exit with 2, however long they were held up, and none of their proposals, answers or decisions
 gets into the new one. An older build doesn't promise that, so stop those first.
@@ -240,4 +245,6 @@ both kinds of street have leads, and test/lead.py times real houses' cues.
 Each file that's read is checked against its type's ranges, and each agreed beat has to come after the
 last change. A decision that leaves no house required, or that the rules refuse in another way, is
 reported as damaged, unless it just names nothing. A process also checks on every look that `show.json`
-is still the one that it joined, and that no other folder has taken its path.
+is still the one that it joined, that no other folder has taken its path, and that the latest decision
+that it adopted is still there and says the same (rule 18). It checks those again before it gives a
+proposal, an answer or a decision its name.

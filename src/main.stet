@@ -221,6 +221,7 @@ fn main() -> u8 {
       Broken(:no_show) => report(trouble, "that folder has no show")
       Broken(:replaced) => report(trouble, "that folder now has a different show")
       Broken(:lost(file)) => report(trouble, "{file} is missing from the history")
+      Broken(:altered(file)) => report(trouble, "{file} has changed since it was read")
       Broken(:damaged(file, problem)) => report(trouble, "{file} is damaged: {problem}")
       Refusal(refusal) => report(refused, refusal.describe())
       house.AlreadyPlaying(twin) => report(refused, "{twin.name} is already playing in that folder")

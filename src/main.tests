@@ -420,13 +420,13 @@ test "cues come on time through a deadline and a change of tempo, with or withou
     write_file("street/000001.decision", `{"agreed":{"beat":3,"change":{"tempo":250}}}`)
     write_file("street/000002.proposal", `{"change":{"tempo":90},"deadline":6,"within":8}`)
 
-    // A look at the simulated folder takes about 8 ms. Before beat 6, ash also has to call the
+    // A look at the simulated folder takes about 10 ms. Before beat 6, ash also has to call the
     // second change off itself, and look again.
     for beat in 0..9 {
       due = settings.start + 750ms * min(beat, 3) + 240ms * max(beat - 3, 0)
       wait(due - 1ms - Clock.now())
       expect cues(ash, 0, 30).size == beat
-      wait(if beat == 6 { 30ms } else { 15ms })
+      wait(if beat == 6 { 35ms } else { 15ms })
       expect cues(ash, 0, 30).size == beat + 1
     }
 

@@ -21,7 +21,12 @@ import ./timeline { Name }
 pub type Store { path: Path, folder: io.Folder }
 
 // Something that's wrong with the folder's contents, and that trying again won't mend.
-pub type Broken = no_show | replaced | lost(file: Text) | damaged(file: Text, problem: Text)
+pub type Broken =
+  | no_show
+  | replaced
+  | lost(file: Text)
+  | altered(file: Text)
+  | damaged(file: Text, problem: Text)
 
 const settings_file = "show.json"
 
@@ -99,15 +104,19 @@ pub fn Store.catch_up(self, edit show: Show) {
 
 fn Store.adopt_decisions(self, edit show: Show) {
   // The history grows by just the decisions that are read, each under its own number, and the
-  // reading goes on until one isn't there.
+  // reading goes on until one isn't there. The latest that was known is read again, and is the
+  // same.
   claim (old show).history.is_prefix_of(show.history) and show.settings == (old show).settings
   claim if succeeds {
     Store.read_decision(number: show.history.size + 1) returned none
-      and Store.read_decision.calls.size == show.history.size - (old show).history.size + 1
+      and Store.read_decision.calls.size
+        == show.history.size - (old show).history.size + 1 + min((old show).history.size, 1)
       and every Store.read_decision(_, number) returned found {
         show.history.get(number - 1) == found
       }
   }
+
+  claim if succeeds { Store.confirm_latest_decision(show: old show) returned _ }
 
   // What's pending is forgotten when it's decided, and not before.
   claim if show.history.size == (old show).history.size {
@@ -132,6 +141,8 @@ fn Store.adopt_decisions(self, edit show: Show) {
     decisions.push(decision)
   }
 
+  // This comes after the reading, or what was read might follow from another decision.
+  @confirm_latest_decision(show)
   if not decisions.is_empty() { @sync() }
 
   for index, decision in decisions {
@@ -262,6 +273,22 @@ fn Store.confirm(self, settings: Settings) {
   if @is_displaced() or @read_settings() != settings { fail Broken.replaced }
 }
 
+// Fails unless the folder still has the last decision that this process adopted. If that one is
+// lost, no gap shows it, and whoever starts next decides that change afresh.
+fn Store.confirm_latest_decision(self, show: Show) {
+  claim if succeeds {
+    Store.read_decision.calls.size == min(show.history.size, 1)
+      and every Store.read_decision(_, number) returned found {
+        number == show.history.size and found == show.history.last()
+      }
+  }
+
+  adopted = show.history.last() else return
+  name = decision_file(show.history.size)
+  found = @read_decision(show.history.size) else fail Broken.lost(name)
+  if found != adopted { fail Broken.altered(name) }
+}
+
 // The open folder follows a rename, but each new process goes by the path. If that leads to another
 // folder, even a copy of this one, the street would be split between the two.
 fn Store.is_displaced(self) -> Bool {
@@ -379,15 +406,19 @@ fn Store.publish(self, name: Str, contents: Str, show: read Show?, is_synced: Bo
     file = @folder.create_new(draft, replacing: settings_file)
     file.add("{contents}\n")
     if is_synced { file.sync() }
-    if show is some(known) { @confirm(known.settings) }
+    if show is some(known) {
+      @confirm_latest_decision(known)
+      @confirm(known.settings)
+    }
+
     @folder.rename_new(draft, name, durable: false)
   } catch e {
     @folder.remove(draft, durable: false) catch _ {}  // Nothing reads a draft that's left behind.
-    io.Error(failure) = e else fail e
-    if failure.reason is :exists { return false }
+    if e is io.Error { reason: :exists, .. } { return false }
 
-    // The draft may have gone with its show.
+    // What's missing may have gone with its show.
     if show is some(known) { @confirm(known.settings) }
+    io.Error(failure) = e else fail e
     fail @folder.error(name, failure.reason)
   }
 
