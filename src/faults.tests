@@ -302,10 +302,20 @@ test "whatever fails, what was played and announced is in the history, and the s
   check_recovery()
 }
 
-// This has to fail if `Store.read_pending` doesn't sync. The fault goes by a count of calls, so try
-// that again after changing the store's file operations.
-test "an answer doesn't outlast its proposal when the power fails" {
+test "the show goes on if the power fails as the houses answer" {
   check_recovery("crash(Disk.open_to_change, 7), torn_power_loss(crash, 1)")
+}
+
+// This has to fail if `Store.read_pending` doesn't sync.
+test "an answer doesn't outlast its proposal when the power fails" {
+  with_street(() => {
+    _ = start_command("play street --house elm --sheet elm")
+    _ = start_command("propose street --pattern chase")
+    wait(500ms)
+    expect read_file("street/000001.answer.elm") is not none
+    power_loss()
+    expect read_file("street/000001.proposal") is not none
+  })
 }
 
 const early_proposal = `{"change":{"pattern":"chase"},"deadline":1,"within":8}`
