@@ -1,11 +1,14 @@
 #!/usr/bin/env python3
 """Holds real houses up as they print, by pausing their terminals as Ctrl-S does."""
 import glob
+import json
 import os
+import select
 import subprocess
 import termios
 import time
 from contextlib import contextmanager
+from datetime import datetime
 
 PROGRAM = os.environ["PROGRAM"]
 
@@ -18,10 +21,16 @@ def start(folder, options):
     assert lights(f"start {folder} --pattern twinkle {options}").returncode == 0
 
 
+def write_by_hand(path, contents):
+    with open("unfinished", "w") as file:
+        json.dump(contents, file)
+    os.rename("unfinished", path)
+
+
 class Terminal:
     def __init__(self):
         screen, self.device = os.openpty()
-        self.screen = open(screen)
+        self.screen = open(screen, "rb", buffering=0)
 
     def pause(self):
         termios.tcflow(self.device, termios.TCOOFF)
@@ -30,7 +39,11 @@ class Terminal:
         termios.tcflow(self.device, termios.TCOON)
 
     def read_line(self):
-        return self.screen.readline()
+        return self.screen.readline().decode()
+
+    def discard_lines(self):
+        while select.select([self.screen], [], [], 0.02)[0]:
+            self.read_line()
 
 
 @contextmanager
@@ -52,9 +65,8 @@ def check_old_show_stays_out():
 
         # Proposal 2 is open when elm is paused, and overdue when it goes on.
         deadline = int(lights("status street").stdout.split("now: beat ")[1].split(",")[0]) + 20
-        with open("proposal", "w") as proposal:
-            print(f'{{"change":{{"tempo":60}},"deadline":{deadline},"within":8}}', file=proposal)
-        os.rename("proposal", "street/000002.proposal")
+        proposal = {"change": {"tempo": 60}, "deadline": deadline, "within": 8}
+        write_by_hand("street/000002.proposal", proposal)
         time.sleep(0.3)
         terminal.pause()
         time.sleep(2.5)
@@ -69,11 +81,43 @@ def check_old_show_stays_out():
     assert lights("status street").returncode == 0
 
 
+def check_skips_old_beats(folder, tempo, logs_to_terminal):
+    start(folder, f"--tempo {tempo} --require elm")
+    terminal = Terminal()
+    log = terminal.device if logs_to_terminal else subprocess.DEVNULL
+    with play(folder, "--lead 5s", terminal.device, log):
+        terminal.read_line()
+        terminal.pause()
+        terminal.discard_lines()
+
+        # A far change lets elm use all of its lead, so many cues are due at once.
+        change = {"agreed": {"beat": 1000, "change": {"pattern": "chase"}}}
+        write_by_hand(f"{folder}/000001.decision", change)
+        time.sleep(6)
+        resumed = time.time()
+        terminal.resume()
+
+        over = []
+        while True:
+            line = terminal.read_line()
+            if line.startswith("elm:"):
+                continue
+            begins = datetime.fromisoformat(line.split()[0].replace("Z", "+00:00")).timestamp()
+            if begins + 60 / tempo > resumed:
+                break
+            over.append(line)
+
+    assert len(over) <= 1, over
+
+
 def main():
     with open("sheet", "w") as sheet:
         print("twinkle: red green red green\nchase: porch eaves", file=sheet)
 
     check_old_show_stays_out()
+    check_skips_old_beats("lane", 120, logs_to_terminal=False)
+    check_skips_old_beats("road", 600, logs_to_terminal=False)
+    check_skips_old_beats("mews", 120, logs_to_terminal=True)
 
 
 main()
