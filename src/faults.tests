@@ -1023,3 +1023,32 @@ test "a latest decision that's only written anew, or can't be read for a while, 
     check_plays_again(elm, "street")
   })
 }
+
+test "wherever a house is held up, it prints at most one cue that's over, whatever its lead" {
+  with_elm_alone(() => {
+    elm = start_command("play street --house elm --sheet elm --lead {each(0s, 300ms, 2s, 5s)}")
+    wait(4.1s)
+    elm.signal(:stop)
+    write_file("street/000001.decision", `{"agreed":{"beat":100,"change":{"pattern":"chase"}}}`)
+    wait(2s)
+    (_, some((printed, resumed))) = sim.pause_at_file_operation(
+      each(1..=20),
+      1m,
+      () => {
+        elm.signal(:cont)
+        wait(11s)
+      },
+      _ => {
+        wait(each(1.2s, 10s))
+        (elm.stdout().lines().size, Clock.now())
+      },
+    ) else panic("elm is still running")
+
+    times = elm.stdout().lines()[printed..].map(line => {
+      time.parse(line.cut(' ').0) else panic("a cue starts with its time")
+    })
+
+    expect times.count(begins => begins + 500ms <= resumed) <= 1
+    expect times.any(begins => begins > resumed)
+  })
+}

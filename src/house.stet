@@ -102,6 +102,15 @@ fn House.take_turn(edit self) -> Moment {
     last Clock.now returned time and cue.time - time <= (old @player).lead
   }
 
+  // Printing can take any time. So only the first can be for a beat that was over by then.
+  claim before House.print(_, cue, _) {
+    after House.print(_, _, _) returned _ { Clock.now called }
+      and (House.print never called
+        or (last Clock.now returned time
+          and last Store.catch_up(_, seen) returned _
+          and cue.beat + 1 >= seen.timeline.next_beat(time)))
+  }
+
   // Each is for a later beat than any before it, in this turn or an earlier one.
   claim before House.print(_, cue, _) {
     cue.beat >= (old @player).next_beat
