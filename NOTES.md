@@ -29,6 +29,7 @@ None.
 17. Nothing that a process writes for one show affects another, wherever that process is held up.
 18. A house or a proposer exits with 2 at its next look if the latest decision that it has read is gone,
     or says something else.
+19. Each time a house is held up, it prints at most one cue whose beat is over, whatever its lead.
 
 ## Other rules
 - New rules hold for every later proposal as soon as they're agreed, even before their beat has come.

@@ -71,8 +71,8 @@ Each cue then comes 300 ms early, whatever the tempo. The line is the same, with
   of its lead.
 - A house starts with the first beat that's at least its lead away. To play beat 0, start the show with
   `--in`, and have the house running at least its lead before then.
-- A house that was held up skips only the beats that are over. With `--until`, it exits once it has
-  printed that beat's cue.
+- A house that was held up finishes the cue that it was about to print, and then skips just the beats that
+  are over. With `--until`, it exits once it has printed that beat's cue.
 - The lead isn't saved, and may differ at a restart. It doesn't alter a house's answers, or bring a
   deadline any nearer.
 
@@ -198,13 +198,16 @@ printed on time, is only tested.
 13. **A change of rules alone alters no cue.** Every beat keeps its time, tempo, pattern and step. A house
     offers every choice of beat for it, up to its `--until`.
 14. **No cue comes more than the lead before its beat.** A house passes over a beat only if it's over, or
-    was nearer than the lead when the house joined. A lead doesn't bring a deadline any nearer. All this
-    goes by the clock as the house last read it, so one that's held up while printing may still print
-    beats that are over (see REVIEWS.md).
+    was nearer than the lead when the house joined. A lead doesn't bring a deadline any nearer. What's
+    due goes by the clock as the house read it before its last look at the folder.
 15. **A running house prints no cue twice, or out of order,** whatever the clock does.
 
 For rule 17, a proposal, an answer or a decision is proved to get its name only if its show's settings
 were read from the folder after its draft was made. Each look at the folder ends by reading them too.
+
+For rule 19, a house is proved to read the clock after each cue, and to print no further cue that's over
+by that time. So of the cues that follow one look at the folder, only the first can be over, unless the
+house is held up again.
 
 A show is also proved to be started with the notice and the required houses that were asked for.
 

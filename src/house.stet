@@ -83,15 +83,17 @@ fn House.take_turn(edit self) -> Moment {
   // The clock is read before the folder. So a proposal that this look misses was made after this
   // beat began, and can only be agreed for one that's beyond the notice.
   claim before Store.catch_up(_, _) { Clock.now called }
-  claim before Player.take_cue(_, _, time) {
-    Clock.now.calls.size == 1 and last Clock.now returned time and Store.catch_up returned _
+  claim before Player.take_cue(_, _, looked, now) {
+    Clock.now.calls[0].result == looked
+      and last Clock.now returned now
+      and Store.catch_up returned _
   }
 
   // An answer that this look misses hadn't come by that time either.
-  claim before House.take_part(_, looked) { last Clock.now returned looked }
+  claim before House.take_part(_, looked) { Clock.now.calls[0].result == looked }
 
   // The cue that's printed is the one for the show as that look left it.
-  claim before Player.take_cue(_, show, _) {
+  claim before Player.take_cue(_, show, _, _) {
     any Store.catch_up(_, seen) returned _ { identical(seen, show) }
   }
 
@@ -99,7 +101,7 @@ fn House.take_turn(edit self) -> Moment {
 
   // No cue is printed more than the lead before its beat.
   claim before House.print(_, cue, _) {
-    last Clock.now returned time and cue.time - time <= (old @player).lead
+    Clock.now.calls[0].result is some(looked) and cue.time - looked <= (old @player).lead
   }
 
   // Printing can take any time. So only the first can be for a beat that was over by then.
@@ -120,26 +122,35 @@ fn House.take_turn(edit self) -> Moment {
   claim @player.next_beat >= (old @player).next_beat and @player.lead == (old @player).lead
   claim every House.print(_, cue, _) returned _ { cue.beat < @player.next_beat }
 
-  now = Clock.now()
+  looked = Clock.now()
   @store.catch_up(edit @show)
-  @announce_decisions()
+
+  // Any output may hold the house up, so the clock is read again after each. If it were after the
+  // look too, a house whose disk takes longer than a beat to read would never print a cue.
+  var now = looked
+  if @announced < @show.history.size {
+    @announce_decisions()
+    now = Clock.now()
+  }
 
   var expected = @player.next_beat
-  while @player.take_cue(@show, now) is some(cue) {
+  while @player.take_cue(@show, looked, now) is some(cue) {
     invariant every House.print(_, earlier, _) returned _ { earlier.beat < @player.next_beat }
+    invariant last Clock.now returned now
 
     @print(cue, expected)
     expected = @player.next_beat
+    now = Clock.now()
   }
 
-  has_written = @take_part(looked: now)
-  if @show.timeline.next_beat(now) < @player.begun {
+  has_written = @take_part(looked)
+  if @show.timeline.next_beat(looked) < @player.begun {
     @complain("the clock was set back, so waiting for beat {@player.next_beat}")
   } else {
     @complaint = none
   }
 
-  if has_written { now } else { @player.wake_time(@show, now) }
+  if has_written { looked } else { @player.wake_time(@show, looked) }
 }
 
 // This doesn't watch the folder, since the draft of a failed write would end that wait at once.

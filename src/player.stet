@@ -3,6 +3,7 @@ import ./sheet { Sheet }
 import ./show { Show }
 import ./timeline {
   Beat, Name, Tempo, Timeline, a_beat_that_has_begun_is_counted, beats_come_in_order,
+  the_count_never_runs_backward,
 }
 
 pub data Cue { beat: Beat, time: Moment, tempo: Tempo, pattern: Name, lights: Text }
@@ -24,15 +25,19 @@ pub fn Player.new(sheet: Sheet, lead: Lead, joined: Moment) -> Player {
 }
 
 // Returns the next cue that's due, once. Several may be due at a time. The folder has to have been
-// read after `now` was, or a proposal could be missed.
-pub fn Player.take_cue(edit self, show: Show, now: Moment) -> Cue? {
+// read after `looked` was, or a proposal could be missed. The house may have been held up since,
+// so `now` says which beats are over.
+pub fn Player.take_cue(edit self, show: Show, looked: Moment, now: Moment) -> Cue? {
+  spec latest = max(looked, now)
+
   // No beat is played twice, out of order, more than the lead early, when it's over, or while a
   // decision could still affect it.
   claim if result is some(cue) {
     old @next_beat <= cue.beat < @next_beat
-      and cue.time - now <= @lead
+      and cue.time - looked <= @lead
+      and cue.beat + 1 >= show.timeline.next_beat(looked)
       and cue.beat + 1 >= show.timeline.next_beat(now)
-      and show.is_settled(cue.beat, now)
+      and show.is_settled(cue.beat, looked)
   } else {
     identical(self, old self)
   }
@@ -42,11 +47,12 @@ pub fn Player.take_cue(edit self, show: Show, now: Moment) -> Cue? {
 
   // Any other beat is played as soon as it's within the lead, and none is passed over.
   claim every beat: Beat {
-    if (old self).wants(show.timeline, beat, now) {
+    if (old self).wants(show.timeline, beat, latest) {
       beat + 1 >= @next_beat
-        and if show.timeline.time_of(beat) <= (now + @lead).ms() and show.is_settled(beat, now) {
-          result is not none
-        }
+        and if show.timeline.time_of(beat) <= (looked + @lead).ms()
+            and show.is_settled(beat, looked) {
+              result is not none
+            }
     }
   }
 
@@ -54,15 +60,16 @@ pub fn Player.take_cue(edit self, show: Show, now: Moment) -> Cue? {
   claim if result is some(cue) { cue == cue_for(show.timeline, @sheet, cue.beat) }
 
   // Playing early doesn't bring a deadline any nearer.
-  claim if result is not none { @begun == max(old @begun, show.timeline.next_beat(now)) }
+  claim if result is not none { @begun == max(old @begun, show.timeline.next_beat(looked)) }
 
-  beat = @upcoming(show.timeline, now)
-  if show.timeline.time_of(beat) > (now + @lead).ms() or not show.is_settled(beat, now) {
+  beat = @upcoming(show.timeline, max(looked, now))
+  if show.timeline.time_of(beat) > (looked + @lead).ms() or not show.is_settled(beat, looked) {
     return none
   }
 
-  proof a_beat_that_has_begun_is_counted(show.timeline, beat, now + @lead)
-  (@next_beat, @begun) = (beat + 1, @position(show, now))
+  proof a_beat_that_has_begun_is_counted(show.timeline, beat, looked + @lead)
+  proof the_count_never_runs_backward(show.timeline, min(looked, now), latest)
+  (@next_beat, @begun) = (beat + 1, @position(show, looked))
   cue_for(show.timeline, @sheet, beat)
 }
 

@@ -13,16 +13,18 @@ fn joined_at(time: Moment, lead: Lead = 0s) -> Player {
   Player.new(sheet.parse("twinkle: red green blue"), lead, time)
 }
 
+fn Player.cue_at(edit self, show: Show, now: Moment) -> Cue? { @take_cue(show, now, now) }
+
 test "a late joiner waits for the next beat, and comes in at its place in the pattern" {
   var player = joined_at(second(3) + 1ms)
-  expect player.take_cue(one_beat_a_second(), second(4) - 1ms) is none
-  expect player.take_cue(one_beat_a_second(), second(4) + 5ms)
+  expect player.cue_at(one_beat_a_second(), second(4) - 1ms) is none
+  expect player.cue_at(one_beat_a_second(), second(4) + 5ms)
     == Cue { beat: 4, time: second(4), tempo: 60, pattern: "twinkle", lights: "green" }
 }
 
 test "beats are skipped when the clock jumps forward, and not repeated when it jumps back" {
   var player = joined_at(second(-5))
-  beats = [-1, 0, 0, 7, 3, 7, 8].map(n => player.take_cue(one_beat_a_second(), second(n))?.beat)
+  beats = [-1, 0, 0, 7, 3, 7, 8].map(n => player.cue_at(one_beat_a_second(), second(n))?.beat)
   expect beats == [none, 0, none, 7, none, none, 8]
   expect player.position(one_beat_a_second(), second(2)) == 9
 }
@@ -30,10 +32,10 @@ test "beats are skipped when the clock jumps forward, and not repeated when it j
 test "a house doesn't play a proposal's deadline until it knows the decision" {
   var show = one_beat_a_second(), player = joined_at(second(0))
   show.pending = :proposal(Proposal { change: Change { tempo: 90 }, deadline: 5, within: 8 }, Map())
-  expect player.take_cue(show, second(4))?.beat == 4
-  expect player.take_cue(show, second(5)) is none
+  expect player.cue_at(show, second(4))?.beat == 4
+  expect player.cue_at(show, second(5)) is none
   expect show.adopt(:called_off(:too_late))
-  expect player.take_cue(show, second(5))?.beat == 5
+  expect player.cue_at(show, second(5))?.beat == 5
 }
 
 fn last_settled(show: Show, now: Moment) -> Int? {
@@ -54,7 +56,7 @@ test "a beat is settled once the notice, or a change that's agreed, rules out an
 
 fn Player.take_beats(edit self, show: Show, now: Moment) -> List<Int> {
   var beats = List<Int>()
-  while @take_cue(show, now) is some(cue) { beats.push(cue.beat) }
+  while @cue_at(show, now) is some(cue) { beats.push(cue.beat) }
   beats
 }
 
@@ -83,4 +85,11 @@ test "a house with a lead skips only the beats that are over, and repeats none" 
   beats = [-2, 1, 9, 3, 9, 10].map(n => player.take_beats(show, second(n)))
   expect beats == [[0], [1, 2, 3], [9, 10, 11], [], [], [12]]
   expect player.position(show, second(2)) == 11
+}
+
+test "a house that's held up after its look skips what's over, and plays no more than was due" {
+  show = one_beat_a_second()
+  var player = joined_at(second(-9), lead: 3s)
+  beats = [0, 2, -5, 2].map(n => player.take_cue(show, second(0), second(n))?.beat)
+  expect beats == [0, 2, 3, none]
 }

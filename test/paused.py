@@ -7,6 +7,7 @@ import select
 import subprocess
 import termios
 import time
+from concurrent.futures import ThreadPoolExecutor
 from contextlib import contextmanager
 from datetime import datetime
 
@@ -22,9 +23,9 @@ def start(folder, options):
 
 
 def write_by_hand(path, contents):
-    with open("unfinished", "w") as file:
+    with open(f"{path}.unfinished", "w") as file:
         json.dump(contents, file)
-    os.rename("unfinished", path)
+    os.rename(f"{path}.unfinished", path)
 
 
 class Terminal:
@@ -97,27 +98,34 @@ def check_skips_old_beats(folder, tempo, logs_to_terminal):
         resumed = time.time()
         terminal.resume()
 
-        over = []
+        over, allowed = [], 1
         while True:
             line = terminal.read_line()
             if line.startswith("elm:"):
+                if "agreed" in line and not over:
+                    allowed = 0  # This is the line that it was writing.
                 continue
             begins = datetime.fromisoformat(line.split()[0].replace("Z", "+00:00")).timestamp()
             if begins + 60 / tempo > resumed:
                 break
             over.append(line)
 
-    assert len(over) <= 1, over
+    assert len(over) <= allowed, over
 
 
 def main():
     with open("sheet", "w") as sheet:
         print("twinkle: red green red green\nchase: porch eaves", file=sheet)
 
-    check_old_show_stays_out()
-    check_skips_old_beats("lane", 120, logs_to_terminal=False)
-    check_skips_old_beats("road", 600, logs_to_terminal=False)
-    check_skips_old_beats("mews", 120, logs_to_terminal=True)
+    with ThreadPoolExecutor(4) as pool:
+        checks = [
+            pool.submit(check_old_show_stays_out),
+            pool.submit(check_skips_old_beats, "lane", 120, logs_to_terminal=False),
+            pool.submit(check_skips_old_beats, "road", 600, logs_to_terminal=False),
+            pool.submit(check_skips_old_beats, "mews", 120, logs_to_terminal=True),
+        ]
+    for check in checks:
+        check.result()
 
 
 main()
