@@ -1,5 +1,8 @@
 # Reviews
 
+The three bugs below have since been fixed, and so have cases 2 and 9, within the limits that README.md
+gives. The other cases stand.
+
 ## 2027-01-09, at 7fdb5cd
 
 One small bug, in a house with a lead. No change split the street unless a file was removed by hand.
