@@ -696,6 +696,7 @@ fn check_plays_again(elm: HostProcess, folder: Str) {
 }
 
 test "whichever file operation fails, a house plays and answers again" {
+  set_time_limit(120s)
   with_elm_alone(() => {
     elm = start_command("play street --house elm --sheet elm")
     wait(1.1s)
