@@ -71,7 +71,8 @@ None.
   decision is damaged. A latest decision that can't be read again is only tried again.
 - A house plays on if its folder is only moved. It stops once another folder, even a copy, takes the
   path that it was given.
-- A show is known by its settings, so a `show.json` that's put back just as it was is the same show.
+- A process belongs to the show whose `show.json` it first read. One with the very same settings counts
+  as the same show.
 - Nobody can join a show whose history has a gap, or start one among another's proposals, answers,
   decisions or drafts of those.
 - A proposal that can't be read is called off, and an answer that can't be read counts as none. That

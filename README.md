@@ -126,13 +126,14 @@ The houses have to share a clock, and see each other's files at once, as process
 do. Network folders haven't been tried. Don't edit or remove a running show's files.
 
 If the latest decision that a running house has read is removed, or changed to say something else, the
-house exits with 2 and names it. So does a waiting `propose`. Restarted, it goes by the folder. **A process
-that starts after the loss can't tell,** since no later decision shows a gap. It takes that change to be
-undecided, and may call it off. A running house doesn't read the earlier decisions again.
+house exits with 2 and names it, as does a waiting `propose`. Restarted, it goes by the folder.
+**A process that starts after the loss can't tell,** since no later decision shows a gap. It takes that
+change to be undecided, and may call it off. A running house doesn't read the earlier decisions again.
 
 To use the folder for a new show, empty it, as with `rm street/*`, and `start` again. The old show's
 processes exit with 2, however long they were held up, and none of their proposals, answers or decisions
-gets into the new one. An older build doesn't promise that, so stop those first.
+gets into the new one. One that had only its last output left to print exits as usual. An older build
+can still write into the new show, so stop those first.
 
 If the clock is set back, running houses are silent until it catches up. Meanwhile any of them, even one
 that isn't required, may call off a proposal whose deadline had begun by its last cue, with "no answer"
@@ -239,9 +240,9 @@ cuts, and compares every cue with a plain model's. It races changes of rules aga
 checks each agreed change against the answers that it needed. It also freezes and kills a house at each
 file operation as it answers and decides, and a proposer as it proposes. It compares `status` with the
 model too, while a decider or `status` itself is frozen at each one, and replaces the show while each
-command is. test/paused.py pauses real houses' terminals, test/street.py runs a street of
-real processes under signals, and test/large.sh tries 20,000 decisions and 150 houses. Some houses in
-both kinds of street have leads, and test/lead.py times real houses' cues.
+command is. test/street.py runs a street of real processes under signals, and test/large.sh tries 20,000
+decisions and 150 houses. Some houses in both kinds of street have leads. test/lead.py times real houses'
+cues, and test/paused.py pauses their terminals.
 
 ## What's checked as it runs
 
