@@ -140,100 +140,114 @@ that isn't required, may call off a proposal whose deadline had begun by its las
 as the reason. So wait until the cues resume before proposing. The count in `status` goes back with the
 clock.
 
-A house's answer stands until the change, even if the house restarts. So until a change of pattern or
+A house's answer stands until the change, even if the house stops. So until a change of pattern or
 tempo that needed the house, `play` refuses a new sheet that lacks the pattern, or doesn't end a phrase
 on each beat that the house has offered or agreed to. That holds even if it's been released since. Any
 sheet will do when `status` shows nothing undecided or still to come. A house may always restart with
 another `--until`, but that doesn't change an answer that it has given.
 
-## What's proved
+## What's proved, and what's only tested
 
-The numbers are those of the rules in NOTES.md. src/street.stet has the proofs that span processes.
+The compiler proves the program's claims for every input, but a test tries only some. Most of what's
+proved says what can't happen. That a good change does get agreed, and that each cue does get printed on
+time, is only tested.
 
 The proofs are about the decisions that `lights` records. A hand-written one isn't checked against the
 answers. Rules 1, 3 and 8 also take for granted that the houses share a clock that isn't set back, that
 they see each other's files at once, and that nobody edits or removes those files.
 
-Most of the rules say what can't happen. That a good change does get agreed, and that each cue does get
-printed on time, is only tested.
+Each rule below has its number from NOTES.md. A *look* is one reading of the folder.
 
-1. **All change on one beat, or none does.** Once a house has printed a beat's cue, however early, no
-   later decision gives that beat another time, tempo, pattern or step for anyone. That holds even if
-   the house couldn't read the proposal.
-2. **No phrase of a needed house is cut short.** A change is agreed only for a beat that every needed
-   house offered. Such a house has the new pattern, and finishes a phrase just before a change of
-   pattern or tempo. If it restarts meanwhile, it's let in only with a sheet of which that's still true.
-   The rule for deciding picks the earliest choice that suits all the answers that it's given.
-3. **The notice is kept.** A change is agreed only if its deadline hadn't begun when the deciding
-   process last read the clock, and the whole notice comes after that deadline. A house that prints a
-   cue without knowing of a change still has the whole notice after the beat in progress. With a lead,
-   it may have printed the cues of the notice already. A house that's held up may hear of the change
-   with less time left.
-4. **The count never jumps.** Every beat lasts as long as its tempo says, to the millisecond, even at a
-   change. As time passes the count never runs backward, and a change moves no beat up to and including
-   its own.
-5. **A late joiner has the same show.** The show is just the settings with each agreed change applied
-   in order, and a cue depends only on that and the sheet. A pattern starts from the top on the beat of
-   a change that names it, takes one step a beat, and carries on through a change of tempo. Each time a
-   process reads the folder without an error, it adopts every decision up to the first that isn't there.
-6. **A decision stays.** `lights` replaces no file, and removes only its unfinished drafts. It syncs a
-   decision to the disk before giving it its name, and syncs the folder before acting on one.
-7. **Nobody waits for another.** A house that's holding its cues for a decision can always call the
-   change off by itself. Before beat 0, a proposal can be decided as soon as its `answer_by` has come,
-   and no house is given up on sooner.
-8. **`status` isn't contradicted.** Once it has given a beat, no later decision puts the show at another
-   beat, pattern or tempo at that time, or makes a later count lower. It gives a beat whenever the show
-   has begun, unless the open proposal is overdue or it has no permission to read it. The proof takes
-   for granted that a proposal that's rubbish to one process is rubbish to all.
-9. **No house offers a beat after its `--until`.** So no change is agreed for a beat after the one that a
-   needed house was to stop at when it answered.
-10. **A change that's called off changes nothing,** before beat 0 or after. By rule 6, no later answer or
-    agreement can take that decision's place.
-11. **All go by the same rules.** Each process has just the required houses and the notice that the
-    decisions so far leave. It judges a proposal by those, with that proposal's newcomers and releases.
-    It agrees to nothing that "Carrying on without a house" says is refused, and each change gets a
-    later beat than the last.
-12. **No house becomes required without its own answer.** Every house that's required after a change
-    offered its beat, and there's always at least one. The pattern and tempo don't change unless every
-    house that was required before offered that beat too.
-13. **A change of rules alone alters no cue.** Every beat keeps its time, tempo, pattern and step. A house
-    offers every choice of beat for it, up to its `--until`.
-14. **No cue comes more than the lead before its beat.** A house passes over a beat only if it's over, or
-    was nearer than the lead when the house joined. A lead doesn't bring a deadline any nearer. What's
-    due goes by the clock as the house read it before its last look at the folder.
-15. **A running house prints no cue twice, or out of order,** whatever the clock does.
+1. **All the houses change on one beat, or none does.**
+   - It's proved that once a house has printed a cue, however early, no later decision gives that beat
+     another time, tempo, pattern or step for anyone. That holds even if the house couldn't read the
+     proposal. A change that's called off changes nothing, before beat 0 or after.
+2. **Nothing changes without the houses that it needs.**
+   - It's proved that every house that's required after a change offered its beat, and that there's
+     always at least one. The pattern and tempo don't change unless every house that was required before
+     offered that beat too. Of the beats that suit all the answers that were read, the earliest is chosen.
+   - It's proved that a needed house has the new pattern, and finishes a phrase just before a change of
+     pattern or tempo. If it restarts meanwhile, it's let in only with a sheet of which that's still true.
+   - It's only tested that a house gets round to answering and deciding, and that every answer is read.
+     It's also only tested that a restarting house finds its earlier answer, and that it isn't refused
+     for a sheet that does suit, or for another `--until`.
+3. **The notice is kept.**
+   - It's proved that a change is agreed only if its deadline hadn't begun when the deciding process last
+     read the clock, and that the whole notice comes after that deadline. A house that prints a cue
+     without knowing of a change still has the whole notice after the beat in progress. With a lead, it
+     may have printed those cues already, and if it's held up, it may hear with less time left.
+   - It's only tested that the choices start no later than the notice and the last change require.
+4. **The count never jumps.**
+   - It's proved that every beat lasts as long as its tempo says, to the millisecond, even at a change.
+     The count never runs backward as time passes, and a change moves no beat up to and including its own.
+5. **A late joiner has the same show.**
+   - It's proved that the show is just the settings with each agreed change applied in order, and that a
+     cue depends only on the show and the sheet. A pattern starts from the top on the beat of any change
+     that names it, takes one step a beat, and carries on through a change of tempo. Each look that
+     succeeds adopts every decision up to the first that isn't there.
+   - It's proved that a show is started with the required houses and the notice that were asked for, and
+     that each process judges a proposal by those that the decisions so far leave. It agrees to nothing
+     that `propose` should refuse, and each change gets a later beat than the last.
+   - It's only tested that a gap in the history is refused, and that the required houses keep their order.
+6. **A decision stays.**
+   - It's proved that `lights` replaces no file, and removes only its unfinished drafts. It syncs a
+     decision to the disk before giving it its name, and syncs the folder before acting on one.
+   - It's checked on every look, and before a proposal, an answer or a decision gets its name, that the
+     latest decision that the process adopted is still there and says the same.
+   - It's only tested that the system does its part: of two renames just one wins, and what's synced
+     outlasts a power cut.
+7. **Nobody waits for another.**
+   - It's proved that a house that's holding its cues for a decision can always call the change off by
+     itself. Before beat 0, a proposal can be decided as soon as its `answer_by` has come, and no house is
+     given up on sooner.
+   - It's only tested that one frozen or dead process costs the others no beat, and that an answer is in
+     time or late by when its file was written.
+8. **`status` isn't contradicted.**
+   - It's proved that once `status` has given a beat, no later decision puts the show at another beat,
+     pattern or tempo at that time, or makes a later count lower. It gives a beat whenever the show has
+     begun, unless the open proposal is overdue or it has no permission to read it. The proof takes for
+     granted that a proposal that's rubbish to one process is rubbish to all.
+   - It's only tested that a forbidden proposal is told apart from one that's rubbish.
+9. **No house offers a beat after its `--until`.**
+   - It's proved that no house offers a beat after its last. So no change is agreed for a beat after the
+     one that a needed house was to stop at when it answered.
+   - It's only tested that a house takes its last beat from `--until`, and stops there.
+10. **A change of rules alone alters no cue.**
+    - It's proved that every beat keeps its time, tempo, pattern and step, and that a house offers every
+      choice of beat for such a change, up to its last.
+11. **No cue comes more than the lead before its beat.**
+    - This is proved, by the clock as the house read it before its last look. A house passes over a beat
+      only if it's over, or was nearer than the lead when the house joined. A lead doesn't bring a
+      deadline any nearer.
+    - It's only tested that a house takes its lead from `--lead`, wakes when a cue is due, and holds none
+      back for longer than a change could reach its beat.
+12. **A running house prints no cue twice, or out of order.**
+    - This is proved, whatever the clock does.
+    - The rest of what happens when the clock is set back is only tested.
+13. **A house that was held up catches up.**
+    - It's proved that a house reads the clock after each cue, and prints no further cue that's over by
+      that time. So of the cues that follow one look, only the first can be over, unless the house is
+      held up again.
+    - It's only tested that a house plays and answers again once the folder works, whichever file
+      operation failed.
+14. **Nothing that's written for one show affects another.**
+    - It's checked on every look that `show.json` is still the one that the process joined, and that no
+      other folder has taken its path. It's proved that each look ends with that check of `show.json`,
+      and that a proposal, an answer or a decision gets its name only if the check passed after its draft
+      was made.
+    - It's only tested that a draft goes when the folder is emptied, that no show is started until it
+      has, and that the old process exits with 2.
 
-For rule 17, a proposal, an answer or a decision is proved to get its name only if its show's settings
-were read from the folder after its draft was made. Each look at the folder ends by reading them too.
+The program's input and output are only tested. That means reading a cue sheet, the text of a cue or of
+`status`, the folder's JSON, and that each answer is in its own house's file. It's also only tested that
+`propose` writes the change that was asked for, with the right deadline and `answer_by`, that it reports
+that change's decision, and that it refuses with the right code and then writes nothing.
 
-For rule 19, a house is proved to read the clock after each cue, and to print no further cue that's over
-by that time. So of the cues that follow one look at the folder, only the first can be over, unless the
-house is held up again.
+Each file is checked as it's read. Its values have to be in range, and each agreed beat has to come after
+the last change. A decision that leaves no house required, or that the rules refuse in another way, is
+reported as damaged, unless it just names nothing.
 
-A show is also proved to be started with the notice and the required houses that were asked for.
-
-## What's only tested
-
-- Reading a cue sheet, and the text of a cue or of `status`.
-- Writing and reading the folder's JSON, and that each answer is in its own house's file.
-- That the system does its part: of two renames just one wins, and what's synced outlasts a power cut.
-- That a house plays and answers again once the folder works, whichever file operation failed (rule 16).
-- The rest of rule 17: that a draft goes when the folder is emptied, that no show is started until it has,
-  and that the old process exits with 2.
-- That a house gets round to answering and deciding, that every answer is read, and that the choices
-  start no later than the notice and the last change require.
-- That cues come on time, and that one frozen or dead process costs the others no beat.
-- That a house takes its lead from `--lead`, wakes when a cue is due, and holds none back for longer
-  than a change could reach its beat.
-- That a restarting house finds its earlier answer, and that no house is refused for a sheet that does
-  suit, or for another `--until`.
-- That a house takes its last beat from `--until`, and stops there.
-- That an answer is in time or late by when its file was written, and that a proposal that a process has
-  no permission to read is told apart from one that's rubbish.
-- That `propose` writes the change that was asked for, with the right deadline and `answer_by`, and
-  reports that change's decision. That it refuses with the right code, and then writes nothing.
-- The order of the required houses.
-- That a gap in the history is refused, and what happens when the clock is set back.
+src/street.stet has the proofs that span processes.
 
 src/faults.tests runs whole streets on a simulated machine, with pauses, kills, a failing disk and power
 cuts, and compares every cue with a plain model's. It races changes of rules against each other, and
@@ -243,12 +257,3 @@ model too, while a decider or `status` itself is frozen at each one, and replace
 command is. test/street.py runs a street of real processes under signals, and test/large.sh tries 20,000
 decisions and 150 houses. Some houses in both kinds of street have leads. test/lead.py times real houses'
 cues, and test/paused.py pauses their terminals.
-
-## What's checked as it runs
-
-Each file that's read is checked against its type's ranges, and each agreed beat has to come after the
-last change. A decision that leaves no house required, or that the rules refuse in another way, is
-reported as damaged, unless it just names nothing. A process also checks on every look that `show.json`
-is still the one that it joined, that no other folder has taken its path, and that the latest decision
-that it adopted is still there and says the same (rule 18). It checks those again before it gives a
-proposal, an answer or a decision its name.
