@@ -9,7 +9,7 @@ import server/scenarios {
   HostProcess, main_host, power_loss, read_file, remove_file, run_command, set_disk_fault,
   start_command, wait, write_file,
 }
-import ./main
+import ./tests/helpers/commands { Setup, elm_alone, start_house, with_show }
 
 with scenarios
 
@@ -26,22 +26,18 @@ const street: List<Neighbor> = [
 
 fn phrase(length: Int) -> Text { List.filled_by(length, i => "{i}").join(" ") }
 
-fn with_street(scene: fn(), delay: Duration = 0s) {
-  scenarios.run(main.main, autostart: false, () => {
-    for house in street {
-      write_file(house.name, "twinkle: {phrase(house.twinkle)}\nchase: {phrase(house.chase)}")
-    }
-
-    rules = "--require elm --require oak --notice {notice} --answer-time 1s --in {delay}"
-    expect run_command("start street --pattern twinkle --tempo 60 {rules}").exit_code == 0
-    scene()
-  })
+fn modeled(delay: Duration = 0s) -> Setup {
+  rules = "--require elm --require oak --notice {notice} --answer-time 1s"
+  Setup {
+    options: "--tempo 60 {rules} --in {delay}",
+    sheets: street.map(house => {
+      (house.name, "twinkle: {phrase(house.twinkle)}\nchase: {phrase(house.chase)}")
+    }),
+  }
 }
 
 fn start_houses(leads: [Duration] = [0s, 0s, 0s]) -> List<HostProcess> {
-  List.filled_by(street.size, i => {
-    start_command("play street --house {street[i].name} --sheet {street[i].name} --lead {leads[i]}")
-  })
+  List.filled_by(street.size, i => start_house(street[i].name, until: none, lead: leads[i]))
 }
 
 fn read_json(name: Str) -> json.Tree? {
@@ -187,7 +183,7 @@ fn check_leads(houses: [HostProcess], leads: [Duration]) {
 
 // Each restart passes every house's lead on to its neighbor.
 fn check_run(steps: Steps, first_leads: [Duration]) {
-  with_street(() => {
+  with_show(modeled(), () => {
     var leads = copy first_leads
     var houses = start_houses(leads)
     for step in steps {
@@ -233,7 +229,7 @@ test "so does any such run with leads" (steps: Steps, leads: [u8; 3]) {
 }
 
 test "wherever processes are held up, the houses change together or not at all" {
-  with_street(() => {
+  with_show(modeled(), () => {
     houses = start_houses(each([0s, 0s, 0s], [300ms, 0s, 3s]))
     wait(500ms)
     sim.set_max_delay(5s)
@@ -252,7 +248,7 @@ test "wherever processes are held up, the houses change together or not at all" 
 }
 
 test "however proposals race, each goes by the rules before it, and some house stays required" {
-  with_street(() => {
+  with_show(modeled(), () => {
     houses = start_houses()
     wait(500ms)
     sim.set_max_delay(2s)
@@ -276,7 +272,7 @@ test "however proposals race, each goes by the rules before it, and some house s
 }
 
 fn check_recovery(replay: Str = "") {
-  with_street(() => {
+  with_show(modeled(), () => {
     houses = start_houses()
     wait(500ms)
     proposed =
@@ -308,8 +304,8 @@ test "the show goes on if the power fails as the houses answer" {
 
 // This has to fail if `Store.read_pending` doesn't sync.
 test "an answer doesn't outlast its proposal when the power fails" {
-  with_street(() => {
-    _ = start_command("play street --house elm --sheet elm")
+  with_show(modeled(), () => {
+    _ = start_house("elm", until: none)
     _ = start_command("propose street --pattern chase")
     wait(500ms)
     expect read_file("street/000001.answer.elm") is not none
@@ -335,8 +331,8 @@ fn resume_and_interrupt(house: HostProcess, meanwhile: concurrent fn()) {
 }
 
 test "a house that wakes after the deadline still agrees with a decider that's even slower" {
-  with_street(() => {
-    ash = start_command("play street --house ash --sheet ash")
+  with_show(modeled(), () => {
+    ash = start_house("ash", until: none)
     wait(500ms)
     ash.signal(:stop)
     write_file("street/000001.proposal", early_proposal)
@@ -351,8 +347,8 @@ test "a house that wakes after the deadline still agrees with a decider that's e
 }
 
 test "a house that's held up doesn't agree to a proposal whose deadline passed meanwhile" {
-  with_street(() => {
-    ash = start_command("play street --house ash --sheet ash")
+  with_show(modeled(), () => {
+    ash = start_house("ash", until: none)
     wait(50ms)
     ash.signal(:stop)
     resume_and_interrupt(ash, () => {
@@ -407,7 +403,7 @@ fn strand(victim: HostProcess, last_write: Str, others: [HostProcess], meanwhile
 }
 
 test "a house that freezes or dies as it answers or decides costs the others no beat" {
-  with_street(() => {
+  with_show(modeled(), () => {
     houses = stopped_houses()
     write_file("street/000001.proposal", `{"change":{"pattern":"chase"},"deadline":3,"within":8}`)
     write_file("street/000001.answer.oak", `{"ready":[4,5,6,7,8,9,10,11]}`)
@@ -423,7 +419,7 @@ test "a house that freezes or dies as it answers or decides costs the others no 
 }
 
 test "a proposer that freezes or dies costs no beat, and doesn't block the next" {
-  with_street(() => {
+  with_show(modeled(), () => {
     houses = stopped_houses()
     proposer = start_command("propose street --pattern chase")
     proposer.signal(:stop)
@@ -440,11 +436,11 @@ test "a proposer that freezes or dies costs no beat, and doesn't block the next"
 }
 
 test "wherever a proposer is held up, its change spares the cues that were printed early" {
-  with_street(() => {
+  with_show(modeled(), () => {
     // Every beat ends a phrase, so the change comes as soon as the rules allow.
     write_file("brief", "twinkle: 0\nchase: 0")
     houses = [("elm", 0s), ("oak", 5s), ("ash", 5s)].map(((name, lead)) => {
-      start_command("play street --house {name} --sheet brief --lead {lead}")
+      start_house(name, until: none, lead: lead, sheet: "brief")
     })
 
     // Its deadline is beat 8, so a pause of 1.5 s uses up all the answer time, and leaves 0.4 s.
@@ -482,8 +478,8 @@ fn stopped_proposer() -> HostProcess {
 }
 
 test "before the show, wherever a house freezes, all play what its proposer was told in time" {
-  with_street(delay: 10s, scene: () => {
-    elm = start_command("play street --house elm --sheet elm")
+  with_show(modeled(delay: 10s), () => {
+    elm = start_house("elm", until: none)
     wait(100ms)
     elm.signal(:stop)
     wait(10ms)
@@ -513,7 +509,7 @@ test "before the show, wherever a house freezes, all play what its proposer was 
         "change 1 called off: no answer from elm"
       }
 
-    houses = [elm, start_command("play street --house oak --sheet oak")]
+    houses = [elm, start_house("oak", until: none)]
     wait(12s)
     check_against_model(houses)
     expect houses.all(house => house.stdout().contains("chase") == had_answered)
@@ -521,7 +517,7 @@ test "before the show, wherever a house freezes, all play what its proposer was 
 }
 
 test "before the show, an answer that's in time is agreed to, wherever the decider is held up" {
-  with_street(delay: 10s, scene: () => {
+  with_show(modeled(delay: 10s), () => {
     var decider = stopped_proposer()
     command = each("", "propose street --tempo 120", "play street --house ash --sheet ash")
     if command != "" {
@@ -584,7 +580,7 @@ fn check_places(sightings: [Sighting]) -> List<Text> {
 
 // Returns elm, stopped just after beat 1, with a proposal that only lacks its answer.
 fn elm_with_proposal(change: Str) -> HostProcess {
-  elm = start_command("play street --house elm --sheet elm")
+  elm = start_house("elm", until: none)
   wait(1.1s)
   elm.signal(:stop)
   write_file("street/000001.proposal", `{"change":` + change + `,"deadline":3,"within":8}`)
@@ -593,7 +589,7 @@ fn elm_with_proposal(change: Str) -> HostProcess {
 }
 
 test "wherever a decider freezes, status gives the show's true place, or waits at the deadline" {
-  with_street(() => {
+  with_show(modeled(), () => {
     elm = elm_with_proposal(each(`{"tempo":20}`, `{"pattern":"chase","tempo":200}`))
     operations = 35
     operation = each(1..=operations)
@@ -617,7 +613,7 @@ test "wherever a decider freezes, status gives the show's true place, or waits a
 }
 
 test "wherever status itself is held up while the show changes, it gives a true place" {
-  with_street(() => {
+  with_show(modeled(), () => {
     houses = stopped_houses()
     wait(100ms)
     operations = 30
@@ -643,7 +639,7 @@ test "wherever status itself is held up while the show changes, it gives a true 
 }
 
 test "status gives no count while a proposal is open that only others may read" {
-  with_street(() => {
+  with_show(modeled(), () => {
     _ = elm_with_proposal(`{"tempo":20}`)
     main_host().edit_disk(disk => disk.denied.push("street/000001.proposal"))
     meanwhile = watch(6)
@@ -654,20 +650,11 @@ test "status gives no count while a proposal is open that only others may read" 
   })
 }
 
-// Starts a show of twinkle at 120 bpm that requires only elm.
-fn with_elm_alone(scene: fn()) {
-  scenarios.run(main.main, autostart: false, () => {
-    write_file("elm", "twinkle: {phrase(2)}\nchase: {phrase(3)}")
-    expect run_command("start street --pattern twinkle --tempo 120 --require elm").exit_code == 0
-    scene()
-  })
-}
-
 const chase_proposal = `{"change":{"pattern":"chase"},"deadline":6,"within":8}`
 
 test "a house plays and answers again after a sync fails" {
-  with_elm_alone(() => {
-    elm = start_command("play street --house elm --sheet elm --until 20")
+  with_show(elm_alone, () => {
+    elm = start_house("elm", until: 20)
     wait(1.1s)
     elm.signal(:stop)
     write_file("street/000001.proposal", chase_proposal)
@@ -697,8 +684,8 @@ fn check_plays_again(elm: HostProcess, folder: Str) {
 
 test "whichever file operation fails, a house plays and answers again" {
   set_time_limit(120s)
-  with_elm_alone(() => {
-    elm = start_command("play street --house elm --sheet elm")
+  with_show(elm_alone, () => {
+    elm = start_house("elm", until: none)
     wait(1.1s)
     elm.signal(:stop)
     write_file("street/000001.proposal", chase_proposal)
@@ -718,8 +705,8 @@ test "whichever file operation fails, a house plays and answers again" {
 }
 
 test "however long the disk fails, a house plays and answers again, even if its folder has moved" {
-  with_elm_alone(() => {
-    elm = start_command("play street --house elm --sheet elm")
+  with_show(elm_alone, () => {
+    elm = start_house("elm", until: none)
     wait(1.1s)
     folder = each("street", "lane")
     if folder == "lane" {
@@ -748,7 +735,7 @@ fn names_in_folder() -> List<Text> {
   main_host().run_function(() => io.list_names("street") catch e { panic("{e}") })
 }
 
-const start_new_show = "start street --pattern twinkle --tempo 120 --require ash"
+const new_show = Setup { options: "--tempo 120 --require ash" }
 
 // Expects the process to stop, and to leave the folder with nothing but the settings and locks.
 fn check_leaves_no_trace(process: HostProcess) {
@@ -758,8 +745,8 @@ fn check_leaves_no_trace(process: HostProcess) {
 }
 
 test "an agreement that's delayed by a slow sync stays out of the next show" {
-  with_elm_alone(() => {
-    elm = start_command("play street --house elm --sheet elm")
+  with_show(elm_alone, () => {
+    elm = start_house("elm", until: none)
     wait(100ms)
     write_file("street/000001.proposal", `{"change":{"tempo":60},"deadline":20,"within":8}`)
     while read_file("street/000001.answer.elm") is none { wait(1ms) }
@@ -768,20 +755,20 @@ test "an agreement that's delayed by a slow sync stays out of the next show" {
     set_disk_fault(:ok)
 
     empty_the_folder()
-    expect run_command(start_new_show).exit_code == 0
+    expect new_show.start().exit_code == 0
     check_leaves_no_trace(elm)
   })
 }
 
 test "a proposal that's delayed by a slow sync stays out of the next show" {
-  with_elm_alone(() => {
+  with_show(elm_alone, () => {
     set_disk_fault(:slow(3s))
     proposer = start_command("propose street --tempo 60")
     wait(1s)
     set_disk_fault(:ok)
 
     empty_the_folder()
-    expect run_command(start_new_show).exit_code == 0
+    expect new_show.start().exit_code == 0
     check_leaves_no_trace(proposer)
   })
 }
@@ -808,10 +795,10 @@ fn show_files() -> List<(Text, Text?)> {
 fn replace_show(is_busy: Bool) -> List<(Text, Text?)> {
   empty_the_folder()
   if is_busy {
-    expect run_command(start_new_show).exit_code == 0
+    expect new_show.start().exit_code == 0
     write_file("street/000001.decision", `{"agreed":{"beat":3,"change":{"tempo":90}}}`)
     write_file("street/000002.proposal", `{"change":{"tempo":30},"deadline":99,"within":8}`)
-    rival = start_command("play street --house elm --sheet elm")
+    rival = start_house("elm", until: none)
     wait(200ms)
     rival.signal(:stop)
   } else {
@@ -851,7 +838,7 @@ fn check_replaced_at(operation: Int, process: HostProcess) -> Bool {
 
 test "wherever a house is held up as it joins, answers or decides, it leaves the next show alone" {
   set_time_limit(120s)
-  with_elm_alone(() => {
+  with_show(elm_alone, () => {
     write_file("street/000002.proposal", chase_proposal)
     elm = stopped_as_it_joins("play street --house elm --sheet elm")
     operations = 90
@@ -865,7 +852,7 @@ test "wherever a house is held up as it joins, answers or decides, it leaves the
 
 test "wherever propose or status is held up, it leaves the next show alone" {
   set_time_limit(120s)
-  with_elm_alone(() => {
+  with_show(elm_alone, () => {
     write_file("street/000002.answer.elm", `{"ready":[10]}`)
     (command, operations) = each(("propose street --tempo 60", 90), ("status street", 40))
     operation = each(1..=operations)
@@ -877,7 +864,7 @@ test "wherever propose or status is held up, it leaves the next show alone" {
 }
 
 test "wherever a proposer is held up, it leaves nothing in a folder that's emptied meanwhile" {
-  with_elm_alone(() => {
+  with_show(elm_alone, () => {
     write_file("street/000002.answer.elm", `{"ready":[10]}`)
     proposer = stopped_as_it_joins("propose street --tempo 60")
     (_, some(_)) = sim.pause_at_file_operation(
@@ -891,25 +878,25 @@ test "wherever a proposer is held up, it leaves nothing in a folder that's empti
     ) else return
 
     expect names_in_folder() == []
-    expect run_command(start_new_show).exit_code == 0
+    expect new_show.start().exit_code == 0
   })
 }
 
 test "no show is started while a file that was drafted for the last one could still get its name" {
-  with_elm_alone(() => {
+  with_show(elm_alone, () => {
     set_disk_fault(:slow(3s))
     proposer = start_command("propose street --tempo 60")
     wait(1s)
     set_disk_fault(:ok)
     remove_file("street/show.json")
-    expect run_command(start_new_show).exit_code == 1
+    expect new_show.start().exit_code == 1
     expect proposer.wait_for_exit(5s) == 2
-    expect run_command(start_new_show).exit_code == 0
+    expect new_show.start().exit_code == 0
   })
 }
 
 test "wherever start is held up, it doesn't take the next show for its own" {
-  with_elm_alone(() => {
+  with_show(elm_alone, () => {
     empty_the_folder()
     (result, some((has_written, files, counted))) = sim.pause_at_file_operation(
       each(1..=40),
@@ -950,7 +937,7 @@ fn check_stops_for(name: Str, process: HostProcess) {
 }
 
 test "however the latest decision is lost, a process that has read it goes no further" {
-  with_elm_alone(() => {
+  with_show(elm_alone, () => {
     latest = each(1, 2)
     if latest == 2 {
       write_file("street/000001.decision", `{"called_off":"too_late"}`)
@@ -977,9 +964,9 @@ test "however the latest decision is lost, a process that has read it goes no fu
 }
 
 test "wherever a house is held up as the latest decision is lost, it stops at its next look" {
-  with_elm_alone(() => {
+  with_show(elm_alone, () => {
     write_file("street/000001.decision", chase_decision)
-    elm = start_command("play street --house elm --sheet elm")
+    elm = start_house("elm", until: none)
     wait(1.1s)
     elm.signal(:stop)
     write_file("street/000002.proposal", `{"change":{"tempo":60},"deadline":6,"within":8}`)
@@ -1009,9 +996,9 @@ test "wherever a house is held up as the latest decision is lost, it stops at it
 }
 
 test "a latest decision that's only written anew, or can't be read for a while, stops no house" {
-  with_elm_alone(() => {
+  with_show(elm_alone, () => {
     write_file("street/000001.decision", chase_decision)
-    elm = start_command("play street --house elm --sheet elm")
+    elm = start_house("elm", until: none)
     wait(1.1s)
     if each(false, true) {
       write_file("street/000001.decision", chase_decision.replace(":", ": "))
@@ -1026,8 +1013,8 @@ test "a latest decision that's only written anew, or can't be read for a while, 
 }
 
 test "wherever a house is held up, it prints at most one cue that's over, whatever its lead" {
-  with_elm_alone(() => {
-    elm = start_command("play street --house elm --sheet elm --lead {each(0s, 300ms, 2s, 5s)}")
+  with_show(elm_alone, () => {
+    elm = start_house("elm", until: none, lead: each(0s, 300ms, 2s, 5s))
     wait(4.1s)
     elm.signal(:stop)
     write_file("street/000001.decision", `{"agreed":{"beat":100,"change":{"pattern":"chase"}}}`)

@@ -9,33 +9,14 @@ import server/scenarios {
   CommandResult, HostProcess, main_host, move_clock, read_file, remove_file, run_command,
   set_disk_fault, start_command, wait, write_file,
 }
+import ./tests/helpers/commands {
+  Setup, failure, printed, start_house, usual, with_show, without_show,
+}
 
 with scenarios
 
-const start_show = "start street --pattern twinkle --tempo 60 --require elm --require oak --in 1s"
-
-// Elm's phrases of twinkle end every 4 beats, and oak's every 3. Ash isn't required.
-const sheets: [(Str, [u8])] = [
-  ("elm", "twinkle: e0 e1 e2 e3\nchase: E0 E1\nwaltz: w".bytes),
-  ("oak", "twinkle: o0 o1 o2\nchase: O0 O1 O2".bytes),
-  ("ash", "twinkle: a0 a1 a2 a3 a4\nchase: A0 A1 A2 A3 A4".bytes),
-]
-
-fn on_street(scene: fn()) { scenarios.run(main, autostart: false, files: sheets, scene) }
-
-fn with_show(scene: fn()) {
-  on_street(() => {
-    expect run_command(start_show).exit_code == 0
-    scene()
-  })
-}
-
-fn failure(exit_code: Int, message: Str) -> CommandResult {
-  CommandResult { exit_code, stderr: "lights: {message}\n" }
-}
-
 test "status works out the show's place from its history" {
-  with_show(() => {
+  with_show(usual, () => {
     expect run_command("status street").stdout.contains("now: waiting for beat 0")
     write_file("street/000001.decision", `{"called_off":{"no_answer":["oak"]}}`)
     write_file("street/000002.decision", `{"agreed":{"beat":10,"change":{"tempo":120}}}`)
@@ -52,8 +33,7 @@ test "status works out the show's place from its history" {
 }
 
 test "status gives no count while a decision is overdue, since an agreement may yet be recorded" {
-  on_street(() => {
-    expect run_command("start street --pattern twinkle --tempo 600 --require elm").exit_code == 0
+  with_show(Setup { options: "--tempo 600 --require elm" }, () => {
     write_file("street/000001.proposal", `{"change":{"tempo":60},"deadline":20,"within":64}`)
     write_file("street/000001.answer.elm", `{"ready":[24,28,32]}`)
     wait(9s)
@@ -72,7 +52,7 @@ test "status gives no count while a decision is overdue, since an agreement may 
 }
 
 test "status counts until the deadline's beat begins, and past a proposal that's rubbish to everyone" {
-  with_show(() => {
+  with_show(usual, () => {
     is_rubbish = each(false, true)
     proposal = if is_rubbish {
       "faster!"
@@ -97,24 +77,24 @@ test "status counts until the deadline's beat begins, and past a proposal that's
 }
 
 test "a show isn't started over another, or over what's left of one" {
-  with_show(() => {
-    expect run_command(start_show) == failure(1, "that folder already has a show")
+  with_show(usual, () => {
+    expect usual.start() == failure(1, "that folder already has a show")
     write_file("street/000001.decision", `{"called_off":"too_late"}`)
     remove_file("street/show.json")
-    expect run_command(start_show) == failure(1, "that folder already has a show")
+    expect usual.start() == failure(1, "that folder already has a show")
     expect run_command("status street") == failure(2, "that folder has no show")
   })
 }
 
 test "a show can be started in a folder that has a dated file" {
-  on_street(() => {
+  without_show(() => {
     write_file("street/20261225.jpg", "last year's lights")
-    expect run_command(start_show).exit_code == 0
+    expect usual.start().exit_code == 0
   })
 }
 
 test "only a show's own kinds of file keep another from starting" {
-  on_street(() => {
+  without_show(() => {
     (stem, is_numbered) =
       each(("000001", true), ("20261225", true), ("2026", false), ("elm", false))
     (kind, is_ours) = each(
@@ -127,20 +107,20 @@ test "only a show's own kinds of file keep another from starting" {
       ("decision.txt", false),
     )
     write_file("street/{stem}.{kind}", "")
-    exit_codes = [start_show, "status street"].map(command => run_command(command).exit_code)
+    exit_codes = [usual.start().exit_code, run_command("status street").exit_code]
     expect exit_codes == if is_numbered and is_ours { [1, 2] } else { [0, 0] }
   })
 }
 
 test "of two people who start a show at once, one succeeds" {
-  on_street(() => {
-    results = simulate(only: [], () => tasks.map_index(2, _ => run_command(start_show)))
+  without_show(() => {
+    results = simulate(only: [], () => tasks.map_index(2, _ => usual.start()))
     expect results.map(result => result.exit_code).sorted() == [0, 1]
   })
 }
 
 test "a damaged history is reported, and not guessed at" {
-  with_show(() => {
+  with_show(usual, () => {
     write_file("street/000001.decision", each("", `{"agreed":{"beat":0,"change":{}}}`))
     result = run_command("status street")
     expect result.exit_code == 2 and result.stderr.starts_with("lights: 000001.decision is damaged")
@@ -148,7 +128,7 @@ test "a damaged history is reported, and not guessed at" {
 }
 
 test "damaged settings are reported" {
-  with_show(() => {
+  with_show(usual, () => {
     write_file("street/show.json", `{"tempo":60}`)
     result = run_command("play street --house elm --sheet elm")
     expect result.exit_code == 2 and result.stderr.starts_with("lights: show.json is damaged")
@@ -156,7 +136,7 @@ test "damaged settings are reported" {
 }
 
 test "settings that make no sense are refused" {
-  on_street(() => {
+  without_show(() => {
     options = each(
       "--pattern a --tempo 60",
       "--pattern a --tempo 0 --require elm",
@@ -169,12 +149,8 @@ test "settings that make no sense are refused" {
   })
 }
 
-fn printed(exit_code: Int, line: Str) -> CommandResult {
-  CommandResult { exit_code, stdout: "{line}\n" }
-}
-
 test "the proposer records an agreement if it's the first to see one" {
-  with_show(() => {
+  with_show(usual, () => {
     proposer = start_command("propose street --pattern chase --tempo 90")
     wait(500ms)
     write_file("street/000001.answer.elm", `{"ready":[8,12,16]}`)
@@ -187,7 +163,7 @@ test "the proposer records an agreement if it's the first to see one" {
 }
 
 test "the proposer agrees until the deadline's beat begins, and not after" {
-  with_show(() => {
+  with_show(usual, () => {
     proposer = start_command("propose street --tempo 90")
     wait(500ms)
     expect run_command("status street").stdout.contains("a deadline of beat 2")
@@ -209,7 +185,7 @@ test "the proposer agrees until the deadline's beat begins, and not after" {
 }
 
 test "a proposal that nobody answers is called off, and a damaged answer doesn't count" {
-  with_show(() => {
+  with_show(usual, () => {
     write_file("street/000001.answer.elm", `{"ready":[8,`)
     expect run_command("propose street --tempo 90")
       == printed(1, "change 1 called off: no answer from elm, oak")
@@ -217,7 +193,7 @@ test "a proposal that nobody answers is called off, and a damaged answer doesn't
 }
 
 test "only one proposal is open at a time" {
-  with_show(() => {
+  with_show(usual, () => {
     sim.set_max_delay(10ms)
     results = simulate(only: [], () => {
       tasks.map_index(2, i => run_command("propose street --tempo {90 + i}"))
@@ -229,7 +205,7 @@ test "only one proposal is open at a time" {
 }
 
 test "a proposal that was abandoned, or can't be read, doesn't block the next" {
-  with_show(() => {
+  with_show(usual, () => {
     write_file(
       "street/000001.proposal",
       each(
@@ -244,11 +220,10 @@ test "a proposal that was abandoned, or can't be read, doesn't block the next" {
   })
 }
 
-const start_in_an_hour = "start street --pattern twinkle --tempo 120 --require elm --in 1h"
+const in_an_hour = Setup { options: "--tempo 120 --require elm --in 1h" }
 
 test "before the show, a proposal that nobody answers is called off after the answer time" {
-  on_street(() => {
-    expect run_command("{start_in_an_hour} --answer-time 200ms").exit_code == 0
+  with_show(Setup { options: "{in_an_hour.options} --answer-time 200ms" }, () => {
     for index, change in ["--tempo 90", "--pattern chase"] {
       proposer = start_command("propose street {change}")
       expect proposer.wait_for_exit(500ms) == 1
@@ -266,8 +241,7 @@ test "before the show, a proposal that nobody answers is called off after the an
 }
 
 test "before the show, a proposal that has only a deadline stays open until that beat" {
-  on_street(() => {
-    expect run_command(start_in_an_hour).exit_code == 0
+  with_show(in_an_hour, () => {
     write_file("street/000001.proposal", `{"change":{"tempo":60},"deadline":0,"within":64}`)
     wait(59m)
     expect run_command("propose street --tempo 90")
@@ -280,12 +254,9 @@ test "before the show, a proposal that has only a deadline stays open until that
 type Attendant = its_proposer | a_house | nobody
 
 test "whenever an unanswered proposal is made, it keeps out others for just as long as it should" {
-  on_street(() => {
-    // The answer time is 2 s. If that ends after beat 0, the deadline is beat 1, which is 3 s
-    // later.
-    (delay, open_for) = each(("8760h", 2s), ("2.5s", 2s), ("1.5s", 4.5s), ("0s", 3s))
-    rules = "--require elm --in {delay}"
-    expect run_command("start street --pattern twinkle --tempo 20 {rules}").exit_code == 0
+  // The answer time is 2 s. If that ends after beat 0, the deadline is beat 1, which is 3 s later.
+  (delay, open_for) = each(("8760h", 2s), ("2.5s", 2s), ("1.5s", 4.5s), ("0s", 3s))
+  with_show(Setup { options: "--tempo 20 --require elm --in {delay}" }, () => {
     closes = Clock.now() + open_for
     proposer = start_command("propose street --tempo 90")
     wait(200ms)
@@ -308,9 +279,7 @@ test "whenever an unanswered proposal is made, it keeps out others for just as l
 }
 
 test "before the show, an answer counts just if it's given in time, however late anyone looks" {
-  on_street(() => {
-    rules = "--require elm --in 20s"
-    expect run_command("start street --pattern twinkle --tempo 60 {rules}").exit_code == 0
+  with_show(Setup { options: "--tempo 60 --require elm --in 20s" }, () => {
     proposer = start_command("propose street --pattern chase")
     wait(200ms)
     proposer.signal(:stop)
@@ -341,16 +310,14 @@ test "before the show, an answer counts just if it's given in time, however late
 }
 
 test "a house that's required twice is listed once" {
-  on_street(() => {
-    expect run_command("{start_show} --require elm").exit_code == 0
+  with_show(Setup { options: "{usual.options} --require elm" }, () => {
     expect run_command("status street").stdout.starts_with("required: elm, oak\n")
   })
 }
 
 test "a show keeps the houses, the notice and the delay that it was started with" {
-  on_street(() => {
-    rules = "--require elm --require oak --require ash --notice 20"
-    expect run_command("start street --pattern twinkle --tempo 60 {rules} --in 1m").exit_code == 0
+  rules = "--require elm --require oak --require ash --notice 20"
+  with_show(Setup { options: "--tempo 60 {rules} --in 1m" }, () => {
     (elm, _) = (start_house("elm"), start_house("oak"))
     expect run_command("propose street --pattern chase")
       == printed(1, "change 1 called off: no answer from ash")
@@ -369,8 +336,7 @@ test "a show keeps the houses, the notice and the delay that it was started with
 }
 
 test "the answer time sets the deadline" {
-  on_street(() => {
-    expect run_command("{start_show} --answer-time 7.5s").exit_code == 0
+  with_show(Setup { options: "{usual.options} --answer-time 7.5s" }, () => {
     _ = start_command("propose street --tempo 90")
     wait(1s)
     expect run_command("status street").stdout.contains("a deadline of beat 7")
@@ -378,11 +344,7 @@ test "the answer time sets the deadline" {
 }
 
 test "a proposal has to change something" {
-  with_show(() => { expect run_command("propose street").exit_code == 2 })
-}
-
-fn start_house(name: Str, until: Int = 30) -> HostProcess {
-  start_command("play street --house {name} --sheet {name} --until {until}")
+  with_show(usual, () => { expect run_command("propose street").exit_code == 2 })
 }
 
 // Returns the lines that a house has printed for these beats, with seconds since beat 0 for times.
@@ -397,7 +359,7 @@ fn cues(process: HostProcess, first: Int, last: Int) -> List<Text> {
 }
 
 test "a house prints each cue on its beat, and stops after the last" {
-  with_show(() => {
+  with_show(usual, () => {
     elm = start_house("elm", until: 2)
     wait(1.95s)
     expect cues(elm, 0, 9) == ["0 0 60bpm twinkle e0"]
@@ -408,13 +370,12 @@ test "a house prints each cue on its beat, and stops after the last" {
 }
 
 test "cues come on time through a deadline and a change of tempo, with or without inotify" {
-  on_street(() => {
+  without_show(() => {
     if each(false, true) {
       main_host().edit_disk(disk => { disk.max_watches = 0 })
     }
 
-    rules = "--require elm --notice 1 --in 1s"
-    expect run_command("start street --pattern twinkle --tempo 80 {rules}").exit_code == 0
+    expect Setup { options: "--tempo 80 --require elm --notice 1 --in 1s" }.start().exit_code == 0
     settings = json.decode<Settings>(read_file("street/show.json") else "")
     ash = start_house("ash")
     write_file("street/000001.decision", `{"agreed":{"beat":3,"change":{"tempo":250}}}`)
@@ -435,7 +396,7 @@ test "cues come on time through a deadline and a change of tempo, with or withou
 }
 
 test "a house that's held up past its last beat prints no later one" {
-  with_show(() => {
+  with_show(usual, () => {
     elm = start_house("elm", until: 3)
     wait(2.5s)
     elm.signal(:stop)
@@ -446,7 +407,7 @@ test "a house that's held up past its last beat prints no later one" {
 }
 
 test "a house stops after its last beat, even if it can't write its answer" {
-  with_show(() => {
+  with_show(usual, () => {
     elm = start_house("elm", until: 3)
     wait(1.5s)
     write_file("street/000001.proposal", `{"change":{"tempo":90},"deadline":50,"within":64}`)
@@ -456,7 +417,7 @@ test "a house stops after its last beat, even if it can't write its answer" {
 }
 
 test "all the houses change together, where the required ones' phrases end" {
-  with_show(() => {
+  with_show(usual, () => {
     (elm, oak, ash) = (start_house("elm"), start_house("oak"), start_house("ash"))
     expect run_command("propose street --pattern chase --tempo 120")
       == printed(0, "change 1 agreed: chase at 120 bpm from beat 12")
@@ -470,7 +431,7 @@ test "all the houses change together, where the required ones' phrases end" {
 }
 
 test "nobody changes, or misses a beat, if a required house isn't ready" {
-  with_show(() => {
+  with_show(usual, () => {
     (elm, ash) = (start_house("elm"), start_house("ash"))
     expect run_command("propose street --pattern chase")
       == printed(1, "change 1 called off: no answer from oak")
@@ -487,9 +448,7 @@ test "nobody changes, or misses a beat, if a required house isn't ready" {
 }
 
 test "a change isn't agreed for a beat at which a required house will have stopped" {
-  on_street(() => {
-    rules = "--require elm --require oak"
-    expect run_command("start street --pattern twinkle --tempo 240 {rules}").exit_code == 0
+  with_show(Setup { options: "--tempo 240 --require elm --require oak" }, () => {
     until = each(6, 23, 24)
     (elm, _) = (start_house("elm", until), start_house("oak"))
     result = run_command("propose street --pattern chase")
@@ -503,8 +462,7 @@ test "a change isn't agreed for a beat at which a required house will have stopp
 }
 
 test "a house whose last beat is long past offers nothing, and calls the change off" {
-  on_street(() => {
-    expect run_command("start street --pattern twinkle --tempo 20 --require elm").exit_code == 0
+  with_show(Setup { options: "--tempo 20 --require elm" }, () => {
     wait(61s)
     write_file("street/000001.proposal", `{"change":{"tempo":60},"deadline":500000000,"within":64}`)
     expect run_command("play street --house elm --sheet elm --until 6")
@@ -513,7 +471,7 @@ test "a house whose last beat is long past offers nothing, and calls the change 
 }
 
 test "a house offers just the ends of phrases that it will reach, and that stands if it restarts" {
-  with_show(() => {
+  with_show(usual, () => {
     (name, phrase) = each(("elm", 4), ("ash", 5))
     (until, next_until) = (each(8..=21), each(3, 30))
     write_file("street/000001.proposal", `{"change":{"pattern":"chase"},"deadline":5,"within":12}`)
@@ -530,7 +488,7 @@ test "a house offers just the ends of phrases that it will reach, and that stand
 }
 
 test "a late joiner plays what it would have played all along" {
-  with_show(() => {
+  with_show(usual, () => {
     _ = (start_house("elm", 99), start_house("oak", 99))
     early = start_house("ash", 60)
     for change in ["--tempo 90", "--pattern chase", "--tempo 77"] {
@@ -538,7 +496,7 @@ test "a late joiner plays what it would have played all along" {
     }
 
     wait(each(15s, 25s))
-    late = start_command("play street --house fir --sheet ash --until 60")
+    late = start_house("fir", 60, sheet: "ash")
     expect late.wait_for_exit(1m) == 0
     count = cues(late, 0, 60).size
     expect count > 25 and cues(late, 0, 60) == cues(early, 61 - count, 60)
@@ -546,7 +504,7 @@ test "a late joiner plays what it would have played all along" {
 }
 
 test "a house that isn't required goes dark for a pattern that it lacks" {
-  with_show(() => {
+  with_show(usual, () => {
     write_file("fir", "twinkle: f")
     (fir, _, _) = (start_house("fir"), start_house("elm"), start_house("oak"))
     expect run_command("propose street --pattern chase").exit_code == 0
@@ -557,7 +515,7 @@ test "a house that isn't required goes dark for a pattern that it lacks" {
 }
 
 test "a house that joins ahead of a change is told that it lacks the pattern that's playing" {
-  with_show(() => {
+  with_show(usual, () => {
     write_file("fir", "chase: f")
     write_file("street/000001.decision", `{"agreed":{"beat":10,"change":{"pattern":"chase"}}}`)
     expect run_command("play street --house fir --sheet fir --until 0").stderr
@@ -566,7 +524,7 @@ test "a house that joins ahead of a change is told that it lacks the pattern tha
 }
 
 test "whenever a house joins, it's told once of each pattern that it will be dark for" {
-  with_show(() => {
+  with_show(usual, () => {
     write_file("fir", each("", "twinkle: f", "chase: f", "waltz: f"))
     for index, change in [`"pattern":"chase"`, `"tempo":60`, `"pattern":"waltz"`] {
       decision = `{"agreed":{"beat":` + "{2 * index + 2}" + `,"change":{` + change + "}}}"
@@ -594,13 +552,13 @@ const unsuitable_sheet = failure(
 )
 
 test "a house's answer stands if it restarts, so it can't bring a sheet that ends phrases elsewhere" {
-  with_show(() => {
+  with_show(usual, () => {
     elm = start_house("elm")
     proposer = start_command("propose street --pattern chase")
     wait(500ms)
     elm.signal(:kill)
     wait(100ms)
-    edited = start_command("play street --house elm --sheet ash")
+    edited = start_house("elm", until: none, sheet: "ash")
     wait(500ms)
     _ = start_house("oak")
     wait(2s)
@@ -635,7 +593,7 @@ fn stop_street_at(stage: Stage) {
 }
 
 test "a required house can bring just the sheets that suit what it's committed to" {
-  with_show(() => {
+  with_show(usual, () => {
     stage = each(Stage.all)
     stop_street_at(stage)
 
@@ -659,14 +617,14 @@ test "a required house can bring just the sheets that suit what it's committed t
     if is_suitable { expect result.exit_code == 0 } else { expect result == unsuitable_sheet }
 
     // A house that isn't required has promised nothing, and the old sheet always suits.
-    houses = [start_command("play street --house fir --sheet edited"), start_house("elm")]
+    houses = [start_house("fir", until: none, sheet: "edited"), start_house("elm")]
     wait(2s)
     expect houses.all(house => house.stdout() != "")
   })
 }
 
 test "a house's name is taken only while it's playing" {
-  with_show(() => {
+  with_show(usual, () => {
     first = start_house("elm")
     wait(1s)
     command = "play street --house elm --sheet elm --until 3"
@@ -677,7 +635,7 @@ test "a house's name is taken only while it's playing" {
 }
 
 test "a house stops at a bad sheet, or when nobody reads its cues" {
-  with_show(() => {
+  with_show(usual, () => {
     write_file("fir", "twinkle: a | | b")
     expect run_command("play street --house fir --sheet fir")
       == failure(2, "fir, line 1: a phrase needs at least one cue")
@@ -688,7 +646,7 @@ test "a house stops at a bad sheet, or when nobody reads its cues" {
 }
 
 test "a house plays on through a full disk, up to a deadline that it can't settle" {
-  with_show(() => {
+  with_show(usual, () => {
     elm = start_house("elm")
     wait(1.5s)
     write_file("street/000001.proposal", `{"change":{"tempo":90},"deadline":5,"within":64}`)
@@ -710,9 +668,7 @@ test "a house plays on through a full disk, up to a deadline that it can't settl
 // Plays 30 beats with a proposal open, and expects each cue soon after its beat. On the simulated
 // disk, a turn that's under way and the next look take about 25 ms together.
 fn check_punctual(tempo: Tempo, is_disk_full: Bool) {
-  on_street(() => {
-    rules = "--require oak --in 1s"
-    expect run_command("start street --pattern twinkle --tempo {tempo} {rules}").exit_code == 0
+  with_show(Setup { options: "--tempo {tempo} --require oak --in 1s" }, () => {
     settings = json.decode<Settings>(read_file("street/show.json") else "")
     elm = start_house("elm")
     wait(500ms)
@@ -736,7 +692,7 @@ test "cues come on time wherever in a turn their beats begin, whether or not the
 }
 
 test "rubbish in place of a proposal is called off, and costs no beat" {
-  with_show(() => {
+  with_show(usual, () => {
     elm = start_house("elm", until: 9)
     wait(3.5s)
     write_file(each("street/000001.proposal", "street/000001.proposal/note"), "faster!")
@@ -746,7 +702,7 @@ test "rubbish in place of a proposal is called off, and costs no beat" {
 }
 
 test "a proposal or an answer that's too large, or forbidden, is called off and costs no beat" {
-  with_show(() => {
+  with_show(usual, () => {
     elm = start_house("elm", until: 9)
     wait(1.5s)
     elm.signal(:stop)
@@ -770,9 +726,9 @@ test "a proposal or an answer that's too large, or forbidden, is called off and 
 }
 
 test "the longest answer that a house can write is read" {
-  with_show(() => {
+  with_show(usual, () => {
     write_file("fir", "twinkle: f")
-    for name in ["elm", "oak"] { _ = start_command("play street --house {name} --sheet fir") }
+    for name in ["elm", "oak"] { _ = start_house(name, until: none, sheet: "fir") }
     write_file(
       "street/000001.proposal",
       `{"change":{"tempo":90},"deadline":100000000000000,"within":10000}`,
@@ -783,7 +739,7 @@ test "the longest answer that a house can write is read" {
 }
 
 test "a house that can't read a proposal plays nothing until it knows the decision" {
-  with_show(() => {
+  with_show(usual, () => {
     elm = start_house("elm")
     wait(2.5s)
     write_file("street/000001.proposal", "faster!")
@@ -800,7 +756,7 @@ test "a house that can't read a proposal plays nothing until it knows the decisi
 }
 
 test "after the clock is set back, no beat is played twice or changed afterward" {
-  with_show(() => {
+  with_show(usual, () => {
     (elm, _) = (start_house("elm"), start_house("oak"))
     wait(21.5s)
     move_clock(-20s)
@@ -812,7 +768,7 @@ test "after the clock is set back, no beat is played twice or changed afterward"
 }
 
 test "a house that learns of a change too late says so, and falls in with the street" {
-  with_show(() => {
+  with_show(usual, () => {
     elm = start_house("elm")
     wait(6.5s)
     write_file("street/000001.decision", `{"agreed":{"beat":5,"change":{"pattern":"chase"}}}`)
@@ -823,13 +779,13 @@ test "a house that learns of a change too late says so, and falls in with the st
 }
 
 test "a house stops if its show is removed or replaced" {
-  with_show(() => {
+  with_show(usual, () => {
     elm = start_house("elm")
     wait(2s)
     elm.signal(:stop)
     remove_file("street/show.json")
     is_replaced = each(false, true)
-    if is_replaced { expect run_command(start_show).exit_code == 0 }
+    if is_replaced { expect usual.start().exit_code == 0 }
     elm.signal(:cont)
     expect elm.wait_for_exit(1s) == 2
     expect elm.stderr().contains(if is_replaced { "a different show" } else { "has no show" })
@@ -843,11 +799,11 @@ fn on_disk(action: fn() fails io.Error) {
 fn rename(from: Path, to: Path) { on_disk(() => io.rename(from, to)) }
 
 test "a house stops if its folder is put aside, and a new show is started in its place" {
-  with_show(() => {
+  with_show(usual, () => {
     elm = start_house("elm")
     wait(2s)
     rename("street", "last-year")
-    expect run_command(start_show).exit_code == 0
+    expect usual.start().exit_code == 0
     expect elm.wait_for_exit(1s) == 2
     expect elm.stderr() == "lights: that folder now has a different show\n"
   })
@@ -875,7 +831,7 @@ fn move_show(move: Move) -> Path {
 }
 
 test "however a show is moved, its processes carry on until its old path has another folder" {
-  on_street(() => {
+  without_show(() => {
     move = each(Move.all)
     rules = "--pattern twinkle --tempo 60 --require oak --answer-time 1m"
     expect run_command("start town/street {rules}").exit_code == 0
@@ -909,7 +865,7 @@ test "however a show is moved, its processes carry on until its old path has ano
 }
 
 test "nobody joins a show whose history has a gap" {
-  with_show(() => {
+  with_show(usual, () => {
     write_file("street/00000{each(2, 3)}.decision", `{"agreed":{"beat":10,"change":{"tempo":120}}}`)
     expect run_command("play street --house elm --sheet elm")
       == failure(2, "000001.decision is missing from the history")
@@ -917,7 +873,7 @@ test "nobody joins a show whose history has a gap" {
 }
 
 test "decisions that are recorded while a house is joining aren't missed, or taken for a gap" {
-  with_show(() => {
+  with_show(usual, () => {
     operation = each(1..=45)
     (result, interruption) = sim.pause_at_file_operation(
       operation,
@@ -938,7 +894,7 @@ fn mode_of(path: Path) -> Int? {
 }
 
 test "a house with a private umask records a decision that its neighbors can read" {
-  with_show(() => {
+  with_show(usual, () => {
     main_host().edit_disk(disk => { disk.default_umask = 0o077 })
     write_file("street/000001.proposal", `{"change":{"tempo":90},"deadline":2,"within":8}`)
     expect start_house("ash", until: 3).wait_for_exit(10s) == 0
@@ -949,7 +905,7 @@ test "a house with a private umask records a decision that its neighbors can rea
 test "whoever can read a show's settings can read all that's published, whatever each one's umask" (
   umasks: [u8; 3],
 ) {
-  on_street(() => {
+  without_show(() => {
     for index, command in [
       "start street --pattern twinkle --tempo 60 --require elm",
       "play street --house elm --sheet elm",
@@ -968,7 +924,7 @@ test "whoever can read a show's settings can read all that's published, whatever
 }
 
 test "a change of notice comes with the old notice, and the next change with the new one" {
-  with_show(() => {
+  with_show(usual, () => {
     _ = (start_house("elm", 99), start_house("oak", 99))
 
     // The deadline is beat 2 for all of these, and no phrase has to end for the first or the last.
@@ -983,14 +939,14 @@ test "a change of notice comes with the old notice, and the next change with the
 }
 
 test "a notice that's out of range is refused" {
-  with_show(() => {
+  with_show(usual, () => {
     expect run_command("propose street --notice {each(0, 10_001)}").exit_code == 2
     expect read_file("street/000001.proposal") is none
   })
 }
 
 test "a decision has to come after a change of rules, like any other" {
-  with_show(() => {
+  with_show(usual, () => {
     write_file("street/000001.decision", `{"agreed":{"beat":9,"change":{"notice":2}}}`)
     write_file("street/000002.decision", `{"agreed":{"beat":9,"change":{"tempo":90}}}`)
     expect run_command("status street")
@@ -999,7 +955,7 @@ test "a decision has to come after a change of rules, like any other" {
 }
 
 test "no sheet is held to a change of rules alone, whether it's answered or agreed" {
-  with_show(() => {
+  with_show(usual, () => {
     write_file("street/000001.proposal", `{"change":{"notice":9},"deadline":5,"within":8}`)
     write_file("street/000001.answer.elm", `{"ready":[7,9,10,11]}`)
     if each(false, true) {
@@ -1011,7 +967,7 @@ test "no sheet is held to a change of rules alone, whether it's answered or agre
 }
 
 test "a house becomes required by its own answer, and is needed from the next proposal on" {
-  with_show(() => {
+  with_show(usual, () => {
     _ = (start_house("elm", 99), start_house("oak", 99))
     expect run_command("propose street --require ash --notice 50")
       == printed(1, "change 1 called off: no answer from ash")
@@ -1032,7 +988,7 @@ test "a house becomes required by its own answer, and is needed from the next pr
 }
 
 test "status counts the answers of the houses that a proposal needs" {
-  with_show(() => {
+  with_show(usual, () => {
     _ = start_command("propose street --require ash")
     for name in ["elm", "ash", "fir"] { write_file("street/000001.answer.{name}", `{"ready":[6]}`) }
     wait(500ms)
@@ -1042,7 +998,7 @@ test "status counts the answers of the houses that a proposal needs" {
 }
 
 test "a change of pattern or tempo is written as it always was" {
-  with_show(() => {
+  with_show(usual, () => {
     for name in ["elm", "oak"] { write_file("street/000001.answer.{name}", `{"ready":[6]}`) }
     expect run_command("propose street --tempo 90").exit_code == 0
     expect read_file("street/000001.proposal")?.trim()
@@ -1074,7 +1030,7 @@ const misfits: List<Misfit> = [
 ]
 
 test "a change that the rules don't allow is refused, and uses no number" {
-  with_show(() => {
+  with_show(usual, () => {
     misfit = misfits[each(0..misfits.size)]
     expect run_command("propose street {misfit.options}") == failure(1, misfit.reason)
     expect read_file("street/000001.proposal") is none
@@ -1092,14 +1048,14 @@ fn check_called_off(change: Str, reason: Str) {
 }
 
 test "a change that the rules don't allow is called off if it's proposed by hand" {
-  with_show(() => {
+  with_show(usual, () => {
     misfit = misfits[each(0..misfits.size)]
     check_called_off(misfit.change, misfit.reason)
   })
 }
 
 test "a decision for a change that the rules don't allow is damaged" {
-  with_show(() => {
+  with_show(usual, () => {
     misfit = misfits[each(0..misfits.size)]
     write_file("street/000001.decision", `{"agreed":{"beat":9,"change":` + misfit.change + "}}")
     expect run_command("status street") == failure(2, "000001.decision is damaged: {misfit.reason}")
@@ -1107,7 +1063,7 @@ test "a decision for a change that the rules don't allow is damaged" {
 }
 
 test "a newcomer's sheet is held to a change that needed it, and not to an earlier one" {
-  with_show(() => {
+  with_show(usual, () => {
     write_file("street/000001.decision", `{"agreed":{"beat":12,"change":{"pattern":"waltz"}}}`)
     change = `{"pattern":"chase","require":["ash"]}`
     write_file("street/000002.proposal", `{"change":` + change + `,"deadline":5,"within":8}`)
@@ -1129,7 +1085,7 @@ test "a newcomer's sheet is held to a change that needed it, and not to an earli
 }
 
 test "a release with a pattern or a tempo, or of a newcomer, is refused however it's proposed" {
-  with_show(() => {
+  with_show(usual, () => {
     with_cues = "a release can't go with a pattern or a tempo"
     (options, change, reason) = each(
       ("--release oak --tempo 90", `{"tempo":90,"release":["oak"]}`, with_cues),
@@ -1148,7 +1104,7 @@ test "a release with a pattern or a tempo, or of a newcomer, is refused however 
 }
 
 test "a street carries on without a house that's gone, and takes it back when it returns" {
-  with_show(() => {
+  with_show(usual, () => {
     elm = start_house("elm", 99)
     expect run_command("propose street --release oak")
       == printed(0, "change 1 agreed: release oak from beat 6")
@@ -1169,7 +1125,7 @@ test "a street carries on without a house that's gone, and takes it back when it
 }
 
 test "a released house's sheet is held to an earlier change, and not to a later one" {
-  with_show(() => {
+  with_show(usual, () => {
     write_file("street/000001.decision", `{"agreed":{"beat":12,"change":{"tempo":90}}}`)
     write_file("street/000002.decision", `{"agreed":{"beat":13,"change":{"release":["elm"]}}}`)
     write_file("street/000003.decision", `{"agreed":{"beat":15,"change":{"pattern":"holly"}}}`)
@@ -1183,7 +1139,7 @@ test "a released house's sheet is held to an earlier change, and not to a later 
 }
 
 test "a proposal is checked against the rules that an abandoned one leaves" {
-  with_show(() => {
+  with_show(usual, () => {
     write_file("street/000001.proposal", `{"change":{"release":["oak"]},"deadline":5,"within":8}`)
     write_file("street/000001.answer.elm", `{"ready":[9]}`)
     expect run_command("propose street --release elm")
@@ -1193,7 +1149,7 @@ test "a proposal is checked against the rules that an abandoned one leaves" {
 }
 
 test "before the show, each proposal goes by the houses and the notice that the earlier ones leave" {
-  on_street(() => {
+  without_show(() => {
     write_file(
       "street/show.json",
       `{"start":"2099-12-01T17:00:00.250Z","tempo":120,"pattern":"twinkle",`
@@ -1240,14 +1196,14 @@ test "before the show, each proposal goes by the houses and the notice that the 
 }
 
 test "a hand-written proposal that names nothing is called off" {
-  with_show(() => {
+  with_show(usual, () => {
     change = each("\{}", `{"require":[],"release":[]}`)
     check_called_off(change, "the proposal names nothing to change")
   })
 }
 
 test "an older show that agreed to a change that names nothing still opens" {
-  with_show(() => {
+  with_show(usual, () => {
     write_file("street/000001.decision", `{"agreed":{"beat":9,"change":{}}}`)
     expect run_command("status street").stdout
       .contains("change 1 agreed: the same pattern from beat 9\n")
@@ -1255,7 +1211,7 @@ test "an older show that agreed to a change that names nothing still opens" {
 }
 
 test "a lead is from 0s to 5s" {
-  with_show(() => {
+  with_show(usual, () => {
     wait(1m)
     command = "play street --house elm --sheet elm --until 6 --lead"
     for lead in ["0s", "300ms", "5s"] { expect run_command("{command} {lead}") == CommandResult {} }
@@ -1267,7 +1223,7 @@ test "a lead is from 0s to 5s" {
 }
 
 test "a house with a lead is held to its sheet, and leaves no trace in status" {
-  with_show(() => {
+  with_show(usual, () => {
     write_file("fir", "twinkle: red green red green")
     write_file("street/000001.proposal", `{"change":{"pattern":"chase"},"deadline":0,"within":64}`)
     write_file("street/000001.decision", `{"agreed":{"beat":12,"change":{"pattern":"chase"}}}`)
@@ -1279,10 +1235,6 @@ test "a house with a lead is held to its sheet, and leaves no trace in status" {
       now: waiting for beat 0, at {time_after_beat_0(0s)}
       """)
   })
-}
-
-fn start_early(name: Str, lead: Duration, until: Int = 30) -> HostProcess {
-  start_command("play street --house {name} --sheet {name} --until {until} --lead {lead}")
 }
 
 fn time_after_beat_0(offset: Duration) -> Moment {
@@ -1303,10 +1255,8 @@ fn expect_printed(process: HostProcess, at: Duration, beats: [Int]) {
 }
 
 test "a house with a lead prints the same lines early, whatever the tempo, and exits after its last" {
-  on_street(() => {
-    rules = "--require elm --require oak --in 1s"
-    expect run_command("start street --pattern twinkle --tempo 120 {rules}").exit_code == 0
-    (elm, oak) = (start_early("elm", 300ms, until: 13), start_house("oak"))
+  with_show(Setup { options: "--tempo 120 --require elm --require oak --in 1s" }, () => {
+    (elm, oak) = (start_house("elm", until: 13, lead: 300ms), start_house("oak"))
     expect run_command("propose street --pattern chase --tempo 180")
       == printed(0, "change 1 agreed: chase at 180 bpm from beat 12")
 
@@ -1324,9 +1274,9 @@ test "a house with a lead prints the same lines early, whatever the tempo, and e
 }
 
 test "a lead gives way to the notice, so even the nearest change is in time for it" {
-  with_show(() => {
+  with_show(usual, () => {
     wait(500ms)
-    ash = start_early("ash", 5s)
+    ash = start_house("ash", lead: 5s)
 
     // It joins half a second before beat 0, so it starts with beat 5, four beats ahead.
     expect_printed(ash, 1s, [5])
@@ -1342,10 +1292,10 @@ test "a lead gives way to the notice, so even the nearest change is in time for 
 }
 
 test "a house has its whole lead up to a change that's agreed, and then goes by the new notice" {
-  with_show(() => {
+  with_show(usual, () => {
     write_file("street/000001.decision", `{"agreed":{"beat":9,"change":{"notice":1}}}`)
     wait(500ms)
-    ash = start_early("ash", 5s)
+    ash = start_house("ash", lead: 5s)
     for beat in 5..=9 { expect_printed(ash, 1s * beat - 5s, [beat]) }
     expect_printed(ash, 8s, [])
     for beat in 10..=12 { expect_printed(ash, 1s * beat - 1s, [beat]) }
@@ -1354,8 +1304,8 @@ test "a house has its whole lead up to a change that's agreed, and then goes by 
 }
 
 test "a house with a lead gives the others until the deadline, and stays ahead meanwhile" {
-  with_show(() => {
-    elm = start_early("elm", 900ms)
+  with_show(usual, () => {
+    elm = start_house("elm", lead: 900ms)
     write_file("street/000001.proposal", `{"change":{"pattern":"chase"},"deadline":4,"within":8}`)
     for beat in 0..=4 { expect_printed(elm, 1s * beat - 900ms, [beat]) }
 
@@ -1376,10 +1326,8 @@ test "a house with a lead gives the others until the deadline, and stays ahead m
 }
 
 test "a house that has printed its first cues can still agree to a change before the show" {
-  on_street(() => {
-    expect run_command("start street --pattern twinkle --tempo 240 --require elm --in 6s").exit_code
-      == 0
-    elm = start_early("elm", 5s)
+  with_show(Setup { options: "--tempo 240 --require elm --in 6s" }, () => {
+    elm = start_house("elm", lead: 5s)
     for beat in 0..4 { expect_printed(elm, 250ms * beat - 5s, [beat]) }
     wait_until(-3s)
     expect run_command("propose street --pattern chase")
@@ -1394,8 +1342,8 @@ fn elms_twinkle(first: Int, last: Int) -> List<Text> {
 }
 
 test "a house with a lead that was held up prints all that's due, and stops at its last beat" {
-  with_show(() => {
-    elm = start_early("elm", 2.5s, until: 8)
+  with_show(usual, () => {
+    elm = start_house("elm", until: 8, lead: 2.5s)
     expect_printed(elm, -500ms, [2])
     elm.signal(:stop)
     (woken, first, last, log) =
@@ -1409,8 +1357,8 @@ test "a house with a lead that was held up prints all that's due, and stops at i
 }
 
 test "a house with a lead plays on through a full disk, until a deadline that it can't settle begins" {
-  with_show(() => {
-    elm = start_early("elm", 1.5s)
+  with_show(usual, () => {
+    elm = start_house("elm", lead: 1.5s)
     wait(100ms)
     write_file("street/000001.proposal", `{"change":{"tempo":90},"deadline":5,"within":64}`)
     set_disk_fault(:full)
@@ -1424,8 +1372,8 @@ test "a house with a lead plays on through a full disk, until a deadline that it
 }
 
 test "after the clock is set back, a house with a lead repeats no cue, and has none changed" {
-  with_show(() => {
-    (elm, _) = (start_early("elm", each(300ms, 5s), until: 40), start_house("oak", 40))
+  with_show(usual, () => {
+    (elm, _) = (start_house("elm", until: 40, lead: each(300ms, 5s)), start_house("oak", 40))
     wait(21.5s)
     move_clock(-20s)
     expect run_command("propose street --pattern chase").exit_code == 1
@@ -1438,17 +1386,17 @@ test "after the clock is set back, a house with a lead repeats no cue, and has n
 }
 
 test "a house isn't warned of a pattern that's over before its lead lets it start" {
-  with_show(() => {
+  with_show(usual, () => {
     write_file("fir", "chase: f")
     write_file("street/000001.decision", `{"agreed":{"beat":2,"change":{"pattern":"chase"}}}`)
-    fir = start_early("fir", 3.5s, until: 3)
+    fir = start_house("fir", until: 3, lead: 3.5s)
     expect fir.wait_for_exit(1s) == 0 and fir.stderr() == ""
     expect cues(fir, 0, 30) == ["3 3 60bpm chase f"]
   })
 }
 
 test "a sheet is judged by its cues, whatever its comments, spaces and line endings" {
-  with_show(() => {
+  with_show(usual, () => {
     write_file(
       "street/000001.decision",
       `{"agreed":{"beat":500000000,"change":{"pattern":"chase"}}}`,
@@ -1477,7 +1425,7 @@ test "a sheet is judged by its cues, whatever its comments, spaces and line endi
 }
 
 test "a house stops if the latest decision is lost, and goes by the folder once it's restarted" {
-  with_show(() => {
+  with_show(usual, () => {
     (elm, oak) = (start_house("elm"), start_house("oak"))
     expect run_command("propose street --pattern chase")
       == printed(0, "change 1 agreed: chase from beat 12")
