@@ -4,12 +4,13 @@ import io
 import json
 import sim
 import tasks
-import time
 import server/scenarios {
   HostProcess, main_host, power_loss, read_file, remove_file, run_command, set_disk_fault,
   start_command, wait, write_file,
 }
 import ./tests/helpers/commands { Setup, elm_alone, start_house, with_show }
+import ./tests/helpers/folder { read_json, time_of_beat_0 }
+import ./tests/helpers/output { beats_played, parse_cue, printed_cues }
 
 with scenarios
 
@@ -38,11 +39,6 @@ fn modeled(delay: Duration = 0s) -> Setup {
 
 fn start_houses(leads: [Duration] = [0s, 0s, 0s]) -> List<HostProcess> {
   List.filled_by(street.size, i => start_house(street[i].name, until: none, lead: leads[i]))
-}
-
-fn read_json(name: Str) -> json.Tree? {
-  text = try read_file("street/{name}")
-  json.decode<json.Tree>(text) catch e { panic("{name} is torn: {e}") }
 }
 
 data Recorded {
@@ -85,8 +81,7 @@ fn agreed_changes() -> List<Recorded> {
 
 // Steps through the show a beat at a time. The tests' tempos all divide a minute.
 fn model(house: Neighbor, beats: Int) -> List<Text> {
-  settings = read_json("show.json") else panic("the show is gone")
-  var now = time.parse(settings.at("start").as_text() else "") else panic("it has no start")
+  var now = time_of_beat_0()
   var lines = List<Text>(), pattern = "twinkle", tempo = 60, played = 0
   var is_required = house.is_required, notice_due = notice
   changes = agreed_changes()
@@ -115,10 +110,6 @@ fn model(house: Neighbor, beats: Int) -> List<Text> {
 
 fn Neighbor.phrase_length(self, pattern: Str) -> Int {
   if pattern == "twinkle" { @twinkle } else { @chase }
-}
-
-fn beats_played(process: HostProcess) -> List<Int> {
-  process.stdout().lines().map(line => line.words().get(2)?.to_int() else panic("no beat: {line}"))
 }
 
 fn check_house(house: Neighbor, process: HostProcess) {
@@ -176,8 +167,7 @@ type Steps = List<Step> where it.size <= 8
 
 fn check_leads(houses: [HostProcess], leads: [Duration]) {
   for index, house in houses {
-    at = house.stdout().lines().last()?.words().first() else continue
-    expect (time.parse(at) else panic("a cue starts with its time")) <= Clock.now() + leads[index]
+    if printed_cues(house).last() is some(cue) { expect cue.time <= Clock.now() + leads[index] }
   }
 }
 
@@ -563,10 +553,8 @@ fn watch(seconds: Int) -> List<Sighting> {
 // Each place that was given has to be where the show really was, by all that has been decided
 // since. So the count can't have run backward. Returns the lines that gave no count.
 fn check_places(sightings: [Sighting]) -> List<Text> {
-  places = model(street[2], 100).map(cue => {
-    [at, _, beat, tempo, pattern, _] = cue.words().list() else panic("a cue has six words")
-    begins = time.parse(at) else panic("a cue starts with its time")
-    (begins, "now: beat {beat}, {pattern} at {tempo.trim_suffix("bpm")} bpm")
+  places = model(street[2], 100).map(parse_cue).map(cue => {
+    (cue.time, "now: beat {cue.beat}, {cue.pattern} at {cue.tempo} bpm")
   })
 
   sightings.filter_map(sighting => {
@@ -1032,10 +1020,7 @@ test "wherever a house is held up, it prints at most one cue that's over, whatev
       },
     ) else panic("elm is still running")
 
-    times = elm.stdout().lines()[printed..].map(line => {
-      time.parse(line.cut(' ').0) else panic("a cue starts with its time")
-    })
-
+    times = printed_cues(elm)[printed..].map(cue => cue.time)
     expect times.count(begins => begins + 500ms <= resumed) <= 1
     expect times.any(begins => begins > resumed)
   })

@@ -4,13 +4,17 @@ import io
 import json
 import sim
 import tasks
-import time
 import server/scenarios {
   CommandResult, HostProcess, main_host, move_clock, read_file, remove_file, run_command,
   set_disk_fault, start_command, wait, write_file,
 }
 import ./tests/helpers/commands {
   Setup, failure, printed, start_house, usual, with_show, without_show,
+}
+import ./tests/helpers/folder { time_of_beat_0 }
+import ./tests/helpers/output {
+  beats_played, call_off_and_look, cues, expect_printed, one_look, parse_cue, turn_and_look,
+  wait_until,
 }
 
 with scenarios
@@ -347,17 +351,6 @@ test "a proposal has to change something" {
   with_show(usual, () => { expect run_command("propose street").exit_code == 2 })
 }
 
-// Returns the lines that a house has printed for these beats, with seconds since beat 0 for times.
-fn cues(process: HostProcess, first: Int, last: Int) -> List<Text> {
-  settings = json.decode<Settings>(read_file("street/show.json") else "") catch e { panic("{e}") }
-  process.stdout().lines().filter_map(line => {
-    [at, _, beat, tempo, pattern, lights] = line.words().list() else panic("a cue has six words")
-    if not first <= (beat.to_int() else panic("a beat is a number")) <= last { return none }
-    since_start = (time.parse(at) else panic("a cue starts with its time")) - settings.start
-    "{since_start.float_seconds()} {beat} {tempo} {pattern} {lights}"
-  })
-}
-
 test "a house prints each cue on its beat, and stops after the last" {
   with_show(usual, () => {
     elm = start_house("elm", until: 2)
@@ -376,18 +369,15 @@ test "cues come on time through a deadline and a change of tempo, with or withou
     }
 
     expect Setup { options: "--tempo 80 --require elm --notice 1 --in 1s" }.start().exit_code == 0
-    settings = json.decode<Settings>(read_file("street/show.json") else "")
     ash = start_house("ash")
     write_file("street/000001.decision", `{"agreed":{"beat":3,"change":{"tempo":250}}}`)
     write_file("street/000002.proposal", `{"change":{"tempo":90},"deadline":6,"within":8}`)
 
-    // A look at the simulated folder takes about 10 ms. Before beat 6, ash also has to call the
-    // second change off itself, and look again.
+    // Before beat 6, ash has to call the second change off itself.
     for beat in 0..9 {
-      due = settings.start + 750ms * min(beat, 3) + 240ms * max(beat - 3, 0)
-      wait(due - 1ms - Clock.now())
+      wait_until(750ms * min(beat, 3) + 240ms * max(beat - 3, 0) - 1ms)
       expect cues(ash, 0, 30).size == beat
-      wait(if beat == 6 { 35ms } else { 15ms })
+      wait(1ms + if beat == 6 { call_off_and_look } else { one_look })
       expect cues(ash, 0, 30).size == beat + 1
     }
 
@@ -534,8 +524,8 @@ test "whenever a house joins, it's told once of each pattern that it will be dar
     wait(500ms + 1s * each(0..8))
     result = run_command("play street --house fir --sheet fir --until 9")
     var dark = List<Text>()
-    for line in result.stdout.lines() {
-      if line.words().list() is [_, _, _, _, pattern, "off"] { dark.push_unique(pattern) }
+    for cue in result.stdout.lines().map(parse_cue) {
+      if cue.lights == "off" { dark.push_unique(cue.pattern) }
     }
 
     warnings = dark.map(pattern => {
@@ -665,18 +655,16 @@ test "a house plays on through a full disk, up to a deadline that it can't settl
   })
 }
 
-// Plays 30 beats with a proposal open, and expects each cue soon after its beat. On the simulated
-// disk, a turn that's under way and the next look take about 25 ms together.
+// Plays 30 beats with a proposal open, and expects each cue soon after its beat.
 fn check_punctual(tempo: Tempo, is_disk_full: Bool) {
   with_show(Setup { options: "--tempo {tempo} --require oak --in 1s" }, () => {
-    settings = json.decode<Settings>(read_file("street/show.json") else "")
     elm = start_house("elm")
     wait(500ms)
     write_file("street/000001.proposal", `{"change":{"tempo":90},"deadline":50,"within":64}`)
     if is_disk_full { set_disk_fault(:full) }
 
     for beat in 0..30 {
-      wait(settings.start + 1m * beat / tempo + 30ms - Clock.now())
+      wait_until(1m * beat / tempo + turn_and_look)
       expect elm.stdout().lines().size == beat + 1
     }
   })
@@ -1232,26 +1220,9 @@ test "a house with a lead is held to its sheet, and leaves no trace in status" {
       required: elm, oak
       notice: 4 beats
       change 1 agreed: chase from beat 12
-      now: waiting for beat 0, at {time_after_beat_0(0s)}
+      now: waiting for beat 0, at {time_of_beat_0()}
       """)
   })
-}
-
-fn time_after_beat_0(offset: Duration) -> Moment {
-  settings = json.decode<Settings>(read_file("street/show.json") else "") catch e { panic("{e}") }
-  settings.start + offset
-}
-
-fn wait_until(offset: Duration) { wait(time_after_beat_0(offset) - Clock.now()) }
-
-// Expects these beats' cues, and no others, to come just at this time after beat 0. On the
-// simulated disk, calling a change off and looking again take up to 30 ms.
-fn expect_printed(process: HostProcess, at: Duration, beats: [Int]) {
-  wait_until(at - 1ms)
-  before = process.stdout().lines().size
-  wait(31ms)
-  expect process.stdout().lines()[before..].map(line => line.words().get(2)?.to_int() else -1)
-    == beats
 }
 
 test "a house with a lead prints the same lines early, whatever the tempo, and exits after its last" {
@@ -1350,7 +1321,7 @@ test "a house with a lead that was held up prints all that's due, and stops at i
       each((3.7s, 3, 6, ""), (7.7s, 7, 8, "elm: skipped from beat 2 to 7\n"))
     wait_until(woken)
     elm.signal(:cont)
-    wait(30ms)
+    wait(turn_and_look)
     expect cues(elm, 3, 30) == elms_twinkle(first, last)
     expect elm.wait_for_exit(2s) == 0 and elm.stderr() == log
   })
@@ -1377,7 +1348,7 @@ test "after the clock is set back, a house with a lead repeats no cue, and has n
     wait(21.5s)
     move_clock(-20s)
     expect run_command("propose street --pattern chase").exit_code == 1
-    first = elm.stdout().words().get(2)?.to_int() else panic("elm has played")
+    first = beats_played(elm).first() else panic("elm has played")
     next = first + elm.stdout().lines().size
     expect elm.wait_for_exit(1m) == 0
     expect cues(elm, 0, 40) == elms_twinkle(first, 40)
