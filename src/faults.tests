@@ -9,7 +9,10 @@ import server/scenarios {
   start_command, wait, write_file,
 }
 import ./tests/helpers/commands { Setup, elm_alone, start_house, with_show }
-import ./tests/helpers/folder { read_json, time_of_beat_0 }
+import ./tests/helpers/folder {
+  numbered, read_json, time_of_beat_0, write_agreement, write_answer, write_call_off,
+  write_far_show, write_proposal,
+}
 import ./tests/helpers/output { beats_played, parse_cue, printed_cues }
 
 with scenarios
@@ -58,9 +61,9 @@ fn names_in(change: json.Node, field: Str) -> List<Text> {
 
 fn agreed_changes() -> List<Recorded> {
   var changes = List<Recorded>(), number = 1
-  while read_json("{number.zero_pad(6)}.decision") is some(decision) {
+  while read_json(numbered(number, "decision")) is some(decision) {
     if decision.at("agreed").at("beat").as_int() is some(beat) {
-      proposal = read_json("{number.zero_pad(6)}.proposal") else panic("it was never proposed")
+      proposal = read_json(numbered(number, "proposal")) else panic("it was never proposed")
       changes.push(Recorded {
         number,
         beat,
@@ -142,7 +145,7 @@ fn check_rules() {
     expect not required.is_empty()
     for name in required {
       answer =
-        read_json("{change.number.zero_pad(6)}.answer.{name}") else panic("{name} never answered")
+        read_json(numbered(change.number, "answer.{name}")) else panic("{name} never answered")
       expect (answer.at("ready").decode<List<Int>>() catch e { panic("{e}") }).has(change.beat)
     }
 
@@ -304,7 +307,9 @@ test "an answer doesn't outlast its proposal when the power fails" {
   })
 }
 
-const early_proposal = `{"change":{"pattern":"chase"},"deadline":1,"within":8}`
+fn write_early_proposal() {
+  write_proposal(1, `{"pattern":"chase"}`, deadline: 1, within: 8)
+}
 
 // Wakes a stopped house, holds it up again before one of its file operations, and acts meanwhile.
 fn resume_and_interrupt(house: HostProcess, meanwhile: concurrent fn()) {
@@ -325,10 +330,10 @@ test "a house that wakes after the deadline still agrees with a decider that's e
     ash = start_house("ash", until: none)
     wait(500ms)
     ash.signal(:stop)
-    write_file("street/000001.proposal", early_proposal)
+    write_early_proposal()
     wait(5s)
     resume_and_interrupt(ash, () => if read_file("street/000001.decision") is none {
-      write_file("street/000001.decision", `{"agreed":{"beat":2,"change":{"pattern":"chase"}}}`)
+      write_agreement(1, `{"pattern":"chase"}`, beat: 2)
     })
 
     expect beats_played(ash).size >= 10
@@ -343,8 +348,8 @@ test "a house that's held up doesn't agree to a proposal whose deadline passed m
     ash.signal(:stop)
     resume_and_interrupt(ash, () => {
       wait(5s)
-      write_file("street/000001.proposal", early_proposal)
-      for name in ["elm", "oak"] { write_file("street/000001.answer.{name}", `{"ready":[2]}`) }
+      write_early_proposal()
+      for name in ["elm", "oak"] { write_answer(1, name, [2]) }
     })
 
     expect read_file("street/000001.decision") == "\{\"called_off\":\"too_late\"}\n"
@@ -395,8 +400,8 @@ fn strand(victim: HostProcess, last_write: Str, others: [HostProcess], meanwhile
 test "a house that freezes or dies as it answers or decides costs the others no beat" {
   with_show(modeled(), () => {
     houses = stopped_houses()
-    write_file("street/000001.proposal", `{"change":{"pattern":"chase"},"deadline":3,"within":8}`)
-    write_file("street/000001.answer.oak", `{"ready":[4,5,6,7,8,9,10,11]}`)
+    write_proposal(1, `{"pattern":"chase"}`, deadline: 3, within: 8)
+    write_answer(1, "oak", [4, 5, 6, 7, 8, 9, 10, 11])
     strand(houses[0], "000001.decision", houses[1..], () => {
       write_file("decided", read_file("street/000001.decision") else "")
     })
@@ -463,7 +468,7 @@ fn stopped_proposer() -> HostProcess {
   proposer = start_command("propose street --pattern chase")
   wait(100ms)
   proposer.signal(:stop)
-  write_file("street/000001.answer.oak", `{"ready":[2]}`)
+  write_answer(1, "oak", [2])
   proposer
 }
 
@@ -522,7 +527,7 @@ test "before the show, an answer that's in time is agreed to, wherever the decid
       () => {
         decider.signal(:cont)
         wait(600ms)
-        write_file("street/000001.answer.elm", `{"ready":[2]}`)
+        write_answer(1, "elm", [2])
         wait(3s)
       },
       _ => wait(2s),
@@ -571,8 +576,8 @@ fn elm_with_proposal(change: Str) -> HostProcess {
   elm = start_house("elm", until: none)
   wait(1.1s)
   elm.signal(:stop)
-  write_file("street/000001.proposal", `{"change":` + change + `,"deadline":3,"within":8}`)
-  write_file("street/000001.answer.oak", `{"ready":[4]}`)
+  write_proposal(1, change, deadline: 3, within: 8)
+  write_answer(1, "oak", [4])
   elm
 }
 
@@ -632,20 +637,18 @@ test "status gives no count while a proposal is open that only others may read" 
     main_host().edit_disk(disk => disk.denied.push("street/000001.proposal"))
     meanwhile = watch(6)
     main_host().edit_disk(disk => disk.denied.clear())
-    write_file("street/000001.decision", `{"agreed":{"beat":4,"change":{"tempo":20}}}`)
+    write_agreement(1, `{"tempo":20}`, beat: 4)
     expect check_places(meanwhile + watch(2))
       == List<Text>.filled(6, "now: waiting for the decision on change 1")
   })
 }
-
-const chase_proposal = `{"change":{"pattern":"chase"},"deadline":6,"within":8}`
 
 test "a house plays and answers again after a sync fails" {
   with_show(elm_alone, () => {
     elm = start_house("elm", until: 20)
     wait(1.1s)
     elm.signal(:stop)
-    write_file("street/000001.proposal", chase_proposal)
+    write_proposal(1, `{"pattern":"chase"}`, deadline: 6, within: 8)
 
     // It syncs the folder for the proposal, then its decision, and then the folder for that.
     good_syncs = each(0, 1, 2)
@@ -676,7 +679,7 @@ test "whichever file operation fails, a house plays and answers again" {
     elm = start_house("elm", until: none)
     wait(1.1s)
     elm.signal(:stop)
-    write_file("street/000001.proposal", chase_proposal)
+    write_proposal(1, `{"pattern":"chase"}`, deadline: 6, within: 8)
     calls = 150
     good_calls = each(0..=calls)
     main_host().edit_disk(disk => { disk.failing_calls = [good_calls] })
@@ -702,7 +705,7 @@ test "however long the disk fails, a house plays and answers again, even if its 
     }
 
     elm.signal(:stop)
-    write_file("{folder}/000001.proposal", chase_proposal)
+    write_file("{folder}/000001.proposal", `{"change":{"pattern":"chase"},"deadline":6,"within":8}`)
     set_disk_fault(each(:full, :error_after(0), :error_after(1), :error_after(2)))
     elm.signal(:cont)
     wait(each(50ms, 1s, 10s))
@@ -736,7 +739,7 @@ test "an agreement that's delayed by a slow sync stays out of the next show" {
   with_show(elm_alone, () => {
     elm = start_house("elm", until: none)
     wait(100ms)
-    write_file("street/000001.proposal", `{"change":{"tempo":60},"deadline":20,"within":8}`)
+    write_proposal(1, `{"tempo":60}`, deadline: 20, within: 8)
     while read_file("street/000001.answer.elm") is none { wait(1ms) }
     set_disk_fault(:slow(3s))
     wait(1s)
@@ -763,7 +766,7 @@ test "a proposal that's delayed by a slow sync stays out of the next show" {
 
 // Returns a process that has read the show's settings, and is stopped before its first decision.
 fn stopped_as_it_joins(command: Str) -> HostProcess {
-  write_file("street/000001.decision", `{"called_off":"too_late"}`)
+  write_call_off(1)
   set_disk_fault(:stalled("street/000001.decision"))
   process = start_command(command)
   wait(100ms)
@@ -784,17 +787,13 @@ fn replace_show(is_busy: Bool) -> List<(Text, Text?)> {
   empty_the_folder()
   if is_busy {
     expect new_show.start().exit_code == 0
-    write_file("street/000001.decision", `{"agreed":{"beat":3,"change":{"tempo":90}}}`)
-    write_file("street/000002.proposal", `{"change":{"tempo":30},"deadline":99,"within":8}`)
+    write_agreement(1, `{"tempo":90}`, beat: 3)
+    write_proposal(2, `{"tempo":30}`, deadline: 99, within: 8)
     rival = start_house("elm", until: none)
     wait(200ms)
     rival.signal(:stop)
   } else {
-    rules = `"rules":{"required":["ash"],"notice":4},"answer_time":2000`
-    write_file(
-      "street/show.json",
-      `{"start":"2099-12-01T17:00:00Z","tempo":120,"pattern":"twinkle",` + rules + "}",
-    )
+    write_far_show(["ash"], answer_time: 2s)
   }
 
   show_files().filter(((name, _)) => not name.starts_with("."))
@@ -827,7 +826,7 @@ fn check_replaced_at(operation: Int, process: HostProcess) -> Bool {
 test "wherever a house is held up as it joins, answers or decides, it leaves the next show alone" {
   set_time_limit(120s)
   with_show(elm_alone, () => {
-    write_file("street/000002.proposal", chase_proposal)
+    write_proposal(2, `{"pattern":"chase"}`, deadline: 6, within: 8)
     elm = stopped_as_it_joins("play street --house elm --sheet elm")
     operations = 90
     operation = each(1..=operations)
@@ -841,7 +840,7 @@ test "wherever a house is held up as it joins, answers or decides, it leaves the
 test "wherever propose or status is held up, it leaves the next show alone" {
   set_time_limit(120s)
   with_show(elm_alone, () => {
-    write_file("street/000002.answer.elm", `{"ready":[10]}`)
+    write_answer(2, "elm", [10])
     (command, operations) = each(("propose street --tempo 60", 90), ("status street", 40))
     operation = each(1..=operations)
     was_running = check_replaced_at(operation, stopped_as_it_joins(command))
@@ -853,7 +852,7 @@ test "wherever propose or status is held up, it leaves the next show alone" {
 
 test "wherever a proposer is held up, it leaves nothing in a folder that's emptied meanwhile" {
   with_show(elm_alone, () => {
-    write_file("street/000002.answer.elm", `{"ready":[10]}`)
+    write_answer(2, "elm", [10])
     proposer = stopped_as_it_joins("propose street --tempo 60")
     (_, some(_)) = sim.pause_at_file_operation(
       each(1..=90),
@@ -927,11 +926,9 @@ fn check_stops_for(name: Str, process: HostProcess) {
 test "however the latest decision is lost, a process that has read it goes no further" {
   with_show(elm_alone, () => {
     latest = each(1, 2)
-    if latest == 2 {
-      write_file("street/000001.decision", `{"called_off":"too_late"}`)
-    }
+    if latest == 2 { write_call_off(1) }
 
-    write_file("street/00000{latest}.decision", chase_decision)
+    write_file(numbered(latest, "decision"), chase_decision)
     process =
       start_command(each("play street --house elm --sheet elm", "propose street --tempo 60"))
     wait(1.1s)
@@ -940,9 +937,7 @@ test "however the latest decision is lost, a process that has read it goes no fu
     lose_decision("00000{latest}.decision")
 
     // The street may have gone on meanwhile.
-    if each(false, true) {
-      write_file("street/00000{latest + 1}.decision", `{"called_off":"too_late"}`)
-    }
+    if each(false, true) { write_call_off(latest + 1) }
 
     wait(1s)
     process.signal(:cont)
@@ -957,7 +952,7 @@ test "wherever a house is held up as the latest decision is lost, it stops at it
     elm = start_house("elm", until: none)
     wait(1.1s)
     elm.signal(:stop)
-    write_file("street/000002.proposal", `{"change":{"tempo":60},"deadline":6,"within":8}`)
+    write_proposal(2, `{"tempo":60}`, deadline: 6, within: 8)
     (_, some((is_drafted, is_decided))) = sim.pause_at_file_operation(
       each(1..=60),
       1m,
@@ -1005,7 +1000,7 @@ test "wherever a house is held up, it prints at most one cue that's over, whatev
     elm = start_house("elm", until: none, lead: each(0s, 300ms, 2s, 5s))
     wait(4.1s)
     elm.signal(:stop)
-    write_file("street/000001.decision", `{"agreed":{"beat":100,"change":{"pattern":"chase"}}}`)
+    write_agreement(1, `{"pattern":"chase"}`, beat: 100)
     wait(2s)
     (_, some((printed, resumed))) = sim.pause_at_file_operation(
       each(1..=20),

@@ -1,7 +1,6 @@
 // These tests run the real main, as several processes on a simulated machine.
 import file_details
 import io
-import json
 import sim
 import tasks
 import server/scenarios {
@@ -11,7 +10,10 @@ import server/scenarios {
 import ./tests/helpers/commands {
   Setup, failure, printed, start_house, usual, with_show, without_show,
 }
-import ./tests/helpers/folder { time_of_beat_0 }
+import ./tests/helpers/folder {
+  answer_json, far_start, time_of_beat_0, write_agreement, write_answer, write_call_off,
+  write_far_show, write_proposal,
+}
 import ./tests/helpers/output {
   beats_played, call_off_and_look, cues, expect_printed, one_look, parse_cue, turn_and_look,
   wait_until,
@@ -23,7 +25,7 @@ test "status works out the show's place from its history" {
   with_show(usual, () => {
     expect run_command("status street").stdout.contains("now: waiting for beat 0")
     write_file("street/000001.decision", `{"called_off":{"no_answer":["oak"]}}`)
-    write_file("street/000002.decision", `{"agreed":{"beat":10,"change":{"tempo":120}}}`)
+    write_agreement(2, `{"tempo":120}`, beat: 10)
     wait(21.2s)
     expect run_command("status street").stdout == """
       required: elm, oak
@@ -38,8 +40,8 @@ test "status works out the show's place from its history" {
 
 test "status gives no count while a decision is overdue, since an agreement may yet be recorded" {
   with_show(Setup { options: "--tempo 600 --require elm" }, () => {
-    write_file("street/000001.proposal", `{"change":{"tempo":60},"deadline":20,"within":64}`)
-    write_file("street/000001.answer.elm", `{"ready":[24,28,32]}`)
+    write_proposal(1, `{"tempo":60}`, deadline: 20, within: 64)
+    write_answer(1, "elm", [24, 28, 32])
     wait(9s)
     expect run_command("status street") == printed(0, """
       required: elm
@@ -50,7 +52,7 @@ test "status gives no count while a decision is overdue, since an agreement may 
     expect read_file("street/000001.decision") is none
 
     // Elm had frozen as it recorded this.
-    write_file("street/000001.decision", `{"agreed":{"beat":24,"change":{"tempo":60}}}`)
+    write_agreement(1, `{"tempo":60}`, beat: 24)
     expect run_command("status street").stdout.ends_with("now: beat 30, twinkle at 60 bpm\n")
   })
 }
@@ -83,7 +85,7 @@ test "status counts until the deadline's beat begins, and past a proposal that's
 test "a show isn't started over another, or over what's left of one" {
   with_show(usual, () => {
     expect usual.start() == failure(1, "that folder already has a show")
-    write_file("street/000001.decision", `{"called_off":"too_late"}`)
+    write_call_off(1)
     remove_file("street/show.json")
     expect usual.start() == failure(1, "that folder already has a show")
     expect run_command("status street") == failure(2, "that folder has no show")
@@ -157,10 +159,10 @@ test "the proposer records an agreement if it's the first to see one" {
   with_show(usual, () => {
     proposer = start_command("propose street --pattern chase --tempo 90")
     wait(500ms)
-    write_file("street/000001.answer.elm", `{"ready":[8,12,16]}`)
+    write_answer(1, "elm", [8, 12, 16])
     expect run_command("status street").stdout
       .contains("change 1 is undecided: chase at 90 bpm, with 1 required answer so far")
-    write_file("street/000001.answer.oak", `{"ready":[6,9,12]}`)
+    write_answer(1, "oak", [6, 9, 12])
     expect proposer.wait_for_exit(200ms) == 0
     expect proposer.stdout() == "change 1 agreed: chase at 90 bpm from beat 12\n"
   })
@@ -172,7 +174,7 @@ test "the proposer agrees until the deadline's beat begins, and not after" {
     wait(500ms)
     expect run_command("status street").stdout.contains("a deadline of beat 2")
     proposer.signal(:stop)
-    for name in ["elm", "oak"] { write_file("street/000001.answer.{name}", `{"ready":[6]}`) }
+    for name in ["elm", "oak"] { write_answer(1, name, [6]) }
 
     // Beat 2 is 3 s after the start.
     is_late = each(false, true)
@@ -246,7 +248,7 @@ test "before the show, a proposal that nobody answers is called off after the an
 
 test "before the show, a proposal that has only a deadline stays open until that beat" {
   with_show(in_an_hour, () => {
-    write_file("street/000001.proposal", `{"change":{"tempo":60},"deadline":0,"within":64}`)
+    write_proposal(1, `{"tempo":60}`, deadline: 0, within: 64)
     wait(59m)
     expect run_command("propose street --tempo 90")
       == failure(1, "another proposal is still open, so try again when it's decided")
@@ -290,11 +292,7 @@ test "before the show, an answer counts just if it's given in time, however late
 
     is_in_time = each(true, false)
     wait(if is_in_time { 1.6s } else { 2s })
-    if each(false, true) {
-      write_file("street/000001.answer.elm", `{"ready":[4,8]}`)
-    } else {
-      _ = start_house("elm")
-    }
+    if each(false, true) { write_answer(1, "elm", [4, 8]) } else { _ = start_house("elm") }
 
     wait(10s)
     proposer.signal(:cont)
@@ -370,8 +368,8 @@ test "cues come on time through a deadline and a change of tempo, with or withou
 
     expect Setup { options: "--tempo 80 --require elm --notice 1 --in 1s" }.start().exit_code == 0
     ash = start_house("ash")
-    write_file("street/000001.decision", `{"agreed":{"beat":3,"change":{"tempo":250}}}`)
-    write_file("street/000002.proposal", `{"change":{"tempo":90},"deadline":6,"within":8}`)
+    write_agreement(1, `{"tempo":250}`, beat: 3)
+    write_proposal(2, `{"tempo":90}`, deadline: 6, within: 8)
 
     // Before beat 6, ash has to call the second change off itself.
     for beat in 0..9 {
@@ -400,7 +398,7 @@ test "a house stops after its last beat, even if it can't write its answer" {
   with_show(usual, () => {
     elm = start_house("elm", until: 3)
     wait(1.5s)
-    write_file("street/000001.proposal", `{"change":{"tempo":90},"deadline":50,"within":64}`)
+    write_proposal(1, `{"tempo":90}`, deadline: 50, within: 64)
     set_disk_fault(:full)
     expect elm.wait_for_exit(3s) == 0 and cues(elm, 0, 30).size == 4
   })
@@ -454,7 +452,7 @@ test "a change isn't agreed for a beat at which a required house will have stopp
 test "a house whose last beat is long past offers nothing, and calls the change off" {
   with_show(Setup { options: "--tempo 20 --require elm" }, () => {
     wait(61s)
-    write_file("street/000001.proposal", `{"change":{"tempo":60},"deadline":500000000,"within":64}`)
+    write_proposal(1, `{"tempo":60}`, deadline: 500000000, within: 64)
     expect run_command("play street --house elm --sheet elm --until 6")
       == CommandResult { stderr: "elm: change 1 called off: no beat suits every required house\n" }
   })
@@ -464,7 +462,7 @@ test "a house offers just the ends of phrases that it will reach, and that stand
   with_show(usual, () => {
     (name, phrase) = each(("elm", 4), ("ash", 5))
     (until, next_until) = (each(8..=21), each(3, 30))
-    write_file("street/000001.proposal", `{"change":{"pattern":"chase"},"deadline":5,"within":12}`)
+    write_proposal(1, `{"pattern":"chase"}`, deadline: 5, within: 12)
     first = start_house(name, until)
     wait(500ms)
     first.signal(:kill)
@@ -473,7 +471,7 @@ test "a house offers just the ends of phrases that it will reach, and that stand
 
     choices = List.filled_by(12, i => 9 + i)
     offered = choices.filter(beat => beat % phrase == 0 and beat <= until)
-    expect read_file("street/000001.answer.{name}") == "\{\"ready\":{json.encode(offered)}}\n"
+    expect read_file("street/000001.answer.{name}") == "{answer_json(offered)}\n"
   })
 }
 
@@ -507,7 +505,7 @@ test "a house that isn't required goes dark for a pattern that it lacks" {
 test "a house that joins ahead of a change is told that it lacks the pattern that's playing" {
   with_show(usual, () => {
     write_file("fir", "chase: f")
-    write_file("street/000001.decision", `{"agreed":{"beat":10,"change":{"pattern":"chase"}}}`)
+    write_agreement(1, `{"pattern":"chase"}`, beat: 10)
     expect run_command("play street --house fir --sheet fir --until 0").stderr
       == "fir: the sheet doesn't have twinkle, so the lights are off while it plays\n"
   })
@@ -516,9 +514,8 @@ test "a house that joins ahead of a change is told that it lacks the pattern tha
 test "whenever a house joins, it's told once of each pattern that it will be dark for" {
   with_show(usual, () => {
     write_file("fir", each("", "twinkle: f", "chase: f", "waltz: f"))
-    for index, change in [`"pattern":"chase"`, `"tempo":60`, `"pattern":"waltz"`] {
-      decision = `{"agreed":{"beat":` + "{2 * index + 2}" + `,"change":{` + change + "}}}"
-      write_file("street/00000{index + 1}.decision", decision)
+    for index, change in [`{"pattern":"chase"}`, `{"tempo":60}`, `{"pattern":"waltz"}`] {
+      write_agreement(index + 1, change, beat: 2 * index + 2)
     }
 
     wait(500ms + 1s * each(0..8))
@@ -639,7 +636,7 @@ test "a house plays on through a full disk, up to a deadline that it can't settl
   with_show(usual, () => {
     elm = start_house("elm")
     wait(1.5s)
-    write_file("street/000001.proposal", `{"change":{"tempo":90},"deadline":5,"within":64}`)
+    write_proposal(1, `{"tempo":90}`, deadline: 5, within: 64)
     set_disk_fault(:full)
     wait(7s)
     expect cues(elm, 0, 30).size == 5
@@ -660,7 +657,7 @@ fn check_punctual(tempo: Tempo, is_disk_full: Bool) {
   with_show(Setup { options: "--tempo {tempo} --require oak --in 1s" }, () => {
     elm = start_house("elm")
     wait(500ms)
-    write_file("street/000001.proposal", `{"change":{"tempo":90},"deadline":50,"within":64}`)
+    write_proposal(1, `{"tempo":90}`, deadline: 50, within: 64)
     if is_disk_full { set_disk_fault(:full) }
 
     for beat in 0..30 {
@@ -694,8 +691,8 @@ test "a proposal or an answer that's too large, or forbidden, is called off and 
     elm = start_house("elm", until: 9)
     wait(1.5s)
     elm.signal(:stop)
-    write_file("street/000001.proposal", `{"change":{"tempo":90},"deadline":5,"within":64}`)
-    write_file("street/000001.answer.oak", `{"ready":[12]}`)
+    write_proposal(1, `{"tempo":90}`, deadline: 5, within: 64)
+    write_answer(1, "oak", [12])
 
     (file, reason) = each(
       ("street/000001.proposal", "the proposal can't be read"),
@@ -717,10 +714,7 @@ test "the longest answer that a house can write is read" {
   with_show(usual, () => {
     write_file("fir", "twinkle: f")
     for name in ["elm", "oak"] { _ = start_house(name, until: none, sheet: "fir") }
-    write_file(
-      "street/000001.proposal",
-      `{"change":{"tempo":90},"deadline":100000000000000,"within":10000}`,
-    )
+    write_proposal(1, `{"tempo":90}`, deadline: 100000000000000, within: 10000)
     wait(1s)
     expect run_command("status street").stdout.contains("from beat 100000000000004")
   })
@@ -737,7 +731,7 @@ test "a house that can't read a proposal plays nothing until it knows the decisi
     expect run_command("status street").stdout.contains("change 1 is undecided, and can't be read")
 
     // The rest of the street could read it, and agreed.
-    write_file("street/000001.decision", `{"agreed":{"beat":6,"change":{"pattern":"chase"}}}`)
+    write_agreement(1, `{"pattern":"chase"}`, beat: 6)
     wait(1s)
     expect cues(elm, 2, 30) == ["7 7 60bpm chase E1", "8 8 60bpm chase E0"]
   })
@@ -759,7 +753,7 @@ test "a house that learns of a change too late says so, and falls in with the st
   with_show(usual, () => {
     elm = start_house("elm")
     wait(6.5s)
-    write_file("street/000001.decision", `{"agreed":{"beat":5,"change":{"pattern":"chase"}}}`)
+    write_agreement(1, `{"pattern":"chase"}`, beat: 5)
     wait(1s)
     expect cues(elm, 5, 30) == ["5 5 60bpm twinkle e1", "6 6 60bpm chase E1"]
     expect elm.stderr().contains("beat 5 was already played")
@@ -854,7 +848,7 @@ test "however a show is moved, its processes carry on until its old path has ano
 
 test "nobody joins a show whose history has a gap" {
   with_show(usual, () => {
-    write_file("street/00000{each(2, 3)}.decision", `{"agreed":{"beat":10,"change":{"tempo":120}}}`)
+    write_agreement(each(2, 3), `{"tempo":120}`, beat: 10)
     expect run_command("play street --house elm --sheet elm")
       == failure(2, "000001.decision is missing from the history")
   })
@@ -868,8 +862,8 @@ test "decisions that are recorded while a house is joining aren't missed, or tak
       1m,
       () => run_command("play street --house elm --sheet elm --until 6"),
       _ => {
-        write_file("street/000001.decision", `{"agreed":{"beat":4,"change":{"pattern":"chase"}}}`)
-        write_file("street/000002.decision", `{"agreed":{"beat":6,"change":{"tempo":120}}}`)
+        write_agreement(1, `{"pattern":"chase"}`, beat: 4)
+        write_agreement(2, `{"tempo":120}`, beat: 6)
       },
     )
     expect interruption is not none
@@ -884,7 +878,7 @@ fn mode_of(path: Path) -> Int? {
 test "a house with a private umask records a decision that its neighbors can read" {
   with_show(usual, () => {
     main_host().edit_disk(disk => { disk.default_umask = 0o077 })
-    write_file("street/000001.proposal", `{"change":{"tempo":90},"deadline":2,"within":8}`)
+    write_proposal(1, `{"tempo":90}`, deadline: 2, within: 8)
     expect start_house("ash", until: 3).wait_for_exit(10s) == 0
     expect mode_of("street/000001.decision") == 0o644
   })
@@ -935,8 +929,8 @@ test "a notice that's out of range is refused" {
 
 test "a decision has to come after a change of rules, like any other" {
   with_show(usual, () => {
-    write_file("street/000001.decision", `{"agreed":{"beat":9,"change":{"notice":2}}}`)
-    write_file("street/000002.decision", `{"agreed":{"beat":9,"change":{"tempo":90}}}`)
+    write_agreement(1, `{"notice":2}`, beat: 9)
+    write_agreement(2, `{"tempo":90}`, beat: 9)
     expect run_command("status street")
       == failure(2, "000002.decision is damaged: its beat isn't after the last change")
   })
@@ -944,11 +938,9 @@ test "a decision has to come after a change of rules, like any other" {
 
 test "no sheet is held to a change of rules alone, whether it's answered or agreed" {
   with_show(usual, () => {
-    write_file("street/000001.proposal", `{"change":{"notice":9},"deadline":5,"within":8}`)
-    write_file("street/000001.answer.elm", `{"ready":[7,9,10,11]}`)
-    if each(false, true) {
-      write_file("street/000001.decision", `{"agreed":{"beat":9,"change":{"notice":9}}}`)
-    }
+    write_proposal(1, `{"notice":9}`, deadline: 5, within: 8)
+    write_answer(1, "elm", [7, 9, 10, 11])
+    if each(false, true) { write_agreement(1, `{"notice":9}`, beat: 9) }
 
     expect run_command("play street --house elm --sheet ash --until 2").exit_code == 0
   })
@@ -978,7 +970,7 @@ test "a house becomes required by its own answer, and is needed from the next pr
 test "status counts the answers of the houses that a proposal needs" {
   with_show(usual, () => {
     _ = start_command("propose street --require ash")
-    for name in ["elm", "ash", "fir"] { write_file("street/000001.answer.{name}", `{"ready":[6]}`) }
+    for name in ["elm", "ash", "fir"] { write_answer(1, name, [6]) }
     wait(500ms)
     expect run_command("status street").stdout
       .contains("change 1 is undecided: require ash, with 2 required answers so far")
@@ -987,7 +979,7 @@ test "status counts the answers of the houses that a proposal needs" {
 
 test "a change of pattern or tempo is written as it always was" {
   with_show(usual, () => {
-    for name in ["elm", "oak"] { write_file("street/000001.answer.{name}", `{"ready":[6]}`) }
+    for name in ["elm", "oak"] { write_answer(1, name, [6]) }
     expect run_command("propose street --tempo 90").exit_code == 0
     expect read_file("street/000001.proposal")?.trim()
       == `{"change":{"tempo":90},"deadline":2,"within":64}`
@@ -1028,8 +1020,8 @@ test "a change that the rules don't allow is refused, and uses no number" {
 
 // Proposes by hand, with every house ready, and expects a house to call it off.
 fn check_called_off(change: Str, reason: Str) {
-  write_file("street/000001.proposal", `{"change":` + change + `,"deadline":5,"within":8}`)
-  for name in ["elm", "oak", "ash"] { write_file("street/000001.answer.{name}", `{"ready":[9]}`) }
+  write_proposal(1, change, deadline: 5, within: 8)
+  for name in ["elm", "oak", "ash"] { write_answer(1, name, [9]) }
   expect run_command("play street --house ash --sheet ash --until 0").stderr
     == "ash: change 1 called off: {reason}\n"
   expect run_command("status street").stdout.starts_with("required: elm, oak\n")
@@ -1045,20 +1037,18 @@ test "a change that the rules don't allow is called off if it's proposed by hand
 test "a decision for a change that the rules don't allow is damaged" {
   with_show(usual, () => {
     misfit = misfits[each(0..misfits.size)]
-    write_file("street/000001.decision", `{"agreed":{"beat":9,"change":` + misfit.change + "}}")
+    write_agreement(1, misfit.change, beat: 9)
     expect run_command("status street") == failure(2, "000001.decision is damaged: {misfit.reason}")
   })
 }
 
 test "a newcomer's sheet is held to a change that needed it, and not to an earlier one" {
   with_show(usual, () => {
-    write_file("street/000001.decision", `{"agreed":{"beat":12,"change":{"pattern":"waltz"}}}`)
+    write_agreement(1, `{"pattern":"waltz"}`, beat: 12)
     change = `{"pattern":"chase","require":["ash"]}`
-    write_file("street/000002.proposal", `{"change":` + change + `,"deadline":5,"within":8}`)
-    write_file("street/000002.answer.ash", `{"ready":[18]}`)
-    if each(false, true) {
-      write_file("street/000002.decision", `{"agreed":{"beat":18,"change":` + change + "}}")
-    }
+    write_proposal(2, change, deadline: 5, within: 8)
+    write_answer(2, "ash", [18])
+    if each(false, true) { write_agreement(2, change, beat: 18) }
 
     // None of these suits the first change.
     (cue_sheet, exit_code) = each(
@@ -1114,11 +1104,11 @@ test "a street carries on without a house that's gone, and takes it back when it
 
 test "a released house's sheet is held to an earlier change, and not to a later one" {
   with_show(usual, () => {
-    write_file("street/000001.decision", `{"agreed":{"beat":12,"change":{"tempo":90}}}`)
-    write_file("street/000002.decision", `{"agreed":{"beat":13,"change":{"release":["elm"]}}}`)
-    write_file("street/000003.decision", `{"agreed":{"beat":15,"change":{"pattern":"holly"}}}`)
-    write_file("street/000004.proposal", `{"change":{"pattern":"ivy"},"deadline":50,"within":8}`)
-    write_file("street/000004.answer.elm", `{"ready":[54]}`)
+    write_agreement(1, `{"tempo":90}`, beat: 12)
+    write_agreement(2, `{"release":["elm"]}`, beat: 13)
+    write_agreement(3, `{"pattern":"holly"}`, beat: 15)
+    write_proposal(4, `{"pattern":"ivy"}`, deadline: 50, within: 8)
+    write_answer(4, "elm", [54])
     expect run_command("play street --house elm --sheet ash --until 2") == unsuitable_sheet
     expect run_command("play street --house elm --sheet elm --until 2").exit_code == 0
     wait(12s)
@@ -1128,8 +1118,8 @@ test "a released house's sheet is held to an earlier change, and not to a later 
 
 test "a proposal is checked against the rules that an abandoned one leaves" {
   with_show(usual, () => {
-    write_file("street/000001.proposal", `{"change":{"release":["oak"]},"deadline":5,"within":8}`)
-    write_file("street/000001.answer.elm", `{"ready":[9]}`)
+    write_proposal(1, `{"release":["oak"]}`, deadline: 5, within: 8)
+    write_answer(1, "elm", [9])
     expect run_command("propose street --release elm")
       == failure(1, "at least one house has to be required")
     expect read_file("street/000002.proposal") is none
@@ -1138,24 +1128,16 @@ test "a proposal is checked against the rules that an abandoned one leaves" {
 
 test "before the show, each proposal goes by the houses and the notice that the earlier ones leave" {
   without_show(() => {
-    write_file(
-      "street/show.json",
-      `{"start":"2099-12-01T17:00:00.250Z","tempo":120,"pattern":"twinkle",`
-        + `"rules":{"required":["elm","oak"],"notice":4},"answer_time":500}`,
-    )
-    for (number, name, beats) in [
-      (1, "elm", "4,5,6,7"),
-      (2, "elm", "4,8,12"),
-      (2, "oak", "6,9,12"),
-      (3, "elm", "9,10,11"),
-      (4, "elm", "12,16,20,24"),
-      (4, "ash", "10,15,20,25"),
-      (5, "ash", "21,29,30,31,32"),
-      (5, "oak", "21,29,31,32"),
-      (5, "elm", "32"),
-    ] {
-      write_file("street/00000{number}.answer.{name}", "\{\"ready\":[{beats}]}")
-    }
+    write_far_show(["elm", "oak"], answer_time: 500ms)
+    write_answer(1, "elm", [4, 5, 6, 7])
+    write_answer(2, "elm", [4, 8, 12])
+    write_answer(2, "oak", [6, 9, 12])
+    write_answer(3, "elm", [9, 10, 11])
+    write_answer(4, "elm", [12, 16, 20, 24])
+    write_answer(4, "ash", [10, 15, 20, 25])
+    write_answer(5, "ash", [21, 29, 30, 31, 32])
+    write_answer(5, "oak", [21, 29, 31, 32])
+    write_answer(5, "elm", [32])
 
     decisions = [
       "change 1 agreed: release oak from beat 4",
@@ -1178,7 +1160,7 @@ test "before the show, each proposal goes by the houses and the notice that the 
       required: ash, oak
       notice: 1 beat
       {decisions.join("\n")}
-      now: waiting for beat 0, at 2099-12-01T17:00:00.250Z
+      now: waiting for beat 0, at {far_start}
       """)
   })
 }
@@ -1192,7 +1174,7 @@ test "a hand-written proposal that names nothing is called off" {
 
 test "an older show that agreed to a change that names nothing still opens" {
   with_show(usual, () => {
-    write_file("street/000001.decision", `{"agreed":{"beat":9,"change":{}}}`)
+    write_agreement(1, `{}`, beat: 9)
     expect run_command("status street").stdout
       .contains("change 1 agreed: the same pattern from beat 9\n")
   })
@@ -1213,8 +1195,8 @@ test "a lead is from 0s to 5s" {
 test "a house with a lead is held to its sheet, and leaves no trace in status" {
   with_show(usual, () => {
     write_file("fir", "twinkle: red green red green")
-    write_file("street/000001.proposal", `{"change":{"pattern":"chase"},"deadline":0,"within":64}`)
-    write_file("street/000001.decision", `{"agreed":{"beat":12,"change":{"pattern":"chase"}}}`)
+    write_proposal(1, `{"pattern":"chase"}`, deadline: 0, within: 64)
+    write_agreement(1, `{"pattern":"chase"}`, beat: 12)
     expect run_command("play street --house elm --sheet fir --lead 300ms") == unsuitable_sheet
     expect run_command("status street") == printed(0, """
       required: elm, oak
@@ -1253,8 +1235,8 @@ test "a lead gives way to the notice, so even the nearest change is in time for 
     expect_printed(ash, 1s, [5])
     expect_printed(ash, 2s, [6])
     wait_until(2.8s)
-    write_file("street/000001.proposal", `{"change":{"pattern":"chase"},"deadline":3,"within":1}`)
-    for name in ["elm", "oak"] { write_file("street/000001.answer.{name}", `{"ready":[7]}`) }
+    write_proposal(1, `{"pattern":"chase"}`, deadline: 3, within: 1)
+    for name in ["elm", "oak"] { write_answer(1, name, [7]) }
     wait_until(2.99s)
     expect cues(ash, 0, 30)
       == ["5 5 60bpm twinkle a0", "6 6 60bpm twinkle a1", "7 7 60bpm chase A0"]
@@ -1264,7 +1246,7 @@ test "a lead gives way to the notice, so even the nearest change is in time for 
 
 test "a house has its whole lead up to a change that's agreed, and then goes by the new notice" {
   with_show(usual, () => {
-    write_file("street/000001.decision", `{"agreed":{"beat":9,"change":{"notice":1}}}`)
+    write_agreement(1, `{"notice":1}`, beat: 9)
     wait(500ms)
     ash = start_house("ash", lead: 5s)
     for beat in 5..=9 { expect_printed(ash, 1s * beat - 5s, [beat]) }
@@ -1277,13 +1259,13 @@ test "a house has its whole lead up to a change that's agreed, and then goes by 
 test "a house with a lead gives the others until the deadline, and stays ahead meanwhile" {
   with_show(usual, () => {
     elm = start_house("elm", lead: 900ms)
-    write_file("street/000001.proposal", `{"change":{"pattern":"chase"},"deadline":4,"within":8}`)
+    write_proposal(1, `{"pattern":"chase"}`, deadline: 4, within: 8)
     for beat in 0..=4 { expect_printed(elm, 1s * beat - 900ms, [beat]) }
 
     wait_until(3.9s)
     expect read_file("street/000001.decision") is none
     is_answered = each(false, true)
-    if is_answered { write_file("street/000001.answer.oak", `{"ready":[8]}`) }
+    if is_answered { write_answer(1, "oak", [8]) }
     wait_until(4.05s)
     expect elm.stderr()
       == if is_answered {
@@ -1331,7 +1313,7 @@ test "a house with a lead plays on through a full disk, until a deadline that it
   with_show(usual, () => {
     elm = start_house("elm", lead: 1.5s)
     wait(100ms)
-    write_file("street/000001.proposal", `{"change":{"tempo":90},"deadline":5,"within":64}`)
+    write_proposal(1, `{"tempo":90}`, deadline: 5, within: 64)
     set_disk_fault(:full)
     for beat in 1..=6 { expect_printed(elm, 1s * beat - 1.5s, [beat]) }
     wait_until(7.6s)
@@ -1359,7 +1341,7 @@ test "after the clock is set back, a house with a lead repeats no cue, and has n
 test "a house isn't warned of a pattern that's over before its lead lets it start" {
   with_show(usual, () => {
     write_file("fir", "chase: f")
-    write_file("street/000001.decision", `{"agreed":{"beat":2,"change":{"pattern":"chase"}}}`)
+    write_agreement(1, `{"pattern":"chase"}`, beat: 2)
     fir = start_house("fir", until: 3, lead: 3.5s)
     expect fir.wait_for_exit(1s) == 0 and fir.stderr() == ""
     expect cues(fir, 0, 30) == ["3 3 60bpm chase f"]
@@ -1368,10 +1350,7 @@ test "a house isn't warned of a pattern that's over before its lead lets it star
 
 test "a sheet is judged by its cues, whatever its comments, spaces and line endings" {
   with_show(usual, () => {
-    write_file(
-      "street/000001.decision",
-      `{"agreed":{"beat":500000000,"change":{"pattern":"chase"}}}`,
-    )
+    write_agreement(1, `{"pattern":"chase"}`, beat: 500000000)
     wait(1m)
     (text, result) = each(
       ("twinkle: red green red green # four beats\nchase: porch eaves\n", CommandResult {}),
