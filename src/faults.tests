@@ -14,6 +14,7 @@ import ./tests/helpers/folder {
   write_far_show, write_proposal,
 }
 import ./tests/helpers/output { beats_played, parse_cue, printed_cues }
+import ./tests/helpers/pauses { Operation, each_operation, hold_up, resume_and_hold_up }
 
 with scenarios
 
@@ -311,20 +312,6 @@ fn write_early_proposal() {
   write_proposal(1, `{"pattern":"chase"}`, deadline: 1, within: 8)
 }
 
-// Wakes a stopped house, holds it up again before one of its file operations, and acts meanwhile.
-fn resume_and_interrupt(house: HostProcess, meanwhile: concurrent fn()) {
-  (_, interruption) = sim.pause_at_file_operation(
-    each(1..=80),
-    1m,
-    () => {
-      house.signal(:cont)
-      wait(10s)
-    },
-    _ => meanwhile(),
-  )
-  expect interruption is not none
-}
-
 test "a house that wakes after the deadline still agrees with a decider that's even slower" {
   with_show(modeled(), () => {
     ash = start_house("ash", until: none)
@@ -332,10 +319,13 @@ test "a house that wakes after the deadline still agrees with a decider that's e
     ash.signal(:stop)
     write_early_proposal()
     wait(5s)
-    resume_and_interrupt(ash, () => if read_file("street/000001.decision") is none {
-      write_agreement(1, `{"pattern":"chase"}`, beat: 2)
+    interruption = resume_and_hold_up(ash, each_operation(80), 10s, _ => {
+      if read_file("street/000001.decision") is none {
+        write_agreement(1, `{"pattern":"chase"}`, beat: 2)
+      }
     })
 
+    expect interruption is not none
     expect beats_played(ash).size >= 10
     check_house(street[2], ash)
   })
@@ -346,12 +336,13 @@ test "a house that's held up doesn't agree to a proposal whose deadline passed m
     ash = start_house("ash", until: none)
     wait(50ms)
     ash.signal(:stop)
-    resume_and_interrupt(ash, () => {
+    interruption = resume_and_hold_up(ash, each_operation(80), 10s, _ => {
       wait(5s)
       write_early_proposal()
       for name in ["elm", "oak"] { write_answer(1, name, [2]) }
     })
 
+    expect interruption is not none
     expect read_file("street/000001.decision") == "\{\"called_off\":\"too_late\"}\n"
   })
 }
@@ -368,32 +359,20 @@ fn stopped_houses() -> List<HostProcess> {
 // The others wake meanwhile, and have to settle any proposal without it and miss no beat.
 fn strand(victim: HostProcess, last_write: Str, others: [HostProcess], meanwhile: concurrent fn()) {
   printed = victim.stdout()
-  operations = 35
-  operation = each(1..=operations)
-  (_, interruption) = sim.pause_at_file_operation(
-    operation,
-    1m,
-    () => {
-      victim.signal(:cont)
-      wait(10s)  // The pause ends when this does.
-    },
-    caller => {
-      // The operations that are tried have to span the victim's writing.
-      if operation == 1 or operation == operations {
-        expect (read_file("street/{last_write}") is none) == (operation == 1)
-      }
+  operation = each_operation(35)
+  interruption = resume_and_hold_up(victim, operation, 10s, caller => {
+    operation.expect_to_span(read_file("street/{last_write}") is not none)
+    if each(false, true) { sim.kill(caller) }
+    for process in others { process.signal(:cont) }
+    wait(7s)
 
-      if each(false, true) { sim.kill(caller) }
-      for process in others { process.signal(:cont) }
-      wait(7s)
+    expect victim.stdout() == printed
+    for process in others { expect beats_played(process) == [1, 2, 3, 4, 5, 6, 7, 8] }
+    expect (read_file("street/000001.proposal") is none)
+      == (read_file("street/000001.decision") is none)
+    meanwhile()
+  })
 
-      expect victim.stdout() == printed
-      for process in others { expect beats_played(process) == [1, 2, 3, 4, 5, 6, 7, 8] }
-      expect (read_file("street/000001.proposal") is none)
-        == (read_file("street/000001.decision") is none)
-      meanwhile()
-    },
-  )
   expect interruption is not none
 }
 
@@ -440,11 +419,9 @@ test "wherever a proposer is held up, its change spares the cues that were print
 
     // Its deadline is beat 8, so a pause of 1.5 s uses up all the answer time, and leaves 0.4 s.
     wait(6.1s)
-    operations = 40
-    operation = each(1..=operations)
-    (result, some(had_proposed)) = sim.pause_at_file_operation(
+    operation = each_operation(40)
+    (result, some(had_proposed)) = hold_up(
       operation,
-      1m,
       () => run_command("propose street --pattern chase"),
       _ => {
         wait(1.5s)
@@ -452,8 +429,7 @@ test "wherever a proposer is held up, its change spares the cues that were print
       },
     ) else panic("the proposer is still running")
 
-    // The operations that are tried have to span the proposing.
-    if operation == 1 or operation == operations { expect had_proposed == (operation > 1) }
+    operation.expect_to_span(had_proposed)
     expect result.exit_code == 0
     wait(5s)
     for index, house in houses {
@@ -479,24 +455,14 @@ test "before the show, wherever a house freezes, all play what its proposer was 
     elm.signal(:stop)
     wait(10ms)
     proposer = stopped_proposer()
-    operations = 40
-    operation = each(1..=operations)
-    (_, some(had_answered)) = sim.pause_at_file_operation(
-      operation,
-      1m,
-      () => {
-        elm.signal(:cont)
-        wait(3s)
-      },
-      _ => {
-        proposer.signal(:cont)
-        expect proposer.wait_for_exit(1.2s) is not none
-        read_file("street/000001.answer.elm") is not none
-      },
-    ) else panic("elm is still running")
+    operation = each_operation(40)
+    had_answered = resume_and_hold_up(elm, operation, 3s, _ => {
+      proposer.signal(:cont)
+      expect proposer.wait_for_exit(1.2s) is not none
+      read_file("street/000001.answer.elm") is not none
+    }) else panic("elm is still running")
 
-    // The operations that are tried have to span elm's answering.
-    if operation == 1 or operation == operations { expect had_answered == (operation > 1) }
+    operation.expect_to_span(had_answered)
     expect proposer.stdout().trim()
       == if had_answered {
         "change 1 agreed: chase from beat 2"
@@ -521,9 +487,8 @@ test "before the show, an answer that's in time is agreed to, wherever the decid
     }
 
     // The answer time is 1 s, so the answer comes in time, and the decider wakes after that's over.
-    _ = sim.pause_at_file_operation(
-      each(1..=35),
-      1m,
+    _ = hold_up(
+      each_operation(35),
       () => {
         decider.signal(:cont)
         wait(600ms)
@@ -584,21 +549,14 @@ fn elm_with_proposal(change: Str) -> HostProcess {
 test "wherever a decider freezes, status gives the show's true place, or waits at the deadline" {
   with_show(modeled(), () => {
     elm = elm_with_proposal(each(`{"tempo":20}`, `{"pattern":"chase","tempo":200}`))
-    operations = 35
-    operation = each(1..=operations)
-    (_, some((meanwhile, is_decided))) = sim.pause_at_file_operation(
-      operation,
-      1m,
-      () => {
-        elm.signal(:cont)
-        wait(10s)
-      },
-      _ => (watch(6), read_file("street/000001.decision") is not none),
-    ) else panic("elm is still running")
+    operation = each_operation(35)
+    (meanwhile, is_decided) = resume_and_hold_up(elm, operation, 10s, _ => {
+      (watch(6), read_file("street/000001.decision") is not none)
+    }) else panic("elm is still running")
 
-    // The operations that are tried have to span the recording. Of the six looks, the last five
-    // come after the deadline.
-    if operation == 1 or operation == operations { expect is_decided == (operation > 1) }
+    operation.expect_to_span(is_decided)
+
+    // Of the six looks, the last five come after the deadline.
     waits = if is_decided { 0 } else { 5 }
     expect check_places(meanwhile + watch(2))
       == List<Text>.filled(waits, "now: waiting at beat 3 for the decision on change 1")
@@ -609,11 +567,9 @@ test "wherever status itself is held up while the show changes, it gives a true 
   with_show(modeled(), () => {
     houses = stopped_houses()
     wait(100ms)
-    operations = 30
-    operation = each(1..=operations)
-    (sighting, interruption) = sim.pause_at_file_operation(
+    operation = each_operation(30)
+    (sighting, interruption) = hold_up(
       operation,
-      1m,
       () => look(),
       _ => {
         for house in houses { house.signal(:cont) }
@@ -622,11 +578,8 @@ test "wherever status itself is held up while the show changes, it gives a true 
       },
     )
 
-    // The operations that are tried have to span the whole of status.
-    if operation == 1 or operation == operations {
-      expect (interruption is none) == (operation > 1)
-    }
-
+    has_ended = interruption is none
+    operation.expect_to_span(has_ended)
     expect check_places([sighting, look()]).is_empty()
   })
 }
@@ -801,16 +754,10 @@ fn replace_show(is_busy: Bool) -> List<(Text, Text?)> {
 
 // Lets a stopped process go on, and replaces its show just before one of its file operations.
 // Returns false if it ended sooner.
-fn check_replaced_at(operation: Int, process: HostProcess) -> Bool {
-  (_, some((files, counted))) = sim.pause_at_file_operation(
-    operation,
-    1m,
-    () => {
-      process.signal(:cont)
-      wait(2s)
-    },
-    _ => (replace_show(is_busy: each(false, true)), sim.file_operations()),
-  ) else return false
+fn check_replaced_at(operation: Operation, process: HostProcess) -> Bool {
+  (files, counted) = resume_and_hold_up(process, operation, 2s, _ => {
+    (replace_show(is_busy: each(false, true)), sim.file_operations())
+  }) else return false
 
   // In its very last operation, a command already has the old settings open.
   if process.wait_for_exit(1s) != 0 or sim.file_operations() > counted {
@@ -828,12 +775,9 @@ test "wherever a house is held up as it joins, answers or decides, it leaves the
   with_show(elm_alone, () => {
     write_proposal(2, `{"pattern":"chase"}`, deadline: 6, within: 8)
     elm = stopped_as_it_joins("play street --house elm --sheet elm")
-    operations = 90
-    operation = each(1..=operations)
+    operation = each_operation(90)
     expect check_replaced_at(operation, elm)
-
-    // The operations that are tried have to span the whole change.
-    if operation == operations { expect elm.stderr().contains("change 2 agreed") }
+    operation.expect_to_span(elm.stderr().contains("change 2 agreed"))
   })
 }
 
@@ -842,11 +786,9 @@ test "wherever propose or status is held up, it leaves the next show alone" {
   with_show(elm_alone, () => {
     write_answer(2, "elm", [10])
     (command, operations) = each(("propose street --tempo 60", 90), ("status street", 40))
-    operation = each(1..=operations)
+    operation = each_operation(operations)
     was_running = check_replaced_at(operation, stopped_as_it_joins(command))
-
-    // The operations that are tried have to span the whole command.
-    if operation == 1 or operation == operations { expect was_running == (operation == 1) }
+    operation.expect_to_span(not was_running)
   })
 }
 
@@ -854,15 +796,9 @@ test "wherever a proposer is held up, it leaves nothing in a folder that's empti
   with_show(elm_alone, () => {
     write_answer(2, "elm", [10])
     proposer = stopped_as_it_joins("propose street --tempo 60")
-    (_, some(_)) = sim.pause_at_file_operation(
-      each(1..=90),
-      1m,
-      () => {
-        proposer.signal(:cont)
-        wait(2s)
-      },
-      _ => empty_the_folder(),
-    ) else return
+    if resume_and_hold_up(proposer, each_operation(90), 2s, _ => empty_the_folder()) is none {
+      return
+    }
 
     expect names_in_folder() == []
     expect new_show.start().exit_code == 0
@@ -885,9 +821,8 @@ test "no show is started while a file that was drafted for the last one could st
 test "wherever start is held up, it doesn't take the next show for its own" {
   with_show(elm_alone, () => {
     empty_the_folder()
-    (result, some((has_written, files, counted))) = sim.pause_at_file_operation(
-      each(1..=40),
-      1m,
+    (result, some((has_written, files, counted))) = hold_up(
+      each_operation(40),
       () => run_command("start street --pattern chase --tempo 60 --require elm"),
       _ => (not names_in_folder().is_empty(), replace_show(is_busy: false), sim.file_operations()),
     ) else return
@@ -953,19 +888,11 @@ test "wherever a house is held up as the latest decision is lost, it stops at it
     wait(1.1s)
     elm.signal(:stop)
     write_proposal(2, `{"tempo":60}`, deadline: 6, within: 8)
-    (_, some((is_drafted, is_decided))) = sim.pause_at_file_operation(
-      each(1..=60),
-      1m,
-      () => {
-        elm.signal(:cont)
-        wait(1s)
-      },
-      _ => {
-        remove_file("street/000001.decision")
-        names = names_in_folder()
-        (names.any(name => name.contains(".draft-")), names.has("000002.decision"))
-      },
-    ) else panic("elm is still running")
+    (is_drafted, is_decided) = resume_and_hold_up(elm, each_operation(60), 1s, _ => {
+      remove_file("street/000001.decision")
+      names = names_in_folder()
+      (names.any(name => name.contains(".draft-")), names.has("000002.decision"))
+    }) else panic("elm is still running")
 
     // Once it has read a later decision, that's the one that it watches.
     if is_decided and elm.stderr().contains("change 2") { return }
@@ -1002,18 +929,10 @@ test "wherever a house is held up, it prints at most one cue that's over, whatev
     elm.signal(:stop)
     write_agreement(1, `{"pattern":"chase"}`, beat: 100)
     wait(2s)
-    (_, some((printed, resumed))) = sim.pause_at_file_operation(
-      each(1..=20),
-      1m,
-      () => {
-        elm.signal(:cont)
-        wait(11s)
-      },
-      _ => {
-        wait(each(1.2s, 10s))
-        (elm.stdout().lines().size, Clock.now())
-      },
-    ) else panic("elm is still running")
+    (printed, resumed) = resume_and_hold_up(elm, each_operation(20), 11s, _ => {
+      wait(each(1.2s, 10s))
+      (elm.stdout().lines().size, Clock.now())
+    }) else panic("elm is still running")
 
     times = printed_cues(elm)[printed..].map(cue => cue.time)
     expect times.count(begins => begins + 500ms <= resumed) <= 1

@@ -18,6 +18,7 @@ import ./tests/helpers/output {
   beats_played, call_off_and_look, cues, expect_printed, one_look, parse_cue, turn_and_look,
   wait_until,
 }
+import ./tests/helpers/pauses { each_operation, hold_up }
 
 with scenarios
 
@@ -856,10 +857,8 @@ test "nobody joins a show whose history has a gap" {
 
 test "decisions that are recorded while a house is joining aren't missed, or taken for a gap" {
   with_show(usual, () => {
-    operation = each(1..=45)
-    (result, interruption) = sim.pause_at_file_operation(
-      operation,
-      1m,
+    (result, interruption) = hold_up(
+      each_operation(45),
       () => run_command("play street --house elm --sheet elm --until 6"),
       _ => {
         write_agreement(1, `{"pattern":"chase"}`, beat: 4)
