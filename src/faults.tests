@@ -293,7 +293,10 @@ test "whatever fails, what was played and announced is in the history, and the s
 }
 
 test "the show goes on if the power fails as the houses answer" {
-  check_recovery("crash(Disk.open_to_change, 7), torn_power_loss(crash, 1)")
+  // Making a draft takes two of these calls. The proposal and two houses' answers have theirs by
+  // then, so the power fails as the third house begins its answer.
+  (drafts, calls_each) = (3, 2)
+  check_recovery("crash(Disk.open_to_change, {drafts * calls_each + 1}), torn_power_loss(crash, 1)")
 }
 
 // This has to fail if `Store.read_pending` doesn't sync.
