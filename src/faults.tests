@@ -1,269 +1,23 @@
 // Whole streets under pauses, kills and power cuts. Whatever happens, each cue that any house
 // printed has to be the one that a plain model works out from the recorded decisions.
 import io
-import json
 import sim
-import tasks
 import server/scenarios {
   HostProcess, main_host, power_loss, read_file, remove_file, run_command, set_disk_fault,
   start_command, wait, write_file,
 }
 import ./tests/helpers/commands { Setup, elm_alone, start_house, with_show }
 import ./tests/helpers/folder {
-  numbered, read_json, time_of_beat_0, write_agreement, write_answer, write_call_off,
-  write_far_show, write_proposal,
+  numbered, write_agreement, write_answer, write_call_off, write_far_show, write_proposal,
+}
+import ./tests/helpers/model {
+  Neighbor, agreed_changes, check_against_model, check_house, expected_lines, kill_all, modeled,
+  neighbors, start_houses, stopped_houses,
 }
 import ./tests/helpers/output { beats_played, parse_cue, printed_cues }
 import ./tests/helpers/pauses { Operation, each_operation, hold_up, resume_and_hold_up }
 
 with scenarios
-
-const notice = 1
-
-// Each house has one phrase for each pattern, and its cues are the positions in that phrase.
-data Neighbor { name: Text, is_required: Bool, twinkle: Int, chase: Int }
-
-const street: List<Neighbor> = [
-  Neighbor { name: "elm", is_required: true, twinkle: 2, chase: 3 },
-  Neighbor { name: "oak", is_required: true, twinkle: 1, chase: 2 },
-  Neighbor { name: "ash", is_required: false, twinkle: 5, chase: 7 },
-]
-
-fn phrase(length: Int) -> Text { List.filled_by(length, i => "{i}").join(" ") }
-
-fn modeled(delay: Duration = 0s) -> Setup {
-  rules = "--require elm --require oak --notice {notice} --answer-time 1s"
-  Setup {
-    options: "--tempo 60 {rules} --in {delay}",
-    sheets: street.map(house => {
-      (house.name, "twinkle: {phrase(house.twinkle)}\nchase: {phrase(house.chase)}")
-    }),
-  }
-}
-
-fn start_houses(leads: [Duration] = [0s, 0s, 0s]) -> List<HostProcess> {
-  List.filled_by(street.size, i => start_house(street[i].name, until: none, lead: leads[i]))
-}
-
-data Recorded {
-  number: Int,
-  beat: Int,
-  deadline: Int,
-  pattern: Text?,
-  tempo: Int?,
-  newcomers: List<Text>,
-  released: List<Text>,
-  notice: Int?,
-}
-
-fn names_in(change: json.Node, field: Str) -> List<Text> {
-  street.map(house => house.name).filter(name => change.at(field).json().contains(name))
-}
-
-fn agreed_changes() -> List<Recorded> {
-  var changes = List<Recorded>(), number = 1
-  while read_json(numbered(number, "decision")) is some(decision) {
-    if decision.at("agreed").at("beat").as_int() is some(beat) {
-      proposal = read_json(numbered(number, "proposal")) else panic("it was never proposed")
-      changes.push(Recorded {
-        number,
-        beat,
-        deadline: proposal.at("deadline").as_int() else panic("it has no deadline"),
-        pattern: proposal.at("change").at("pattern").as_text(),
-        tempo: proposal.at("change").at("tempo").as_int(),
-        newcomers: names_in(proposal.at("change"), "require"),
-        released: names_in(proposal.at("change"), "release"),
-        notice: proposal.at("change").at("notice").as_int(),
-      })
-    }
-
-    number += 1
-  }
-
-  changes
-}
-
-// Steps through the show a beat at a time. The tests' tempos all divide a minute.
-fn model(house: Neighbor, beats: Int) -> List<Text> {
-  var now = time_of_beat_0()
-  var lines = List<Text>(), pattern = "twinkle", tempo = 60, played = 0
-  var is_required = house.is_required, notice_due = notice
-  changes = agreed_changes()
-  for beat in 0..beats {
-    if changes.first_where(change => change.beat == beat) is some(change) {
-      expect beat >= change.deadline + notice_due
-      notice_due = change.notice else notice_due
-      if change.newcomers.has(house.name) { is_required = true }
-      if change.released.has(house.name) { is_required = false }
-      if is_required and (change.pattern is not none or change.tempo is not none) {
-        expect played % house.phrase_length(pattern) == 0
-      }
-
-      if change.pattern is some(next) { (pattern, played) = (next, 0) }
-      tempo = change.tempo else tempo
-    }
-
-    lights = played % house.phrase_length(pattern)
-    lines.push("{now} {house.name} {beat} {tempo}bpm {pattern} {lights}")
-    now += 1m / tempo
-    played += 1
-  }
-
-  lines
-}
-
-fn Neighbor.phrase_length(self, pattern: Str) -> Int {
-  if pattern == "twinkle" { @twinkle } else { @chase }
-}
-
-fn check_house(house: Neighbor, process: HostProcess) {
-  beats = beats_played(process)
-  for i in 1..beats.size { expect beats[i - 1] < beats[i] }
-  expected = model(house, (beats.last() else 0) + 1)
-  expect process.stdout() == beats.map(beat => "{expected[beat]}\n").join("")
-}
-
-fn check_against_model(processes: [HostProcess]) {
-  for index, process in processes { check_house(street[index], process) }
-}
-
-fn kill_all(processes: [HostProcess]) {
-  for process in processes {
-    process.signal(:kill)
-    process.signal(:cont)  // A simulated process that's stopped doesn't end until it continues.
-    expect process.wait_for_exit(1s) is not none
-  }
-}
-
-// Checks that each agreed change had its beat offered by every house that it leaves required, and
-// that `status` gives the rules that they all lead to.
-fn check_rules() {
-  var required: List<Text> = ["elm", "oak"], notice_due = notice, last_beat = 0
-  for change in agreed_changes() {
-    expect change.beat > last_beat and change.beat >= change.deadline + notice_due
-    expect change.released.is_empty() or (change.pattern is none and change.tempo is none)
-    required = required.filter(name => not change.released.has(name)) + change.newcomers
-    expect not required.is_empty()
-    for name in required {
-      answer =
-        read_json(numbered(change.number, "answer.{name}")) else panic("{name} never answered")
-      expect (answer.at("ready").decode<List<Int>>() catch e { panic("{e}") }).has(change.beat)
-    }
-
-    (notice_due, last_beat) = (change.notice else notice_due, change.beat)
-  }
-
-  expect run_command("status street").stdout
-    .starts_with("required: {required.join(", ")}\nnotice: {notice_due} beat")
-}
-
-type Step =
-  | pattern(is_chase: Bool)
-  | tempo(is_fast: Bool)
-  | newcomer(house: u8, with_chase: Bool)
-  | release(house: u8)
-  | notice(beats: u8)
-  | freeze(house: u8)
-  | restart
-  | idle
-
-type Steps = List<Step> where it.size <= 8
-
-fn check_leads(houses: [HostProcess], leads: [Duration]) {
-  for index, house in houses {
-    if printed_cues(house).last() is some(cue) { expect cue.time <= Clock.now() + leads[index] }
-  }
-}
-
-// Each restart passes every house's lead on to its neighbor.
-fn check_run(steps: Steps, first_leads: [Duration]) {
-  with_show(modeled(), () => {
-    var leads = copy first_leads
-    var houses = start_houses(leads)
-    for step in steps {
-      match step {
-        :pattern(is_chase) =>
-          _ = run_command("propose street --pattern {if is_chase { "chase" } else { "twinkle" }}")
-        :tempo(is_fast) =>
-          _ = run_command("propose street --tempo {if is_fast { 200 } else { 50 }}")
-        :newcomer(house, with_chase) => {
-          pattern = if with_chase { "--pattern chase" } else { "" }
-          _ = run_command("propose street --require {street[Int(house) % 3].name} {pattern}")
-        }
-        :release(house) => _ = run_command("propose street --release {street[Int(house) % 3].name}")
-        :notice(beats) => _ = run_command("propose street --notice {1 + beats % 4}")
-        :freeze(house) => houses[Int(house) % 3].signal(:stop)
-        :restart => {
-          kill_all(houses)
-          check_against_model(houses)
-          leads = [leads[2], leads[0], leads[1]]
-          houses = start_houses(leads)
-        }
-        :idle => wait(1.3s)
-      }
-
-      check_leads(houses, leads)
-    }
-
-    for house in houses { house.signal(:cont) }
-    wait(5s + (leads.max() else 0s))
-    check_leads(houses, leads)
-    check_against_model(houses)
-    check_rules()
-    expect houses.all(house => beats_played(house).size >= 4)
-  })
-}
-
-test "any run of proposals, freezes and restarts matches the model" (steps: Steps) {
-  check_run(steps, [0s, 0s, 0s])
-}
-
-test "so does any such run with leads" (steps: Steps, leads: [u8; 3]) {
-  check_run(steps, leads.map(lead => 5s * Int(lead) / 255))
-}
-
-test "wherever processes are held up, the houses change together or not at all" {
-  with_show(modeled(), () => {
-    houses = start_houses(each([0s, 0s, 0s], [300ms, 0s, 3s]))
-    wait(500ms)
-    sim.set_max_delay(5s)
-    simulate(only: [], () => {
-      _ = tasks.map(
-        ["--pattern chase", "--tempo 120"],
-        change => run_command("propose street {change}"),
-      )
-      wait(2s)
-    })
-
-    wait(8s)
-    check_against_model(houses)
-    expect houses.all(house => house.exit_code() is none)
-  })
-}
-
-test "however proposals race, each goes by the rules before it, and some house stays required" {
-  with_show(modeled(), () => {
-    houses = start_houses()
-    wait(500ms)
-    sim.set_max_delay(2s)
-    rival = each("--release oak", "--require ash --pattern chase")
-    simulate(only: [], () => {
-      _ = tasks.map(["--release elm --notice 3", rival], change => {
-        // One that loses the race tries again.
-        if run_command("propose street {change}").stderr.contains("still open") {
-          wait(500ms)
-          _ = run_command("propose street {change}")
-        }
-      })
-    })
-
-    wait(8s)
-    expect run_command("propose street --tempo 120").exit_code == 0
-    wait(8s)
-    check_against_model(houses)
-    check_rules()
-  })
-}
 
 fn check_recovery(replay: Str = "") {
   with_show(modeled(), () => {
@@ -330,7 +84,7 @@ test "a house that wakes after the deadline still agrees with a decider that's e
 
     expect interruption is not none
     expect beats_played(ash).size >= 10
-    check_house(street[2], ash)
+    check_house(neighbors[2], ash)
   })
 }
 
@@ -348,14 +102,6 @@ test "a house that's held up doesn't agree to a proposal whose deadline passed m
     expect interruption is not none
     expect read_file("street/000001.decision") == "\{\"called_off\":\"too_late\"}\n"
   })
-}
-
-// Returns the street's houses, all stopped just after beat 1.
-fn stopped_houses() -> List<HostProcess> {
-  houses = start_houses()
-  wait(1.1s)
-  for house in houses { house.signal(:stop) }
-  houses
 }
 
 // Leaves the victim, which is running alone, frozen or dead just before one of its file operations.
@@ -436,7 +182,7 @@ test "wherever a proposer is held up, its change spares the cues that were print
     expect result.exit_code == 0
     wait(5s)
     for index, house in houses {
-      check_house(Neighbor { ..street[index], twinkle: 1, chase: 1 }, house)
+      check_house(Neighbor { ..neighbors[index], twinkle: 1, chase: 1 }, house)
       expect house.stdout().contains("chase") and house.stderr().lines().size == 1
     }
   })
@@ -526,7 +272,7 @@ fn watch(seconds: Int) -> List<Sighting> {
 // Each place that was given has to be where the show really was, by all that has been decided
 // since. So the count can't have run backward. Returns the lines that gave no count.
 fn check_places(sightings: [Sighting]) -> List<Text> {
-  places = model(street[2], 100).map(parse_cue).map(cue => {
+  places = expected_lines(neighbors[2], 100).map(parse_cue).map(cue => {
     (cue.time, "now: beat {cue.beat}, {cue.pattern} at {cue.tempo} bpm")
   })
 
