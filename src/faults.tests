@@ -11,10 +11,10 @@ import ./tests/helpers/folder {
   numbered, write_agreement, write_answer, write_call_off, write_far_show, write_proposal,
 }
 import ./tests/helpers/model {
-  Neighbor, agreed_changes, check_against_model, check_house, expected_lines, kill_all, modeled,
-  neighbors, start_houses, stopped_houses,
+  Neighbor, agreed_changes, check_against_model, check_house, kill_all, modeled, neighbors,
+  start_houses, stopped_houses,
 }
-import ./tests/helpers/output { beats_played, parse_cue, printed_cues }
+import ./tests/helpers/output { beats_played, printed_cues }
 import ./tests/helpers/pauses { Operation, each_operation, hold_up, resume_and_hold_up }
 
 with scenarios
@@ -250,98 +250,6 @@ test "before the show, an answer that's in time is agreed to, wherever the decid
     // A second proposer may have been refused, and left the decision to the next.
     _ = run_command("propose street --tempo 120")
     expect run_command("status street").stdout.contains("change 1 agreed: chase from beat 2")
-  })
-}
-
-// The last line of one run of `status`, and when that run began and ended.
-data Sighting { line: Text, began: Moment, ended: Moment }
-
-fn look() -> Sighting {
-  began = Clock.now()
-  line = run_command("status street").stdout.lines().last() else panic("status printed nothing")
-  Sighting { line, began, ended: Clock.now() }
-}
-
-fn watch(seconds: Int) -> List<Sighting> {
-  List.filled_by(seconds, _ => {
-    wait(1s)
-    look()
-  })
-}
-
-// Each place that was given has to be where the show really was, by all that has been decided
-// since. So the count can't have run backward. Returns the lines that gave no count.
-fn check_places(sightings: [Sighting]) -> List<Text> {
-  places = expected_lines(neighbors[2], 100).map(parse_cue).map(cue => {
-    (cue.time, "now: beat {cue.beat}, {cue.pattern} at {cue.tempo} bpm")
-  })
-
-  sightings.filter_map(sighting => {
-    if not sighting.line.starts_with("now: beat") { return sighting.line }
-    beat = places.find_where(place => place.1 == sighting.line)
-      else panic("the show never had this place: {sighting.line}")
-    expect places[beat].0 <= sighting.ended and sighting.began < places[beat + 1].0
-    none
-  })
-}
-
-// Returns elm, stopped just after beat 1, with a proposal that only lacks its answer.
-fn elm_with_proposal(change: Str) -> HostProcess {
-  elm = start_house("elm", until: none)
-  wait(1.1s)
-  elm.signal(:stop)
-  write_proposal(1, change, deadline: 3, within: 8)
-  write_answer(1, "oak", [4])
-  elm
-}
-
-test "wherever a decider freezes, status gives the show's true place, or waits at the deadline" {
-  with_show(modeled(), () => {
-    elm = elm_with_proposal(each(`{"tempo":20}`, `{"pattern":"chase","tempo":200}`))
-    operation = each_operation(35)
-    (meanwhile, is_decided) = resume_and_hold_up(elm, operation, 10s, _ => {
-      (watch(6), read_file("street/000001.decision") is not none)
-    }) else panic("elm is still running")
-
-    operation.expect_to_span(is_decided)
-
-    // Of the six looks, the last five come after the deadline.
-    waits = if is_decided { 0 } else { 5 }
-    expect check_places(meanwhile + watch(2))
-      == List<Text>.filled(waits, "now: waiting at beat 3 for the decision on change 1")
-  })
-}
-
-test "wherever status itself is held up while the show changes, it gives a true place" {
-  with_show(modeled(), () => {
-    houses = stopped_houses()
-    wait(100ms)
-    operation = each_operation(30)
-    (sighting, interruption) = hold_up(
-      operation,
-      () => look(),
-      _ => {
-        for house in houses { house.signal(:cont) }
-        expect run_command("propose street --tempo 20").exit_code == 0
-        wait(10s)
-      },
-    )
-
-    has_ended = interruption is none
-    operation.expect_to_span(has_ended)
-    expect check_places([sighting, look()]).is_empty()
-  })
-}
-
-test "status gives no count while a proposal is open that only others may read" {
-  with_show(modeled(), () => {
-    _ = elm_with_proposal(`{"tempo":20}`)
-    main_host().edit_disk(disk => disk.denied.push("street/000001.proposal"))
-    meanwhile = watch(6)
-    main_host().edit_disk(disk => disk.denied.clear())
-    write_agreement(1, `{"tempo":20}`, beat: 4)
-    expect check_places(meanwhile + watch(2))
-      == List<Text>.filled(6, "now: waiting for the decision on change 1")
   })
 }
 

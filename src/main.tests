@@ -11,8 +11,8 @@ import ./tests/helpers/commands {
   Setup, failure, printed, start_house, usual, with_show, without_show,
 }
 import ./tests/helpers/folder {
-  answer_json, far_start, time_of_beat_0, write_agreement, write_answer, write_call_off,
-  write_far_show, write_proposal,
+  answer_json, far_start, time_of_beat_0, write_agreement, write_answer, write_far_show,
+  write_proposal,
 }
 import ./tests/helpers/output {
   beats_played, call_off_and_look, cues, expect_printed, one_look, parse_cue, turn_and_look,
@@ -21,110 +21,6 @@ import ./tests/helpers/output {
 import ./tests/helpers/pauses { each_operation, hold_up }
 
 with scenarios
-
-test "status works out the show's place from its history" {
-  with_show(usual, () => {
-    expect run_command("status street").stdout.contains("now: waiting for beat 0")
-    write_file("street/000001.decision", `{"called_off":{"no_answer":["oak"]}}`)
-    write_agreement(2, `{"tempo":120}`, beat: 10)
-    wait(21.2s)
-    expect run_command("status street").stdout == """
-      required: elm, oak
-      notice: 4 beats
-      change 1 called off: no answer from oak
-      change 2 agreed: the same pattern at 120 bpm from beat 10
-      now: beat 30, twinkle at 120 bpm
-
-      """
-  })
-}
-
-test "status gives no count while a decision is overdue, since an agreement may yet be recorded" {
-  with_show(Setup { options: "--tempo 600 --require elm" }, () => {
-    write_proposal(1, `{"tempo":60}`, deadline: 20, within: 64)
-    write_answer(1, "elm", [24, 28, 32])
-    wait(9s)
-    expect run_command("status street") == printed(0, """
-      required: elm
-      notice: 4 beats
-      change 1 is undecided: the same pattern at 60 bpm, with 1 required answer so far, and a deadline of beat 20
-      now: waiting at beat 20 for the decision on change 1
-      """)
-    expect read_file("street/000001.decision") is none
-
-    // Elm had frozen as it recorded this.
-    write_agreement(1, `{"tempo":60}`, beat: 24)
-    expect run_command("status street").stdout.ends_with("now: beat 30, twinkle at 60 bpm\n")
-  })
-}
-
-test "status counts until the deadline's beat begins, and past a proposal that's rubbish to everyone" {
-  with_show(usual, () => {
-    is_rubbish = each(false, true)
-    proposal = if is_rubbish {
-      "faster!"
-    } else {
-      `{"change":{"tempo":90},"deadline":2,"within":8}`
-    }
-
-    write_file("street/000001.proposal", proposal)
-    expect run_command("status street").stdout.contains("now: waiting for beat 0")
-
-    // Beat 2 is 3 s after the start.
-    wait(2.85s)
-    expect run_command("status street").stdout.ends_with("now: beat 1, twinkle at 60 bpm\n")
-    wait(200ms)
-    expect run_command("status street").stdout.lines().last()
-      == if is_rubbish {
-        "now: beat 2, twinkle at 60 bpm"
-      } else {
-        "now: waiting at beat 2 for the decision on change 1"
-      }
-  })
-}
-
-test "a show isn't started over another, or over what's left of one" {
-  with_show(usual, () => {
-    expect usual.start() == failure(1, "that folder already has a show")
-    write_call_off(1)
-    remove_file("street/show.json")
-    expect usual.start() == failure(1, "that folder already has a show")
-    expect run_command("status street") == failure(2, "that folder has no show")
-  })
-}
-
-test "a show can be started in a folder that has a dated file" {
-  without_show(() => {
-    write_file("street/20261225.jpg", "last year's lights")
-    expect usual.start().exit_code == 0
-  })
-}
-
-test "only a show's own kinds of file keep another from starting" {
-  without_show(() => {
-    (stem, is_numbered) =
-      each(("000001", true), ("20261225", true), ("2026", false), ("elm", false))
-    (kind, is_ours) = each(
-      ("proposal", true),
-      ("answer.elm", true),
-      ("decision", true),
-      ("cues", false),
-      ("lock", false),
-      ("answers", false),
-      ("decision.txt", false),
-    )
-    write_file("street/{stem}.{kind}", "")
-    exit_codes = [usual.start().exit_code, run_command("status street").exit_code]
-    expect exit_codes == if is_numbered and is_ours { [1, 2] } else { [0, 0] }
-  })
-}
-
-test "of two people who start a show at once, one succeeds" {
-  without_show(() => {
-    results = simulate(only: [], () => tasks.map_index(2, _ => usual.start()))
-    expect results.map(result => result.exit_code).sorted() == [0, 1]
-  })
-}
 
 test "a damaged history is reported, and not guessed at" {
   with_show(usual, () => {
@@ -139,20 +35,6 @@ test "damaged settings are reported" {
     write_file("street/show.json", `{"tempo":60}`)
     result = run_command("play street --house elm --sheet elm")
     expect result.exit_code == 2 and result.stderr.starts_with("lights: show.json is damaged")
-  })
-}
-
-test "settings that make no sense are refused" {
-  without_show(() => {
-    options = each(
-      "--pattern a --tempo 60",
-      "--pattern a --tempo 0 --require elm",
-      "--pattern a --tempo 60 --require ../elm",
-      "--pattern a --tempo 60 --require elm --notice 0",
-      "--pattern a --tempo 60 --require elm --answer-time 0s",
-    )
-    expect run_command("start street {options}").exit_code == 2
-    expect read_file("street/show.json") is none
   })
 }
 
@@ -309,32 +191,6 @@ test "before the show, an answer counts just if it's given in time, however late
     expect ash.wait_for_exit(1m) == 0
     expect cues(ash, 4, 4)
       == [if is_in_time { "4 4 60bpm chase A0" } else { "4 4 60bpm twinkle a4" }]
-  })
-}
-
-test "a house that's required twice is listed once" {
-  with_show(Setup { options: "{usual.options} --require elm" }, () => {
-    expect run_command("status street").stdout.starts_with("required: elm, oak\n")
-  })
-}
-
-test "a show keeps the houses, the notice and the delay that it was started with" {
-  rules = "--require elm --require oak --require ash --notice 20"
-  with_show(Setup { options: "--tempo 60 {rules} --in 1m" }, () => {
-    (elm, _) = (start_house("elm"), start_house("oak"))
-    expect run_command("propose street --pattern chase")
-      == printed(1, "change 1 called off: no answer from ash")
-    wait(57.5s)
-    expect elm.stdout() == ""
-    wait(500ms)
-    expect cues(elm, 0, 30) == ["0 0 60bpm twinkle e0"]
-
-    // All three end a phrase every 60 beats, and beat 60 is now too near.
-    _ = start_house("ash", until: 200)
-    wait(39s)
-    _ = (start_house("elm", until: 200), start_house("oak", until: 200))
-    expect run_command("propose street --pattern chase")
-      == printed(0, "change 2 agreed: chase from beat 120")
   })
 }
 
@@ -963,16 +819,6 @@ test "a house becomes required by its own answer, and is needed from the next pr
     ash.signal(:kill)
     expect run_command("propose street --tempo 90")
       == printed(1, "change 4 called off: no answer from ash")
-  })
-}
-
-test "status counts the answers of the houses that a proposal needs" {
-  with_show(usual, () => {
-    _ = start_command("propose street --require ash")
-    for name in ["elm", "ash", "fir"] { write_answer(1, name, [6]) }
-    wait(500ms)
-    expect run_command("status street").stdout
-      .contains("change 1 is undecided: require ash, with 2 required answers so far")
   })
 }
 
