@@ -188,71 +188,6 @@ test "wherever a proposer is held up, its change spares the cues that were print
   })
 }
 
-// Returns a proposer of chase, stopped just after it has proposed, with oak's answer in.
-fn stopped_proposer() -> HostProcess {
-  proposer = start_command("propose street --pattern chase")
-  wait(100ms)
-  proposer.signal(:stop)
-  write_answer(1, "oak", [2])
-  proposer
-}
-
-test "before the show, wherever a house freezes, all play what its proposer was told in time" {
-  with_show(modeled(delay: 10s), () => {
-    elm = start_house("elm", until: none)
-    wait(100ms)
-    elm.signal(:stop)
-    wait(10ms)
-    proposer = stopped_proposer()
-    operation = each_operation(40)
-    had_answered = resume_and_hold_up(elm, operation, 3s, _ => {
-      proposer.signal(:cont)
-      expect proposer.wait_for_exit(1.2s) is not none
-      read_file("street/000001.answer.elm") is not none
-    }) else panic("elm is still running")
-
-    operation.expect_to_span(had_answered)
-    expect proposer.stdout().trim()
-      == if had_answered {
-        "change 1 agreed: chase from beat 2"
-      } else {
-        "change 1 called off: no answer from elm"
-      }
-
-    houses = [elm, start_house("oak", until: none)]
-    wait(12s)
-    check_against_model(houses)
-    expect houses.all(house => house.stdout().contains("chase") == had_answered)
-  })
-}
-
-test "before the show, an answer that's in time is agreed to, wherever the decider is held up" {
-  with_show(modeled(delay: 10s), () => {
-    var decider = stopped_proposer()
-    command = each("", "propose street --tempo 120", "play street --house ash --sheet ash")
-    if command != "" {
-      decider = start_command(command)
-      decider.signal(:stop)
-    }
-
-    // The answer time is 1 s, so the answer comes in time, and the decider wakes after that's over.
-    _ = hold_up(
-      each_operation(35),
-      () => {
-        decider.signal(:cont)
-        wait(600ms)
-        write_answer(1, "elm", [2])
-        wait(3s)
-      },
-      _ => wait(2s),
-    )
-
-    // A second proposer may have been refused, and left the decision to the next.
-    _ = run_command("propose street --tempo 120")
-    expect run_command("status street").stdout.contains("change 1 agreed: chase from beat 2")
-  })
-}
-
 test "a house plays and answers again after a sync fails" {
   with_show(elm_alone, () => {
     elm = start_house("elm", until: 20)

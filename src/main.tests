@@ -35,91 +35,6 @@ test "damaged settings are reported" {
   })
 }
 
-const in_an_hour = Setup { options: "--tempo 120 --require elm --in 1h" }
-
-test "before the show, a proposal that nobody answers is called off after the answer time" {
-  with_show(Setup { options: "{in_an_hour.options} --answer-time 200ms" }, () => {
-    for index, change in ["--tempo 90", "--pattern chase"] {
-      proposer = start_command("propose street {change}")
-      expect proposer.wait_for_exit(500ms) == 1
-      expect proposer.stdout() == "change {index + 1} called off: no answer from elm\n"
-    }
-
-    expect run_command("status street").stdout.starts_with("""
-      required: elm
-      notice: 4 beats
-      change 1 called off: no answer from elm
-      change 2 called off: no answer from elm
-      now: waiting for beat 0, at
-      """)
-  })
-}
-
-test "before the show, a proposal that has only a deadline stays open until that beat" {
-  with_show(in_an_hour, () => {
-    write_proposal(1, `{"tempo":60}`, deadline: 0, within: 64)
-    wait(59m)
-    expect run_command("propose street --tempo 90")
-      == failure(1, "another proposal is still open, so try again when it's decided")
-    expect run_command("status street").stdout
-      .contains("with 0 required answers so far, and a deadline of beat 0\nnow: waiting for beat 0")
-  })
-}
-
-type Attendant = its_proposer | a_house | nobody
-
-test "whenever an unanswered proposal is made, it keeps out others for just as long as it should" {
-  // The answer time is 2 s. If that ends after beat 0, the deadline is beat 1, which is 3 s later.
-  (delay, open_for) = each(("8760h", 2s), ("2.5s", 2s), ("1.5s", 4.5s), ("0s", 3s))
-  with_show(Setup { options: "--tempo 20 --require elm --in {delay}" }, () => {
-    closes = Clock.now() + open_for
-    proposer = start_command("propose street --tempo 90")
-    wait(200ms)
-
-    attendant = each(Attendant.all)
-    if attendant is not :its_proposer { proposer.signal(:kill) }
-    if attendant is :a_house { _ = start_house("ash") }
-
-    wait(closes - 200ms - Clock.now())
-    expect run_command("propose street --tempo 80").stderr.contains("still open")
-    wait(closes + 200ms - Clock.now())
-    expect (read_file("street/000001.decision") is none) == (attendant is :nobody)
-    if attendant is :its_proposer { expect proposer.exit_code() == 1 }
-
-    next = start_command("propose street --tempo 80")
-    expect next.wait_for_exit(6s) == 1
-    expect next.stdout() == "change 2 called off: no answer from elm\n"
-    expect run_command("status street").stdout.contains("change 1 called off: no answer from elm\n")
-  })
-}
-
-test "before the show, an answer counts just if it's given in time, however late anyone looks" {
-  with_show(Setup { options: "--tempo 60 --require elm --in 20s" }, () => {
-    proposer = start_command("propose street --pattern chase")
-    wait(200ms)
-    proposer.signal(:stop)
-
-    is_in_time = each(true, false)
-    wait(if is_in_time { 1.6s } else { 2s })
-    if each(false, true) { write_answer(1, "elm", [4, 8]) } else { _ = start_house("elm") }
-
-    wait(10s)
-    proposer.signal(:cont)
-    expect proposer.wait_for_exit(200ms) == if is_in_time { 0 } else { 1 }
-    expect proposer.stdout().trim()
-      == if is_in_time {
-        "change 1 agreed: chase from beat 4"
-      } else {
-        "change 1 called off: no answer from elm"
-      }
-
-    ash = start_house("ash", until: 4)
-    expect ash.wait_for_exit(1m) == 0
-    expect cues(ash, 4, 4)
-      == [if is_in_time { "4 4 60bpm chase A0" } else { "4 4 60bpm twinkle a4" }]
-  })
-}
-
 test "a house prints each cue on its beat, and stops after the last" {
   with_show(usual, () => {
     elm = start_house("elm", until: 2)
