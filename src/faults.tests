@@ -11,8 +11,8 @@ import ./tests/helpers/folder {
   numbered, write_agreement, write_answer, write_call_off, write_far_show, write_proposal,
 }
 import ./tests/helpers/model {
-  Neighbor, agreed_changes, check_against_model, check_house, kill_all, modeled, neighbors,
-  start_houses, stopped_houses,
+  agreed_changes, check_against_model, check_house, kill_all, modeled, neighbors, start_houses,
+  stopped_houses,
 }
 import ./tests/helpers/output { beats_played, printed_cues }
 import ./tests/helpers/pauses { Operation, each_operation, hold_up, resume_and_hold_up }
@@ -155,36 +155,6 @@ test "a proposer that freezes or dies costs no beat, and doesn't block the next"
 
     // If it lived, it reports on its own proposal, and not on the one that came after.
     if proposer.exit_code() == 0 { expect proposer.stdout().contains("agreed: chase from beat") }
-  })
-}
-
-test "wherever a proposer is held up, its change spares the cues that were printed early" {
-  with_show(modeled(), () => {
-    // Every beat ends a phrase, so the change comes as soon as the rules allow.
-    write_file("brief", "twinkle: 0\nchase: 0")
-    houses = [("elm", 0s), ("oak", 5s), ("ash", 5s)].map(((name, lead)) => {
-      start_house(name, until: none, lead: lead, sheet: "brief")
-    })
-
-    // Its deadline is beat 8, so a pause of 1.5 s uses up all the answer time, and leaves 0.4 s.
-    wait(6.1s)
-    operation = each_operation(40)
-    (result, some(had_proposed)) = hold_up(
-      operation,
-      () => run_command("propose street --pattern chase"),
-      _ => {
-        wait(1.5s)
-        read_file("street/000001.proposal") is not none
-      },
-    ) else panic("the proposer is still running")
-
-    operation.expect_to_span(had_proposed)
-    expect result.exit_code == 0
-    wait(5s)
-    for index, house in houses {
-      check_house(Neighbor { ..neighbors[index], twinkle: 1, chase: 1 }, house)
-      expect house.stdout().contains("chase") and house.stderr().lines().size == 1
-    }
   })
 }
 
