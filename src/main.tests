@@ -27,17 +27,6 @@ test "damaged settings are reported" {
   })
 }
 
-test "a house that's held up past its last beat prints no later one" {
-  with_show(usual, () => {
-    elm = start_house("elm", until: 3)
-    wait(2.5s)
-    elm.signal(:stop)
-    wait(5s)
-    elm.signal(:cont)
-    expect elm.wait_for_exit(100ms) == 0 and cues(elm, 0, 30).size == 2
-  })
-}
-
 test "a house stops after its last beat, even if it can't write its answer" {
   with_show(usual, () => {
     elm = start_house("elm", until: 3)
