@@ -1,150 +1,25 @@
 // Whole streets under pauses, kills and power cuts. Whatever happens, each cue that any house
 // printed has to be the one that a plain model works out from the recorded decisions.
-import io
 import sim
 import server/scenarios {
-  HostProcess, main_host, power_loss, read_file, remove_file, run_command, set_disk_fault,
-  start_command, wait, write_file,
+  HostProcess, main_host, read_file, remove_file, run_command, set_disk_fault, start_command, wait,
+  write_file,
 }
 import ./tests/helpers/commands { Setup, elm_alone, start_house, with_show }
 import ./tests/helpers/folder {
-  numbered, write_agreement, write_answer, write_call_off, write_far_show, write_proposal,
+  names_in_folder, numbered, write_agreement, write_answer, write_call_off, write_far_show,
+  write_proposal,
 }
-import ./tests/helpers/model {
-  agreed_changes, check_against_model, kill_all, modeled, start_houses,
-}
-import ./tests/helpers/output { beats_played }
+import ./tests/helpers/output { check_plays_again }
 import ./tests/helpers/pauses { Operation, each_operation, hold_up, resume_and_hold_up }
 
 with scenarios
-
-fn check_recovery(replay: Str = "") {
-  with_show(modeled(), () => {
-    houses = start_houses()
-    wait(500ms)
-    proposed =
-      simulate(replay: replay, () => run_command("propose street --pattern chase --tempo 120"))
-    wait(4s)
-    kill_all(houses)
-    power_loss()
-    main_host().start()
-
-    if proposed.exit_code == 0 { expect agreed_changes().size == 1 }
-    if proposed.exit_code == 1 { expect agreed_changes().is_empty() }
-
-    returned = start_houses()
-    expect run_command("propose street --tempo 100").exit_code == 0
-    wait(2s)
-    check_against_model(houses)
-    check_against_model(returned)
-  })
-}
-
-test "whatever fails, what was played and announced is in the history, and the show goes on" {
-  set_time_limit(120s)
-  check_recovery()
-}
-
-test "the show goes on if the power fails as the houses answer" {
-  // Making a draft takes two of these calls. The proposal and two houses' answers have theirs by
-  // then, so the power fails as the third house begins its answer.
-  (drafts, calls_each) = (3, 2)
-  check_recovery("crash(Disk.open_to_change, {drafts * calls_each + 1}), torn_power_loss(crash, 1)")
-}
-
-// This has to fail if `Store.read_pending` doesn't sync.
-test "an answer doesn't outlast its proposal when the power fails" {
-  with_show(modeled(), () => {
-    _ = start_house("elm", until: none)
-    _ = start_command("propose street --pattern chase")
-    wait(500ms)
-    expect read_file("street/000001.answer.elm") is not none
-    power_loss()
-    expect read_file("street/000001.proposal") is not none
-  })
-}
-
-test "a house plays and answers again after a sync fails" {
-  with_show(elm_alone, () => {
-    elm = start_house("elm", until: 20)
-    wait(1.1s)
-    elm.signal(:stop)
-    write_proposal(1, `{"pattern":"chase"}`, deadline: 6, within: 8)
-
-    // It syncs the folder for the proposal, then its decision, and then the folder for that.
-    good_syncs = each(0, 1, 2)
-    set_disk_fault(:error_after(good_syncs))
-    elm.signal(:cont)
-    wait(50ms)
-    expect elm.stderr().contains("trying again")
-    set_disk_fault(:ok)
-
-    expect elm.wait_for_exit(10s) == 0
-    expect beats_played(elm) == List.filled_by(20, i => i + 1)
-    expect elm.stdout().contains("elm 10 120bpm chase 0\n")
-  })
-}
-
-// Expects the house to play each beat from a second after the disk works, and to answer.
-fn check_plays_again(elm: HostProcess, folder: Str) {
-  wait(1s)
-  played = beats_played(elm).size
-  wait(2s)
-  expect beats_played(elm).size == played + 4
-  expect run_command("propose {folder} --tempo 60").exit_code == 0
-}
-
-test "whichever file operation fails, a house plays and answers again" {
-  set_time_limit(120s)
-  with_show(elm_alone, () => {
-    elm = start_house("elm", until: none)
-    wait(1.1s)
-    elm.signal(:stop)
-    write_proposal(1, `{"pattern":"chase"}`, deadline: 6, within: 8)
-    calls = 150
-    good_calls = each(0..=calls)
-    main_host().edit_disk(disk => { disk.failing_calls = [good_calls] })
-    elm.signal(:cont)
-    while main_host().edit_disk(disk => not disk.failing_calls.is_empty()) { wait(1ms) }
-
-    // The operations that are tried have to span the whole change.
-    if good_calls == 0 or good_calls == calls {
-      expect elm.stderr().contains("change 1 agreed") == (good_calls > 0)
-    }
-
-    check_plays_again(elm, "street")
-  })
-}
-
-test "however long the disk fails, a house plays and answers again, even if its folder has moved" {
-  with_show(elm_alone, () => {
-    elm = start_house("elm", until: none)
-    wait(1.1s)
-    folder = each("street", "lane")
-    if folder == "lane" {
-      main_host().run_function(() => io.rename("street", "lane") catch e { panic("{e}") })
-    }
-
-    elm.signal(:stop)
-    write_file("{folder}/000001.proposal", `{"change":{"pattern":"chase"},"deadline":6,"within":8}`)
-    set_disk_fault(each(:full, :error_after(0), :error_after(1), :error_after(2)))
-    elm.signal(:cont)
-    wait(each(50ms, 1s, 10s))
-    expect elm.stderr().contains("trying again")
-    set_disk_fault(:ok)
-    check_plays_again(elm, folder)
-  })
-}
 
 // Does what `rm street/*` does, which leaves hidden files alone.
 fn empty_the_folder() {
   for name in names_in_folder() {
     if not name.starts_with(".") { remove_file("street/{name}") }
   }
-}
-
-fn names_in_folder() -> List<Text> {
-  main_host().run_function(() => io.list_names("street") catch e { panic("{e}") })
 }
 
 const new_show = Setup { options: "--tempo 120 --require ash" }

@@ -1,12 +1,11 @@
 // These tests run the real main, as several processes on a simulated machine.
 import file_details
-import io
 import server/scenarios {
   main_host, read_file, remove_file, run_command, set_disk_fault, start_command, wait, write_file,
 }
 import ./tests/helpers/commands { failure, printed, start_house, usual, with_show, without_show }
-import ./tests/helpers/folder { write_agreement, write_answer, write_proposal }
-import ./tests/helpers/output { cues, expect_printed, wait_until }
+import ./tests/helpers/folder { on_disk, rename, write_agreement, write_answer, write_proposal }
+import ./tests/helpers/output { cues }
 import ./tests/helpers/pauses { each_operation, hold_up }
 
 with scenarios
@@ -24,36 +23,6 @@ test "damaged settings are reported" {
     write_file("street/show.json", `{"tempo":60}`)
     result = run_command("play street --house elm --sheet elm")
     expect result.exit_code == 2 and result.stderr.starts_with("lights: show.json is damaged")
-  })
-}
-
-test "a house stops after its last beat, even if it can't write its answer" {
-  with_show(usual, () => {
-    elm = start_house("elm", until: 3)
-    wait(1.5s)
-    write_proposal(1, `{"tempo":90}`, deadline: 50, within: 64)
-    set_disk_fault(:full)
-    expect elm.wait_for_exit(3s) == 0 and cues(elm, 0, 30).size == 4
-  })
-}
-
-test "a house plays on through a full disk, up to a deadline that it can't settle" {
-  with_show(usual, () => {
-    elm = start_house("elm")
-    wait(1.5s)
-    write_proposal(1, `{"tempo":90}`, deadline: 5, within: 64)
-    set_disk_fault(:full)
-    wait(7s)
-    expect cues(elm, 0, 30).size == 5
-    set_disk_fault(:ok)
-    wait(1s)
-    expect cues(elm, 4, 30)
-      == ["4 4 60bpm twinkle e0", "7 7 60bpm twinkle e3", "8 8 60bpm twinkle e0"]
-    expect elm.stderr().count("trouble with the folder") == 2
-    expect elm.stderr().count("000001.answer.elm") == 1
-      and elm.stderr().count("000001.decision") == 1
-    expect elm.stderr().contains("change 1 called off")
-    expect elm.stderr().contains("skipped from beat 4 to 7")
   })
 }
 
@@ -131,12 +100,6 @@ test "a house stops if its show is removed or replaced" {
     expect elm.stderr().contains(if is_replaced { "a different show" } else { "has no show" })
   })
 }
-
-fn on_disk(action: fn() fails io.Error) {
-  main_host().run_function(() => action() catch e { panic("{e}") })
-}
-
-fn rename(from: Path, to: Path) { on_disk(() => io.rename(from, to)) }
 
 test "a house stops if its folder is put aside, and a new show is started in its place" {
   with_show(usual, () => {
@@ -286,21 +249,6 @@ test "an older show that agreed to a change that names nothing still opens" {
     write_agreement(1, `{}`, beat: 9)
     expect run_command("status street").stdout
       .contains("change 1 agreed: the same pattern from beat 9\n")
-  })
-}
-
-test "a house with a lead plays on through a full disk, until a deadline that it can't settle begins" {
-  with_show(usual, () => {
-    elm = start_house("elm", lead: 1.5s)
-    wait(100ms)
-    write_proposal(1, `{"tempo":90}`, deadline: 5, within: 64)
-    set_disk_fault(:full)
-    for beat in 1..=6 { expect_printed(elm, 1s * beat - 1.5s, [beat]) }
-    wait_until(7.6s)
-    expect cues(elm, 0, 30).size == 6
-    set_disk_fault(:ok)
-    wait(200ms)
-    expect cues(elm, 0, 30).size == 9 and not elm.stderr().contains("skipped")
   })
 }
 

@@ -1,8 +1,9 @@
 // Reads and writes the street's files as someone else would. It uses none of the program's types,
 // so that a slip in those can't hide here. A change is given as its JSON, such as `{"tempo":90}`.
+import io
 import json
 import time
-import server/scenarios { read_file, write_file }
+import server/scenarios { main_host, read_file, write_file }
 
 // Gives a path such as street/000001.answer.elm.
 pub fn numbered(number: Int, kind: Str) -> Text { "street/{number.zero_pad(6)}.{kind}" }
@@ -52,4 +53,14 @@ pub fn write_agreement(number: Int, change: Str, beat: Int) {
 
 pub fn write_call_off(number: Int) {
   write_file(numbered(number, "decision"), `{"called_off":"too_late"}`)
+}
+
+pub fn on_disk(action: fn() fails io.Error) {
+  main_host().run_function(() => action() catch e { panic("{e}") })
+}
+
+pub fn rename(from: Path, to: Path) { on_disk(() => io.rename(from, to)) }
+
+pub fn names_in_folder() -> List<Text> {
+  main_host().run_function(() => io.list_names("street") catch e { panic("{e}") })
 }

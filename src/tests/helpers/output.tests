@@ -1,6 +1,6 @@
 // Reads the cues that a house has printed, and checks when they came.
 import time
-import server/scenarios { HostProcess, wait }
+import server/scenarios { HostProcess, run_command, wait }
 import ./folder { time_of_beat_0 }
 
 // How late a cue may be. Each file operation on the simulated disk takes time, and a house looks at
@@ -45,4 +45,13 @@ pub fn expect_printed(house: HostProcess, at: Duration, beats: [Int]) {
   before = beats_played(house).size
   wait(1ms + turn_and_look)
   expect beats_played(house)[before..] == beats
+}
+
+// Expects the house to play each beat from a second after the disk works, and to answer.
+pub fn check_plays_again(elm: HostProcess, folder: Str) {
+  wait(1s)
+  played = beats_played(elm).size
+  wait(2s)
+  expect beats_played(elm).size == played + 4
+  expect run_command("propose {folder} --tempo 60").exit_code == 0
 }
