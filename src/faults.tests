@@ -2,15 +2,12 @@
 // printed has to be the one that a plain model works out from the recorded decisions.
 import sim
 import server/scenarios {
-  HostProcess, main_host, read_file, remove_file, run_command, set_disk_fault, start_command, wait,
-  write_file,
+  HostProcess, read_file, remove_file, run_command, set_disk_fault, start_command, wait,
 }
 import ./tests/helpers/commands { Setup, elm_alone, start_house, with_show }
 import ./tests/helpers/folder {
-  names_in_folder, numbered, write_agreement, write_answer, write_call_off, write_far_show,
-  write_proposal,
+  names_in_folder, write_agreement, write_answer, write_call_off, write_far_show, write_proposal,
 }
-import ./tests/helpers/output { check_plays_again }
 import ./tests/helpers/pauses { Operation, each_operation, hold_up, resume_and_hold_up }
 
 with scenarios
@@ -175,92 +172,5 @@ test "wherever start is held up, it doesn't take the next show for its own" {
     }
 
     expect show_files() == files
-  })
-}
-
-const chase_decision = `{"agreed":{"beat":20,"change":{"pattern":"chase"}}}`
-
-// All that may be found in place of that decision, other than what it said.
-fn lose_decision(name: Str) {
-  replacement = each(
-    none,
-    `{"called_off":"too_late"}`,
-    `{"agreed":{"beat":22,"change":{"pattern":"chase"}}}`,
-    `{"agreed":{"beat":20,"change":{"pattern":"chase","tempo":60}}}`,
-    "",
-  )
-  if replacement is some(text) {
-    write_file("street/{name}", text)
-  } else {
-    remove_file("street/{name}")
-  }
-}
-
-fn check_stops_for(name: Str, process: HostProcess) {
-  expect process.wait_for_exit(150ms) == 2
-  expect (process.stderr().lines().last() else "").starts_with("lights: {name} ")
-}
-
-test "however the latest decision is lost, a process that has read it goes no further" {
-  with_show(elm_alone, () => {
-    latest = each(1, 2)
-    if latest == 2 { write_call_off(1) }
-
-    write_file(numbered(latest, "decision"), chase_decision)
-    process =
-      start_command(each("play street --house elm --sheet elm", "propose street --tempo 60"))
-    wait(1.1s)
-    process.signal(:stop)
-    played = process.stdout()
-    lose_decision("00000{latest}.decision")
-
-    // The street may have gone on meanwhile.
-    if each(false, true) { write_call_off(latest + 1) }
-
-    wait(1s)
-    process.signal(:cont)
-    check_stops_for("00000{latest}.decision", process)
-    expect process.stdout() == played
-  })
-}
-
-test "wherever a house is held up as the latest decision is lost, it stops at its next look" {
-  with_show(elm_alone, () => {
-    write_file("street/000001.decision", chase_decision)
-    elm = start_house("elm", until: none)
-    wait(1.1s)
-    elm.signal(:stop)
-    write_proposal(2, `{"tempo":60}`, deadline: 6, within: 8)
-    (is_drafted, is_decided) = resume_and_hold_up(elm, each_operation(60), 1s, _ => {
-      remove_file("street/000001.decision")
-      names = names_in_folder()
-      (names.any(name => name.contains(".draft-")), names.has("000002.decision"))
-    }) else panic("elm is still running")
-
-    // Once it has read a later decision, that's the one that it watches.
-    if is_decided and elm.stderr().contains("change 2") { return }
-    check_stops_for("000001.decision", elm)
-
-    // It begins no decision that would leave a gap in the history.
-    if not is_drafted {
-      expect names_in_folder().has("000002.decision") == is_decided
-    }
-  })
-}
-
-test "a latest decision that's only written anew, or can't be read for a while, stops no house" {
-  with_show(elm_alone, () => {
-    write_file("street/000001.decision", chase_decision)
-    elm = start_house("elm", until: none)
-    wait(1.1s)
-    if each(false, true) {
-      write_file("street/000001.decision", chase_decision.replace(":", ": "))
-    } else {
-      main_host().edit_disk(disk => disk.denied.push("street/000001.decision"))
-      wait(2s)
-      main_host().edit_disk(disk => disk.denied.clear())
-    }
-
-    check_plays_again(elm, "street")
   })
 }

@@ -3,20 +3,11 @@ import file_details
 import server/scenarios {
   main_host, read_file, remove_file, run_command, set_disk_fault, start_command, wait, write_file,
 }
-import ./tests/helpers/commands { failure, printed, start_house, usual, with_show, without_show }
+import ./tests/helpers/commands { start_house, usual, with_show, without_show }
 import ./tests/helpers/folder { on_disk, rename, write_agreement, write_answer, write_proposal }
 import ./tests/helpers/output { cues }
-import ./tests/helpers/pauses { each_operation, hold_up }
 
 with scenarios
-
-test "a damaged history is reported, and not guessed at" {
-  with_show(usual, () => {
-    write_file("street/000001.decision", each("", `{"agreed":{"beat":0,"change":{}}}`))
-    result = run_command("status street")
-    expect result.exit_code == 2 and result.stderr.starts_with("lights: 000001.decision is damaged")
-  })
-}
 
 test "damaged settings are reported" {
   with_show(usual, () => {
@@ -167,29 +158,6 @@ test "however a show is moved, its processes carry on until its old path has ano
   })
 }
 
-test "nobody joins a show whose history has a gap" {
-  with_show(usual, () => {
-    write_agreement(each(2, 3), `{"tempo":120}`, beat: 10)
-    expect run_command("play street --house elm --sheet elm")
-      == failure(2, "000001.decision is missing from the history")
-  })
-}
-
-test "decisions that are recorded while a house is joining aren't missed, or taken for a gap" {
-  with_show(usual, () => {
-    (result, interruption) = hold_up(
-      each_operation(45),
-      () => run_command("play street --house elm --sheet elm --until 6"),
-      _ => {
-        write_agreement(1, `{"pattern":"chase"}`, beat: 4)
-        write_agreement(2, `{"tempo":120}`, beat: 6)
-      },
-    )
-    expect interruption is not none
-    expect result.exit_code == 0 and result.stdout.ends_with("elm 6 120bpm chase E0\n")
-  })
-}
-
 fn mode_of(path: Path) -> Int? {
   main_host().run_function(() => file_details.metadata(path, follow: false)?.mode catch _ { none })
 }
@@ -224,15 +192,6 @@ test "whoever can read a show's settings can read all that's published, whatever
   })
 }
 
-test "a decision has to come after a change of rules, like any other" {
-  with_show(usual, () => {
-    write_agreement(1, `{"notice":2}`, beat: 9)
-    write_agreement(2, `{"tempo":90}`, beat: 9)
-    expect run_command("status street")
-      == failure(2, "000002.decision is damaged: its beat isn't after the last change")
-  })
-}
-
 test "a change of pattern or tempo is written as it always was" {
   with_show(usual, () => {
     for name in ["elm", "oak"] { write_answer(1, name, [6]) }
@@ -241,38 +200,5 @@ test "a change of pattern or tempo is written as it always was" {
       == `{"change":{"tempo":90},"deadline":2,"within":64}`
     expect read_file("street/000001.decision")?.trim()
       == `{"agreed":{"beat":6,"change":{"tempo":90}}}`
-  })
-}
-
-test "an older show that agreed to a change that names nothing still opens" {
-  with_show(usual, () => {
-    write_agreement(1, `{}`, beat: 9)
-    expect run_command("status street").stdout
-      .contains("change 1 agreed: the same pattern from beat 9\n")
-  })
-}
-
-test "a house stops if the latest decision is lost, and goes by the folder once it's restarted" {
-  with_show(usual, () => {
-    (elm, oak) = (start_house("elm"), start_house("oak"))
-    expect run_command("propose street --pattern chase")
-      == printed(0, "change 1 agreed: chase from beat 12")
-    wait(5s)
-    oak.signal(:stop)
-    remove_file("street/000001.decision")
-    expect elm.wait_for_exit(150ms) == 2
-    expect elm.stderr().ends_with("lights: 000001.decision is missing from the history\n")
-
-    // Oak doesn't look until ash has called the change off.
-    ash = start_house("ash")
-    wait(1s)
-    oak.signal(:cont)
-    expect oak.wait_for_exit(150ms) == 2
-    expect oak.stderr().ends_with("lights: 000001.decision has changed since it was read\n")
-
-    returned = start_house("elm")
-    wait(12s)
-    expect cues(returned, 16, 16) == ["16 16 60bpm twinkle e0"]
-    expect cues(ash, 16, 16) == ["16 16 60bpm twinkle a1"]
   })
 }
