@@ -249,7 +249,7 @@ reported as damaged, unless it just names nothing.
 
 src/street.stet has the proofs that span processes.
 
-src/faults.tests runs whole streets on a simulated machine, with pauses, kills, a failing disk and power
+src/tests/ runs whole streets on a simulated machine, with pauses, kills, a failing disk and power
 cuts, and compares every cue with a plain model's. It races changes of rules against each other, and
 checks each agreed change against the answers that it needed. It also freezes and kills a house at each
 file operation as it answers and decides, and a proposer as it proposes. It compares `status` with the
