@@ -2,9 +2,11 @@
 import server/scenarios {
   HostProcess, main_host, remove_file, run_command, start_command, wait, write_file,
 }
-import ./helpers/commands { elm_alone, failure, printed, start_house, usual, with_show }
+import ./helpers/commands {
+  elm_alone, failure, printed, start_house, usual, with_show, without_show,
+}
 import ./helpers/folder {
-  names_in_folder, numbered, write_agreement, write_call_off, write_proposal,
+  names_in_folder, numbered, write_agreement, write_call_off, write_far_show, write_proposal,
 }
 import ./helpers/output { check_plays_again, cues }
 import ./helpers/pauses { each_operation, hold_up, resume_and_hold_up }
@@ -168,5 +170,13 @@ test "a latest decision that's only written anew, or can't be read for a while, 
     }
 
     check_plays_again(elm, "street")
+  })
+}
+
+test "status reports a gap in the history" {
+  without_show(() => {
+    write_far_show(["elm", "oak"], answer_time: 2s)
+    write_agreement(2, `{"pattern":"chase"}`, beat: 12)
+    expect run_command("status street") == failure(2, "000001.decision is missing from the history")
   })
 }

@@ -1,5 +1,5 @@
 // Changing the required houses and the notice (rules 2, 3, 5 and 10 in NOTES.md).
-import server/scenarios { read_file, run_command, wait }
+import server/scenarios { read_file, run_command, wait, write_file }
 import ./helpers/commands { failure, printed, start_house, usual, with_show, without_show }
 import ./helpers/folder { far_start, write_agreement, write_answer, write_far_show, write_proposal }
 import ./helpers/output { cues }
@@ -196,5 +196,62 @@ test "a hand-written proposal that names nothing is called off" {
   with_show(usual, () => {
     change = each("\{}", `{"require":[],"release":[]}`)
     check_called_off(change, "the proposal names nothing to change")
+  })
+}
+
+test "an older show's history sets the notice for the next proposal, even past one that's rubbish" {
+  without_show(() => {
+    write_far_show(["elm", "oak"], answer_time: 2s)
+    write_agreement(1, `{}`, beat: 9)
+    write_agreement(2, `{"notice":10000}`, beat: 13)
+    write_file("street/000003.proposal", "faster!")
+    for number in [4, 5] {
+      write_answer(number, "elm", [9999, 10_000, 10_001, 10_002, 10_003])
+      write_answer(number, "oak", [9999, 10_002, 10_003])
+    }
+
+    expect run_command("status street") == printed(0, """
+      required: elm, oak
+      notice: 10,000 beats
+      change 1 agreed: the same pattern from beat 9
+      change 2 agreed: notice 10,000 beats from beat 13
+      change 3 is undecided, and can't be read
+      now: waiting for beat 0, at {far_start}
+      """)
+    expect run_command("propose street --tempo 90 --within 2")
+      == printed(1, "change 4 called off: no beat suits every required house")
+    expect run_command("propose street --tempo 90 --within 3")
+      == printed(0, "change 5 agreed: the same pattern at 90 bpm from beat 10002")
+  })
+}
+
+test "a proposer calls off a hand-written proposal that the rules refuse, and then makes its own" {
+  without_show(() => {
+    write_far_show(["elm", "oak"], answer_time: 2s)
+    write_proposal(1, `{"tempo":90,"release":["oak"]}`, deadline: 0, within: 8)
+    write_answer(1, "elm", [4, 8])
+    write_file("street/000002.answer.oak", `"lacks_pattern"`)
+    expect run_command("propose street --pattern chase")
+      == printed(1, "change 2 called off: oak doesn't have that pattern")
+    expect run_command("status street") == printed(0, """
+      required: elm, oak
+      notice: 4 beats
+      change 1 called off: a release can't go with a pattern or a tempo
+      change 2 called off: oak doesn't have that pattern
+      now: waiting for beat 0, at {far_start}
+      """)
+  })
+}
+
+test "options that no street would allow are a mistake in the command, with or without a show" {
+  without_show(() => {
+    if each(false, true) { expect usual.start().exit_code == 0 }
+    (options, message) = each(
+      ("", "give a --pattern, a --tempo, a --require, a --release or a --notice"),
+      ("--require oak --release oak --tempo 90", "--release can't go with --pattern or --tempo"),
+      ("--require oak --release oak", "a house can't be both required and released"),
+    )
+    result = run_command("propose street {options}")
+    expect result.exit_code == 2 and result.stderr.contains(message)
   })
 }

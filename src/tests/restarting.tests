@@ -1,8 +1,10 @@
 // Which sheets a house may join with, once it has offered or agreed to a change (rule 2 in
 // NOTES.md).
 import server/scenarios { CommandResult, HostProcess, run_command, start_command, wait, write_file }
-import ./helpers/commands { failure, printed, start_house, usual, with_show }
-import ./helpers/folder { time_of_beat_0, write_agreement, write_answer, write_proposal }
+import ./helpers/commands { failure, printed, start_house, usual, with_show, without_show }
+import ./helpers/folder {
+  time_of_beat_0, write_agreement, write_answer, write_far_show, write_proposal,
+}
 import ./helpers/output { cues }
 
 with scenarios
@@ -166,5 +168,21 @@ test "a sheet is judged by its cues, whatever its comments, spaces and line endi
     )
     write_file("edited", text)
     expect run_command("play street --house elm --sheet edited --until 6") == result
+  })
+}
+
+test "a newcomer is held to each beat that it has offered, and each has to be one of the choices" {
+  without_show(() => {
+    write_far_show(["elm", "oak"], answer_time: 2s)
+    write_proposal(1, `{"pattern":"chase","require":["ash"]}`, deadline: 0, within: 8)
+    write_file("ash", "twinkle: red green red green | blue silver off\nchase: gate path\n")
+
+    // The choices are beats 4 to 11, and phrases end at 4, 7, 11 and 14.
+    (offered, is_admitted): (List<Int>, Bool) =
+      each(([4, 8], false), ([4, 7, 11], true), ([4, 14], false), ([0, 4], false), ([], true))
+    write_answer(1, "ash", offered)
+    ash = start_house("ash", until: 6)
+    expect ash.wait_for_exit(1s) == if is_admitted { none } else { some(1) }
+    expect ash.stderr().contains("doesn't suit") == not is_admitted
   })
 }

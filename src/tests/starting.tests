@@ -89,3 +89,10 @@ test "of two people who start a show at once, one succeeds" {
     expect results.map(result => result.exit_code).sorted() == [0, 1]
   })
 }
+
+test "a show isn't started beside a draft from another" {
+  without_show(() => {
+    write_file("street/000001.draft-0123456789abcdef01234567", `{"called_off":"too_late"}`)
+    expect usual.start() == failure(1, "that folder already has a show")
+  })
+}
