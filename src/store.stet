@@ -60,7 +60,10 @@ pub fn Store.start(self, settings: Settings) -> Bool {
 
   is_first = @publish(settings_file, json.encode(settings), none)
   @sync()
-  if is_first { @confirm(settings) }
+
+  // If this process was held up, its show may have been removed since. Then it mustn't report that
+  // it started the one that's there.
+  if is_first { @check_same_show(settings) }
   is_first
 }
 
@@ -88,35 +91,40 @@ pub fn Store.catch_up(self, edit show: Show) {
 
   // What it read, or failed to, may have been another show's, unless this one is still there after.
   claim if succeeds {
-    after Store.read_pending(_, _) returned _ { Store.confirm(settings: show.settings) returned _ }
+    after Store.read_pending(_, _) returned _ {
+      Store.check_same_show(settings: show.settings) returned _
+    }
   }
 
   {
     @adopt_decisions(edit show)
     @read_pending(edit show)
   } catch e {
-    @confirm(show.settings)
+    @check_same_show(show.settings)  // If the show is gone, that's the failure to report.
     fail e
   }
 
-  @confirm(show.settings)
+  @check_same_show(show.settings)
 }
 
 fn Store.adopt_decisions(self, edit show: Show) {
-  // The history grows by just the decisions that are read, each under its own number, and the
-  // reading goes on until one isn't there. The latest that was known is read again, and is the
-  // same.
+  // The history grows by just the decisions that are read, each under its own number.
   claim (old show).history.is_prefix_of(show.history) and show.settings == (old show).settings
   claim if succeeds {
-    Store.read_decision(number: show.history.size + 1) returned none
-      and Store.read_decision.calls.size
-        == show.history.size - (old show).history.size + 1 + min((old show).history.size, 1)
-      and every Store.read_decision(_, number) returned found {
-        show.history.get(number - 1) == found
-      }
+    every Store.read_decision(_, number) returned found { show.history.get(number - 1) == found }
   }
 
-  claim if succeeds { Store.confirm_latest_decision(show: old show) returned _ }
+  // It reads each new decision, and then the first that isn't there. It also reads the latest that
+  // it had already, if it had any, to see that it's the same.
+  claim if succeeds {
+    new_ones = show.history.size - (old show).history.size
+    first_missing = 1
+    latest_known = if (old show).history.is_empty() { 0 } else { 1 }
+    Store.read_decision.calls.size == new_ones + first_missing + latest_known
+      and Store.read_decision(number: show.history.size + 1) returned none
+  }
+
+  claim if succeeds { Store.check_latest_decision(show: old show) returned _ }
 
   // What's pending is forgotten when it's decided, and not before.
   claim if show.history.size == (old show).history.size {
@@ -142,7 +150,7 @@ fn Store.adopt_decisions(self, edit show: Show) {
   }
 
   // This comes after the reading, or what was read might follow from another decision.
-  @confirm_latest_decision(show)
+  @check_latest_decision(show)
   if not decisions.is_empty() { @sync() }
 
   for index, decision in decisions {
@@ -234,7 +242,7 @@ pub fn Store.lock_name(self, show: Show, house: Name) -> io.File? {
 
   file = @folder.open_to_write("{house}.lock", durable: false)
   file.lock(0s) catch io.Error { reason: :busy, .. } {
-    @confirm(show.settings)  // That process may be playing in a later show.
+    @check_same_show(show.settings)  // That process may be playing in a later show.
     return none
   }
 
@@ -264,8 +272,9 @@ fn Store.sync(self) {
   }
 }
 
-// Fails unless the folder still has the show with these settings.
-fn Store.confirm(self, settings: Settings) {
+// Fails unless the folder still has the show with these settings. It may be emptied and used again
+// while a process is held up, so this follows whatever relies on its being the same show.
+fn Store.check_same_show(self, settings: Settings) {
   claim if succeeds {
     last Store.read_settings returned found and found == settings
   }
@@ -275,9 +284,9 @@ fn Store.confirm(self, settings: Settings) {
 
 // Fails unless the folder still has the last decision that this process adopted. If that one is
 // lost, no gap shows it, and whoever starts next decides that change afresh.
-fn Store.confirm_latest_decision(self, show: Show) {
+fn Store.check_latest_decision(self, show: Show) {
   claim if succeeds {
-    Store.read_decision.calls.size == min(show.history.size, 1)
+    Store.read_decision.calls.size == (if show.history.is_empty() { 0 } else { 1 })
       and every Store.read_decision(_, number) returned found {
         number == show.history.size and found == show.history.last()
       }
@@ -393,7 +402,7 @@ fn Store.publish(self, name: Str, contents: Str, show: read Show?, is_synced: Bo
   claim before io.Folder.rename_new(_, _, _, _, _) {
     if show is some(known) {
       after io.Folder.create_new(_, _, _, _, _) returned _ {
-        Store.confirm(settings: known.settings) returned _
+        Store.check_same_show(settings: known.settings) returned _
       }
     }
   }
@@ -407,8 +416,8 @@ fn Store.publish(self, name: Str, contents: Str, show: read Show?, is_synced: Bo
     file.add("{contents}\n")
     if is_synced { file.sync() }
     if show is some(known) {
-      @confirm_latest_decision(known)
-      @confirm(known.settings)
+      @check_latest_decision(known)
+      @check_same_show(known.settings)
     }
 
     @folder.rename_new(draft, name, durable: false)
@@ -417,7 +426,7 @@ fn Store.publish(self, name: Str, contents: Str, show: read Show?, is_synced: Bo
     if e is io.Error { reason: :exists, .. } { return false }
 
     // What's missing may have gone with its show.
-    if show is some(known) { @confirm(known.settings) }
+    if show is some(known) { @check_same_show(known.settings) }
     io.Error(failure) = e else fail e
     fail @folder.error(name, failure.reason)
   }
