@@ -18,17 +18,19 @@ claim never uses Store.answer except [house.House.take_part]
 claim never uses player.Player.new except [house.join]
 claim never uses house.House.print except [house.House.take_turn]
 
-// Only `publish` writes in the folder, so no file there is ever changed or removed.
+// Only `draft_and_rename` writes in the folder, so no file there is ever changed or removed.
 claim never uses files except [
   files.read,
   io.Folder.open_or_create,
   io.Folder.open_to_edit,
   Store.sync,
-  Store.publish,
+  Store.draft_and_rename,
   Store.lock_name,
 ]
 
-claim never uses Store.publish except [Store.start, Store.propose, Store.answer, Store.record]
+claim never uses Store.draft_and_rename except [Store.publish]
+claim never uses Store.publish except [Store.start, Store.publish_for]
+claim never uses Store.publish_for except [Store.propose, Store.answer, Store.record]
 
 // Keeps a street's holiday lights in step, through files in a common folder.
 type Command =

@@ -37,12 +37,20 @@ fn proposal_file(number: Int) -> Text { "{number.zero_pad(6)}.proposal" }
 fn answer_file(number: Int, house: Name) -> Text { "{number.zero_pad(6)}.answer.{house}" }
 fn decision_file(number: Int) -> Text { "{number.zero_pad(6)}.decision" }
 
+const draft_mark = ".draft-"
+
+// Each call gives another name, since several processes may be drafting the same file.
+fn draft_file(name: Str) -> Text {
+  (stem, _) = name.cut('.')
+  "{stem}{draft_mark}{codec.hex(Random.bytes(12))}"
+}
+
 // Splits a name such as 000001.decision into its number and its kind. Returns none for a file that
 // isn't one of a show's.
 fn parse_file_name(name: Str) -> (Int, Str)? {
   (digits, some(kind)) = name.cut('.') else return none
-  is_ours =
-    kind is "proposal" | "decision" or kind.starts_with("answer.") or kind.starts_with("draft-")
+  is_draft = name[digits.size..].starts_with(draft_mark)
+  is_ours = kind is "proposal" | "decision" or kind.starts_with("answer.") or is_draft
   if digits.size < 6 or not is_ours { return none }
   (try digits.to_int(), kind)
 }
@@ -56,9 +64,12 @@ pub fn Store.open_to_read(path: Path) -> Store {
 
 // Returns false if the folder has a show already, or the remains of one.
 pub fn Store.start(self, settings: Settings) -> Bool {
+  // Only the settings are published with no show to check.
+  claim before Store.publish(_, name, _, _, _) { name == settings_file }
+
   if @folder.list_names().any(name => parse_file_name(name) is not none) { return false }
 
-  is_first = @publish(settings_file, json.encode(settings), none)
+  is_first = @publish(settings_file, json.encode(settings), is_synced: true, last_check: () => {})
   @sync()
 
   // If this process was held up, its show may have been removed since. Then it mustn't report that
@@ -217,22 +228,23 @@ fn Store.read_pending(self, edit show: Show) {
 
 // Returns false if someone else's proposal got that number first.
 pub fn Store.propose(self, show: Show, proposal: Proposal) -> Bool {
-  @publish(proposal_file(show.next_number()), json.encode(proposal), show)
+  @publish_for(show, proposal_file(show.next_number()), json.encode(proposal))
 }
 
 // An answer is only of use until the deadline, so it isn't worth delaying a cue to sync it. If the
 // house answered before a restart, that answer stands.
 pub fn Store.answer(self, show: Show, house: Name, answer: Answer) {
-  _ = @publish(answer_file(show.next_number(), house), json.encode(answer), show, is_synced: false)
+  name = answer_file(show.next_number(), house)
+  _ = @publish_for(show, name, json.encode(answer), is_synced: false)
 }
 
 // Someone else's decision may get there first, so only `catch_up` says what was decided.
 pub fn Store.record(self, show: Show, decision: Decision) {
-  claim before Store.publish(_, name, _, _, is_synced) {
+  claim before Store.publish(_, name, _, is_synced, _) {
     name == decision_file(show.history.size + 1) and is_synced
   }
 
-  _ = @publish(decision_file(show.next_number()), json.encode(decision), show)
+  _ = @publish_for(show, decision_file(show.next_number()), json.encode(decision))
 }
 
 // Returns none if another process has this name. The kernel unlocks it however the process ends.
@@ -367,15 +379,51 @@ fn Store.read(self, name: Str, max_bytes: Int = system.no_limit) -> List<u8>? {
   @folder.read(name, max_bytes) catch io.Error { reason: :missing, .. } { return none }
 }
 
-// Returns false if someone else got there first. `save_new` won't do, since it refuses while
-// another save of the name is under way, and that one's process may be frozen.
-//
-// Every file but the settings is written for a show, which has to be there still once the draft is.
-// So however long this process is held up, the draft can't get its name in a later show: it isn't
+// Publishes a proposal, an answer or a decision, if its show is still there once its draft is. So
+// however long this process is held up, the draft can't get its name in a later show: it isn't
 // hidden, so it goes when the folder is emptied, and until then no show can be started.
-fn Store.publish(self, name: Str, contents: Str, show: read Show?, is_synced: Bool = true) -> Bool {
-  proved require show is not none or name == settings_file
+fn Store.publish_for(self, show: Show, name: Str, contents: Str, is_synced: Bool = true) -> Bool {
+  claim before io.Folder.rename_new(_, _, _, _, _) {
+    after io.Folder.create_new(_, _, _, _, _) returned _ {
+      Store.check_same_show(settings: show.settings) returned _
+    }
+  }
 
+  @publish(name, contents, is_synced, last_check: () => {
+    @check_latest_decision(show)
+    @check_same_show(show.settings)
+  }) catch e {
+    @check_same_show(show.settings)  // If the show is gone, that's the failure to report.
+    fail e
+  }
+}
+
+// Returns false if someone else got the name first. Any other failure of the disk is reported under
+// that name, since the draft's would mean nothing to the user.
+fn Store.publish(
+  self,
+  name: Str,
+  contents: Str,
+  is_synced: Bool,
+  last_check: fn() fails Broken | io.Error,
+) -> Bool {
+  @draft_and_rename(name, contents, is_synced, last_check) catch io.Error(failure) {
+    if failure.reason is :exists { return false }
+    fail @folder.error(name, failure.reason)
+  }
+
+  true
+}
+
+// Calls `last_check` just before the rename. `save_new` won't do, since it refuses while another
+// save of the name is under way, and that one's process may be frozen.
+fn Store.draft_and_rename(
+  self,
+  name: Str,
+  contents: Str,
+  is_synced: Bool,
+  last_check: fn() fails Broken | io.Error,
+) {
   // It writes to a new file only, names it by a rename that never replaces, and removes only a
   // draft.
   claim never uses files except [
@@ -399,37 +447,17 @@ fn Store.publish(self, name: Str, contents: Str, show: read Show?, is_synced: Bo
     io.File.add returned _ and (not is_synced or io.File.sync returned _)
   }
 
-  claim before io.Folder.rename_new(_, _, _, _, _) {
-    if show is some(known) {
-      after io.Folder.create_new(_, _, _, _, _) returned _ {
-        Store.check_same_show(settings: known.settings) returned _
-      }
-    }
-  }
-
-  (stem, _) = name.cut('.')
-  draft = "{stem}.draft-{codec.hex(Random.bytes(12))}"
+  draft = draft_file(name)
   {
     // This copies the settings' permissions. With this user's own, the neighbors might be unable to
     // read a decision, and would hold their cues for ever.
     file = @folder.create_new(draft, replacing: settings_file)
     file.add("{contents}\n")
     if is_synced { file.sync() }
-    if show is some(known) {
-      @check_latest_decision(known)
-      @check_same_show(known.settings)
-    }
-
+    last_check()
     @folder.rename_new(draft, name, durable: false)
   } catch e {
     @folder.remove(draft, durable: false) catch _ {}  // Nothing reads a draft that's left behind.
-    if e is io.Error { reason: :exists, .. } { return false }
-
-    // What's missing may have gone with its show.
-    if show is some(known) { @check_same_show(known.settings) }
-    io.Error(failure) = e else fail e
-    fail @folder.error(name, failure.reason)
+    fail e
   }
-
-  true
 }
