@@ -136,7 +136,7 @@ fn Reason.describe(self) -> Text {
   }
 }
 
-pub fn Proposal.is_overdue(self, next_beat: Beat) -> Bool { next_beat > @deadline }
+pub fn Proposal.is_overdue(self, beats_begun: Beat) -> Bool { beats_begun > @deadline }
 
 pub fn Proposal.is_closed_to_answers(self, time: Moment) -> Bool {
   @answer_by is some(limit) and time >= limit
@@ -208,12 +208,12 @@ pub fn decide(
   proposal: Proposal,
   answers: Map<Name, Answer>,
   looked: Moment,
-  next_beat: Beat,
+  beats_begun: Beat,
 ) -> Decision? {
   claim if result is some(:agreed(agreed)) {
     rules.refusal(proposal.change) is none
       and suits_everyone(rules, proposal.change, answers, agreed.beat)
-      and agreed.beat >= next_beat + rules.notice
+      and agreed.beat >= beats_begun + rules.notice
       and agreed.beat >= proposal.deadline + rules.notice
       and agreed.beat > timeline.last_change
       and agreed.change == proposal.change
@@ -222,7 +222,7 @@ pub fn decide(
   // If a choice suits everyone in time, the change is agreed, and for the earliest such beat.
   spec first_choice = proposal.first_choice(rules, timeline)
   claim every beat: Beat {
-    if next_beat <= proposal.deadline
+    if beats_begun <= proposal.deadline
         and first_choice <= beat < first_choice + proposal.within
         and rules.refusal(proposal.change) is none
         and suits_everyone(rules, proposal.change, answers, beat) {
@@ -231,13 +231,13 @@ pub fn decide(
   }
 
   // Nobody is kept waiting past the deadline.
-  claim if next_beat > proposal.deadline { result is some(:called_off(_)) }
+  claim if beats_begun > proposal.deadline { result is some(:called_off(_)) }
 
   // Nor past the time to answer by, and no house is given up on sooner.
   spec is_time_up = proposal.answer_by is some(limit) and looked >= limit
   claim if is_time_up { result is not none }
   claim if result is some(:called_off(:no_answer(_))) {
-    is_time_up or next_beat > proposal.deadline
+    is_time_up or beats_begun > proposal.deadline
   }
 
   if rules.refusal(proposal.change) is some(refusal) { return :called_off(:refused(refusal)) }
@@ -247,7 +247,7 @@ pub fn decide(
     return :called_off(:lacks_pattern(house))
   }
 
-  is_overdue = proposal.is_overdue(next_beat)
+  is_overdue = proposal.is_overdue(beats_begun)
   if not needed.all(house => answers.has(house)) {
     if not is_overdue and not proposal.is_closed_to_answers(looked) { return none }
     return :called_off(:no_answer(needed.filter(house => not answers.has(house))))

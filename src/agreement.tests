@@ -5,8 +5,8 @@ fn opening() -> Timeline { Timeline.new(Moment.epoch(), 120, "twinkle") }
 fn ready(beats: [Beat]) -> Answer { :ready(Set.of(beats)) }
 fn agreed_for(beat: Beat) -> Decision { :agreed(Agreed { beat, change: chase.change }) }
 
-fn decision(answers: [(Name, Answer)], next_beat: Beat = 8) -> Decision? {
-  decide(street, opening(), chase, Map.of_pairs(answers), Moment.epoch(), next_beat)
+fn decision(answers: [(Name, Answer)], beats_begun: Beat = 8) -> Decision? {
+  decide(street, opening(), chase, Map.of_pairs(answers), Moment.epoch(), beats_begun)
 }
 
 test "a house offers the ends of its phrases, from the notice after the deadline" {
@@ -70,8 +70,8 @@ test "a released house's answer or silence counts for nothing" {
 }
 
 test "a silent house is waited for until the deadline's beat begins" {
-  expect decision([("elm", ready([16]))], next_beat: 10) is none
-  expect decision([("elm", ready([16]))], next_beat: 11) == :called_off(:no_answer(["oak"]))
+  expect decision([("elm", ready([16]))], beats_begun: 10) is none
+  expect decision([("elm", ready([16]))], beats_begun: 11) == :called_off(:no_answer(["oak"]))
 }
 
 test "a change that can't work is called off" {

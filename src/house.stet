@@ -76,7 +76,7 @@ fn join(store: Store, edit show: Show, name: Name, sheet: Sheet, lead: Lead) -> 
   Player.new(sheet, lead, now)
 }
 
-fn House.is_finished(self) -> Bool { @last_beat is some(last) and @player.next_beat > last }
+fn House.is_finished(self) -> Bool { @last_beat is some(last) and @player.next_to_print > last }
 
 // Returns the time of the next turn, unless the folder changes first.
 fn House.take_turn(edit self) -> Moment {
@@ -110,17 +110,17 @@ fn House.take_turn(edit self) -> Moment {
       and (House.print never called
         or (last Clock.now returned time
           and last Store.catch_up(_, seen) returned _
-          and cue.beat + 1 >= seen.timeline.next_beat(time)))
+          and cue.beat + 1 >= seen.timeline.beats_begun(time)))
   }
 
   // Each is for a later beat than any before it, in this turn or an earlier one.
   claim before House.print(_, cue, _) {
-    cue.beat >= (old @player).next_beat
+    cue.beat >= (old @player).next_to_print
       and every House.print(_, earlier, _) returned _ { earlier.beat < cue.beat }
   }
 
-  claim @player.next_beat >= (old @player).next_beat and @player.lead == (old @player).lead
-  claim every House.print(_, cue, _) returned _ { cue.beat < @player.next_beat }
+  claim @player.next_to_print >= (old @player).next_to_print and @player.lead == (old @player).lead
+  claim every House.print(_, cue, _) returned _ { cue.beat < @player.next_to_print }
 
   looked = Clock.now()
   @store.catch_up(edit @show)
@@ -133,19 +133,20 @@ fn House.take_turn(edit self) -> Moment {
     now = Clock.now()
   }
 
-  var expected = @player.next_beat
+  var expected = @player.next_to_print
   while @player.take_cue(@show, looked, now) is some(cue) {
-    invariant every House.print(_, earlier, _) returned _ { earlier.beat < @player.next_beat }
+    invariant every House.print(_, earlier, _) returned _ { earlier.beat < @player.next_to_print }
+
     invariant last Clock.now returned now
 
     @print(cue, expected)
-    expected = @player.next_beat
+    expected = @player.next_to_print
     now = Clock.now()
   }
 
   has_written = @take_part(looked)
-  if @show.timeline.next_beat(looked) < @player.begun {
-    @complain("the clock was set back, so waiting for beat {@player.next_beat}")
+  if @show.timeline.beats_begun(looked) < @player.begun_at_last_cue {
+    @complain("the clock was set back, so waiting for beat {@player.next_to_print}")
   } else {
     @complaint = none
   }
@@ -182,7 +183,7 @@ fn House.take_part(edit self, looked: Moment) -> Bool {
   // Even if the clock was set back, it never agrees once it has played with the deadline past.
   claim before Store.record(_, _, decision) {
     if decision is :agreed(_) and (old @show).pending is :proposal(proposal, _) {
-      (old @player).begun <= proposal.deadline
+      (old @player).begun_at_last_cue <= proposal.deadline
     }
   }
 
@@ -190,7 +191,8 @@ fn House.take_part(edit self, looked: Moment) -> Bool {
   claim before Store.record(_, _, decision) {
     spec show = old @show
     last Clock.now returned now
-      and show.verdict(looked, max((old @player).begun, show.timeline.next_beat(now))) == decision
+      and show.verdict(looked, max((old @player).begun_at_last_cue, show.timeline.beats_begun(now)))
+        == decision
   }
 
   // It answers the pending proposal in its own name, and from the sheet that it's playing.
@@ -217,9 +219,9 @@ fn House.take_part(edit self, looked: Moment) -> Bool {
     }
   }
 
-  position = @player.position(@show, Clock.now())
+  beats_begun = @player.beats_begun(@show, Clock.now())
   number = @show.next_number()
-  if @show.verdict(looked, position) is some(decision) {
+  if @show.verdict(looked, beats_begun) is some(decision) {
     @store.record(@show, decision)
     return true
   }
@@ -239,7 +241,7 @@ fn House.announce_decisions(edit self) {
     @say(decision.describe(index + 1))
     :agreed(agreed) = decision else continue
     if agreed.change.pattern is some(pattern) { @warn_if_unknown(pattern) }
-    if agreed.beat < @player.next_beat {
+    if agreed.beat < @player.next_to_print {
       @say("beat {agreed.beat} was already played, so the street's clocks must be wrong")
     }
   }

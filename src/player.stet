@@ -11,14 +11,16 @@ pub data Cue { beat: Beat, time: Moment, tempo: Tempo, pattern: Name, lights: Te
 // How long before its beat a house prints a cue, if it can.
 pub type Lead = Duration where 0s <= it <= 5s, "must be from 0s to 5s"
 
+// With a lead, the next beat to print runs ahead of the beats that have begun. Deadlines and the
+// notice go only by those that have begun.
 pub type Player {
   pub readonly sheet: Sheet,
   pub readonly lead: Lead,
   joined: Moment,
-  pub readonly next_beat: Beat = 0,  // The beat after the last one that was played.
-  pub readonly begun: Beat = 0,      // How many beats had begun by then.
+  pub readonly next_to_print: Beat = 0,      // The beat after that of the last cue.
+  pub readonly begun_at_last_cue: Beat = 0,  // How many beats had begun when that cue was taken.
 }
-  claim if @lead == 0s { @begun == @next_beat }
+  claim if @lead == 0s { @begun_at_last_cue == @next_to_print }
 
 pub fn Player.new(sheet: Sheet, lead: Lead, joined: Moment) -> Player {
   Player { sheet, lead, joined }
@@ -33,10 +35,10 @@ pub fn Player.take_cue(edit self, show: Show, looked: Moment, now: Moment) -> Cu
   // No beat is played twice, out of order, more than the lead early, when it's over, or while a
   // decision could still affect it.
   claim if result is some(cue) {
-    old @next_beat <= cue.beat < @next_beat
+    old @next_to_print <= cue.beat < @next_to_print
       and cue.time - looked <= @lead
-      and cue.beat + 1 >= show.timeline.next_beat(looked)
-      and cue.beat + 1 >= show.timeline.next_beat(now)
+      and cue.beat + 1 >= show.timeline.beats_begun(looked)
+      and cue.beat + 1 >= show.timeline.beats_begun(now)
       and show.is_settled(cue.beat, looked)
   } else {
     identical(self, old self)
@@ -48,7 +50,7 @@ pub fn Player.take_cue(edit self, show: Show, looked: Moment, now: Moment) -> Cu
   // Any other beat is played as soon as it's within the lead, and none is passed over.
   claim every beat: Beat {
     if (old self).wants(show.timeline, beat, latest) {
-      beat + 1 >= @next_beat
+      beat + 1 >= @next_to_print
         and if show.timeline.time_of(beat) <= (looked + @lead).ms()
             and show.is_settled(beat, looked) {
               result is not none
@@ -60,7 +62,9 @@ pub fn Player.take_cue(edit self, show: Show, looked: Moment, now: Moment) -> Cu
   claim if result is some(cue) { cue == cue_for(show.timeline, @sheet, cue.beat) }
 
   // Playing early doesn't bring a deadline any nearer.
-  claim if result is not none { @begun == max(old @begun, show.timeline.next_beat(looked)) }
+  claim if result is not none {
+    @begun_at_last_cue == max(old @begun_at_last_cue, show.timeline.beats_begun(looked))
+  }
 
   beat = @upcoming(show.timeline, max(looked, now))
   if show.timeline.time_of(beat) > (looked + @lead).ms() or not show.is_settled(beat, looked) {
@@ -69,7 +73,7 @@ pub fn Player.take_cue(edit self, show: Show, looked: Moment, now: Moment) -> Cu
 
   proof a_beat_that_has_begun_is_counted(show.timeline, beat, looked + @lead)
   proof the_count_never_runs_backward(show.timeline, min(looked, now), latest)
-  (@next_beat, @begun) = (beat + 1, @position(show, looked))
+  (@next_to_print, @begun_at_last_cue) = (beat + 1, @beats_begun(show, looked))
   cue_for(show.timeline, @sheet, beat)
 }
 
@@ -82,26 +86,26 @@ fn Player.upcoming(self, timeline: Timeline, now: Moment) -> Beat {
       result <= other and timeline.time_of(result) <= timeline.time_of(other)
     }
   } by {
-    if other < timeline.next_beat(@joined + @lead - 1ms) {
-      beats_come_in_order(timeline, other, timeline.next_beat(@joined + @lead - 1ms) - 1)
+    if other < timeline.beats_begun(@joined + @lead - 1ms) {
+      beats_come_in_order(timeline, other, timeline.beats_begun(@joined + @lead - 1ms) - 1)
     }
 
     if result <= other { beats_come_in_order(timeline, result, other) }
   }
 
-  beat = max(@next_beat, timeline.next_beat(now) - 1)
+  beat = max(@next_to_print, timeline.beats_begun(now) - 1)
   earliest = @joined + @lead
   if timeline.time_of(beat) >= earliest.ms() { return beat }
 
   proof a_beat_that_has_begun_is_counted(timeline, beat, earliest - 1ms)
-  timeline.next_beat(earliest - 1ms)
+  timeline.beats_begun(earliest - 1ms)
 }
 
 // Whether this beat is after those that were played, isn't over, and was at least the lead away
 // when the house joined.
 spec fn Player.wants(self, timeline: Timeline, beat: Beat, now: Moment) -> Bool {
-  beat >= @next_beat
-    and beat + 1 >= timeline.next_beat(now)
+  beat >= @next_to_print
+    and beat + 1 >= timeline.beats_begun(now)
     and timeline.time_of(beat) >= (@joined + @lead).ms()
 }
 
@@ -123,14 +127,14 @@ fn cue_for(timeline: Timeline, sheet: Sheet, beat: Beat) -> Cue {
 
 // Returns how many beats have begun, whatever the lead. If the clock is set back, that's still as
 // many as when the last cue was played.
-pub fn Player.position(self, show: Show, now: Moment) -> Beat {
-  max(@begun, show.timeline.next_beat(now))
+pub fn Player.beats_begun(self, show: Show, now: Moment) -> Beat {
+  max(@begun_at_last_cue, show.timeline.beats_begun(now))
 }
 
 // Returns when the next cue is due, or the next beat begins if that's sooner. That beat may be a
 // deadline, or may settle a cue that's due already.
 pub fn Player.wake_time(self, show: Show, now: Moment) -> Moment {
-  next_begins = moment_of(show.timeline, @position(show, now))
+  next_begins = moment_of(show.timeline, @beats_begun(show, now))
   due = moment_of(show.timeline, @upcoming(show.timeline, now)) - @lead
   if now < due < next_begins { due } else { next_begins }
 }

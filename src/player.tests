@@ -26,7 +26,7 @@ test "beats are skipped when the clock jumps forward, and not repeated when it j
   var player = joined_at(second(-5))
   beats = [-1, 0, 0, 7, 3, 7, 8].map(n => player.cue_at(one_beat_a_second(), second(n))?.beat)
   expect beats == [none, 0, none, 7, none, none, 8]
-  expect player.position(one_beat_a_second(), second(2)) == 9
+  expect player.beats_begun(one_beat_a_second(), second(2)) == 9
 }
 
 test "a house doesn't play a proposal's deadline until it knows the decision" {
@@ -84,7 +84,7 @@ test "a house with a lead skips only the beats that are over, and repeats none" 
   var player = joined_at(second(-9), lead: 2s)
   beats = [-2, 1, 9, 3, 9, 10].map(n => player.take_beats(show, second(n)))
   expect beats == [[0], [1, 2, 3], [9, 10, 11], [], [], [12]]
-  expect player.position(show, second(2)) == 11
+  expect player.beats_begun(show, second(2)) == 11
 }
 
 test "a house that's held up after its look skips what's over, and plays no more than was due" {

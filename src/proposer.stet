@@ -51,10 +51,10 @@ pub fn settle(store: Store, edit show: Show, looked: Moment) -> Bool {
     last Clock.now returned now
       and identical(known, old show)
       and (old show).may_record(known.next_number(), decision, now)
-      and (old show).verdict(looked, (old show).timeline.next_beat(now)) == decision
+      and (old show).verdict(looked, (old show).timeline.beats_begun(now)) == decision
   }
 
-  decision = show.verdict(looked, show.timeline.next_beat(Clock.now())) else return false
+  decision = show.verdict(looked, show.timeline.beats_begun(Clock.now())) else return false
   store.record(show, decision)
   store.catch_up(edit show)
   true

@@ -143,7 +143,7 @@ pub fn Show.proposal_for(self, change: Change, within: BeatCount, now: Moment) -
   // The deadline is the first beat after the answer time. Before the show, that time counts too.
   spec due = now + @settings.answer_time
   claim result.change == change and result.within == within
-  claim result.deadline == @timeline.next_beat(due)
+  claim result.deadline == @timeline.beats_begun(due)
   claim if due.ms() < @timeline.time_of(0) {
     result.answer_by == due
   } else {
@@ -151,18 +151,18 @@ pub fn Show.proposal_for(self, change: Change, within: BeatCount, now: Moment) -
   }
 
   answer_by = now + @settings.answer_time
-  deadline = @timeline.next_beat(answer_by)
+  deadline = @timeline.beats_begun(answer_by)
   Proposal { change, deadline, within, answer_by: if deadline == 0 { answer_by } else { none } }
 }
 
 // Returns the decision to record for the pending proposal, if it's time for one. The folder has to
-// have been read after `looked` was, and before the time that gave `next_beat`.
-pub fn Show.verdict(self, looked: Moment, next_beat: Beat) -> Decision? {
+// have been read after `looked` was, and before the time that gave `beats_begun`.
+pub fn Show.verdict(self, looked: Moment, beats_begun: Beat) -> Decision? {
   match @pending {
     :nothing => none
     :unreadable(_) => :called_off(:unreadable)
     :proposal(proposal, answers) =>
-      agreement.decide(@rules, @timeline, proposal, answers, looked, next_beat)
+      agreement.decide(@rules, @timeline, proposal, answers, looked, beats_begun)
   }
 }
 
@@ -170,14 +170,14 @@ pub fn Show.verdict(self, looked: Moment, next_beat: Beat) -> Decision? {
 // An agreement comes before the deadline, and has all its notice after it. Calling off is always
 // safe.
 pub spec fn Show.may_record(self, number: Int, decision: Decision, now: Moment) -> Bool {
-  next_beat = @timeline.next_beat(now)
+  beats_begun = @timeline.beats_begun(now)
   number == @history.size + 1
     and if decision is :agreed(agreed) {
       @pending is :proposal(proposal, answers)
         and agreed.change == proposal.change
         and @rules.refusal(agreed.change) is none
         and agreement.suits_everyone(@rules, agreed.change, answers, agreed.beat)
-        and next_beat <= proposal.deadline
+        and beats_begun <= proposal.deadline
         and agreed.beat >= proposal.deadline + @rules.notice
     }
 }
@@ -185,11 +185,11 @@ pub spec fn Show.may_record(self, number: Int, decision: Decision, now: Moment) 
 // Returns whether a house has to hold its cues. From the deadline on it has to know the decision,
 // which it can always bring about by calling the change off. Then an agreement that someone else is
 // slow to record either loses that race, or is known with all its notice still to come.
-pub fn Show.awaits_decision(self, next_beat: Beat) -> Bool {
+pub fn Show.awaits_decision(self, beats_begun: Beat) -> Bool {
   match @pending {
     :nothing => false
     :unreadable(_) => true
-    :proposal(proposal, _) => proposal.is_overdue(next_beat)
+    :proposal(proposal, _) => proposal.is_overdue(beats_begun)
   }
 }
 
@@ -197,34 +197,34 @@ pub fn Show.awaits_decision(self, next_beat: Beat) -> Bool {
 // answer time is no help, since a proposal that's slow to be written can appear just before its
 // deadline. The folder has to have been read after `now` was, or a proposal could be missed.
 pub fn Show.is_settled(self, beat: Beat, now: Moment) -> Bool {
-  next_beat = @timeline.next_beat(now)
-  not @awaits_decision(next_beat)
-    and (beat < next_beat + @rules.notice or beat <= @timeline.last_change)
+  beats_begun = @timeline.beats_begun(now)
+  not @awaits_decision(beats_begun)
+    and (beat < beats_begun + @rules.notice or beat <= @timeline.last_change)
 }
 
 // Gives no beat that an agreement could still move. The folder has to have been read after `now`
 // was, or a proposal could be missed.
 pub fn Show.place(self, now: Moment) -> Place {
   claim (result is :before_beat_0) == (now.ms() < @timeline.time_of(0))
-  claim if result is :beat(beat) { beat + 1 == @timeline.next_beat(now) }
+  claim if result is :beat(beat) { beat + 1 == @timeline.beats_begun(now) }
 
   // It waits from when the deadline's beat begins, or throughout if it isn't allowed to know that.
   claim if result is not :before_beat_0 {
     match @pending {
-      :proposal(proposal, _) if proposal.deadline < @timeline.next_beat(now) =>
+      :proposal(proposal, _) if proposal.deadline < @timeline.beats_begun(now) =>
         result == :waiting(proposal.deadline)
       :unreadable(true) => result == :waiting(none)
       else => result is :beat(_)
     }
   }
 
-  next_beat = @timeline.next_beat(now)
-  if next_beat == 0 { return :before_beat_0 }
+  beats_begun = @timeline.beats_begun(now)
+  if beats_begun == 0 { return :before_beat_0 }
 
   match @pending {
-    :proposal(proposal, _) if proposal.is_overdue(next_beat) => :waiting(proposal.deadline)
+    :proposal(proposal, _) if proposal.is_overdue(beats_begun) => :waiting(proposal.deadline)
     :unreadable(true) => :waiting(none)
-    else => :beat(next_beat - 1)
+    else => :beat(beats_begun - 1)
   }
 }
 
@@ -233,7 +233,7 @@ pub fn Show.place(self, now: Moment) -> Place {
 spec fn Show.is_held_to(self, index: Int, house: Name, now: Moment) -> Bool {
   @history.get(index) is some(:agreed(agreed))
     and (agreed.change.pattern is not none or agreed.change.tempo is not none)
-    and agreed.beat >= @timeline.next_beat(now)
+    and agreed.beat >= @timeline.beats_begun(now)
     and is_required(house, @settings, @history[..index + 1])
 }
 
@@ -274,14 +274,14 @@ pub fn Show.admits(self, house: Name, sheet: Sheet, now: Moment) -> Bool {
       and (proposal.change.pattern is not none or proposal.change.tempo is not none)
       and @rules.needed_for(proposal.change).has(house))
 
-  next_beat = @timeline.next_beat(now)
+  beats_begun = @timeline.beats_begun(now)
   var is_needed = @settings.rules.required.has(house)
   for index, decision in @history {
     invariant is_needed == is_required(house, @settings, @history[..index])
 
     :agreed(agreed) = decision else continue
     is_needed = agreement.is_needed(house, is_needed, agreed.change)
-    if not is_needed or not agreed.change.alters_cues() or agreed.beat < next_beat { continue }
+    if not is_needed or not agreed.change.alters_cues() or agreed.beat < beats_begun { continue }
     if not sheet.is_between_phrases(@timeline.section_of(agreed.beat - 1), agreed.beat) {
       return false
     }
@@ -308,7 +308,7 @@ pub proof fn no_change_takes_a_house_by_surprise(
   played: Beat,
   decider: Show,
   looked: Moment,
-  next_beat: Beat,
+  beats_begun: Beat,
 ) {
   require house.pending is :unreadable(_)
     or (house.pending is :proposal(seen, _)
@@ -316,8 +316,8 @@ pub proof fn no_change_takes_a_house_by_surprise(
       and seen == same)
   require house.is_settled(played, now)
 
-  claim if decider.verdict(looked, next_beat) is some(:agreed(agreed)) {
-    agreed.beat >= house.timeline.next_beat(now) + decider.rules.notice
+  claim if decider.verdict(looked, beats_begun) is some(:agreed(agreed)) {
+    agreed.beat >= house.timeline.beats_begun(now) + decider.rules.notice
       and if house.settings == decider.settings and house.history == decider.history {
         agreed.beat > played
       }
@@ -330,11 +330,11 @@ pub proof fn a_held_house_can_decide(
   now: Moment,
   held: Beat,
   looked: Moment,
-  next_beat: Beat,
+  beats_begun: Beat,
 ) {
-  require not house.is_settled(held, now) and held < house.timeline.next_beat(now) <= next_beat
+  require not house.is_settled(held, now) and held < house.timeline.beats_begun(now) <= beats_begun
 
-  claim house.verdict(looked, next_beat) is some(:called_off(_))
+  claim house.verdict(looked, beats_begun) is some(:called_off(_))
 }
 
 // However far off beat 0 is, a proposal keeps out others for no longer than the answer time. And

@@ -49,26 +49,30 @@ pub proof fn no_house_plays_a_different_show(
     has_seen(house, recording.decider) or recording.at >= now
   }
 
-  spec next = house.timeline.next_beat(now)
+  spec beats_begun = house.timeline.beats_begun(now)
   claim other.timeline.section_of(played) == house.timeline.section_of(played)
   claim other.timeline.time_of(played) == house.timeline.time_of(played)
   claim every recording in recordings {
     if recording.decision is :agreed(agreed) {
-      agreed.beat > played and agreed.beat >= next + recording.decider.rules.notice
+      agreed.beat > played and agreed.beat >= beats_begun + recording.decider.rules.notice
     }
   }
 
   // A shorter notice is no danger, since it only holds after the beat of its own change.
-  claim played <= other.timeline.last_change or played < next + other.rules.notice
+  claim played <= other.timeline.last_change or played < beats_begun + other.rules.notice
 
   if recordings.last() is some(latest) {
     earlier = recordings[..recordings.size - 1]
     no_house_plays_a_different_show(house, now, played, earlier, latest.decider)
     if latest.decision is :agreed(agreed) {
       // The beat that was in progress is settled too, so this decider's count is no lower.
-      if not has_seen(house, latest.decider) and next > 0 {
-        no_house_plays_a_different_show(house, now, next - 1, earlier, latest.decider)
-        timeline.a_beat_that_has_begun_is_counted(latest.decider.timeline, next - 1, latest.at)
+      if not has_seen(house, latest.decider) and beats_begun > 0 {
+        no_house_plays_a_different_show(house, now, beats_begun - 1, earlier, latest.decider)
+        timeline.a_beat_that_has_begun_is_counted(
+          latest.decider.timeline,
+          beats_begun - 1,
+          latest.at,
+        )
       }
 
       show.an_agreed_change_stands(latest.decider, agreed, other)
@@ -100,10 +104,10 @@ pub proof fn no_decision_changes_a_place_that_was_given(
       or (has_seen(viewer, recording.decider) and viewer.pending is not :unreadable(false))
   }
 
-  spec next = viewer.timeline.next_beat(now)
+  spec beats_begun = viewer.timeline.beats_begun(now)
   claim other.timeline.section_of(given) == viewer.timeline.section_of(given)
-  claim other.timeline.section_of(next) == viewer.timeline.section_of(next)
-  claim other.timeline.next_beat(now) == given + 1
+  claim other.timeline.section_of(beats_begun) == viewer.timeline.section_of(beats_begun)
+  claim other.timeline.beats_begun(now) == given + 1
   claim every later: Moment {
     if later >= now and other.place(later) is :beat(beat) { beat >= given }
   }

@@ -145,8 +145,9 @@ pub fn Timeline.time_of(self, beat: Beat) -> Int {
   @section_of(beat).time_of(beat)
 }
 
-// Returns the first beat that is still to come, which is also how many have begun.
-pub fn Timeline.next_beat(self, now: Moment) -> Beat {
+// Returns how many beats have begun. They're numbered from 0, so that's also the first that's still
+// to come, and one more than the beat in progress.
+pub fn Timeline.beats_begun(self, now: Moment) -> Beat {
   claim never panics
   claim now.ms() < @time_of(result)
   claim if result > 0 { @time_of(result - 1) <= now.ms() }
@@ -161,7 +162,7 @@ pub fn Timeline.next_beat(self, now: Moment) -> Beat {
 
 // Returns the next beat's pattern, and any others that are agreed for later.
 pub fn Timeline.patterns_to_come(self, now: Moment) -> Set<Name> {
-  current = @section_of(@next_beat(now))
+  current = @section_of(@beats_begun(now))
   Set.of(
     @sections
       .filter(section => section.first_beat >= current.first_beat)
@@ -212,31 +213,31 @@ pub proof fn no_beat_is_rushed_or_dragged(timeline: Timeline, beat: Beat, next: 
 pub proof fn the_count_never_runs_backward(timeline: Timeline, earlier: Moment, later: Moment) {
   require earlier <= later
 
-  claim timeline.next_beat(earlier) <= timeline.next_beat(later)
+  claim timeline.beats_begun(earlier) <= timeline.beats_begun(later)
 }
 
 pub proof fn a_beat_that_has_begun_is_counted(timeline: Timeline, beat: Beat, now: Moment) {
   require timeline.time_of(beat) <= now.ms()
 
-  claim beat < timeline.next_beat(now)
+  claim beat < timeline.beats_begun(now)
 }
 
 // Two timelines that agree on the beat in progress and the next one have the same count.
 pub proof fn two_beats_fix_the_count(one: Timeline, other: Timeline, beat: Beat, now: Moment) {
-  require beat + 1 == one.next_beat(now)
+  require beat + 1 == one.beats_begun(now)
   require other.section_of(beat) == one.section_of(beat)
-  require other.section_of(one.next_beat(now)) == one.section_of(one.next_beat(now))
+  require other.section_of(one.beats_begun(now)) == one.section_of(one.beats_begun(now))
 
-  claim other.next_beat(now) == beat + 1
+  claim other.beats_begun(now) == beat + 1
   claim every later: Moment {
-    if later >= now { other.next_beat(later) > beat }
+    if later >= now { other.beats_begun(later) > beat }
   } by {
     if later >= now { the_count_never_runs_backward(other, now, later) }
   }
 
   a_beat_that_has_begun_is_counted(other, beat, now)
-  if other.next_beat(now) > beat + 1 {
-    beats_come_in_order(other, beat + 1, other.next_beat(now) - 1)
+  if other.beats_begun(now) > beat + 1 {
+    beats_come_in_order(other, beat + 1, other.beats_begun(now) - 1)
   }
 }
 

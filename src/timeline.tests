@@ -4,7 +4,7 @@ test "a new tempo starts from the time that the old one gave its first beat" {
   var timeline = Timeline.new(at(1000), 120, "twinkle")
   timeline.change_at(4, Change { tempo: 60 })
   expect [0, 3, 4, 5].map(beat => timeline.time_of(beat)) == [1000, 2500, 3000, 4000]
-  expect [999, 1000, 2999, 3000, 3999, 4000].map(ms => timeline.next_beat(at(ms)))
+  expect [999, 1000, 2999, 3000, 3999, 4000].map(ms => timeline.beats_begun(at(ms)))
     == [0, 1, 4, 5, 5, 6]
 }
 
@@ -37,7 +37,7 @@ test "only a change that names a pattern starts it from the top" {
 test "the extremes of the clock and the tempo fit" {
   (earliest, latest) = (Moment.epoch() - forever, Moment.epoch() + forever)
   timeline = Timeline.new(earliest, each(1, 6000), "twinkle")
-  expect timeline.time_of(timeline.next_beat(latest)) > latest.ms()
+  expect timeline.time_of(timeline.beats_begun(latest)) > latest.ms()
   expect timeline.time_of(140_000_000_000_000) > latest.ms()
 }
 
@@ -49,6 +49,6 @@ test "the count rises by one at each beat, through any changes" (changes: List<(
 
   for beat in 0..timeline.latest().first_beat + 8 {
     time = timeline.time_of(beat)
-    expect timeline.next_beat(at(time - 1)) == beat and timeline.next_beat(at(time)) == beat + 1
+    expect timeline.beats_begun(at(time - 1)) == beat and timeline.beats_begun(at(time)) == beat + 1
   }
 }
