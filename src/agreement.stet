@@ -200,14 +200,14 @@ pub spec fn suits_everyone(
   }
 }
 
-// Returns none while it's worth waiting for more answers. `looked` is a time from before they were
-// read, so any that's missing hadn't come by then.
+// Returns none while it's worth waiting for more answers. Any that's missing hadn't come by
+// `before_look`.
 pub fn decide(
   rules: Rules,
   timeline: Timeline,
   proposal: Proposal,
   answers: Map<Name, Answer>,
-  looked: Moment,
+  before_look: Moment,
   beats_begun: Beat,
 ) -> Decision? {
   claim if result is some(:agreed(agreed)) {
@@ -234,7 +234,7 @@ pub fn decide(
   claim if beats_begun > proposal.deadline { result is some(:called_off(_)) }
 
   // Nor past the time to answer by, and no house is given up on sooner.
-  spec is_time_up = proposal.answer_by is some(limit) and looked >= limit
+  spec is_time_up = proposal.answer_by is some(limit) and before_look >= limit
   claim if is_time_up { result is not none }
   claim if result is some(:called_off(:no_answer(_))) {
     is_time_up or beats_begun > proposal.deadline
@@ -249,7 +249,7 @@ pub fn decide(
 
   is_overdue = proposal.is_overdue(beats_begun)
   if not needed.all(house => answers.has(house)) {
-    if not is_overdue and not proposal.is_closed_to_answers(looked) { return none }
+    if not is_overdue and not proposal.is_closed_to_answers(before_look) { return none }
     return :called_off(:no_answer(needed.filter(house => not answers.has(house))))
   }
 

@@ -57,19 +57,19 @@ pub fn play(folder: Path, name: Name, sheet: Sheet, lead: Lead, last_beat: Beat?
 fn join(store: Store, edit show: Show, name: Name, sheet: Sheet, lead: Lead) -> Player {
   claim before Show.admits(_, _, _, _) { Store.catch_up returned _ }
   claim before Store.catch_up(_, _) { Clock.now called }
-  claim before proposer.settle(_, _, looked) { Clock.now.calls[0].result == looked }
+  claim before proposer.settle(_, _, before_look) { Clock.now.calls[0].result == before_look }
   claim if succeeds {
     result.sheet == sheet
       and result.lead == lead
       and any Clock.now() returned now { show.admits(name, sheet, now) }
   }
 
-  looked = Clock.now()
+  before_look = Clock.now()
   store.catch_up(edit show)
   now = Clock.now()
   if not show.admits(name, sheet, now) {
     // An abandoned proposal would keep this house out for ever, if nobody called it off.
-    _ = proposer.settle(store, edit show, looked)
+    _ = proposer.settle(store, edit show, before_look)
     if not show.admits(name, sheet, now) { fail UnsuitableSheet { name } }
   }
 
@@ -83,14 +83,14 @@ fn House.take_turn(edit self) -> Moment {
   // The clock is read before the folder. So a proposal that this look misses was made after this
   // beat began, and can only be agreed for one that's beyond the notice.
   claim before Store.catch_up(_, _) { Clock.now called }
-  claim before Player.take_cue(_, _, looked, now) {
-    Clock.now.calls[0].result == looked
-      and last Clock.now returned now
+  claim before Player.take_cue(_, _, before_look, latest_reading) {
+    Clock.now.calls[0].result == before_look
+      and last Clock.now returned latest_reading
       and Store.catch_up returned _
   }
 
   // An answer that this look misses hadn't come by that time either.
-  claim before House.take_part(_, looked) { Clock.now.calls[0].result == looked }
+  claim before House.take_part(_, before_look) { Clock.now.calls[0].result == before_look }
 
   // The cue that's printed is the one for the show as that look left it.
   claim before Player.take_cue(_, show, _, _) {
@@ -101,7 +101,7 @@ fn House.take_turn(edit self) -> Moment {
 
   // No cue is printed more than the lead before its beat.
   claim before House.print(_, cue, _) {
-    Clock.now.calls[0].result is some(looked) and cue.time - looked <= (old @player).lead
+    Clock.now.calls[0].result is some(before_look) and cue.time - before_look <= (old @player).lead
   }
 
   // Printing can take any time. So only the first can be for a beat that was over by then.
@@ -122,36 +122,36 @@ fn House.take_turn(edit self) -> Moment {
   claim @player.next_to_print >= (old @player).next_to_print and @player.lead == (old @player).lead
   claim every House.print(_, cue, _) returned _ { cue.beat < @player.next_to_print }
 
-  looked = Clock.now()
+  before_look = Clock.now()
   @store.catch_up(edit @show)
 
   // Any output may hold the house up, so the clock is read again after each. If it were after the
   // look too, a house whose disk takes longer than a beat to read would never print a cue.
-  var now = looked
+  var latest_reading = before_look
   if @announced < @show.history.size {
     @announce_decisions()
-    now = Clock.now()
+    latest_reading = Clock.now()
   }
 
   var expected = @player.next_to_print
-  while @player.take_cue(@show, looked, now) is some(cue) {
+  while @player.take_cue(@show, before_look, latest_reading) is some(cue) {
     invariant every House.print(_, earlier, _) returned _ { earlier.beat < @player.next_to_print }
 
-    invariant last Clock.now returned now
+    invariant last Clock.now returned latest_reading
 
     @print(cue, expected)
     expected = @player.next_to_print
-    now = Clock.now()
+    latest_reading = Clock.now()
   }
 
-  has_written = @take_part(looked)
-  if @show.timeline.beats_begun(looked) < @player.begun_at_last_cue {
+  has_written = @take_part(before_look)
+  if @show.timeline.beats_begun(before_look) < @player.begun_at_last_cue {
     @complain("the clock was set back, so waiting for beat {@player.next_to_print}")
   } else {
     @complaint = none
   }
 
-  if has_written { looked } else { @player.wake_time(@show, looked) }
+  if has_written { before_look } else { @player.wake_time(@show, before_look) }
 }
 
 // This doesn't watch the folder, since the draft of a failed write would end that wait at once.
@@ -169,15 +169,14 @@ fn House.print(self, cue: Cue, expected: Beat) {
   io.write_stdout(line) catch cause { fail OutputLost { cause } }
 }
 
-// Decides or answers the pending proposal, and returns whether it wrote anything. `looked` is a
-// time from before the folder was read.
-fn House.take_part(edit self, looked: Moment) -> Bool {
+// Decides or answers the pending proposal, and returns whether it wrote anything.
+fn House.take_part(edit self, before_look: Moment) -> Bool {
   // The clock is read again, after the folder. So an agreement shows that the proposal was there
   // before its deadline, and that every house will see it before playing that beat.
   claim before Store.record(_, known, decision) {
-    last Clock.now returned now
+    last Clock.now returned after_look
       and identical(known, old @show)
-      and (old @show).may_record(known.next_number(), decision, now)
+      and (old @show).may_record(known.next_number(), decision, after_look)
   }
 
   // Even if the clock was set back, it never agrees once it has played with the deadline past.
@@ -190,9 +189,11 @@ fn House.take_part(edit self, looked: Moment) -> Bool {
   // It goes by the beats that have begun, so its lead takes no time from the others.
   claim before Store.record(_, _, decision) {
     spec show = old @show
-    last Clock.now returned now
-      and show.verdict(looked, max((old @player).begun_at_last_cue, show.timeline.beats_begun(now)))
-        == decision
+    last Clock.now returned after_look
+      and show.verdict(
+        before_look,
+        max((old @player).begun_at_last_cue, show.timeline.beats_begun(after_look)),
+      ) == decision
   }
 
   // It answers the pending proposal in its own name, and from the sheet that it's playing.
@@ -221,7 +222,7 @@ fn House.take_part(edit self, looked: Moment) -> Bool {
 
   beats_begun = @player.beats_begun(@show, Clock.now())
   number = @show.next_number()
-  if @show.verdict(looked, beats_begun) is some(decision) {
+  if @show.verdict(before_look, beats_begun) is some(decision) {
     @store.record(@show, decision)
     return true
   }

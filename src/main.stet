@@ -172,14 +172,14 @@ fn status(folder: Path) -> u8 {
       and identical(loaded, show)
   }
 
-  now = Clock.now()
+  before_look = Clock.now()
   show = Store.open_to_read(folder).load()
   rules = show.rules
   Console.print("required: {rules.required.join(", ")}")
   Console.print("notice: {rules.notice.with_noun("beat", "beats")}")
   for index, decision in show.history { Console.print(decision.describe(index + 1)) }
   if describe_pending(show) is some(line) { Console.print(line) }
-  Console.print(describe_place(show, now))
+  Console.print(describe_place(show, before_look))
   0
 }
 
@@ -194,8 +194,8 @@ fn describe_pending(show: Show) -> Text? {
   }
 }
 
-fn describe_place(show: Show, now: Moment) -> Text {
-  match show.place(now) {
+fn describe_place(show: Show, before_look: Moment) -> Text {
+  match show.place(before_look) {
     :before_beat_0 => "now: waiting for beat 0, at {show.settings.start}"
     :waiting(some(deadline)) =>
       "now: waiting at beat {deadline} for the decision on change {show.next_number()}"

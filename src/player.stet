@@ -26,20 +26,20 @@ pub fn Player.new(sheet: Sheet, lead: Lead, joined: Moment) -> Player {
   Player { sheet, lead, joined }
 }
 
-// Returns the next cue that's due, once. Several may be due at a time. The folder has to have been
-// read after `looked` was, or a proposal could be missed. The house may have been held up since,
-// so `now` says which beats are over.
-pub fn Player.take_cue(edit self, show: Show, looked: Moment, now: Moment) -> Cue? {
-  spec latest = max(looked, now)
+// Returns the next cue that's due, once. Several may be due at a time. Only `before_look` can
+// say what's due and safe to print. The house may have been held up since then, so
+// the `latest_reading` of the clock says which beats are over.
+pub fn Player.take_cue(edit self, show: Show, before_look: Moment, latest_reading: Moment) -> Cue? {
+  spec later = max(before_look, latest_reading)
 
   // No beat is played twice, out of order, more than the lead early, when it's over, or while a
   // decision could still affect it.
   claim if result is some(cue) {
     old @next_to_print <= cue.beat < @next_to_print
-      and cue.time - looked <= @lead
-      and cue.beat + 1 >= show.timeline.beats_begun(looked)
-      and cue.beat + 1 >= show.timeline.beats_begun(now)
-      and show.is_settled(cue.beat, looked)
+      and cue.time - before_look <= @lead
+      and cue.beat + 1 >= show.timeline.beats_begun(before_look)
+      and cue.beat + 1 >= show.timeline.beats_begun(latest_reading)
+      and show.is_settled(cue.beat, before_look)
   } else {
     identical(self, old self)
   }
@@ -49,10 +49,10 @@ pub fn Player.take_cue(edit self, show: Show, looked: Moment, now: Moment) -> Cu
 
   // Any other beat is played as soon as it's within the lead, and none is passed over.
   claim every beat: Beat {
-    if (old self).wants(show.timeline, beat, latest) {
+    if (old self).wants(show.timeline, beat, later) {
       beat + 1 >= @next_to_print
-        and if show.timeline.time_of(beat) <= (looked + @lead).ms()
-            and show.is_settled(beat, looked) {
+        and if show.timeline.time_of(beat) <= (before_look + @lead).ms()
+            and show.is_settled(beat, before_look) {
               result is not none
             }
     }
@@ -63,17 +63,18 @@ pub fn Player.take_cue(edit self, show: Show, looked: Moment, now: Moment) -> Cu
 
   // Playing early doesn't bring a deadline any nearer.
   claim if result is not none {
-    @begun_at_last_cue == max(old @begun_at_last_cue, show.timeline.beats_begun(looked))
+    @begun_at_last_cue == max(old @begun_at_last_cue, show.timeline.beats_begun(before_look))
   }
 
-  beat = @upcoming(show.timeline, max(looked, now))
-  if show.timeline.time_of(beat) > (looked + @lead).ms() or not show.is_settled(beat, looked) {
+  beat = @upcoming(show.timeline, max(before_look, latest_reading))
+  if show.timeline.time_of(beat) > (before_look + @lead).ms()
+      or not show.is_settled(beat, before_look) {
     return none
   }
 
-  proof a_beat_that_has_begun_is_counted(show.timeline, beat, looked + @lead)
-  proof the_count_never_runs_backward(show.timeline, min(looked, now), latest)
-  (@next_to_print, @begun_at_last_cue) = (beat + 1, @beats_begun(show, looked))
+  proof a_beat_that_has_begun_is_counted(show.timeline, beat, before_look + @lead)
+  proof the_count_never_runs_backward(show.timeline, min(before_look, latest_reading), later)
+  (@next_to_print, @begun_at_last_cue) = (beat + 1, @beats_begun(show, before_look))
   cue_for(show.timeline, @sheet, beat)
 }
 

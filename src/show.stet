@@ -1,5 +1,14 @@
 // What one process knows of the show. It all comes from the settings and the numbered decisions, so
 // a process that has just started knows as much as one that was there from the first beat.
+//
+// A process can be held up between reading the clock and looking at the folder, so it matters which
+// came first. Throughout the program:
+//
+// - `before_look` is a time that was read before the latest look. Whatever that look missed was
+//   written later, so this time says which cues are safe to print, and which answers are late.
+// - `after_look` is a time that was read after it. Whatever the look found was there by then, so
+//   this time says whether an agreement still meets its deadline.
+// - `now` is used where either will do.
 import json { Json }
 import time
 import ./agreement { Agreed, Answer, Decision, Proposal, Rules }
@@ -155,22 +164,21 @@ pub fn Show.proposal_for(self, change: Change, within: BeatCount, now: Moment) -
   Proposal { change, deadline, within, answer_by: if deadline == 0 { answer_by } else { none } }
 }
 
-// Returns the decision to record for the pending proposal, if it's time for one. The folder has to
-// have been read after `looked` was, and before the time that gave `beats_begun`.
-pub fn Show.verdict(self, looked: Moment, beats_begun: Beat) -> Decision? {
+// Returns the decision to record for the pending proposal, if it's time for one. `beats_begun` has
+// to be counted from a time after the look.
+pub fn Show.verdict(self, before_look: Moment, beats_begun: Beat) -> Decision? {
   match @pending {
     :nothing => none
     :unreadable(_) => :called_off(:unreadable)
     :proposal(proposal, answers) =>
-      agreement.decide(@rules, @timeline, proposal, answers, looked, beats_begun)
+      agreement.decide(@rules, @timeline, proposal, answers, before_look, beats_begun)
   }
 }
 
-// What has to be true of any decision that a process records, given the time that it last read.
-// An agreement comes before the deadline, and has all its notice after it. Calling off is always
-// safe.
-pub spec fn Show.may_record(self, number: Int, decision: Decision, now: Moment) -> Bool {
-  beats_begun = @timeline.beats_begun(now)
+// What has to be true of any decision that a process records. An agreement comes before the
+// deadline, and has all its notice after it. Calling off is always safe.
+pub spec fn Show.may_record(self, number: Int, decision: Decision, after_look: Moment) -> Bool {
+  beats_begun = @timeline.beats_begun(after_look)
   number == @history.size + 1
     and if decision is :agreed(agreed) {
       @pending is :proposal(proposal, answers)
@@ -195,30 +203,29 @@ pub fn Show.awaits_decision(self, beats_begun: Beat) -> Bool {
 
 // Returns whether it's too late for any change to this beat, so that a house may print its cue. The
 // answer time is no help, since a proposal that's slow to be written can appear just before its
-// deadline. The folder has to have been read after `now` was, or a proposal could be missed.
-pub fn Show.is_settled(self, beat: Beat, now: Moment) -> Bool {
-  beats_begun = @timeline.beats_begun(now)
+// deadline.
+pub fn Show.is_settled(self, beat: Beat, before_look: Moment) -> Bool {
+  beats_begun = @timeline.beats_begun(before_look)
   not @awaits_decision(beats_begun)
     and (beat < beats_begun + @rules.notice or beat <= @timeline.last_change)
 }
 
-// Gives no beat that an agreement could still move. The folder has to have been read after `now`
-// was, or a proposal could be missed.
-pub fn Show.place(self, now: Moment) -> Place {
-  claim (result is :before_beat_0) == (now.ms() < @timeline.time_of(0))
-  claim if result is :beat(beat) { beat + 1 == @timeline.beats_begun(now) }
+// Gives no beat that an agreement could still move.
+pub fn Show.place(self, before_look: Moment) -> Place {
+  claim (result is :before_beat_0) == (before_look.ms() < @timeline.time_of(0))
+  claim if result is :beat(beat) { beat + 1 == @timeline.beats_begun(before_look) }
 
   // It waits from when the deadline's beat begins, or throughout if it isn't allowed to know that.
   claim if result is not :before_beat_0 {
     match @pending {
-      :proposal(proposal, _) if proposal.deadline < @timeline.beats_begun(now) =>
+      :proposal(proposal, _) if proposal.deadline < @timeline.beats_begun(before_look) =>
         result == :waiting(proposal.deadline)
       :unreadable(true) => result == :waiting(none)
       else => result is :beat(_)
     }
   }
 
-  beats_begun = @timeline.beats_begun(now)
+  beats_begun = @timeline.beats_begun(before_look)
   if beats_begun == 0 { return :before_beat_0 }
 
   match @pending {
@@ -307,7 +314,7 @@ pub proof fn no_change_takes_a_house_by_surprise(
   now: Moment,
   played: Beat,
   decider: Show,
-  looked: Moment,
+  before_look: Moment,
   beats_begun: Beat,
 ) {
   require house.pending is :unreadable(_)
@@ -316,7 +323,7 @@ pub proof fn no_change_takes_a_house_by_surprise(
       and seen == same)
   require house.is_settled(played, now)
 
-  claim if decider.verdict(looked, beats_begun) is some(:agreed(agreed)) {
+  claim if decider.verdict(before_look, beats_begun) is some(:agreed(agreed)) {
     agreed.beat >= house.timeline.beats_begun(now) + decider.rules.notice
       and if house.settings == decider.settings and house.history == decider.history {
         agreed.beat > played
@@ -327,27 +334,28 @@ pub proof fn no_change_takes_a_house_by_surprise(
 // A house that can't play a beat that has begun never has to wait for anyone else.
 pub proof fn a_held_house_can_decide(
   house: Show,
-  now: Moment,
+  before_look: Moment,
   held: Beat,
-  looked: Moment,
+  any_time: Moment,
   beats_begun: Beat,
 ) {
-  require not house.is_settled(held, now) and held < house.timeline.beats_begun(now) <= beats_begun
+  require not house.is_settled(held, before_look)
+    and held < house.timeline.beats_begun(before_look) <= beats_begun
 
-  claim house.verdict(looked, beats_begun) is some(:called_off(_))
+  claim house.verdict(any_time, beats_begun) is some(:called_off(_))
 }
 
 // However far off beat 0 is, a proposal keeps out others for no longer than the answer time. And
 // the houses get all of that time.
-pub proof fn nobody_waits_for_beat_0(show: Show, made: Moment, looked: Moment) {
+pub proof fn nobody_waits_for_beat_0(show: Show, made: Moment, before_look: Moment) {
   require show.pending is :proposal(proposal, _)
     and proposal == show.proposal_for(proposal.change, proposal.within, made)
-  require looked.ms() < show.timeline.time_of(0)
+  require before_look.ms() < show.timeline.time_of(0)
 
-  claim if looked >= made + show.settings.answer_time {
-    show.verdict(looked, 0) is not none
+  claim if before_look >= made + show.settings.answer_time {
+    show.verdict(before_look, 0) is not none
   } else {
-    show.verdict(looked, 0) is not some(:called_off(:no_answer(_)))
+    show.verdict(before_look, 0) is not some(:called_off(:no_answer(_)))
   }
 }
 

@@ -6,14 +6,14 @@ import ./show { Show }
 import ./timeline { Beat, Name }
 
 // One numbered decision, with what the process that recorded it knew and the time that it went by.
-pub spec data Recording { decider: Show, decision: Decision, at: Moment }
+pub spec data Recording { decider: Show, decision: Decision, after_look: Moment }
 
 // Whether these are all the decisions that took the show from `first` to `last`, in order.
 spec fn is_history_between(first: Show, recordings: [Recording], last: Show) -> Bool {
   last.settings == first.settings
     and if recordings.last() is some(latest) {
       last.history == latest.decider.history + [latest.decision]
-        and latest.decider.may_record(last.history.size, latest.decision, latest.at)
+        and latest.decider.may_record(last.history.size, latest.decision, latest.after_look)
         and is_history_between(first, recordings[..recordings.size - 1], latest.decider)
     } else {
       last.history == first.history
@@ -34,22 +34,22 @@ spec fn has_seen(house: Show, decider: Show) -> Bool {
 // each change among them leaves the whole notice after the beat that was then in progress.
 pub proof fn no_house_plays_a_different_show(
   house: Show,
-  now: Moment,
+  before_look: Moment,
   played: Beat,
   recordings: [Recording],
   other: Show,
 ) {
   // `Player.take_cue` claims this of each cue.
-  require house.is_settled(played, now)
+  require house.is_settled(played, before_look)
   require is_history_between(house, recordings, other)
 
   // The house read the clock and then the folder, and a decider reads the folder and then the
   // clock. So one that decides a proposal that the house missed has a time that's no earlier.
   require every recording in recordings {
-    has_seen(house, recording.decider) or recording.at >= now
+    has_seen(house, recording.decider) or recording.after_look >= before_look
   }
 
-  spec beats_begun = house.timeline.beats_begun(now)
+  spec beats_begun = house.timeline.beats_begun(before_look)
   claim other.timeline.section_of(played) == house.timeline.section_of(played)
   claim other.timeline.time_of(played) == house.timeline.time_of(played)
   claim every recording in recordings {
@@ -63,15 +63,21 @@ pub proof fn no_house_plays_a_different_show(
 
   if recordings.last() is some(latest) {
     earlier = recordings[..recordings.size - 1]
-    no_house_plays_a_different_show(house, now, played, earlier, latest.decider)
+    no_house_plays_a_different_show(house, before_look, played, earlier, latest.decider)
     if latest.decision is :agreed(agreed) {
       // The beat that was in progress is settled too, so this decider's count is no lower.
       if not has_seen(house, latest.decider) and beats_begun > 0 {
-        no_house_plays_a_different_show(house, now, beats_begun - 1, earlier, latest.decider)
+        no_house_plays_a_different_show(
+          house,
+          before_look,
+          beats_begun - 1,
+          earlier,
+          latest.decider,
+        )
         timeline.a_beat_that_has_begun_is_counted(
           latest.decider.timeline,
           beats_begun - 1,
-          latest.at,
+          latest.after_look,
         )
       }
 
@@ -88,41 +94,41 @@ pub proof fn no_house_plays_a_different_show(
 // same pattern and tempo, and no later count is lower.
 pub proof fn no_decision_changes_a_place_that_was_given(
   viewer: Show,
-  now: Moment,
+  before_look: Moment,
   given: Beat,
   recordings: [Recording],
   other: Show,
 ) {
-  require viewer.place(now) == :beat(given)
+  require viewer.place(before_look) == :beat(given)
   require is_history_between(viewer, recordings, other)
 
   // `status` reads the clock and then the folder, as a house does. A proposal that it found to be
   // rubbish is rubbish to everyone, unless it's mended afterward.
   require every recording in recordings {
     recording.decision is :called_off(_)
-      or recording.at >= now
+      or recording.after_look >= before_look
       or (has_seen(viewer, recording.decider) and viewer.pending is not :unreadable(false))
   }
 
-  spec beats_begun = viewer.timeline.beats_begun(now)
+  spec beats_begun = viewer.timeline.beats_begun(before_look)
   claim other.timeline.section_of(given) == viewer.timeline.section_of(given)
   claim other.timeline.section_of(beats_begun) == viewer.timeline.section_of(beats_begun)
-  claim other.timeline.beats_begun(now) == given + 1
+  claim other.timeline.beats_begun(before_look) == given + 1
   claim every later: Moment {
-    if later >= now and other.place(later) is :beat(beat) { beat >= given }
+    if later >= before_look and other.place(later) is :beat(beat) { beat >= given }
   }
 
   if recordings.last() is some(latest) {
     no_decision_changes_a_place_that_was_given(
       viewer,
-      now,
+      before_look,
       given,
       recordings[..recordings.size - 1],
       latest.decider,
     )
     if latest.decision is :agreed(agreed) {
-      if latest.at >= now {
-        timeline.a_beat_that_has_begun_is_counted(latest.decider.timeline, given, latest.at)
+      if latest.after_look >= before_look {
+        timeline.a_beat_that_has_begun_is_counted(latest.decider.timeline, given, latest.after_look)
       }
 
       show.an_agreed_change_stands(latest.decider, agreed, other)
@@ -133,7 +139,7 @@ pub proof fn no_decision_changes_a_place_that_was_given(
     show.a_late_joiner_has_the_same_show(viewer, other)
   }
 
-  timeline.two_beats_fix_the_count(viewer.timeline, other.timeline, given, now)
+  timeline.two_beats_fix_the_count(viewer.timeline, other.timeline, given, before_look)
 }
 
 // A needed house that answered from this sheet plays the last step of a phrase just before a change
@@ -145,7 +151,7 @@ pub proof fn no_phrase_is_cut_short(
   sheet: Sheet,
   last_beat: Beat?,
   decider: Show,
-  now: Moment,
+  after_look: Moment,
   agreed: Agreed,
   later: Show,
 ) {
@@ -154,7 +160,7 @@ pub proof fn no_phrase_is_cut_short(
   require decider.pending is :proposal(proposal, answers)
     and answers.get(name)
       == agreement.answer(house.rules, house.timeline, proposal, sheet, last_beat)
-  require decider.may_record(decider.next_number(), :agreed(agreed), now)
+  require decider.may_record(decider.next_number(), :agreed(agreed), after_look)
   require later.settings == house.settings
     and (house.history + [:agreed(agreed)]).is_prefix_of(later.history)
 
@@ -177,11 +183,11 @@ pub proof fn no_phrase_is_cut_short(
 // own answer. And the lights don't change without any house that was required before.
 pub proof fn nothing_is_agreed_over_a_houses_head(
   decider: Show,
-  now: Moment,
+  after_look: Moment,
   agreed: Agreed,
   later: Show,
 ) {
-  require decider.may_record(decider.next_number(), :agreed(agreed), now)
+  require decider.may_record(decider.next_number(), :agreed(agreed), after_look)
   require later.settings == decider.settings
     and later.history == decider.history + [:agreed(agreed)]
 
@@ -203,13 +209,13 @@ spec fn has_offered(decider: Show, house: Name, beat: Beat) -> Bool {
 // A cue depends only on the sheet, and on its beat's section and time.
 pub proof fn a_change_of_rules_alone_alters_no_cue(
   decider: Show,
-  now: Moment,
+  after_look: Moment,
   agreed: Agreed,
   later: Show,
   beat: Beat,
 ) {
   require agreed.change.pattern is none and agreed.change.tempo is none
-  require decider.may_record(decider.next_number(), :agreed(agreed), now)
+  require decider.may_record(decider.next_number(), :agreed(agreed), after_look)
   require later.settings == decider.settings
     and later.history == decider.history + [:agreed(agreed)]
 
