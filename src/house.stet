@@ -3,8 +3,8 @@ import io
 import system
 import tasks
 import ./agreement
+import ./decider
 import ./player { Cue, Lead, Player }
-import ./proposer
 import ./sheet { Sheet }
 import ./show { Show }
 import ./store { Store }
@@ -57,7 +57,7 @@ pub fn play(folder: Path, name: Name, sheet: Sheet, lead: Lead, last_beat: Beat?
 fn join(store: Store, edit show: Show, name: Name, sheet: Sheet, lead: Lead) -> Player {
   claim before Show.admits(_, _, _, _) { Store.catch_up returned _ }
   claim before Store.catch_up(_, _) { Clock.now called }
-  claim before proposer.settle(_, _, before_look) { Clock.now.calls[0].result == before_look }
+  claim before decider.settle(_, _, before_look) { Clock.now.calls[0].result == before_look }
   claim if succeeds {
     result.sheet == sheet
       and result.lead == lead
@@ -69,7 +69,7 @@ fn join(store: Store, edit show: Show, name: Name, sheet: Sheet, lead: Lead) -> 
   now = Clock.now()
   if not show.admits(name, sheet, now) {
     // An abandoned proposal would keep this house out for ever, if nobody called it off.
-    _ = proposer.settle(store, edit show, before_look)
+    _ = decider.settle(store, edit show, before_look)
     if not show.admits(name, sheet, now) { fail UnsuitableSheet { name } }
   }
 
@@ -171,31 +171,19 @@ fn House.print(self, cue: Cue, expected: Beat) {
 
 // Decides or answers the pending proposal, and returns whether it wrote anything.
 fn House.take_part(edit self, before_look: Moment) -> Bool {
-  // The clock is read again, after the folder. So an agreement shows that the proposal was there
-  // before its deadline, and that every house will see it before playing that beat.
-  claim before Store.record(_, known, decision) {
-    last Clock.now returned after_look
-      and identical(known, old @show)
-      and (old @show).may_record(known.next_number(), decision, after_look)
-  }
-
-  // Even if the clock was set back, it never agrees once it has played with the deadline past.
-  claim before Store.record(_, _, decision) {
-    if decision is :agreed(_) and (old @show).pending is :proposal(proposal, _) {
-      (old @player).begun_at_last_cue <= proposal.deadline
-    }
-  }
-
   // It goes by the beats that have begun, so its lead takes no time from the others.
-  claim before Store.record(_, _, decision) {
-    spec show = old @show
-    last Clock.now returned after_look
-      and show.verdict(
-        before_look,
-        max((old @player).begun_at_last_cue, show.timeline.beats_begun(after_look)),
-      ) == decision
+  claim before decider.record_verdict(_, show, time, known_begun) {
+    identical(show, old @show)
+      and time == before_look
+      and known_begun == (old @player).begun_at_last_cue
   }
 
+  decider.record_verdict(@store, @show, before_look, @player.begun_at_last_cue)
+    or @answer_proposal()
+}
+
+// Returns false if there's no proposal that it has yet to answer.
+fn House.answer_proposal(edit self) -> Bool {
   // It answers the pending proposal in its own name, and from the sheet that it's playing.
   claim before Store.answer(_, known, name, answer) {
     spec show = old @show
@@ -220,14 +208,8 @@ fn House.take_part(edit self, before_look: Moment) -> Bool {
     }
   }
 
-  beats_begun = @player.beats_begun(@show, Clock.now())
-  number = @show.next_number()
-  if @show.verdict(before_look, beats_begun) is some(decision) {
-    @store.record(@show, decision)
-    return true
-  }
-
   :proposal(proposal, _) = @show.pending else return false
+  number = @show.next_number()
   if @answered == number { return false }
 
   answer = agreement.answer(@show.rules, @show.timeline, proposal, @player.sheet, @last_beat)

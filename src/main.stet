@@ -3,6 +3,7 @@ import cli
 import io
 import system
 import ./agreement { Houses, Refusal, Rules }
+import ./decider
 import ./house
 import ./player { Lead }
 import ./proposer
@@ -12,9 +13,10 @@ import ./store { Broken, Store }
 import ./timeline { Beat, BeatCount, Change, Name, Tempo }
 
 // These have the claims on what may be recorded, adopted, answered and played, and when.
-claim never uses Store.record except [house.House.take_part, proposer.settle]
+claim never uses Store.record except [decider.record_verdict]
+claim never uses decider.record_verdict except [house.House.take_part, decider.settle]
 claim never uses Show.adopt except [Store.adopt_decisions]
-claim never uses Store.answer except [house.House.take_part]
+claim never uses Store.answer except [house.House.answer_proposal]
 claim never uses player.Player.new except [house.join]
 claim never uses house.House.print except [house.House.take_turn]
 

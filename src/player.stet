@@ -128,7 +128,7 @@ fn cue_for(timeline: Timeline, sheet: Sheet, beat: Beat) -> Cue {
 
 // Returns how many beats have begun, whatever the lead. If the clock is set back, that's still as
 // many as when the last cue was played.
-pub fn Player.beats_begun(self, show: Show, now: Moment) -> Beat {
+fn Player.beats_begun(self, show: Show, now: Moment) -> Beat {
   max(@begun_at_last_cue, show.timeline.beats_begun(now))
 }
 
