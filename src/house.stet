@@ -76,81 +76,42 @@ fn join(store: Store, edit show: Show, name: Name, sheet: Sheet, lead: Lead) -> 
   Player.new(sheet, lead, now)
 }
 
-fn House.is_finished(self) -> Bool { @last_beat is some(last) and @player.next_to_print > last }
+fn House.is_after_last(self, beat: Beat) -> Bool { @last_beat is some(last) and beat > last }
+fn House.is_finished(self) -> Bool { @is_after_last(@player.next_to_print) }
 
-// Returns the time of the next turn, unless the folder changes first.
+// Looks at the folder once, and acts on what's there. Returns the time of the next turn, unless the
+// folder changes first.
 fn House.take_turn(edit self) -> Moment {
   // The clock is read before the folder. So a proposal that this look misses was made after this
-  // beat began, and can only be agreed for one that's beyond the notice.
+  // beat began, and can only be agreed for one that's beyond the notice. An answer that it misses
+  // hadn't come by then either.
   claim before Store.catch_up(_, _) { Clock.now called }
-  claim before Player.take_cue(_, _, before_look, latest_reading) {
-    Clock.now.calls[0].result == before_look
-      and last Clock.now returned latest_reading
-      and Store.catch_up returned _
-  }
-
-  // An answer that this look misses hadn't come by that time either.
   claim before House.take_part(_, before_look) { Clock.now.calls[0].result == before_look }
 
-  // The cue that's printed is the one for the show as that look left it.
-  claim before Player.take_cue(_, show, _, _) {
-    any Store.catch_up(_, seen) returned _ { identical(seen, show) }
+  // It prints once, from the show as that look left it, and from where the last turn left off.
+  claim before House.print_due_cues(house, before_look, latest_reading) {
+    House.print_due_cues never called
+      and Clock.now.calls[0].result == before_look
+      and last Clock.now returned latest_reading
+      and last Store.catch_up(_, seen) returned _
+      and identical(house.show, seen)
+      and identical(house.player, old @player)
   }
 
-  claim before House.print(_, cue, _) { last Player.take_cue returned some(taken) and taken == cue }
-
-  // No cue is printed more than the lead before its beat.
-  claim before House.print(_, cue, _) {
-    Clock.now.calls[0].result is some(before_look) and cue.time - before_look <= (old @player).lead
-  }
-
-  // Printing can take any time. So only the first can be for a beat that was over by then.
-  claim before House.print(_, cue, _) {
-    after House.print(_, _, _) returned _ { Clock.now called }
-      and (House.print never called
-        or (last Clock.now returned time
-          and last Store.catch_up(_, seen) returned _
-          and cue.beat + 1 >= seen.timeline.beats_begun(time)))
-  }
-
-  // Each is for a later beat than any before it, in this turn or an earlier one.
-  claim before House.print(_, cue, _) {
-    cue.beat >= (old @player).next_to_print
-      and every House.print(_, earlier, _) returned _ { earlier.beat < cue.beat }
-  }
-
+  // So the next turn starts after all the cues of this one and of those before it.
   claim @player.next_to_print >= (old @player).next_to_print and @player.lead == (old @player).lead
-  claim every House.print(_, cue, _) returned _ { cue.beat < @player.next_to_print }
+  claim every House.print(_, cue) returned _ { cue.beat < @player.next_to_print }
 
   before_look = Clock.now()
   @store.catch_up(edit @show)
 
   // Any output may hold the house up, so the clock is read again after each. If it were after the
   // look too, a house whose disk takes longer than a beat to read would never print a cue.
-  var latest_reading = before_look
-  if @announced < @show.history.size {
-    @announce_decisions()
-    latest_reading = Clock.now()
-  }
-
-  var expected = @player.next_to_print
-  while @player.take_cue(@show, before_look, latest_reading) is some(cue) {
-    invariant every House.print(_, earlier, _) returned _ { earlier.beat < @player.next_to_print }
-
-    invariant last Clock.now returned latest_reading
-
-    @print(cue, expected)
-    expected = @player.next_to_print
-    latest_reading = Clock.now()
-  }
+  latest_reading = if @announce_decisions() { Clock.now() } else { before_look }
+  @print_due_cues(before_look, latest_reading)
 
   has_written = @take_part(before_look)
-  if @show.timeline.beats_begun(before_look) < @player.begun_at_last_cue {
-    @complain("the clock was set back, so waiting for beat {@player.next_to_print}")
-  } else {
-    @complaint = none
-  }
-
+  @check_clock(before_look)
   if has_written { before_look } else { @player.wake_time(@show, before_look) }
 }
 
@@ -160,13 +121,55 @@ fn House.back_off(self, turn_began: Moment) {
   _ = tasks.sleep(min(@player.wake_time(@show, turn_began) - Clock.now(), watcher.poll_interval))
 }
 
-fn House.print(self, cue: Cue, expected: Beat) {
-  if 0 < expected < cue.beat { @say("skipped from beat {expected - 1} to {cue.beat}") }
+fn House.print_due_cues(edit self, before_look: Moment, latest_reading: Moment) {
+  // Each cue is the one that the player gave, for this show and the clock as it was last read.
+  claim before House.print(_, cue) { last Player.take_cue returned some(taken) and taken == cue }
+  claim before Player.take_cue(_, show, first, latest) {
+    identical(show, old @show)
+      and first == before_look
+      and if Clock.now called { last Clock.now returned latest } else { latest == latest_reading }
+  }
 
-  if @last_beat is some(last) and cue.beat > last { return }
+  // No cue is printed more than the lead before its beat.
+  claim before House.print(_, cue) { cue.time - before_look <= (old @player).lead }
 
+  // Printing can take any time. So only the first can be for a beat that was over by then.
+  claim before House.print(_, cue) {
+    after House.print(_, _) returned _ { Clock.now called }
+      and (House.print never called
+        or (last Clock.now returned time
+          and cue.beat + 1 >= (old @show).timeline.beats_begun(time)))
+  }
+
+  // Each is for a later beat than any before it.
+  claim before House.print(_, cue) {
+    cue.beat >= (old @player).next_to_print
+      and every House.print(_, earlier) returned _ { earlier.beat < cue.beat }
+  }
+
+  var now = latest_reading
+  loop {
+    invariant every House.print(_, earlier) returned _ { earlier.beat < @player.next_to_print }
+    invariant if Clock.now called { last Clock.now returned now } else { now == latest_reading }
+
+    first_unprinted = @player.next_to_print
+    cue = @player.take_cue(@show, before_look, now) else return
+    @report_skipped_beats(first_unprinted, cue.beat)
+
+    // A lead, or a skip, can take the player past the house's last beat.
+    if not @is_after_last(cue.beat) { @print(cue) }
+    now = Clock.now()
+  }
+}
+
+fn House.print(self, cue: Cue) {
   line = "{cue.time} {@name} {cue.beat} {cue.tempo}bpm {cue.pattern} {cue.lights}\n"
   io.write_stdout(line) catch cause { fail OutputLost { cause } }
+}
+
+// A house that has printed nothing yet hasn't skipped the beats from before it joined.
+fn House.report_skipped_beats(self, first_unprinted: Beat, next: Beat) {
+  if 0 < first_unprinted < next { @say("skipped from beat {first_unprinted - 1} to {next}") }
 }
 
 // Decides or answers the pending proposal, and returns whether it wrote anything.
@@ -218,7 +221,10 @@ fn House.answer_proposal(edit self) -> Bool {
   true
 }
 
-fn House.announce_decisions(edit self) {
+// Returns false if there were no new ones.
+fn House.announce_decisions(edit self) -> Bool {
+  if @announced >= @show.history.size { return false }
+
   for index in @announced..@show.history.size {
     decision = @show.history[index]
     @say(decision.describe(index + 1))
@@ -230,11 +236,21 @@ fn House.announce_decisions(edit self) {
   }
 
   @announced = @show.history.size
+  true
 }
 
 fn House.warn_if_unknown(self, pattern: Name) {
   if not @player.sheet.knows(pattern) {
     @say("the sheet doesn't have {pattern}, so the lights are off while it plays")
+  }
+}
+
+// Complains while the clock is behind the last cue. Otherwise, any earlier trouble is over.
+fn House.check_clock(edit self, now: Moment) {
+  if @show.timeline.beats_begun(now) < @player.begun_at_last_cue {
+    @complain("the clock was set back, so waiting for beat {@player.next_to_print}")
+  } else {
+    @complaint = none
   }
 }
 

@@ -18,7 +18,8 @@ claim never uses decider.record_verdict except [house.House.take_part, decider.s
 claim never uses Show.adopt except [Store.adopt_decisions]
 claim never uses Store.answer except [house.House.answer_proposal]
 claim never uses player.Player.new except [house.join]
-claim never uses house.House.print except [house.House.take_turn]
+claim never uses house.House.print except [house.House.print_due_cues]
+claim never uses house.House.print_due_cues except [house.House.take_turn]
 
 // Only `draft_and_rename` writes in the folder, so no file there is ever changed or removed.
 claim never uses files except [
