@@ -64,10 +64,10 @@ pub fn Rules.refusal(self, change: Change) -> Refusal? {
   none
 }
 
-// Returns the houses that have to be ready for this change, which are also those that it leaves
-// required. They keep their order, with newcomers last.
-pub fn Rules.needed_for(self, change: Change) -> List<Name> {
-  @required.filter(house => not change.released.has(house)) + Set.of(change.newcomers).keys()
+// Returns the houses that have to be ready for this change, given those that were required before
+// it. They're also the ones that it leaves required. They keep their order, with newcomers last.
+pub fn needed_for(change: Change, required: [Name]) -> List<Name> {
+  required.filter(house => not change.released.has(house)) + Set.of(change.newcomers).keys()
 }
 
 // Says what's wrong with a decision for this change. An older show may have agreed to an empty one.
@@ -80,15 +80,8 @@ pub fn Rules.damage(self, change: Change) -> Refusal? {
 pub fn Rules.apply(edit self, change: Change) {
   require @damage(change) is none
 
-  if not change.alters_rules() { return }
-  @required = @needed_for(change)
+  if change.names_houses() { @required = needed_for(change, @required) }
   @notice = change.notice else @notice
-}
-
-// Whether a change needs this house, given whether the decisions before it leave the house
-// required.
-pub fn is_needed(house: Name, was_required: Bool, change: Change) -> Bool {
-  (was_required and not change.released.has(house)) or change.newcomers.has(house)
 }
 
 pub data Proposal {
@@ -146,6 +139,11 @@ pub fn Proposal.is_closed_to_answers(self, time: Moment) -> Bool {
 // also has to come after the one before it, which may still be in the future.
 pub fn Proposal.first_choice(self, rules: Rules, timeline: Timeline) -> Int {
   max(@deadline + rules.notice, timeline.last_change + 1)
+}
+
+pub fn Proposal.has_choice(self, beat: Beat, rules: Rules, timeline: Timeline) -> Bool {
+  first = @first_choice(rules, timeline)
+  first <= beat < first + @within
 }
 
 pub fn answer(
@@ -242,7 +240,7 @@ pub fn decide(
 
   if rules.refusal(proposal.change) is some(refusal) { return :called_off(:refused(refusal)) }
 
-  needed = rules.needed_for(proposal.change)
+  needed = needed_for(proposal.change, rules.required)
   if needed.first_where(house => answers.get(house) is some(:lacks_pattern)) is some(house) {
     return :called_off(:lacks_pattern(house))
   }

@@ -11,7 +11,7 @@
 // - `now` is used where either will do.
 import json { Json }
 import time
-import ./agreement { Agreed, Answer, Decision, Proposal, Rules }
+import ./agreement { Agreed, Answer, Decision, Proposal, Rules, needed_for }
 import ./sheet { Sheet }
 import ./timeline { Beat, BeatCount, Change, Name, Section, Tempo, Timeline }
 
@@ -244,26 +244,32 @@ spec fn Show.is_held_to(self, index: Int, house: Name, now: Moment) -> Bool {
     and is_required(house, @settings, @history[..index + 1])
 }
 
+// Whether the sheet has this decision's pattern, and ends a phrase just before it, if the house is
+// held to it.
+spec fn Show.is_kept(self, index: Int, house: Name, sheet: Sheet, now: Moment) -> Bool {
+  if @is_held_to(index, house, now) and @history[index] is :agreed(agreed) {
+    (if agreed.change.pattern is some(pattern) { sheet.knows(pattern) } else { true })
+      and every last: Beat {
+        if last + 1 == agreed.beat { sheet.ends_phrase(@timeline.section_of(last), last) }
+      }
+  } else {
+    true
+  }
+}
+
 // Returns whether this house may join now with this sheet. What a house has offered or agreed to
 // stands when it restarts, so the sheet has to suit each change of pattern or tempo that needed the
 // house and is still to come.
 pub fn Show.admits(self, house: Name, sheet: Sheet, now: Moment) -> Bool {
   // No change that's been agreed cuts a phrase short, or starts a pattern that the sheet lacks.
   claim if result {
-    every i in 0..@history.size {
-      if @is_held_to(i, house, now) and @history[i] is :agreed(agreed) {
-        (if agreed.change.pattern is some(pattern) { sheet.knows(pattern) } else { true })
-          and every last: Beat {
-            if last + 1 == agreed.beat { sheet.ends_phrase(@timeline.section_of(last), last) }
-          }
-      }
-    }
+    every i in 0..@history.size { @is_kept(i, house, sheet, now) }
   }
 
   // Nor does one that may yet be agreed, on the strength of an answer from before the restart.
   claim if result
       and @pending is :proposal(proposal, answers)
-      and @rules.needed_for(proposal.change).has(house)
+      and needed_for(proposal.change, @rules.required).has(house)
       and (proposal.change.pattern is not none or proposal.change.tempo is not none)
       and answers.get(house) is some(:ready(offered)) {
     (if proposal.change.pattern is some(pattern) { sheet.knows(pattern) } else { true })
@@ -279,31 +285,54 @@ pub fn Show.admits(self, house: Name, sheet: Sheet, now: Moment) -> Bool {
     or (any i in 0..@history.size { @is_held_to(i, house, now) })
     or (@pending is :proposal(proposal, _)
       and (proposal.change.pattern is not none or proposal.change.tempo is not none)
-      and @rules.needed_for(proposal.change).has(house))
+      and needed_for(proposal.change, @rules.required).has(house))
 
-  beats_begun = @timeline.beats_begun(now)
-  var is_needed = @settings.rules.required.has(house)
-  for index, decision in @history {
-    invariant is_needed == is_required(house, @settings, @history[..index])
+  @suits_agreed_changes(house, sheet, now) and @suits_open_offer(house, sheet)
+}
 
-    :agreed(agreed) = decision else continue
-    is_needed = agreement.is_needed(house, is_needed, agreed.change)
-    if not is_needed or not agreed.change.alters_cues() or agreed.beat < beats_begun { continue }
-    if not sheet.is_between_phrases(@timeline.section_of(agreed.beat - 1), agreed.beat) {
-      return false
-    }
-
-    if agreed.change.pattern is some(pattern) and not sheet.knows(pattern) { return false }
+fn Show.suits_agreed_changes(self, house: Name, sheet: Sheet, now: Moment) -> Bool {
+  claim if result {
+    every i in 0..@history.size { @is_kept(i, house, sheet, now) }
+  } else {
+    any i in 0..@history.size { @is_held_to(i, house, now) }
   }
 
+  beats_begun = @timeline.beats_begun(now)
+
+  // Only this house is followed through the history, since a street may have many.
+  var required = @settings.rules.required.filter(name => name == house)
+  for index, decision in @history {
+    invariant required.has(house) == is_required(house, @settings, @history[..index])
+    invariant every i in 0..index { @is_kept(i, house, sheet, now) }
+
+    :agreed(agreed) = decision else continue
+    if agreed.change.names_houses() {
+      required = needed_for(agreed.change, required).filter(name => name == house)
+    }
+
+    is_held = required.has(house) and agreed.change.alters_cues() and agreed.beat >= beats_begun
+    if is_held and not @suits(sheet, agreed.change, [agreed.beat]) { return false }
+  }
+
+  true
+}
+
+fn Show.suits_open_offer(self, house: Name, sheet: Sheet) -> Bool {
   :proposal(proposal, answers) = @pending else return true
   some(:ready(offered)) = answers.get(house) else return true
-  is_needed = agreement.is_needed(house, is_needed, proposal.change)
-  if not is_needed or not proposal.change.alters_cues() { return true }
+  is_held =
+    needed_for(proposal.change, @rules.required).has(house) and proposal.change.alters_cues()
+  if not is_held { return true }
 
-  // Only the sheet is judged. The house may come back with any last beat.
-  agreement.answer(@rules, @timeline, proposal, sheet, last_beat: none) is :ready(beats)
-    and beats.has_all(offered)
+  // No sheet would have led it to offer a beat that isn't one of the choices.
+  offered.all(beat => proposal.has_choice(beat, @rules, @timeline))
+    and @suits(sheet, proposal.change, offered.keys())
+}
+
+// Whether a house with this sheet could make this change, whichever of these beats it came on.
+fn Show.suits(self, sheet: Sheet, change: Change, beats: [Beat]) -> Bool {
+  if change.pattern is some(pattern) and not sheet.knows(pattern) { return false }
+  beats.all(beat => sheet.is_between_phrases(@timeline.section_of(beat - 1), beat))
 }
 
 // Whatever answers and time another process sees, it can't agree on a beat that this one may have

@@ -14,7 +14,7 @@ import file_details
 import io
 import json
 import system { Disk }
-import ./agreement { Answer, Decision, Proposal }
+import ./agreement { Answer, Decision, Proposal, needed_for }
 import ./show { Pending, Settings, Show }
 import ./timeline { Name }
 
@@ -219,7 +219,7 @@ fn Store.read_pending(self, edit show: Show) {
   }
 
   if edit show.pending is :proposal(proposal, answers) {
-    for house in show.rules.needed_for(proposal.change) {
+    for house in needed_for(proposal.change, show.rules.required) {
       if answers.has(house) { continue }
       if @read_answer(number, house, proposal) is some(answer) { answers[house] = answer }
     }

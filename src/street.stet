@@ -156,7 +156,7 @@ pub proof fn no_phrase_is_cut_short(
   later: Show,
 ) {
   require house.settings == decider.settings and house.history == decider.history
-  require house.rules.needed_for(agreed.change).has(name)
+  require agreement.needed_for(agreed.change, house.rules.required).has(name)
   require decider.pending is :proposal(proposal, answers)
     and answers.get(name)
       == agreement.answer(house.rules, house.timeline, proposal, sheet, last_beat)

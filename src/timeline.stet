@@ -40,9 +40,9 @@ pub Change is Json {
 
 pub fn Change.alters_cues(self) -> Bool { @pattern is not none or @tempo is not none }
 
-pub fn Change.alters_rules(self) -> Bool {
-  not @newcomers.is_empty() or not @released.is_empty() or @notice is not none
-}
+pub fn Change.names_houses(self) -> Bool { not @newcomers.is_empty() or not @released.is_empty() }
+
+pub fn Change.alters_rules(self) -> Bool { @names_houses() or @notice is not none }
 
 pub fn Change.is_empty(self) -> Bool { not @alters_cues() and not @alters_rules() }
 
