@@ -70,15 +70,8 @@ pub fn needed_for(change: Change, required: [Name]) -> List<Name> {
   required.filter(house => not change.released.has(house)) + Set.of(change.newcomers).keys()
 }
 
-// Says what's wrong with a decision for this change. An older show may have agreed to an empty one.
-pub fn Rules.damage(self, change: Change) -> Refusal? {
-  claim if @refusal(change) is none { result is none }
-
-  if change.is_empty() { none } else { @refusal(change) }
-}
-
 pub fn Rules.apply(edit self, change: Change) {
-  require @damage(change) is none
+  require @refusal(change) is none
 
   if change.names_houses() { @required = needed_for(change, @required) }
   @notice = change.notice else @notice

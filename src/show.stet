@@ -43,6 +43,13 @@ pub spec fn Pending.is_same_proposal(self, other: Pending) -> Bool {
   }
 }
 
+// Every agreed change begins a section, except one of rules alone.
+pub spec fn begins_section(change: Change) -> Bool {
+  change.pattern is not none
+    or change.tempo is not none
+    or (change.newcomers.is_empty() and change.released.is_empty() and change.notice is none)
+}
+
 // Whether these sections are the opening, and then each agreed change in the history that begins
 // one, in order.
 spec fn is_replay(sections: [Section], settings: Settings, history: [Decision]) -> Bool {
@@ -52,7 +59,7 @@ spec fn is_replay(sections: [Section], settings: Settings, history: [Decision]) 
   earlier = history[..history.size - 1]
   :agreed(agreed) = decision else return is_replay(sections, settings, earlier)
   if agreed.beat <= last_agreed_beat(earlier) { return false }
-  if not agreed.change.begins_section() { return is_replay(sections, settings, earlier) }
+  if not begins_section(agreed.change) { return is_replay(sections, settings, earlier) }
   sections.size > 1
     and sections[sections.size - 2].leads_to(latest, agreed.beat, agreed.change)
     and is_replay(sections[..sections.size - 1], settings, earlier)
@@ -116,6 +123,12 @@ pub fn Show.new(settings: Settings) -> Show {
 // Proposals are numbered from 1. This is the first that has no decision.
 pub fn Show.next_number(self) -> Int { @history.size + 1 }
 
+// Returns what an agreed change does. The rules refuse one that names nothing, but an older show
+// may have agreed to one, and played it as a change to the tempo that it already had.
+pub fn Show.effect_of(self, change: Change) -> Change {
+  if change.is_empty() { Change { tempo: @timeline.latest().tempo } } else { change }
+}
+
 // Returns false for a decision that would rewrite the show's past, or that the rules refuse, as
 // only a damaged one can.
 pub fn Show.adopt(edit self, decision: Decision) -> Bool {
@@ -123,8 +136,8 @@ pub fn Show.adopt(edit self, decision: Decision) -> Bool {
   claim if decision is :agreed(agreed) {
     result
         == (agreed.beat > (old @timeline).last_change
-          and (old @rules).damage(agreed.change) is none)
-      and if result and agreed.change.begins_section() {
+          and (old @rules).refusal(agreed.change) is none | some(:empty))
+      and if result and begins_section(agreed.change) {
         (old @timeline).latest().leads_to(@timeline.latest(), agreed.beat, agreed.change)
       }
   }
@@ -137,10 +150,10 @@ pub fn Show.adopt(edit self, decision: Decision) -> Bool {
   }
 
   if decision is :agreed(agreed) {
-    if agreed.beat <= @timeline.last_change { return false }
-    if @rules.damage(agreed.change) is not none { return false }
-    @timeline.change_at(agreed.beat, agreed.change)
-    @rules.apply(agreed.change)
+    change = @effect_of(agreed.change)
+    if agreed.beat <= @timeline.last_change or @rules.refusal(change) is not none { return false }
+    @timeline.change_at(agreed.beat, change)
+    @rules.apply(change)
   }
 
   @history.push(decision)
@@ -408,7 +421,7 @@ pub proof fn an_agreed_change_stands(before: Show, agreed: Agreed, later: Show) 
   require before.settings == later.settings
   require (before.history + [:agreed(agreed)]).is_prefix_of(later.history)
 
-  claim if agreed.change.begins_section() {
+  claim if begins_section(agreed.change) {
     before.timeline.latest()
       .leads_to(later.timeline.section_of(agreed.beat), agreed.beat, agreed.change)
   } else {
@@ -450,7 +463,7 @@ pub proof fn a_change_that_is_called_off_changes_nothing(
 pub proof fn a_change_of_rules_alone_keeps_the_sections(before: Show, agreed: Agreed, later: Show) {
   require before.settings == later.settings and later.history == before.history + [:agreed(agreed)]
 
-  claim agreed.change.begins_section() or later.timeline.sections == before.timeline.sections
+  claim begins_section(agreed.change) or later.timeline.sections == before.timeline.sections
 
   replay_only_grows(
     before.timeline.sections, later.timeline.sections, before.settings, before.history,
@@ -470,14 +483,14 @@ proof fn replay_only_grows(
 
   claim sections.is_prefix_of(longer)
   claim if more[history.size..].all(
-    decision => decision is not :agreed(agreed) or not agreed.change.begins_section()
+    decision => decision is not :agreed(agreed) or not begins_section(agreed.change)
   ) {
     longer == sections
   }
 
   claim if more.get(history.size) is some(:agreed(agreed)) {
     last_agreed_beat(history) < agreed.beat <= last_agreed_beat(more)
-      and if agreed.change.begins_section() {
+      and if begins_section(agreed.change) {
         longer.size > sections.size
           and sections[sections.size - 1].leads_to(
             longer[sections.size],
@@ -492,7 +505,7 @@ proof fn replay_only_grows(
   decreases more.size
 
   if more.last() is some(decision) {
-    dropped = if decision is :agreed(agreed) and agreed.change.begins_section() { 1 } else { 0 }
+    dropped = if decision is :agreed(agreed) and begins_section(agreed.change) { 1 } else { 0 }
     if history.size < more.size {
       replay_only_grows(
         sections,

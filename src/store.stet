@@ -174,7 +174,8 @@ fn Store.adopt_decisions(self, edit show: Show) {
 }
 
 fn describe_damage(show: Show, decision: Decision) -> Text {
-  if decision is :agreed(agreed) and show.rules.damage(agreed.change) is some(refusal) {
+  if decision is :agreed(agreed)
+      and show.rules.refusal(show.effect_of(agreed.change)) is some(refusal) {
     return refusal.describe()
   }
 

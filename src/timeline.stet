@@ -42,29 +42,21 @@ pub fn Change.alters_cues(self) -> Bool { @pattern is not none or @tempo is not 
 
 pub fn Change.names_houses(self) -> Bool { not @newcomers.is_empty() or not @released.is_empty() }
 
-pub fn Change.alters_rules(self) -> Bool { @names_houses() or @notice is not none }
-
-pub fn Change.is_empty(self) -> Bool { not @alters_cues() and not @alters_rules() }
-
-// A new section rounds its times afresh, so a change of rules alone mustn't begin one. A change
-// that names nothing always has, and an older show may have agreed to one.
-pub fn Change.begins_section(self) -> Bool {
-  claim if @pattern is not none or @tempo is not none { result }
-
-  @alters_cues() or @is_empty()
+pub fn Change.is_empty(self) -> Bool {
+  not @alters_cues() and not @names_houses() and @notice is none
 }
 
 pub fn Change.describe(self) -> Text {
   var parts = List<Text>()
-  if @begins_section() {
-    pattern = @pattern else "the same pattern"
+  pattern = @pattern else "the same pattern"
+  if @alters_cues() {
     parts.push(if @tempo is some(tempo) { "{pattern} at {tempo} bpm" } else { pattern })
   }
 
   for house in Set.of(@newcomers) { parts.push("require {house}") }
   for house in Set.of(@released) { parts.push("release {house}") }
   if @notice is some(notice) { parts.push("notice {notice.with_noun("beat", "beats")}") }
-  parts.join(", ")
+  if parts.is_empty() { pattern } else { parts.join(", ") }
 }
 
 // A stretch of the show between two changes of pattern or tempo.
@@ -180,7 +172,7 @@ pub fn Timeline.change_at(edit self, beat: Beat, change: Change) {
 
   claim @time_of(beat) == (old self).time_of(beat)
   claim @last_change == beat
-  claim if change.begins_section() {
+  claim if change.pattern is not none or change.tempo is not none {
     @sections == old @sections + [@latest()]
       and (old self).latest().leads_to(@latest(), beat, change)
   } else {
@@ -188,7 +180,9 @@ pub fn Timeline.change_at(edit self, beat: Beat, change: Change) {
   }
 
   @last_change = beat
-  if not change.begins_section() { return }
+
+  // A new section rounds its times afresh, so a change of rules alone mustn't begin one.
+  if not change.alters_cues() { return }
 
   before = @latest()
   section = Section {

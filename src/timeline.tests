@@ -19,13 +19,6 @@ test "a change of rules alone moves no beat by a millisecond" (tempo: Tempo, bea
   for later in 0..300 { expect timeline.time_of(later) == unchanged.time_of(later) }
 }
 
-test "an older show's change that names nothing still times the later beats from its own" {
-  var timeline = Timeline.new(at(0), 7, "twinkle")
-  expect timeline.time_of(3) == 25_714
-  timeline.change_at(1, Change {})
-  expect timeline.time_of(3) == 25_713
-}
-
 test "only a change that names a pattern starts it from the top" {
   var timeline = Timeline.new(at(0), 120, "twinkle")
   timeline.change_at(4, Change { tempo: 60 })
