@@ -29,6 +29,20 @@ pub fn Refusal.describe(self) -> Text {
   }
 }
 
+// Says why every street would refuse this change, whatever its rules.
+pub fn flaw_in(change: Change) -> Refusal? {
+  if change.is_empty() { return :empty }
+
+  // Otherwise anyone could change the lights over a house's head.
+  if change.alters_cues() and not change.released.is_empty() { return :release_with_cues }
+
+  if change.newcomers.first_where(house => change.released.has(house)) is some(house) {
+    return :required_and_released(house)
+  }
+
+  none
+}
+
 pub fn Rules.refusal(self, change: Change) -> Refusal? {
   spec names_cues = change.pattern is not none or change.tempo is not none
   claim (result is none)
@@ -40,14 +54,7 @@ pub fn Rules.refusal(self, change: Change) -> Refusal? {
       and (every house in change.released { @required.has(house) })
       and (change.newcomers.size > 0 or any house in @required { not change.released.has(house) }))
 
-  if change.is_empty() { return :empty }
-
-  // Otherwise anyone could change the lights over a house's head.
-  if change.alters_cues() and not change.released.is_empty() { return :release_with_cues }
-
-  if change.newcomers.first_where(house => change.released.has(house)) is some(house) {
-    return :required_and_released(house)
-  }
+  if flaw_in(change) is some(flaw) { return flaw }
 
   if change.newcomers.first_where(house => @required.has(house)) is some(house) {
     return :already_required(house)

@@ -66,15 +66,6 @@ data Propose {
   notice: BeatCount?,      // the new notice, for the changes after this one
   within: BeatCount = 64,  // how many beats the houses may choose from
 }
-  where pattern is not none
-      or tempo is not none
-      or notice is not none
-      or not newcomers.is_empty()
-      or not released.is_empty(),
-    "give a --pattern, a --tempo, a --require, a --release or a --notice",
-    released.is_empty() or (pattern is none and tempo is none),
-    "--release can't go with --pattern or --tempo",
-    not newcomers.any(name => released.has(name)), "a house can't be both required and released"
 
 // No change can come sooner than this after it's proposed, and other proposals may have to wait.
 type AnswerTime = Duration where 1ms <= it <= 10m
@@ -148,6 +139,17 @@ fn play(folder: Path, options: Play) -> u8 {
   0
 }
 
+// A change that every street would refuse is a mistake in the options. So it's reported in their
+// terms and with exit code 2, before the folder is read. Any other refusal depends on the show.
+fn mistake_in_options(change: Change) -> LogLine? {
+  match try agreement.flaw_in(change) {
+    :empty => "give a --pattern, a --tempo, a --require, a --release or a --notice"
+    :release_with_cues => "--release can't go with --pattern or --tempo"
+    :required_and_released(_) => "a house can't be both required and released"
+    :already_required(_) | :not_required(_) | :nobody_left => none
+  }
+}
+
 fn propose(folder: Path, options: Propose) -> u8 {
   change = Change {
     pattern: options.pattern,
@@ -155,6 +157,10 @@ fn propose(folder: Path, options: Propose) -> u8 {
     newcomers: options.newcomers,
     released: options.released,
     notice: options.notice,
+  }
+
+  if mistake_in_options(change) is some(mistake) {
+    return cli.report(cli.invalid("lights", mistake))
   }
 
   (number, decision) = proposer.propose(folder, change, options.within)
