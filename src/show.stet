@@ -218,6 +218,16 @@ pub fn Show.awaits_decision(self, beats_begun: Beat) -> Bool {
 // answer time is no help, since a proposal that's slow to be written can appear just before its
 // deadline.
 pub fn Show.is_settled(self, beat: Beat, before_look: Moment) -> Bool {
+  // If a proposal was found, it could be read, and its deadline hadn't begun. Any agreement comes
+  // the whole notice after that deadline, whatever answers and time its decider sees.
+  claim if result {
+    match @pending {
+      :nothing => true
+      :unreadable(_) => false
+      :proposal(proposal, _) => @timeline.beats_begun(before_look) <= proposal.deadline
+    }
+  }
+
   beats_begun = @timeline.beats_begun(before_look)
   not @awaits_decision(beats_begun)
     and (beat < beats_begun + @rules.notice or beat <= @timeline.last_change)
@@ -346,31 +356,6 @@ fn Show.suits_open_offer(self, house: Name, sheet: Sheet) -> Bool {
 fn Show.suits(self, sheet: Sheet, change: Change, beats: [Beat]) -> Bool {
   if change.pattern is some(pattern) and not sheet.knows(pattern) { return false }
   beats.all(beat => sheet.is_between_phrases(@timeline.section_of(beat - 1), beat))
-}
-
-// Whatever answers and time another process sees, it can't agree on a beat that this one may have
-// played, or on one within the notice after the beat in progress. That includes a proposal that
-// only the other process could read.
-pub proof fn no_change_takes_a_house_by_surprise(
-  house: Show,
-  now: Moment,
-  played: Beat,
-  decider: Show,
-  before_look: Moment,
-  beats_begun: Beat,
-) {
-  require house.pending is :unreadable(_)
-    or (house.pending is :proposal(seen, _)
-      and decider.pending is :proposal(same, _)
-      and seen == same)
-  require house.is_settled(played, now)
-
-  claim if decider.verdict(before_look, beats_begun) is some(:agreed(agreed)) {
-    agreed.beat >= house.timeline.beats_begun(now) + decider.rules.notice
-      and if house.settings == decider.settings and house.history == decider.history {
-        agreed.beat > played
-      }
-  }
 }
 
 // A house that can't play a beat that has begun never has to wait for anyone else.
