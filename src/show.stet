@@ -52,7 +52,7 @@ pub spec fn begins_section(change: Change) -> Bool {
 
 // Whether these sections are the opening, and then each agreed change in the history that begins
 // one, in order.
-spec fn is_replay(sections: [Section], settings: Settings, history: [Decision]) -> Bool {
+pub spec fn is_replay(sections: [Section], settings: Settings, history: [Decision]) -> Bool {
   latest = sections.last() else return false
   decision = history.last() else return sections.size == 1 and is_opening(latest, settings)
 
@@ -73,7 +73,7 @@ spec fn is_opening(section: Section, settings: Settings) -> Bool {
     and section.pattern_began == 0
 }
 
-spec fn last_agreed_beat(history: [Decision]) -> Beat {
+pub spec fn last_agreed_beat(history: [Decision]) -> Beat {
   decision = history.last() else return 0
   if decision is :agreed(agreed) {
     agreed.beat
@@ -356,157 +356,4 @@ fn Show.suits_open_offer(self, house: Name, sheet: Sheet) -> Bool {
 fn Show.suits(self, sheet: Sheet, change: Change, beats: [Beat]) -> Bool {
   if change.pattern is some(pattern) and not sheet.knows(pattern) { return false }
   beats.all(beat => sheet.is_between_phrases(@timeline.section_of(beat - 1), beat))
-}
-
-// A house that can't play a beat that has begun never has to wait for anyone else.
-pub proof fn a_held_house_can_decide(
-  house: Show,
-  before_look: Moment,
-  held: Beat,
-  any_time: Moment,
-  beats_begun: Beat,
-) {
-  require not house.is_settled(held, before_look)
-    and held < house.timeline.beats_begun(before_look) <= beats_begun
-
-  claim house.verdict(any_time, beats_begun) is some(:called_off(_))
-}
-
-// However far off beat 0 is, a proposal keeps out others for no longer than the answer time. And
-// the houses get all of that time.
-pub proof fn nobody_waits_for_beat_0(show: Show, made: Moment, before_look: Moment) {
-  require show.pending is :proposal(proposal, _)
-    and proposal == show.proposal_for(proposal.change, proposal.within, made)
-  require before_look.ms() < show.timeline.time_of(0)
-
-  claim if before_look >= made + show.settings.answer_time {
-    show.verdict(before_look, 0) is not none
-  } else {
-    show.verdict(before_look, 0) is not some(:called_off(:no_answer(_)))
-  }
-}
-
-// It doesn't matter when a process started, or what it saw pending along the way.
-pub proof fn a_late_joiner_has_the_same_show(early: Show, late: Show) {
-  require early.settings == late.settings and early.history == late.history
-
-  claim early.timeline == late.timeline
-  claim early.rules.notice == late.rules.notice
-  claim every house: Name {
-    early.rules.required.has(house) == late.rules.required.has(house)
-  }
-
-  replay_only_grows(
-    early.timeline.sections, late.timeline.sections, early.settings, early.history, late.history,
-  )
-}
-
-// Once a change is agreed, no later decision moves it or alters what comes before it.
-pub proof fn an_agreed_change_stands(before: Show, agreed: Agreed, later: Show) {
-  require before.settings == later.settings
-  require (before.history + [:agreed(agreed)]).is_prefix_of(later.history)
-
-  claim if begins_section(agreed.change) {
-    before.timeline.latest()
-      .leads_to(later.timeline.section_of(agreed.beat), agreed.beat, agreed.change)
-  } else {
-    later.timeline.section_of(agreed.beat) == before.timeline.section_of(agreed.beat)
-  }
-
-  claim every beat: Beat {
-    if beat < agreed.beat {
-      later.timeline.section_of(beat) == before.timeline.section_of(beat)
-    }
-  }
-
-  replay_only_grows(
-    before.timeline.sections, later.timeline.sections, before.settings, before.history,
-    later.history,
-  )
-}
-
-pub proof fn a_change_that_is_called_off_changes_nothing(
-  before: Show,
-  decision: Decision,
-  later: Show,
-) {
-  require decision is :called_off(_)
-  require before.settings == later.settings and later.history == before.history + [decision]
-
-  claim later.timeline == before.timeline
-  claim later.rules.notice == before.rules.notice
-  claim every house: Name {
-    later.rules.required.has(house) == before.rules.required.has(house)
-  }
-
-  replay_only_grows(
-    before.timeline.sections, later.timeline.sections, before.settings, before.history,
-    later.history,
-  )
-}
-
-pub proof fn a_change_of_rules_alone_keeps_the_sections(before: Show, agreed: Agreed, later: Show) {
-  require before.settings == later.settings and later.history == before.history + [:agreed(agreed)]
-
-  claim begins_section(agreed.change) or later.timeline.sections == before.timeline.sections
-
-  replay_only_grows(
-    before.timeline.sections, later.timeline.sections, before.settings, before.history,
-    later.history,
-  )
-}
-
-proof fn replay_only_grows(
-  sections: [Section],
-  longer: [Section],
-  settings: Settings,
-  history: [Decision],
-  more: [Decision],
-) {
-  require is_replay(sections, settings, history) and is_replay(longer, settings, more)
-  require history.is_prefix_of(more)
-
-  claim sections.is_prefix_of(longer)
-  claim if more[history.size..].all(
-    decision => decision is not :agreed(agreed) or not begins_section(agreed.change)
-  ) {
-    longer == sections
-  }
-
-  claim if more.get(history.size) is some(:agreed(agreed)) {
-    last_agreed_beat(history) < agreed.beat <= last_agreed_beat(more)
-      and if begins_section(agreed.change) {
-        longer.size > sections.size
-          and sections[sections.size - 1].leads_to(
-            longer[sections.size],
-            agreed.beat,
-            agreed.change,
-          )
-      } else {
-        longer.size == sections.size or longer[sections.size].first_beat > agreed.beat
-      }
-  }
-
-  decreases more.size
-
-  if more.last() is some(decision) {
-    dropped = if decision is :agreed(agreed) and begins_section(agreed.change) { 1 } else { 0 }
-    if history.size < more.size {
-      replay_only_grows(
-        sections,
-        longer[..longer.size - dropped],
-        settings,
-        history,
-        more[..more.size - 1],
-      )
-    } else {
-      replay_only_grows(
-        sections[..sections.size - dropped],
-        longer[..longer.size - dropped],
-        settings,
-        history[..history.size - 1],
-        more[..more.size - 1],
-      )
-    }
-  }
 }

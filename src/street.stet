@@ -2,8 +2,8 @@
 // `require` lines say what it takes for granted about the folder and the clock.
 import ./agreement { Agreed, Decision }
 import ./sheet { Sheet }
-import ./show { Show }
-import ./timeline { Beat, Name }
+import ./show { Settings, Show, begins_section, is_replay, is_required, last_agreed_beat }
+import ./timeline { Beat, Name, Section }
 
 // One numbered decision, with what the process that recorded it knew and the time that it went by.
 pub spec data Recording { decider: Show, decision: Decision, after_look: Moment }
@@ -81,12 +81,12 @@ pub proof fn no_house_plays_a_different_show(
         )
       }
 
-      show.an_agreed_change_stands(latest.decider, agreed, other)
+      an_agreed_change_stands(latest.decider, agreed, other)
     } else {
-      show.a_change_that_is_called_off_changes_nothing(latest.decider, latest.decision, other)
+      a_change_that_is_called_off_changes_nothing(latest.decider, latest.decision, other)
     }
   } else {
-    show.a_late_joiner_has_the_same_show(house, other)
+    a_late_joiner_has_the_same_show(house, other)
   }
 }
 
@@ -131,12 +131,12 @@ pub proof fn no_decision_changes_a_place_that_was_given(
         timeline.a_beat_that_has_begun_is_counted(latest.decider.timeline, given, latest.after_look)
       }
 
-      show.an_agreed_change_stands(latest.decider, agreed, other)
+      an_agreed_change_stands(latest.decider, agreed, other)
     } else {
-      show.a_change_that_is_called_off_changes_nothing(latest.decider, latest.decision, other)
+      a_change_that_is_called_off_changes_nothing(latest.decider, latest.decision, other)
     }
   } else {
-    show.a_late_joiner_has_the_same_show(viewer, other)
+    a_late_joiner_has_the_same_show(viewer, other)
   }
 
   timeline.two_beats_fix_the_count(viewer.timeline, other.timeline, given, before_look)
@@ -176,7 +176,7 @@ pub proof fn no_phrase_is_cut_short(
 
   claim if last_beat is some(last) { agreed.beat <= last }
 
-  show.an_agreed_change_stands(house, agreed, later)
+  an_agreed_change_stands(house, agreed, later)
 }
 
 // Every house that's required after a change offered its beat, so none becomes required without its
@@ -191,13 +191,13 @@ pub proof fn nothing_is_agreed_over_a_houses_head(
   require later.settings == decider.settings
     and later.history == decider.history + [:agreed(agreed)]
 
-  claim any house: Name { show.is_required(house, later.settings, later.history) }
+  claim any house: Name { is_required(house, later.settings, later.history) }
   claim every house in later.rules.required { has_offered(decider, house, agreed.beat) }
   claim if later.timeline.sections != decider.timeline.sections {
     every house in decider.rules.required { has_offered(decider, house, agreed.beat) }
   }
 
-  show.a_change_of_rules_alone_keeps_the_sections(decider, agreed, later)
+  a_change_of_rules_alone_keeps_the_sections(decider, agreed, later)
 }
 
 spec fn has_offered(decider: Show, house: Name, beat: Beat) -> Bool {
@@ -222,5 +222,159 @@ pub proof fn a_change_of_rules_alone_alters_no_cue(
   claim later.timeline.section_of(beat) == decider.timeline.section_of(beat)
   claim later.timeline.time_of(beat) == decider.timeline.time_of(beat)
 
-  show.a_change_of_rules_alone_keeps_the_sections(decider, agreed, later)
+  a_change_of_rules_alone_keeps_the_sections(decider, agreed, later)
+}
+
+// A house that can't play a beat that has begun never has to wait for anyone else.
+pub proof fn a_held_house_can_decide(
+  house: Show,
+  before_look: Moment,
+  held: Beat,
+  any_time: Moment,
+  beats_begun: Beat,
+) {
+  require not house.is_settled(held, before_look)
+    and held < house.timeline.beats_begun(before_look) <= beats_begun
+
+  claim house.verdict(any_time, beats_begun) is some(:called_off(_))
+}
+
+// However far off beat 0 is, a proposal keeps out others for no longer than the answer time. And
+// the houses get all of that time.
+pub proof fn nobody_waits_for_beat_0(known: Show, made: Moment, before_look: Moment) {
+  require known.pending is :proposal(proposal, _)
+    and proposal == known.proposal_for(proposal.change, proposal.within, made)
+  require before_look.ms() < known.timeline.time_of(0)
+
+  claim if before_look >= made + known.settings.answer_time {
+    known.verdict(before_look, 0) is not none
+  } else {
+    known.verdict(before_look, 0) is not some(:called_off(:no_answer(_)))
+  }
+}
+
+// It doesn't matter when a process started, or what it saw pending along the way.
+pub proof fn a_late_joiner_has_the_same_show(early: Show, late: Show) {
+  require early.settings == late.settings and early.history == late.history
+
+  claim early.timeline == late.timeline
+  claim early.rules.notice == late.rules.notice
+  claim every house: Name {
+    early.rules.required.has(house) == late.rules.required.has(house)
+  }
+
+  replay_only_grows(
+    early.timeline.sections, late.timeline.sections, early.settings, early.history, late.history,
+  )
+}
+
+// Once a change is agreed, no later decision moves it or alters what comes before it.
+pub proof fn an_agreed_change_stands(before: Show, agreed: Agreed, later: Show) {
+  require before.settings == later.settings
+  require (before.history + [:agreed(agreed)]).is_prefix_of(later.history)
+
+  claim if begins_section(agreed.change) {
+    before.timeline.latest()
+      .leads_to(later.timeline.section_of(agreed.beat), agreed.beat, agreed.change)
+  } else {
+    later.timeline.section_of(agreed.beat) == before.timeline.section_of(agreed.beat)
+  }
+
+  claim every beat: Beat {
+    if beat < agreed.beat {
+      later.timeline.section_of(beat) == before.timeline.section_of(beat)
+    }
+  }
+
+  replay_only_grows(
+    before.timeline.sections, later.timeline.sections, before.settings, before.history,
+    later.history,
+  )
+}
+
+pub proof fn a_change_that_is_called_off_changes_nothing(
+  before: Show,
+  decision: Decision,
+  later: Show,
+) {
+  require decision is :called_off(_)
+  require before.settings == later.settings and later.history == before.history + [decision]
+
+  claim later.timeline == before.timeline
+  claim later.rules.notice == before.rules.notice
+  claim every house: Name {
+    later.rules.required.has(house) == before.rules.required.has(house)
+  }
+
+  replay_only_grows(
+    before.timeline.sections, later.timeline.sections, before.settings, before.history,
+    later.history,
+  )
+}
+
+proof fn a_change_of_rules_alone_keeps_the_sections(before: Show, agreed: Agreed, later: Show) {
+  require before.settings == later.settings and later.history == before.history + [:agreed(agreed)]
+
+  claim begins_section(agreed.change) or later.timeline.sections == before.timeline.sections
+
+  replay_only_grows(
+    before.timeline.sections, later.timeline.sections, before.settings, before.history,
+    later.history,
+  )
+}
+
+// A longer history only adds sections, and the next agreed change leads to the first that it adds.
+proof fn replay_only_grows(
+  sections: [Section],
+  longer: [Section],
+  settings: Settings,
+  history: [Decision],
+  more: [Decision],
+) {
+  require is_replay(sections, settings, history) and is_replay(longer, settings, more)
+  require history.is_prefix_of(more)
+
+  claim sections.is_prefix_of(longer)
+  claim if more[history.size..].all(
+    decision => decision is not :agreed(agreed) or not begins_section(agreed.change)
+  ) {
+    longer == sections
+  }
+
+  claim if more.get(history.size) is some(:agreed(agreed)) {
+    last_agreed_beat(history) < agreed.beat <= last_agreed_beat(more)
+      and if begins_section(agreed.change) {
+        longer.size > sections.size
+          and sections[sections.size - 1].leads_to(
+            longer[sections.size],
+            agreed.beat,
+            agreed.change,
+          )
+      } else {
+        longer.size == sections.size or longer[sections.size].first_beat > agreed.beat
+      }
+  }
+
+  decreases more.size
+
+  if more.last() is some(decision) {
+    dropped = if decision is :agreed(agreed) and begins_section(agreed.change) { 1 } else { 0 }
+    if history.size < more.size {
+      replay_only_grows(
+        sections,
+        longer[..longer.size - dropped],
+        settings,
+        history,
+        more[..more.size - 1],
+      )
+    } else {
+      replay_only_grows(
+        sections[..sections.size - dropped],
+        longer[..longer.size - dropped],
+        settings,
+        history[..history.size - 1],
+        more[..more.size - 1],
+      )
+    }
+  }
 }
