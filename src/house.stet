@@ -147,18 +147,22 @@ fn House.print_due_cues(edit self, before_look: Moment, latest_reading: Moment) 
       and every House.print(_, earlier) returned _ { earlier.beat < cue.beat }
   }
 
-  var now = latest_reading
+  var reading = latest_reading
   loop {
     invariant every House.print(_, earlier) returned _ { earlier.beat < @player.next_to_print }
-    invariant if Clock.now called { last Clock.now returned now } else { now == latest_reading }
+    invariant if Clock.now called {
+      last Clock.now returned reading
+    } else {
+      reading == latest_reading
+    }
 
     first_unprinted = @player.next_to_print
-    cue = @player.take_cue(@show, before_look, now) else return
+    cue = @player.take_cue(@show, before_look, reading) else return
     @report_skipped_beats(first_unprinted, cue.beat)
 
     // A lead, or a skip, can take the player past the house's last beat.
     if not @is_after_last(cue.beat) { @print(cue) }
-    now = Clock.now()
+    reading = Clock.now()
   }
 }
 

@@ -8,7 +8,8 @@
 //   written later, so this time says which cues are safe to print, and which answers are late.
 // - `after_look` is a time that was read after it. Whatever the look found was there by then, so
 //   this time says whether an agreement still meets its deadline.
-// - `now` is used where either will do.
+// - `latest_reading` is the last time that a house read, which only says which beats are over.
+// - `now` is used where any of them will do.
 import json { Json }
 import time
 import ./agreement { Agreed, Answer, Decision, Proposal, Rules, needed_for }
