@@ -74,7 +74,10 @@ pub fn Rules.refusal(self, change: Change) -> Refusal? {
 // Returns the houses that have to be ready for this change, given those that were required before
 // it. They're also the ones that it leaves required. They keep their order, with newcomers last.
 pub fn needed_for(change: Change, required: [Name]) -> List<Name> {
-  required.filter(house => not change.released.has(house)) + Set.of(change.newcomers).keys()
+  var needed = copy required
+  if not change.released.is_empty() { needed.retain(house => not change.released.has(house)) }
+  if not change.newcomers.is_empty() { needed.append(Set.of(change.newcomers).keys()) }
+  needed
 }
 
 pub fn Rules.apply(edit self, change: Change) {

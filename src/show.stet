@@ -335,7 +335,10 @@ fn Show.suits_agreed_changes(self, house: Name, sheet: Sheet, now: Moment) -> Bo
     }
 
     is_held = required.has(house) and agreed.change.alters_cues() and agreed.beat >= beats_begun
-    if is_held and not @suits(sheet, agreed.change, [agreed.beat]) { return false }
+    if not is_held { continue }
+
+    playing = @timeline.section_of(agreed.beat - 1)
+    if not suits(sheet, agreed.change, playing, [agreed.beat]) { return false }
   }
 
   true
@@ -350,11 +353,12 @@ fn Show.suits_open_offer(self, house: Name, sheet: Sheet) -> Bool {
 
   // No sheet would have led it to offer a beat that isn't one of the choices.
   offered.all(beat => proposal.has_choice(beat, @rules, @timeline))
-    and @suits(sheet, proposal.change, offered.keys())
+    and suits(sheet, proposal.change, @timeline.latest(), offered.keys())
 }
 
-// Whether a house with this sheet could make this change, whichever of these beats it came on.
-fn Show.suits(self, sheet: Sheet, change: Change, beats: [Beat]) -> Bool {
+// Whether a house with this sheet could make this change on each of these beats, if it was playing
+// that section until then.
+fn suits(sheet: Sheet, change: Change, playing: Section, beats: [Beat]) -> Bool {
   if change.pattern is some(pattern) and not sheet.knows(pattern) { return false }
-  beats.all(beat => sheet.is_between_phrases(@timeline.section_of(beat - 1), beat))
+  beats.all(beat => sheet.is_between_phrases(playing, beat))
 }
