@@ -74,6 +74,11 @@ pub fn Rules.refusal(self, change: Change) -> Refusal? {
 // Returns the houses that have to be ready for this change, given those that were required before
 // it. They're also the ones that it leaves required. They keep their order, with newcomers last.
 pub fn needed_for(change: Change, required: [Name]) -> List<Name> {
+  claim every house: Name {
+    result.has(house)
+      == (change.newcomers.has(house) or (required.has(house) and not change.released.has(house)))
+  }
+
   var needed = copy required
   if not change.released.is_empty() { needed.retain(house => not change.released.has(house)) }
   if not change.newcomers.is_empty() { needed.append(Set.of(change.newcomers).keys()) }
