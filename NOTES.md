@@ -31,9 +31,6 @@ None.
 
 ## Other rules
 ### Proposals and answers
-- One proposal is open at a time, and another is refused meanwhile, whichever houses it names.
-- A house that a change doesn't need adopts it on the agreed beat, even in the middle of a phrase, and
-  can't hold it up.
 - A house can become required without having the pattern that's playing or one that's already agreed.
 - Whether an answer met its proposal's `answer_by` goes by the time that the answer's file was last
   modified. A late one counts as none, and one that's in time can be agreed to until beat 0.
@@ -56,8 +53,8 @@ None.
 
 ### The folder
 - A house that can't read or sync the folder, or can't record an overdue decision, holds its cues and
-  keeps trying. It exits with 2 if that happens as it joins, or if a decision is damaged. A latest
-  decision that can't be read again is only tried again.
+  keeps trying. It exits with 2 if that happens as it joins, if `show.json` is removed, or if a decision
+  is damaged. A latest decision that can't be read again is only tried again.
 - A house plays on if its folder is only moved. It stops once another folder, even a copy, takes the
   path that it was given.
 - A process belongs to the show whose `show.json` it first read. One with the very same settings counts

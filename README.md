@@ -1,162 +1,198 @@
 # Changing the Lights Together
 
-`lights` keeps a street's holiday display in step. Each house runs its own process, which prints a
-cue on every beat of a shared tempo. Anyone can propose a new pattern or speed, or new rules, and the
-houses agree on a beat for it through files in a common folder. There's no server and no leader.
+`lights` keeps a street's holiday display in step. Each house runs its own process, which prints a cue
+for its lights on every beat of a shared tempo. Anyone can propose a new pattern or tempo. The houses
+then agree on a beat at which their phrases end, and all change on it together. If a house that's
+required isn't ready, the change is called off, and everyone plays on as before.
 
-## Try it
+There's no server and no leader. The houses only share a folder and a clock.
 
-Build it with `stet build`, which writes tmp/main. Then:
+## Run a street
 
+This builds the program, and runs two houses for about ten seconds. Run it from the project's top.
+
+    stet build
     cp tmp/main tmp/lights
-    tmp/lights start tmp/street --pattern twinkle --tempo 120 --require elm --require oak
+    rm -rf tmp/street
+    tmp/lights start tmp/street --pattern twinkle --tempo 120 --require elm --require oak --in 1s
     tmp/lights play tmp/street --house elm --sheet examples/elm.cues --until 20 &
     tmp/lights play tmp/street --house oak --sheet examples/oak.cues --until 20 &
     tmp/lights propose tmp/street --pattern chase --tempo 180
     wait
     tmp/lights status tmp/street
 
-A cue is printed as its beat begins, unless its house has a lead. It has the beat's time, the house, the
-beat's number, the tempo, the pattern and what the lights do:
+`start` begins a show in the folder, and says which houses have to be ready for any change. Each `play`
+runs one house. `propose` asks for a change, and prints the decision:
+
+    change 1 agreed: chase at 180 bpm from beat 12
+
+Elm's phrases are four beats long and oak's are three, so beat 12 suits them both. Each house prints its
+cues as their beats begin. A cue has the beat's time, the house, the beat's number, the tempo, the
+pattern and what the lights do. Your times will differ, and either house may print first:
 
     2027-01-08T17:00:05.500Z elm 11 120bpm twinkle green
     2027-01-08T17:00:05.500Z oak 11 120bpm twinkle off
     2027-01-08T17:00:06.000Z elm 12 180bpm chase porch
     2027-01-08T17:00:06.000Z oak 12 180bpm chase gate
 
-| Command | What it does | Other options |
+Last, `status` prints the rules, the decisions, and where the show is now:
+
+    required: elm, oak
+    notice: 4 beats
+    change 1 agreed: chase at 180 bpm from beat 12
+    now: beat 20, chase at 180 bpm
+
+A house can join at any time, and comes in at the right place. It doesn't have to be required. One that
+isn't has no say in a change, and makes it on the agreed beat, even in the middle of a phrase.
+
+| Command | What it does | Its other options, with their defaults |
 |-|-|-|
-| `start` | Begins a show, at 1 to 6,000 beats a minute | `--notice 4` beats, `--answer-time 2s`, and `--in 0s` to begin later |
-| `play` | Runs one house. Decisions and trouble go to standard error | `--lead 0s`, to print cues early. Without `--until`, it plays until it's stopped |
-| `propose` | Proposes a `--pattern`, a `--tempo`, a `--notice`, or houses to `--require` or `--release`, and prints the decision | `--within 64`, the number of beats to choose from |
-| `status` | Prints the rules, the decisions, and where the show is now | |
+| `start` | It begins a show, at 1 to 6,000 beats a minute. | `--notice 4` is the fewest beats between a decision and its change. `--answer-time 2s` is how long the houses have to answer. `--in 0s` is how long until beat 0. |
+| `play` | It runs one house. Decisions and trouble go to standard error. | `--lead 0s` prints the cues early. Without `--until`, it plays until it's stopped. |
+| `propose` | It proposes a `--pattern`, a `--tempo`, a `--notice`, or houses to `--require` or `--release`. | `--within 64` is the number of beats to choose from. |
+| `status` | It prints the state of the show, and writes nothing. | |
 
-The exit code is 1 if a change is called off or a command is refused, 2 for bad options or files, and
-3 if a house's cues can't be printed. `status`, `start` and `propose` can give 101 if their output can't
-be written, or 141 if it goes to a closed pipe. What they did stands: the show is started, or the change
-decided, and `status` will say how.
+## Write a cue sheet
 
-`status` writes nothing. If a proposal is still undecided when its deadline's beat has begun, the count
-depends on the decision, so the last line gives the deadline in its place:
-
-    now: waiting at beat 20 for the decision on change 1
-
-A cue sheet has a line for each pattern, with a word for each beat and a bar between phrases. A
-pattern repeats until it's changed. Lines that begin with `#` are comments. So is the rest of a line,
-bars and all, from a `#` that would be a whole cue by itself.
+Each house has a sheet, with a line for each pattern that it knows. The line has a word for each beat,
+and a bar between phrases. A pattern repeats until it's changed.
 
     twinkle: red green red green | white white gold off  # two phrases
 
-A longer word is still a cue, so that `#ff0000` can be a color. That goes for `#note` too, with no
-warning, so put a space after a comment's `#`. Lines may end in LF, CR LF or CR, and any Unicode space
+A line that begins with `#` is a comment. So is the rest of a line, bars and all, from a `#` that stands
+by itself. A longer word is still a cue, so that `#ff0000` can be a color. That goes for `#note` too, with
+no warning, so put a space after a comment's `#`. Lines may end in LF, CR LF or CR, and any Unicode space
 counts as an ordinary one.
 
-## Making up for slow lights
+## Carry on without a house
 
-If a house's lights take 300 ms to respond, give it that much of a lead, from 0s to 5s:
+If oak is gone, every proposal is `called off: no answer from oak`. You can release it, which takes only
+the other required houses:
 
-    tmp/lights play tmp/street --house elm --sheet examples/elm.cues --lead 300ms
-
-Each cue then comes 300 ms early, whatever the tempo. The line is the same, with the beat's own time:
-
-| Printed at | Line |
-|-|-|
-| 17:00:05.700 | `2027-01-08T17:00:06.000Z elm 12 180bpm chase porch` |
-| 17:00:06.033 | `2027-01-08T17:00:06.333Z elm 13 180bpm chase eaves` |
-
-- **The notice has to last as long as the lead.** A cue can't be taken back, so it waits until it's too
-  late to agree on a change for its beat. With the usual notice of 4 beats, a house can be 2 s early at
-  120 bpm, but only 200 ms at 1,200. It uses as much of its lead as that allows, and says nothing. For
-  more, raise the notice, as in `propose --notice 8`. Up to a change that's already agreed, it has all
-  of its lead.
-- A house starts with the first beat that's at least its lead away. To play beat 0, start the show with
-  `--in`, and have the house running at least its lead before then.
-- A house that was held up finishes the cue that it was about to print, and then skips just the beats that
-  are over. With `--until`, it exits once it has printed that beat's cue.
-- The lead isn't saved, and may differ at a restart. It doesn't alter a house's answers, or bring a
-  deadline any nearer.
-
-## Carrying on without a house
-
-If oak is gone, every proposal is `called off: no answer from oak`. Release it, which takes only the
-other required houses:
-
-    $ tmp/lights propose tmp/street --release oak
-    change 2 agreed: release oak from beat 40
+    tmp/lights propose tmp/street --release oak
 
 Nobody has to restart. If oak comes back, it plays like any house that isn't required. To require it
-again, or a new neighbor, start that house's `play` first, since it has to answer:
+again, or to require a new neighbor, start that house's `play` first, since it has to answer:
 
-    $ tmp/lights propose tmp/street --pattern chase --require ash --notice 30
-    change 3 agreed: chase, require ash, notice 30 beats from beat 60
+    tmp/lights propose tmp/street --require oak
 
-- A proposal **needs** the required houses, plus those that it requires, minus those that it releases.
+- A proposal *needs* the required houses, plus those that it requires, minus those that it releases.
   It's agreed or called off as a whole.
 - `--require` and `--release` can be repeated. All the options go together, except that `--release`
   doesn't go with `--pattern` or `--tempo`.
 - A change with no pattern and no tempo alters no cue, so it doesn't wait for phrases to end.
 - A new notice itself comes with the old one. Every later proposal gets a later beat and goes by the new
   rules, even before their beat has come. Those are the rules that `status` gives.
-- `propose` exits with 2 for a release with a pattern or tempo, a house that's both required and
-  released, or nothing to change. It exits with 1 for requiring a house that's already required,
-  releasing one that isn't, or leaving none. It then writes no proposal, and uses no number.
 
-Upgrade every house before changing the rules. An older build calls such a proposal off as unreadable,
-and stops at a decision for one.
+## Make up for slow lights
+
+If a house's lights take 300 ms to respond, give it that much of a *lead*, from 0s to 5s:
+
+    tmp/lights play tmp/street --house elm --sheet examples/elm.cues --lead 300ms
+
+Each cue then comes 300 ms early, whatever the tempo. Its line is the same, with the beat's own time.
+
+- The notice has to last as long as the lead. A cue can't be taken back, so it waits until it's too
+  late to agree on a change for its beat. With the usual notice of 4 beats, a house can be 2 s early at
+  120 bpm, but only 200 ms at 1,200. It uses as much of its lead as that allows, and says nothing. For
+  more, raise the notice, as in `propose --notice 8`. Up to a change that's already agreed, it has all
+  of its lead.
+- A house starts with the first beat that's at least its lead away. To play beat 0, start the show with
+  `--in`, and have the house running at least its lead before then.
+- With `--until`, a house exits once it has printed that beat's cue.
+- The lead isn't saved, and may differ at a restart. It doesn't alter a house's answers, or bring a
+  deadline any nearer.
 
 ## How the houses agree
 
-1. `propose` writes `000001.proposal`, with a deadline: the first beat after the answer time. If that
-   time ends before beat 0, the proposal also gives it as `answer_by`.
+1. `propose` writes `000001.proposal`, with a deadline, which is the first beat after the answer time.
+   If that time ends before beat 0, the proposal also gives it as `answer_by`. Only one proposal is open
+   at a time, and any other is refused meanwhile. The next needn't wait for an agreed change to come, and
+   gets a later beat.
 2. Each house writes an answer, such as `000001.answer.elm`. It lists the beats at which its phrases
    end, from the deadline plus the notice up to and including its `--until`, or says that it lacks the
    pattern. With no pattern and no tempo to change, it lists all of those beats.
 3. The first process to see a beat that all the needed houses offer writes `000001.decision`, with
-   the earliest such beat. If there can't be one, or the deadline comes, it calls the change off there.
-   So it does if a needed house hasn't answered by `answer_by`. A proposal without one goes by its
-   deadline alone. If nobody is running then, the next house or `propose` calls it off.
+   the earliest such beat. It calls the change off instead if there can't be such a beat, if the deadline
+   comes, or if a needed house hasn't answered by any `answer_by`. If nobody is running then, the next
+   house or `propose` calls it off.
 4. Once the deadline's beat has begun, no house prints a cue until it has read the decision. Before
    then, one with a lead may print that beat's cue, and any other that the change can't reach.
 
 Files get their names by a rename that never replaces anything, so only one decision can win, and a
-frozen process holds nobody up. Houses wake by inotify, and also look every 100 ms. A house that joins
-late works out its place from `show.json` and the decisions.
+frozen process holds nobody up. Houses wake by inotify, and also look at the folder every 100 ms. A house
+that joins late works out its place from `show.json` and the decisions.
 
-The houses have to share a clock, and see each other's files at once, as processes on one Linux machine
-do. Network folders haven't been tried. Don't edit or remove a running show's files.
+## Limits, and what to do when things go wrong
 
-If the latest decision that a running house has read is removed, or changed to say something else, the
-house exits with 2 and names it, as does a waiting `propose`. Restarted, it goes by the folder.
-**A process that starts after the loss can't tell,** since no later decision shows a gap. It takes that
-change to be undecided, and may call it off. A running house doesn't read the earlier decisions again.
+**The houses have to share a clock, and see each other's files at once,** as processes on one Linux
+machine do. Network folders haven't been tried.
 
-To use the folder for a new show, empty it, as with `rm street/*`, and `start` again. The old show's
-processes exit with 2, however long they were held up, and none of their proposals, answers or decisions
-gets into the new one. One that had only its last output left to print exits as usual. An older build
-can still write into the new show, so stop those first.
+**A house that was held up** finishes the cue that it was about to print, and then skips just the beats
+that are over.
 
-If the clock is set back, running houses are silent until it catches up. Meanwhile any of them, even one
-that isn't required, may call off a proposal whose deadline had begun by its last cue, with "no answer"
-as the reason. So wait until the cues resume before proposing. The count in `status` goes back with the
-clock.
-
-A house's answer stands until the change, even if the house stops. So until a change of pattern or
+**A house's answer stands until the change,** even if the house stops. So until a change of pattern or
 tempo that needed the house, `play` refuses a new sheet that lacks the pattern, or doesn't end a phrase
 on each beat that the house has offered or agreed to. That holds even if it's been released since. Any
 sheet will do when `status` shows nothing undecided or still to come. A house may always restart with
 another `--until`, but that doesn't change an answer that it has given.
 
+**If a proposal is still undecided when its deadline's beat has begun,** the count depends on the
+decision. So `status` ends with a line such as `now: waiting at beat 20 for the decision on change 1`.
+
+**If the clock is set back,** running houses are silent until it catches up. Meanwhile any of them, even
+one that isn't required, may call off a proposal whose deadline had begun by its last cue, with "no
+answer" as the reason. So wait until the cues resume before proposing. The count in `status` goes back
+with the clock.
+
+**If a clock that was briefly fast has silenced the street,** restart every house, even those that
+aren't required. A change that was agreed meanwhile keeps its far-off beat, and later ones come after it.
+
+**If you write a file by hand,** write it under another name and then rename it, or it may be read half
+written. Such a proposal would be called off, and such a decision would stop every house.
+
+**Don't edit or remove a running show's files.** If the latest decision that a running house has read is
+removed, or changed to say something else, the house exits with 2 and names it, as does a waiting
+`propose`. Once it's restarted, it goes by the folder. A process that starts after the loss can't tell,
+since no later decision shows a gap. It takes that change to be undecided, and may call it off. A running
+house doesn't read the earlier decisions again.
+
+**To use the folder for a new show,** empty it, as with `rm tmp/street/*`, and `start` again. The old
+show's processes exit with 2, however long they were held up, and none of their proposals, answers or
+decisions gets into the new one. One that had only its last output left to print exits as usual. An older
+build can still write into the new show, so stop those first.
+
+**Upgrade every house before changing the required houses or the notice.** An older build calls such a
+proposal off as unreadable, and stops at a decision for one.
+
+## Exit codes
+
+| Code | What it means |
+|-|-|
+| 1 | A change was called off, or a command was refused. `propose` refuses to require a house that's already required, to release one that isn't, or to leave none. |
+| 2 | The options or the files are bad. For `propose`, that includes a release with a pattern or a tempo, a house that's both required and released, and nothing to change. |
+| 3 | A house's cues can't be printed. |
+| 101 or 141 | The output of `status`, `start` or `propose` couldn't be written (101), or went to a closed pipe (141). What the command did stands, and `status` will say what that was. |
+
+When `propose` refuses a change, with 1 or 2, it writes no proposal and uses no number.
+
 ## What's proved, and what's only tested
 
-The compiler proves the program's claims for every input, but a test tries only some. Most of what's
-proved says what can't happen. That a good change does get agreed, and that each cue does get printed on
-time, is only tested.
+What's *proved* holds for every input. What's *tested* has been tried on many, and what's *checked* is
+verified by the program as it runs.
+
+In short, it's proved that the houses can't be split: they change on the same beat, with their notice and
+at the ends of the needed houses' phrases, and the count never jumps. That a good change does get agreed,
+and that each cue does get printed on time, is only tested.
 
 The proofs are about the decisions that `lights` records. A hand-written one isn't checked against the
 answers. Rules 1, 3 and 8 also take for granted that the houses share a clock that isn't set back, that
 they see each other's files at once, and that nobody edits or removes those files.
 
-Each rule below has its number from NOTES.md. A *look* is one reading of the folder.
+### Rule by rule
+
+Each rule has its number from NOTES.md. A *look* is one reading of the folder, and a *draft* is a file
+that's being written, and doesn't have its name yet.
 
 1. **All the houses change on one beat, or none does.**
    - It's proved that once a house has printed a cue, however early, no later decision gives that beat
@@ -165,7 +201,7 @@ Each rule below has its number from NOTES.md. A *look* is one reading of the fol
 2. **Nothing changes without the houses that it needs.**
    - It's proved that every house that's required after a change offered its beat, and that there's
      always at least one. The pattern and tempo don't change unless every house that was required before
-     offered that beat too. Of the beats that suit all the answers that were read, the earliest is chosen.
+     offered that beat too. The earliest choice that suits the answers that were read is taken.
    - It's proved that a needed house has the new pattern, and finishes a phrase just before a change of
      pattern or tempo. If it restarts meanwhile, it's let in only with a sheet of which that's still true.
    - It's only tested that a house gets round to answering and deciding, and that every answer is read.
@@ -186,8 +222,8 @@ Each rule below has its number from NOTES.md. A *look* is one reading of the fol
      that names it, takes one step a beat, and carries on through a change of tempo. Each look that
      succeeds adopts every decision up to the first that isn't there.
    - It's proved that a show is started with the required houses and the notice that were asked for, and
-     that each process judges a proposal by those that the decisions so far leave. It agrees to nothing
-     that `propose` should refuse, and each change gets a later beat than the last.
+     that each process judges a proposal by those that the decisions so far leave. It agrees to no
+     change that those rules refuse, and each change gets a later beat than the last.
    - It's only tested that a gap in the history is refused, and that the required houses keep their order.
 6. **A decision stays.**
    - It's proved that `lights` replaces no file, and removes only its unfinished drafts. It syncs a
@@ -232,11 +268,13 @@ Each rule below has its number from NOTES.md. A *look* is one reading of the fol
       operation failed.
 14. **Nothing that's written for one show affects another.**
     - It's checked on every look that `show.json` is still the one that the process joined, and that no
-      other folder has taken its path. It's proved that each look ends with that check of `show.json`,
-      and that a proposal, an answer or a decision gets its name only if the check passed after its draft
-      was made.
+      other folder has taken its path. It's proved that no look succeeds without ending on that check of
+      `show.json`, and that a proposal, an answer or a decision gets its name only if the check passed
+      after its draft was made.
     - It's only tested that a draft goes when the folder is emptied, that no show is started until it
       has, and that the old process exits with 2.
+
+### Input and output
 
 The program's input and output are only tested. That means reading a cue sheet, the text of a cue or of
 `status`, the folder's JSON, and that each answer is in its own house's file. It's also only tested that
@@ -247,13 +285,18 @@ Each file is checked as it's read. Its values have to be in range, and each agre
 the last change. A decision that leaves no house required, or that the rules refuse in another way, is
 reported as damaged, unless it just names nothing.
 
-src/street.stet has the proofs that span processes.
+## Where to look in the code
 
-src/tests/ runs whole streets on a simulated machine, with pauses, kills, a failing disk and power
-cuts, and compares every cue with a plain model's. It races changes of rules against each other, and
-checks each agreed change against the answers that it needed. It also freezes and kills a house at each
-file operation as it answers and decides, and a proposer as it proposes. It compares `status` with the
-model too, while a decider or `status` itself is frozen at each one, and replaces the show while each
-command is. test/street.py runs a street of real processes under signals, and test/large.sh tries 20,000
-decisions and 150 houses. Some houses in both kinds of street have leads. test/lead.py times real houses'
-cues, and test/paused.py pauses their terminals.
+`stet prove` checks the claims, and `stet test --scripts` runs the tests.
+
+- src/main.stet has the commands. src/house.stet runs a house, src/proposer.stet runs a proposal, and
+  both decide through src/decider.stet. Only src/store.stet reads and writes the folder's files.
+- The rules are in src/timeline.stet, src/agreement.stet, src/show.stet and src/player.stet, which do no
+  input or output. The top of src/show.stet explains the names of the times that they go by.
+- Most claims are beside the code that they're about. src/street.stet has the proofs that span processes.
+- src/tests/ runs the whole program on a simulated machine, with a file for each subject. It compares
+  whole streets with a plain model, under pauses, kills, races, a failing disk and power cuts. It also
+  holds a process up at each of its file operations in turn. Its helpers are in src/tests/helpers/.
+- test/ runs the built program. There, street.py runs a street of real processes under signals, large.sh
+  tries 20,000 decisions and 150 houses, lead.py times real houses' cues, and paused.py pauses their
+  terminals.
