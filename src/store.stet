@@ -65,7 +65,7 @@ pub fn Store.open_to_read(path: Path) -> Store {
 // Returns false if the folder has a show already, or the remains of one.
 pub fn Store.start(self, settings: Settings) -> Bool {
   // Only the settings are published with no show to check.
-  claim before Store.publish(_, name, _, _, _) { name == settings_file }
+  claim before Store.draft_and_rename(_, name, _, _, _) { name == settings_file }
 
   if @folder.list_names().any(name => parse_file_name(name) is not none) { return false }
 
@@ -241,7 +241,7 @@ pub fn Store.answer(self, show: Show, house: Name, answer: Answer) {
 
 // Someone else's decision may get there first, so only `catch_up` says what was decided.
 pub fn Store.record(self, show: Show, decision: Decision) {
-  claim before Store.publish(_, name, _, is_synced, _) {
+  claim before Store.draft_and_rename(_, name, _, is_synced, _) {
     name == decision_file(show.history.size + 1) and is_synced
   }
 
@@ -384,6 +384,7 @@ fn Store.read(self, name: Str, max_bytes: Int = system.no_limit) -> List<u8>? {
 // however long this process is held up, the draft can't get its name in a later show: it isn't
 // hidden, so it goes when the folder is emptied, and until then no show can be started.
 fn Store.publish_for(self, show: Show, name: Str, contents: Str, is_synced: Bool = true) -> Bool {
+  claim before Store.draft_and_rename(_, to, _, syncs, _) { to == name and syncs == is_synced }
   claim before io.Folder.rename_new(_, _, _, _, _) {
     after io.Folder.create_new(_, _, _, _, _) returned _ {
       Store.check_same_show(settings: show.settings) returned _

@@ -312,7 +312,7 @@ pub proof fn a_change_that_is_called_off_changes_nothing(
   )
 }
 
-proof fn a_change_of_rules_alone_keeps_the_sections(before: Show, agreed: Agreed, later: Show) {
+pub proof fn a_change_of_rules_alone_keeps_the_sections(before: Show, agreed: Agreed, later: Show) {
   require before.settings == later.settings and later.history == before.history + [:agreed(agreed)]
 
   claim begins_section(agreed.change) or later.timeline.sections == before.timeline.sections
