@@ -47,7 +47,7 @@ pub fn expect_printed(house: HostProcess, at: Duration, beats: [Int]) {
   expect beats_played(house)[before..] == beats
 }
 
-// Expects the house to play each beat from a second after the disk works, and to answer.
+// Expects the house to play each beat at 120 bpm from a second after the disk works, and to answer.
 pub fn check_plays_again(elm: HostProcess, folder: Str) {
   wait(1s)
   played = beats_played(elm).size
